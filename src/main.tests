@@ -1,0 +1,40 @@
+// These tests run the real server beside an empty database, on a simulated network and clock.
+import keys { FakeKeys }
+import server/db { Schema }
+import server/scenarios { TestClient, anonymous, as_user }
+import server/test_db
+
+with scenarios
+
+const admin_token: Str = "the admin's token for tests"
+
+// The test database accepts any client, so its password is empty.
+with Keys, KeyChecks =
+  FakeKeys.with_keys([("DATABASE_URL", "".bytes), ("ADMIN_TOKEN", admin_token.bytes)])
+
+fn with_server(scene: fn()) { test_db.run(main, database.Migrations.steps, scene) }
+
+fn with_token(name: Str, token: Str) -> TestClient {
+  as_user(name).with_header("authorization", "Bearer {token}")
+}
+
+fn admin() -> TestClient { with_token("admin", admin_token) }
+
+test "a mold needs a name of its own, and a caller who is signed in" {
+  with_server(() => {
+    expect anonymous().post("/molds", `{"name":"M-1"}`).status() == 401
+    expect admin().post("/molds", `{"name":"M-1"}`).text_at("name") == "M-1"
+    expect admin().post("/molds", `{"name":"M-1"}`).text_at("code") == "name_taken"
+    expect admin().post("/molds", `{"name":" "}`).status() == 400
+  })
+}
+
+test "only staff hand out tokens, and a new token ends the last one" {
+  with_server(() => {
+    id = admin().post("/accounts", `{"name":"ann","role":"member"}`).int_at("id")
+    ann = with_token("ann", admin().post("/accounts/{id}/token", "").text_at("token"))
+    expect ann.post("/accounts/{id}/token", "").status() == 403
+    expect admin().post("/accounts/{id}/token", "").status() == 201
+    expect ann.post("/accounts/{id}/token", "").status() == 401
+  })
+}
