@@ -1,0 +1,104 @@
+// Dimensions, the chains that they form, and how long a chain can be.
+
+import ./ranges { Range }
+
+// Says how much further along the axis the face `to` is than the face `from`.
+pub data Dimension {
+  id: Int,
+  from: Int,
+  to: Int,
+  drawn: Range,
+  measured: Int? = none,
+  takes_shim: Bool = false,
+  shim: Range = Range { low: 0, high: 0 },  // The fitted shim's thickness.
+}
+
+// A measurement replaces the drawn range, even if it's outside it.
+pub fn Dimension.size(self) -> Range {
+  bare = if @measured is some(length) { Range.exactly(length) } else { @drawn }
+  bare.plus(@shim)
+}
+
+// One step of a chain. It crosses a dimension from `from` to `to` if it's forward, and else back.
+pub data Link { dimension: Dimension, is_forward: Bool }
+
+pub fn Link.start(self) -> Int {
+  if @is_forward { @dimension.from } else { @dimension.to }
+}
+
+pub fn Link.end(self) -> Int {
+  if @is_forward { @dimension.to } else { @dimension.from }
+}
+
+pub fn Link.reversed(self) -> Link { Link { dimension: @dimension, is_forward: not @is_forward } }
+
+// How far along the axis this step goes.
+pub fn Link.travel(self) -> Range {
+  if @is_forward { @dimension.size() } else { @dimension.size().negated() }
+}
+
+// How far a chain's last face can be from its first.
+pub fn worst_case(links: [Link]) -> Range {
+  claim result.low == links.sum(link => least_travel(link))
+  claim result.high == links.sum(link => most_travel(link))
+
+  var total = Range.exactly(0)
+  for link in links { total = total.plus(link.travel()) }
+  total
+}
+
+// ## What the claims mean
+
+pub spec fn shortest(dimension: Dimension) -> Int {
+  (dimension.measured else dimension.drawn.low) + dimension.shim.low
+}
+
+pub spec fn longest(dimension: Dimension) -> Int {
+  (dimension.measured else dimension.drawn.high) + dimension.shim.high
+}
+
+pub spec fn least_travel(link: Link) -> Int {
+  if link.is_forward { shortest(link.dimension) } else { -longest(link.dimension) }
+}
+
+pub spec fn most_travel(link: Link) -> Int {
+  if link.is_forward { longest(link.dimension) } else { -shortest(link.dimension) }
+}
+
+// Whether the links lead from one face to the other, with no break.
+pub spec fn leads(links: [Link], from: Int, to: Int) -> Bool {
+  if links.is_empty() { return from == to }
+  links[0].start() == from
+    and links[links.size - 1].end() == to
+    and every at in 1..links.size { links[at - 1].end() == links[at].start() }
+}
+
+// A real mold, as the position of each face along the axis.
+pub type Layout = SpecMap<Int, Int>
+
+pub spec fn distance(layout: Layout, from: Int, to: Int) -> Int {
+  (layout.get(to) else 0) - (layout.get(from) else 0)
+}
+
+// Whether the real mold is as this dimension says.
+pub spec fn obeys(layout: Layout, dimension: Dimension) -> Bool {
+  shortest(dimension) <= distance(layout, dimension.from, dimension.to) <= longest(dimension)
+}
+
+// No real mold has a gap outside the worst case, whichever way its dimensions point.
+pub proof fn worst_case_covers_every_mold(links: [Link], from: Int, to: Int, layout: Layout) {
+  require leads(links, from, to), every link in links { obeys(layout, link.dimension) }
+  claim worst_case(links).has(distance(layout, from, to))
+
+  distance_is_bounded(links, from, to, layout)
+}
+
+pub proof fn distance_is_bounded(links: [Link], from: Int, to: Int, layout: Layout) {
+  require leads(links, from, to), every link in links { obeys(layout, link.dimension) }
+  claim links.sum(link => least_travel(link)) <= distance(layout, from, to)
+  claim distance(layout, from, to) <= links.sum(link => most_travel(link))
+
+  if links.last() is some(last) {
+    distance_is_bounded(links[..links.size - 1], from, last.start(), layout)
+  }
+}

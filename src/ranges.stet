@@ -1,0 +1,23 @@
+import json { Json }
+
+// Every length from `low` to `high`, including both, in whole microns.
+pub data Range { low: Int, high: Int } where low <= high
+pub Range is Json { low as "min_um"; high as "max_um" }
+
+pub fn Range.exactly(length: Int) -> Range { Range { low: length, high: length } }
+
+pub fn Range.contains(self, other: Range) -> Bool { @low <= other.low and other.high <= @high }
+
+pub fn Range.overlaps(self, other: Range) -> Bool { @low <= other.high and other.low <= @high }
+
+pub fn Range.plus(self, other: Range) -> Range {
+  Range { low: @low + other.low, high: @high + other.high }
+}
+
+// The same lengths, read the other way along the axis. The longest becomes the lowest.
+pub fn Range.negated(self) -> Range { Range { low: -@high, high: -@low } }
+
+pub spec fn Range.has(self, length: Int) -> Bool { @low <= length <= @high }
+
+expect Range { low: 1, high: 2 }.plus(Range { low: 10, high: 30 }.negated())
+  == Range { low: -29, high: -8 }
