@@ -1,0 +1,169 @@
+// Finds the chain between two faces. Dimensions that have no loop form trees, so each face is hung
+// below a root, and a chain climbs from both of its ends until they meet.
+
+import ./chains { Dimension, Link, leads }
+
+// `up` leads one step nearer the root, and is none for the root itself.
+data Place { root: Int, depth: Int, up: Link? }
+
+pub type Forest { pub readonly dimensions: List<Dimension>, places: Map<Int, Place> }
+  claim are_hung(@places, @dimensions)
+  claim every dimension in @dimensions { is_branch(@places, dimension) }
+
+// Returns none if the dimensions close a loop.
+pub fn Forest.of(take dimensions: List<Dimension>) -> Forest? {
+  claim if result is some(forest) { forest.dimensions == old dimensions }
+
+  places = hang(dimensions)
+  if not dimensions.all(dimension => is_branch(places, dimension)) { return none }
+  Forest { dimensions, places }
+}
+
+// Returns the chain that leads from one face to the other, or none if nothing joins them.
+pub fn Forest.chain(self, from: Int, to: Int) -> List<Link>? {
+  claim (result is not none) == (@root(from) == @root(to))
+  claim if result is some(links) { @has_chain(links, from, to) and has_no_repeats(links) }
+
+  if @root(from) != @root(to) { return none }
+
+  var near = from, outward = List<Link>(), far = to, homeward = List<Link>()
+  while near != far {
+    invariant @root(near) == @root(far)
+    invariant @has_chain(outward, from, near) and @has_chain(homeward, to, far)
+    invariant every link in outward { @is_passed(link, near, far) }
+    invariant every link in homeward { @is_passed(link, near, far) }
+    invariant has_no_repeats(outward) and has_no_repeats(homeward)
+    invariant every a in outward {
+      every b in homeward { a.dimension != b.dimension }
+    }
+
+    if @depth(near) >= @depth(far) {
+      link = @up(near)
+      outward.push(link)
+      near = link.end()
+    } else {
+      link = @up(far)
+      homeward.push(link)
+      far = link.end()
+    }
+  }
+
+  outward + homeward.reversed().map(link => link.reversed())
+}
+
+// A face that no dimension names is a tree by itself.
+fn Forest.root(self, face: Int) -> Int { @places.get(face)?.root else face }
+
+fn Forest.depth(self, face: Int) -> Int { @places.get(face)?.depth else 0 }
+
+fn Forest.up(self, face: Int) -> Link {
+  @places.get(face)?.up else panic("a chain never climbs past a root")
+}
+
+// Gives every face a place. A dimension that closes a loop is left out.
+fn hang(dimensions: [Dimension]) -> Map<Int, Place> {
+  claim are_hung(result, dimensions)
+
+  links_from = links_by_start(dimensions)
+  var places = Map<Int, Place>()
+  for root, _ in links_from {
+    invariant are_hung(places, dimensions)
+
+    if places.has(root) { continue }
+
+    places[root] = Place { root, depth: 0, up: none }
+    var waiting: List<Int> = [root]
+    while waiting.pop() is some(face) {
+      invariant are_hung(places, dimensions)
+
+      for link in links_from[face] {
+        invariant are_hung(places, dimensions)
+
+        if places.has(link.end()) { continue }
+        places[link.end()] = Place {
+          root: places[face].root,
+          depth: places[face].depth + 1,
+          up: link.reversed(),
+        }
+
+        waiting.push(link.end())
+      }
+    }
+  }
+
+  places
+}
+
+fn links_by_start(dimensions: [Dimension]) -> Map<Int, List<Link>> {
+  claim every face, links in result {
+    every link in links { link.start() == face and dimensions.has(link.dimension) }
+  }
+
+  var links_from = Map<Int, List<Link>>()
+  for dimension in dimensions {
+    links_from.get_or_insert(dimension.from, []).push(Link { dimension, is_forward: true })
+    links_from.get_or_insert(dimension.to, []).push(Link { dimension, is_forward: false })
+  }
+
+  links_from
+}
+
+// Whether one of the dimension's faces hangs by it.
+fn is_branch(places: Map<Int, Place>, dimension: Dimension) -> Bool {
+  places.get(dimension.from)?.up == Link { dimension, is_forward: true }
+    or places.get(dimension.to)?.up == Link { dimension, is_forward: false }
+}
+
+// ## What the claims mean
+
+pub spec fn Forest.has_chain(self, links: [Link], from: Int, to: Int) -> Bool {
+  leads(links, from, to) and every link in links { @dimensions.has(link.dimension) }
+}
+
+pub spec fn has_no_repeats(links: [Link]) -> Bool {
+  every i in 0..links.size {
+    every j in 0..i { links[i].dimension != links[j].dimension }
+  }
+}
+
+spec fn are_hung(places: Map<Int, Place>, dimensions: [Dimension]) -> Bool {
+  every face, place in places {
+    if place.up is some(link) {
+      link.start() == face
+        and dimensions.has(link.dimension)
+        and places.get(link.end()) is some(parent)
+        and parent.root == place.root
+        and parent.depth + 1 == place.depth
+        and place.depth > 0
+        and places.has(place.root)
+    } else {
+      place.root == face and place.depth == 0
+    }
+  }
+}
+
+// Whether a climb that has reached `near` and `far` has left this link behind for good.
+spec fn Forest.is_passed(self, link: Link, near: Int, far: Int) -> Bool {
+  face = link.start()
+  @places.get(face)?.up == link
+    and face != near
+    and face != far
+    and @depth(face) >= max(@depth(near), @depth(far))
+}
+
+// If any chain joins two faces, `chain` finds one. So a second is always noticed.
+pub proof fn no_chain_is_missed(forest: Forest, links: [Link], from: Int, to: Int) {
+  require forest.has_chain(links, from, to)
+  claim forest.chain(from, to) is not none
+
+  chain_stays_in_its_tree(forest, links, from, to)
+}
+
+proof fn chain_stays_in_its_tree(forest: Forest, links: [Link], from: Int, to: Int) {
+  require forest.has_chain(links, from, to)
+  claim forest.root(from) == forest.root(to)
+
+  if links.last() is some(last) {
+    chain_stays_in_its_tree(forest, links[..links.size - 1], from, last.start())
+  }
+}
