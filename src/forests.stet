@@ -1,6 +1,8 @@
 // Finds the chain between two faces. Dimensions that have no loop form trees, so each face is hung
 // below a root, and a chain climbs from both of its ends until they meet.
 
+part proofs/forests
+
 import ./chains { Dimension, Link, leads }
 
 // `up` leads one step nearer the root, and is none for the root itself.
@@ -159,11 +161,16 @@ pub proof fn no_chain_is_missed(forest: Forest, links: [Link], from: Int, to: In
   chain_stays_in_its_tree(forest, links, from, to)
 }
 
-proof fn chain_stays_in_its_tree(forest: Forest, links: [Link], from: Int, to: Int) {
-  require forest.has_chain(links, from, to)
-  claim forest.root(from) == forest.root(to)
+// No two faces of a forest are joined by two different chains.
+pub proof fn there_is_one_chain(forest: Forest, one: [Link], other: [Link], from: Int, to: Int) {
+  require forest.has_chain(one, from, to), has_no_repeats(one)
+  require forest.has_chain(other, from, to), has_no_repeats(other)
+  claim one == other
 
-  if links.last() is some(last) {
-    chain_stays_in_its_tree(forest, links[..links.size - 1], from, last.start())
+  first_link_heads_for_the_end(forest, one, from, to)
+  first_link_heads_for_the_end(forest, other, from, to)
+  if one.size > 0 and other.size > 0 {
+    prove one[0] == other[0]
+    there_is_one_chain(forest, one[1..], other[1..], one[0].end(), to)
   }
 }
