@@ -21,12 +21,14 @@ pub fn Forest.of(take dimensions: List<Dimension>) -> Forest? {
   Forest { dimensions, places }
 }
 
+pub fn Forest.joins(self, from: Int, to: Int) -> Bool { @root(from) == @root(to) }
+
 // Returns the chain that leads from one face to the other, or none if nothing joins them.
 pub fn Forest.chain(self, from: Int, to: Int) -> List<Link>? {
-  claim (result is not none) == (@root(from) == @root(to))
+  claim (result is not none) == @joins(from, to)
   claim if result is some(links) { @has_chain(links, from, to) and has_no_repeats(links) }
 
-  if @root(from) != @root(to) { return none }
+  if not @joins(from, to) { return none }
 
   var near = from, outward = List<Link>(), far = to, homeward = List<Link>()
   while near != far {
@@ -153,7 +155,7 @@ spec fn Forest.is_passed(self, link: Link, near: Int, far: Int) -> Bool {
     and @depth(face) >= max(@depth(near), @depth(far))
 }
 
-// If any chain joins two faces, `chain` finds one. So a second is always noticed.
+// If any chain joins two faces, the forest knows it. So a second is always noticed.
 pub proof fn no_chain_is_missed(forest: Forest, links: [Link], from: Int, to: Int) {
   require forest.has_chain(links, from, to)
   claim forest.chain(from, to) is not none
