@@ -32,6 +32,12 @@ pub fn Link.end(self) -> Int {
 
 pub fn Link.reversed(self) -> Link { Link { dimension: @dimension, is_forward: not @is_forward } }
 
+// This link as it would be with a new shim in `seat`, which may be some other dimension.
+pub fn Link.with_shim(self, seat: Dimension, thickness: Range) -> Link {
+  if @dimension != seat { return self }
+  Link { dimension: Dimension { ..seat, shim: thickness }, is_forward: @is_forward }
+}
+
 // How far along the axis this step goes.
 pub fn Link.travel(self) -> Range {
   if @is_forward { @dimension.size() } else { @dimension.size().negated() }

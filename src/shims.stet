@@ -1,0 +1,221 @@
+// Chooses a stocked shim that brings a gap within its limits, and does no harm to any other gap.
+
+part proofs/shims
+
+import ./chains { Dimension, Layout, Link, distance, leads, least_travel, most_travel, obeys }
+import ./forests { Forest, has_no_repeats }
+import ./ranges { Range }
+import ./stackups { Gap, Stackup }
+
+pub data Shim { id: Int, thickness: Range, on_hand: Int }
+
+// Put `shim` in `seat`, in place of any that's there, and the gap will be in `range`.
+pub data Suggestion { seat: Dimension, shim: Shim, range: Range }
+
+// Every gap of a mold that has a chain, and what each seat can take without harming one of them.
+pub type Survey { pub readonly stackups: List<Stackup>, harmless: Map<Dimension, Window> }
+  claim every seat: Dimension, thickness: Range {
+    if seat.takes_shim {
+      allows(@harmless, seat, thickness)
+        == every stackup in @stackups { spares(stackup, seat, thickness) }
+    }
+  }
+
+pub fn Survey.of(forest: Forest, gaps: [Gap]) -> Survey {
+  claim every gap in gaps {
+    if forest.joins(gap.from, gap.to) {
+      any stackup in result.stackups { stackup.gap == gap }
+    }
+  }
+
+  claim every stackup in result.stackups {
+    gaps.has(stackup.gap) and forest.has_chain(stackup.links, stackup.gap.from, stackup.gap.to)
+  }
+
+  var survey = Survey { stackups: [], harmless: Map() }
+  for gap in gaps {
+    if Stackup.of(forest, gap) is some(stackup) { survey.add(stackup) }
+  }
+
+  survey
+}
+
+fn Survey.add(edit self, take stackup: Stackup) {
+  claim @stackups == old @stackups + [old stackup]
+
+  for at, link in stackup.links {
+    invariant every seat: Dimension, thickness: Range {
+      if seat.takes_shim {
+        allows(@harmless, seat, thickness)
+          == (allows(old @harmless, seat, thickness) and every passed in stackup.links[..at] {
+            if passed.dimension == seat { spares_at(stackup, passed, thickness) }
+          })
+      }
+    }
+
+    if not link.dimension.takes_shim { continue }
+    window = harmless_window(stackup, link)
+    @harmless[link.dimension] = @harmless.get(link.dimension)?.intersection(window) else window
+  }
+
+  @stackups.push(stackup)
+}
+
+// Of the shims that help, returns the one that leaves the gap furthest from its nearer limit. A tie
+// goes to the first seat in the chain, and then to the first shim in `stock`.
+pub fn Survey.suggest(self, target: Stackup, stock: [Shim]) -> Suggestion? {
+  claim if result is some(found) {
+    stock.has(found.shim)
+      and @helps(target, found.seat, found.shim)
+      and found.range.low == least_after(target, found.seat, found.shim.thickness)
+      and found.range.high == most_after(target, found.seat, found.shim.thickness)
+  }
+
+  claim if result is none {
+    every link in target.links {
+      every shim in stock { not @helps(target, link.dimension, shim) }
+    }
+  }
+
+  if target.verdict() is :within { return none }
+
+  limits = target.gap.limits
+  var best: Suggestion? = none
+  for link in target.links {
+    if not link.dimension.takes_shim { continue }
+    mending = mending_window(target, link)
+    window = @harmless.get(link.dimension)?.intersection(mending) else mending
+    for shim in stock {
+      if shim.on_hand <= 0 or not window.admits(shim.thickness) { continue }
+      range = range_with(target, link, shim.thickness)
+      if best is some(rival) and margin(limits, range) <= margin(limits, rival.range) { continue }
+      best = Suggestion { seat: link.dimension, shim, range }
+    }
+  }
+
+  best
+}
+
+fn margin(limits: Range, range: Range) -> Int {
+  min(range.low - limits.low, limits.high - range.high)
+}
+
+// The gap's range with a shim of this thickness in the link's seat, in place of any that's there.
+fn range_with(stackup: Stackup, link: Link, thickness: Range) -> Range {
+  proved require stackup.links.has(link)
+  claim result.low == least_after(stackup, link.dimension, thickness)
+  claim result.high == most_after(stackup, link.dimension, thickness)
+
+  proof only_the_seat_changes(stackup, link, thickness)
+  (before, after) = (link.travel(), link.with_shim(link.dimension, thickness).travel())
+  Range {
+    low: stackup.range.low - before.low + after.low,
+    high: stackup.range.high - before.high + after.high,
+  }
+}
+
+// ## Windows
+
+// Bounds on a shim's thickness. Unlike a Range, it may be empty.
+data Window { thinnest: Int, thickest: Int }
+
+fn Window.admits(self, thickness: Range) -> Bool {
+  @thinnest <= thickness.low and thickness.high <= @thickest
+}
+
+fn Window.intersection(self, other: Window) -> Window {
+  Window { thinnest: max(@thinnest, other.thinnest), thickest: min(@thickest, other.thickest) }
+}
+
+// The shims that, in this link's seat, leave the gap within its limits.
+fn mending_window(stackup: Stackup, link: Link) -> Window {
+  proved require stackup.links.has(link)
+  claim every thickness: Range {
+    (result.thinnest <= thickness.low) == holds_when_thinnest(stackup, link, thickness)
+      and (thickness.high <= result.thickest) == holds_when_thickest(stackup, link, thickness)
+  } by {
+    only_the_seat_changes(stackup, link, thickness)
+  }
+
+  room_below = stackup.range.low - stackup.gap.limits.low
+  room_above = stackup.gap.limits.high - stackup.range.high
+  fitted = link.dimension.shim
+  if link.is_forward {
+    Window { thinnest: fitted.low - room_below, thickest: fitted.high + room_above }
+  } else {
+    Window { thinnest: fitted.low - room_above, thickest: fitted.high + room_below }
+  }
+}
+
+// The shims that, in this link's seat, only move the gap toward a limit that it then surely meets.
+fn harmless_window(stackup: Stackup, link: Link) -> Window {
+  proved require stackup.links.has(link)
+  claim every thickness: Range {
+    result.admits(thickness) == spares_at(stackup, link, thickness)
+  }
+
+  mending = mending_window(stackup, link)
+  fitted = link.dimension.shim
+  Window {
+    thinnest: min(mending.thinnest, fitted.high),
+    thickest: max(mending.thickest, fitted.low),
+  }
+}
+
+// ## What the claims mean
+
+spec fn allows(windows: Map<Dimension, Window>, seat: Dimension, thickness: Range) -> Bool {
+  window = windows.get(seat) else return true
+  window.admits(thickness)
+}
+
+// The rule for a suggestion.
+pub spec fn Survey.helps(self, target: Stackup, seat: Dimension, shim: Shim) -> Bool {
+  shim.on_hand > 0
+    and seat.takes_shim
+    and (any link in target.links { link.dimension == seat })
+    and not target.gap.limits.contains(target.range)
+    and target.gap.limits.low <= least_after(target, seat, shim.thickness)
+    and most_after(target, seat, shim.thickness) <= target.gap.limits.high
+    and every stackup in @stackups { spares(stackup, seat, shim.thickness) }
+}
+
+// The ends of the gap's range, added up afresh with the new shim in its seat.
+pub spec fn least_after(stackup: Stackup, seat: Dimension, thickness: Range) -> Int {
+  stackup.links.sum(link => least_travel(link.with_shim(seat, thickness)))
+}
+
+pub spec fn most_after(stackup: Stackup, seat: Dimension, thickness: Range) -> Int {
+  stackup.links.sum(link => most_travel(link.with_shim(seat, thickness)))
+}
+
+pub spec fn spares(stackup: Stackup, seat: Dimension, thickness: Range) -> Bool {
+  every link in stackup.links {
+    if link.dimension == seat { spares_at(stackup, link, thickness) }
+  }
+}
+
+spec fn spares_at(stackup: Stackup, link: Link, thickness: Range) -> Bool {
+  may_be_thinner = thickness.low < link.dimension.shim.high
+  may_be_thicker = thickness.high > link.dimension.shim.low
+  (not may_be_thinner or holds_when_thinnest(stackup, link, thickness))
+    and (not may_be_thicker or holds_when_thickest(stackup, link, thickness))
+}
+
+// Whether the gap is sure to meet the limit that a thinner shim moves it toward.
+spec fn holds_when_thinnest(stackup: Stackup, link: Link, thickness: Range) -> Bool {
+  if link.is_forward {
+    stackup.gap.limits.low <= least_after(stackup, link.dimension, thickness)
+  } else {
+    most_after(stackup, link.dimension, thickness) <= stackup.gap.limits.high
+  }
+}
+
+// Whether the gap is sure to meet the limit that a thicker shim moves it toward.
+spec fn holds_when_thickest(stackup: Stackup, link: Link, thickness: Range) -> Bool {
+  if link.is_forward {
+    most_after(stackup, link.dimension, thickness) <= stackup.gap.limits.high
+  } else {
+    stackup.gap.limits.low <= least_after(stackup, link.dimension, thickness)
+  }
+}

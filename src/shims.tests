@@ -1,0 +1,191 @@
+import random
+
+// A pocket (faces 1 to 2) has a seat on its floor (1 to 3), where an insert stands (3 to 4). The
+// insert has a shoulder (3 to 5), which is below the pocket's ledge (1 to 6).
+fn pocket(fitted: Range = Range.exactly(0)) -> Forest {
+  Forest.of([
+    Dimension { id: 1, from: 1, to: 2, drawn: Range.exactly(20_000) },
+    Dimension { id: 2, from: 1, to: 3, drawn: Range.exactly(0), takes_shim: true, shim: fitted },
+    Dimension { id: 3, from: 3, to: 4, drawn: Range.exactly(19_900) },
+    Dimension { id: 4, from: 3, to: 5, drawn: Range { low: 4_990, high: 5_010 } },
+    Dimension { id: 5, from: 1, to: 6, drawn: Range.exactly(5_200) },
+  ]) else panic("these have no loop")
+}
+
+// With no shim, the vent is 100 and the shoulder's clearance is 190 to 210.
+const vent = Gap { id: 1, from: 4, to: 2, limits: Range { low: 10, high: 30 } }
+
+fn shoulder(low: Int, high: Int) -> Gap {
+  Gap { id: 2, from: 5, to: 6, limits: Range { low, high } }
+}
+
+fn stock_of(thicknesses: [Int]) -> List<Shim> {
+  thicknesses.map(thickness => Shim {
+    id: thickness,
+    thickness: Range.exactly(thickness),
+    on_hand: 1,
+  })
+}
+
+// The id of the shim that's suggested for the first gap.
+fn chosen(forest: Forest, gaps: [Gap], stock: [Shim]) -> Int? {
+  survey = Survey.of(forest, gaps)
+  survey.suggest(survey.stackups[0], stock)?.shim.id
+}
+
+test "the shim that centers the gap is chosen, and a tie goes to the first" {
+  expect chosen(pocket(), [vent], stock_of([50, 70, 80, 90, 100])) == 80
+  expect chosen(pocket(), [vent], stock_of([90, 70])) == 90
+  expect chosen(pocket(), [vent], stock_of([69, 91])) is none
+  expect chosen(pocket(), [vent], []) is none
+}
+
+test "a shim has to be on hand, and to fit at both ends of its own tolerance" {
+  expect chosen(pocket(), [vent], [Shim { id: 1, thickness: Range.exactly(80), on_hand: 0 }])
+    is none
+  loose = Shim { id: 1, thickness: Range { low: 70, high: each(90, 91) }, on_hand: 1 }
+  expect (chosen(pocket(), [vent], [loose]) is not none) == (loose.thickness.high == 90)
+}
+
+test "a gap that's within its limits gets no shim" {
+  expect chosen(pocket(Range.exactly(70)), [vent], stock_of([80])) is none
+}
+
+test "a shim that would push another gap out gives way to one that wouldn't" {
+  expect chosen(pocket(), [vent, shoulder(120, 300)], stock_of([70, 80])) == 70
+  expect chosen(pocket(), [vent, shoulder(121, 300)], stock_of([70, 80])) is none
+}
+
+test "a gap that's already out may get better, but not worse" {
+  expect chosen(pocket(), [vent, shoulder(0, 50)], stock_of([80])) == 80
+  expect chosen(pocket(), [vent, shoulder(250, 300)], stock_of([80])) is none
+}
+
+test "a fitted shim that's too thick is swapped for a thinner one" {
+  expect chosen(pocket(Range.exactly(100)), [vent], stock_of([20, 80])) == 80
+}
+
+// ## Against real molds
+// The model knows nothing of chains. It builds every mold whose parts are at an end of their
+// tolerances, and reads the gaps off the faces' positions.
+
+// Dimension n joins face n + 1 to an earlier face.
+fn random_dimension(edit rng: random.Rng, id: Int) -> Dimension {
+  (earlier, is_upward, takes_shim) = (rng.below(id + 1), rng.below(2) == 0, rng.below(2) == 0)
+  Dimension {
+    id,
+    from: if is_upward { earlier } else { id + 1 },
+    to: if is_upward { id + 1 } else { earlier },
+    drawn: random_range(edit rng, 0, 3),
+    measured: if rng.below(3) == 0 { rng.below(6) } else { none },
+    takes_shim,
+    shim: if takes_shim and rng.below(3) == 0 {
+      random_range(edit rng, 1, 2)
+    } else {
+      Range.exactly(0)
+    },
+  }
+}
+
+fn random_range(edit rng: random.Rng, least: Int, widths: Int) -> Range {
+  low = least + rng.below(6)
+  Range { low, high: low + rng.below(widths) }
+}
+
+// Every combination of the dimensions' shortest and longest real lengths.
+fn extreme_lengths(dimensions: [Dimension]) -> List<List<Int>> {
+  var molds: List<List<Int>> = [[]]
+  for each_one in dimensions {
+    ends = [
+      (each_one.measured else each_one.drawn.low) + each_one.shim.low,
+      (each_one.measured else each_one.drawn.high) + each_one.shim.high,
+    ]
+    molds = molds.flat_map(lengths => ends.map(end => lengths + [end]))
+  }
+
+  molds
+}
+
+fn real_gap(dimensions: [Dimension], lengths: [Int], gap: Gap) -> Int {
+  var positions: List<Int> = [0]
+  for n, each_one in dimensions {
+    positions.push(
+      if each_one.to == n + 1 {
+        positions[each_one.from] + lengths[n]
+      } else {
+        positions[each_one.to] - lengths[n]
+      }
+    )
+  }
+
+  positions[gap.to] - positions[gap.from]
+}
+
+// The least room that the first gap has to a limit with this shim, or none if the shim isn't safe.
+fn real_margin(dimensions: [Dimension], gaps: [Gap], seat: Dimension, shim: Shim) -> Int? {
+  if not seat.takes_shim or shim.on_hand == 0 { return none }
+
+  var bare = copy dimensions, margins = List<Int>()
+  bare[seat.id].shim = Range.exactly(0)
+  for lengths in extreme_lengths(bare) {
+    for removed in [seat.shim.low, seat.shim.high] {
+      for inserted in [shim.thickness.low, shim.thickness.high] {
+        var before = copy lengths, after = copy lengths
+        before[seat.id] += removed
+        after[seat.id] += inserted
+        for gap in gaps {
+          (was, now) = (real_gap(dimensions, before, gap), real_gap(dimensions, after, gap))
+          if now > max(was, gap.limits.high) or now < min(was, gap.limits.low) { return none }
+          if gap == gaps[0] {
+            margins.push(min(now - gap.limits.low, gap.limits.high - now))
+          }
+        }
+      }
+    }
+  }
+
+  least = try margins.min()
+  if least >= 0 { least } else { none }
+}
+
+test "ranges and suggestions agree with every real mold" {
+  var rng = random.new(1), suggested = 0, blocked = 0
+  for _ in 0..1_500 {
+    dimensions = List.filled_by(4, id => random_dimension(edit rng, id))
+    stock = List.filled_by(4, id => Shim {
+      id,
+      thickness: random_range(edit rng, 1, 2),
+      on_hand: rng.below(3),
+    })
+
+    gaps = List.filled_by(3, id => {
+      from = rng.below(5)
+      Gap { id, from, to: (from + 1 + rng.below(4)) % 5, limits: random_range(edit rng, -6, 14) }
+    })
+
+    forest = Forest.of(dimensions) else panic("each dimension adds a face")
+    survey = Survey.of(forest, gaps)
+    expect survey.stackups.size == gaps.size
+    for stackup in survey.stackups {
+      real = extreme_lengths(dimensions).map(lengths => real_gap(dimensions, lengths, stackup.gap))
+      expect real.min() == stackup.range.low and real.max() == stackup.range.high
+    }
+
+    target = survey.stackups[0]
+    if target.verdict() is :within { continue }
+    margins = dimensions.flat_map(
+      seat => stock.filter_map(shim => real_margin(dimensions, gaps, seat, shim))
+    )
+    if survey.suggest(target, stock) is some(found) {
+      expect margins.max() is some(best)
+        and real_margin(dimensions, gaps, found.seat, found.shim) == best
+      suggested += 1
+    } else {
+      expect margins.is_empty()
+      if chosen(forest, gaps[..1], stock) is not none { blocked += 1 }
+    }
+  }
+
+  // Otherwise the molds would be too dull to show much.
+  expect suggested >= 30 and blocked >= 30
+}
