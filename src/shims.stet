@@ -162,6 +162,54 @@ fn harmless_window(stackup: Stackup, link: Link) -> Window {
   }
 }
 
+// ## The harm that must never happen
+// These speak of a real mold before and after a shim is swapped, and not of ranges or windows.
+
+// The real thicknesses of the shim that came out of `seat`, which is 0 if it was empty, and of the
+// one that went in.
+pub spec data Swap { seat: Dimension, removed: Int, inserted: Int }
+
+// Whether the real mold was as this dimension says, and only the swap has changed it.
+pub spec fn is_swapped(before: Layout, after: Layout, swap: Swap, dimension: Dimension) -> Bool {
+  was = distance(before, dimension.from, dimension.to)
+  now = distance(after, dimension.from, dimension.to)
+  if dimension != swap.seat { return obeys(before, dimension) and now == was }
+
+  bare = was - swap.removed
+  (dimension.measured else dimension.drawn.low)
+      <= bare
+      <= (dimension.measured else dimension.drawn.high)
+    and dimension.shim.has(swap.removed)
+    and now == bare + swap.inserted
+}
+
+// The gap that a shim was suggested for ends up within its limits. Every other gap that was within
+// its limits stays there, and one that was out gets no further out.
+pub proof fn a_suggestion_does_no_harm(
+  survey: Survey,
+  target: Stackup,
+  other: Stackup,
+  shim: Shim,
+  swap: Swap,
+  before: Layout,
+  after: Layout,
+) {
+  require survey.helps(target, swap.seat, shim), shim.thickness.has(swap.inserted)
+  require survey.stackups.has(other)
+  require every link in target.links { is_swapped(before, after, swap, link.dimension) }
+  require every link in other.links { is_swapped(before, after, swap, link.dimension) }
+
+  spec was = distance(before, other.gap.from, other.gap.to)
+  spec now = distance(after, other.gap.from, other.gap.to)
+  claim target.gap.limits.has(distance(after, target.gap.from, target.gap.to))
+  claim min(was, other.gap.limits.low) <= now <= max(was, other.gap.limits.high)
+
+  effect_of_a_swap(
+    target.links, target.gap.from, target.gap.to, shim.thickness, swap, before, after,
+  )
+  effect_of_a_swap(other.links, other.gap.from, other.gap.to, shim.thickness, swap, before, after)
+}
+
 // ## What the claims mean
 
 spec fn allows(windows: Map<Dimension, Window>, seat: Dimension, thickness: Range) -> Bool {

@@ -27,3 +27,33 @@ proof fn only_the_seat_changes(stackup: Stackup, link: Link, thickness: Range) {
     )
   }
 }
+
+// The real gap ends up in its new range, and moves only if its chain crosses the seat.
+proof fn effect_of_a_swap(
+  links: [Link],
+  from: Int,
+  to: Int,
+  thickness: Range,
+  swap: Swap,
+  before: Layout,
+  after: Layout,
+) {
+  require leads(links, from, to), has_no_repeats(links), thickness.has(swap.inserted)
+  require every link in links { is_swapped(before, after, swap, link.dimension) }
+
+  spec now = distance(after, from, to)
+  spec moved = now - distance(before, from, to)
+  claim links.sum(link => least_travel(link.with_shim(swap.seat, thickness))) <= now
+  claim now <= links.sum(link => most_travel(link.with_shim(swap.seat, thickness)))
+  claim moved == 0 or any link in links { link.dimension == swap.seat }
+  claim every link in links {
+    if link.dimension == swap.seat {
+      moved
+        == if link.is_forward { swap.inserted - swap.removed } else { swap.removed - swap.inserted }
+    }
+  }
+
+  if links.last() is some(last) {
+    effect_of_a_swap(links[..links.size - 1], from, last.start(), thickness, swap, before, after)
+  }
+}
