@@ -1,6 +1,7 @@
-// Who is calling, and which rows they may reach. A statement takes each table from one of these
-// functions, and the library adds the owner's condition, so a handler can't forget it.
+// Who is calling, and which rows they may write. A statement can only get a table from one of these
+// functions, and each that allows a write takes the kind of caller who may make it.
 
+import error
 import json { Json }
 import keys
 import sql { Row }
@@ -8,18 +9,16 @@ import server/auth
 import server/http { MaybeStaff, SignedIn, Staff }
 import server/row_ids { Id }
 import server/tables
+import server/verbs
 
 // ## Callers
-// A handler's first parameter is a SignedIn, a Staff or a MaybeStaff. For another check, such as a
-// third role or a customer's own key, give a type a line for `verbs.Caller`
-// (`stet doc ROUTES.own`).
 
-// In order of rank, since the library knows a role by its number.
-pub type Role = member | staff
+// The library knows a role by its number, and counts the last as staff. No role includes another.
+pub type Role = inspector | designer | admin
 pub Role is Json
 pub Role is Row
 
-// The first migration adds this account, which is staff.
+// The first migration adds this account, which is an admin.
 const admin_id: Str = "1"
 
 data TokenOwner is Row { id: Int, role: Role }
@@ -31,13 +30,23 @@ pub fn sign_in(request: http.SignInRequest, admin_token: keys.Key) -> auth.SignI
   }
 
   if proof is not none {
-    return auth.by_proof_lookup(proof, _ => :found(copy admin_id, Int(Role.staff)))
+    return auth.by_proof_lookup(proof, _ => :found(copy admin_id, Int(Role.admin)))
   }
 
   auth.by_hash(request.bearer(), hash => {
     owner = Accounts.whole().find_by_token<TokenOwner>("token_hash", hash) else return :unknown
     :found("{owner.id}", Int(owner.role))
   })
+}
+
+pub check Designer {}
+
+pub Designer is verbs.Caller<Text> {
+  checks = ["designer"]
+  fn admit(take by: SignedIn<Text>, _given: (), edit _tx: verbs.NoDatabase) -> Designer {
+    if by.role != Int(Role.designer) { fail error.forbidden("Only a designer may do that.") }
+    Designer {}
+  }
 }
 
 // ## Tables
@@ -62,4 +71,22 @@ pub Molds is row_ids.Table {
   fn column() -> row_ids.Column { Molds.whole().ids_in("id") }
 }
 
-pub fn molds_to_edit(_: SignedIn<Text>) -> sql.Writable<Molds, sql.Everyone> { Molds.rows() }
+pub fn molds() -> sql.Rows<Molds> { Molds.rows().read_only() }
+
+pub fn molds_to_edit(_: Designer) -> sql.Writable<Molds, sql.Everyone> { Molds.rows() }
+
+pub type Faces {}
+Faces is tables.Shared { name = "face" }
+
+pub Faces is row_ids.Table {
+  Key = Int
+  fn column() -> row_ids.Column { Faces.whole().ids_in("id") }
+}
+
+pub fn faces(mold_id: Int) -> sql.Rows<Faces> {
+  Faces.rows().where("mold_id = {mold_id}").read_only()
+}
+
+pub fn faces_to_edit(_: Designer, mold_id: Int) -> sql.Writable<Faces, sql.Everyone> {
+  Faces.rows().where("mold_id = {mold_id}")
+}

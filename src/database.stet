@@ -21,12 +21,24 @@ pub Migrations is db.Schema {
           name text not null,
           role text not null,
           token_hash bytea unique);
-        insert into account (name, role) values ('admin', 'staff')
+        insert into account (name, role) values ('admin', 'admin')
         """,
     ),
     db.step(
       "create_mold",
       "create table mold (id bigserial primary key, name text not null unique)",
+    ),
+    db.step(
+      "create_face",
+      """
+        create table face (
+          id bigserial primary key,
+          mold_id bigint not null references mold,
+          part text not null,
+          name text not null,
+          unique (mold_id, part, name),
+          unique (mold_id, id))
+        """,
     ),
   ]
 }

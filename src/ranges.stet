@@ -2,7 +2,11 @@ import json { Json }
 
 // Every length from `low` to `high`, including both, in whole microns.
 pub data Range { low: Int, high: Int } where low <= high
-pub Range is Json { low as "min_um"; high as "max_um" }
+
+pub Range is Json {
+  low as "min_um"
+  high as "max_um"
+}
 
 pub fn Range.exactly(length: Int) -> Range { Range { low: length, high: length } }
 

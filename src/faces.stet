@@ -1,0 +1,55 @@
+// A face is a surface of a plate, an insert or a pin, square to the mold's axis.
+import error
+import json { Json }
+import sql { Row }
+import server/db { Page, Tx }
+import server/http { Created, SignedIn }
+import server/owned
+import server/row
+import server/row_ids { Id }
+import server/verbs { Verbs }
+import ./access { Designer, Faces }
+import ./molds
+import ./names { Name }
+
+// This also limits a mold's dimensions, since it has fewer of those than faces.
+pub const max_faces = 1_000
+
+pub fn add_routes(edit router: http.Router<Text>) {
+  router.query("GET /molds/:mold_id/faces", list_faces)
+  router.change("POST /molds/:mold_id/faces", add_face)
+  router.change("DELETE /molds/:mold_id/faces/:id", remove_face)
+}
+
+data Face is Json, Row { id: Id<Faces>, part: Text, name: Text }
+data NewFace is Json { part: Name, name: Name }
+
+fn list_faces(
+  _: SignedIn<Text>,
+  edit tx: Tx,
+  mold_id: Int,
+  paging: owned.Wanted<max_faces>,
+) -> Page<Face> {
+  molds.must_exist(edit tx, mold_id)
+  tx.page<Face>(access.faces(mold_id), "id", paging.page())
+}
+
+fn add_face(designer: Designer, edit tx: Tx, mold_id: Int, new: NewFace) -> Created<Face> {
+  molds.must_exist(edit tx, mold_id)
+  if row.required(tx.one<Int>("select count(*) from {access.faces(mold_id)}")) >= max_faces {
+    fail error.conflict("A mold can have {max_faces} faces.", code: "too_many")
+  }
+
+  Created(
+    tx.execute_one<Face>("""
+      insert into {access.faces_to_edit(designer, mold_id)} (mold_id, part, name)
+      values ({mold_id}, {new.part}, {new.name})
+      on conflict (mold_id, part, name) do nothing returning *
+      """)
+      else fail error.conflict("That part already has a face of that name.", code: "name_taken")
+  )
+}
+
+fn remove_face(designer: Designer, edit tx: Tx, mold_id: Int, id: Int) {
+  tx.must_change("delete from {access.faces_to_edit(designer, mold_id)} where id = {id}")
+}
