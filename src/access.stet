@@ -90,3 +90,18 @@ pub fn faces(mold_id: Int) -> sql.Rows<Faces> {
 pub fn faces_to_edit(_: Designer, mold_id: Int) -> sql.Writable<Faces, sql.Everyone> {
   Faces.rows().where("mold_id = {mold_id}")
 }
+
+pub type Dimensions {}
+
+Dimensions is tables.Shared {
+  name = "dimension"
+  fixed = ["mold_id", "from_face", "to_face"]
+}
+
+pub fn dimensions(mold_id: Int) -> sql.Rows<Dimensions> {
+  Dimensions.rows().where("mold_id = {mold_id}").read_only()
+}
+
+pub fn dimensions_to_edit(_: Designer, mold_id: Int) -> sql.Writable<Dimensions, sql.Everyone> {
+  Dimensions.rows().where("mold_id = {mold_id}")
+}

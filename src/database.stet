@@ -40,5 +40,23 @@ pub Migrations is db.Schema {
           unique (mold_id, id))
         """,
     ),
+    db.step(
+      "create_dimension",
+      """
+        create table dimension (
+          id bigserial primary key,
+          mold_id bigint not null,
+          from_face bigint not null,
+          to_face bigint not null check (to_face <> from_face),
+          nominal_um bigint not null check (nominal_um >= 0),
+          lower_um bigint not null,
+          upper_um bigint not null check (upper_um >= lower_um),
+          takes_shim boolean not null,
+          foreign key (mold_id, from_face) references face (mold_id, id),
+          foreign key (mold_id, to_face) references face (mold_id, id));
+        create index on dimension (mold_id, from_face);
+        create index on dimension (mold_id, to_face)
+        """,
+    ),
   ]
 }

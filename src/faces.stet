@@ -13,7 +13,7 @@ import ./molds
 import ./names { Name }
 
 // This also limits a mold's dimensions, since it has fewer of those than faces.
-pub const max_faces = 1_000
+const max_faces = 1_000
 
 pub fn add_routes(edit router: http.Router<Text>) {
   router.query("GET /molds/:mold_id/faces", list_faces)
@@ -21,8 +21,19 @@ pub fn add_routes(edit router: http.Router<Text>) {
   router.change("DELETE /molds/:mold_id/faces/:id", remove_face)
 }
 
-data Face is Json, Row { id: Id<Faces>, part: Text, name: Text }
+pub data Face is Json, Row { id: Id<Faces>, part: Text, name: Text }
 data NewFace is Json { part: Name, name: Name }
+
+// Returns the two ends of a dimension or a gap. Fails with 400 unless they're two of this mold's.
+pub fn find_pair(edit tx: Tx, mold_id: Int, from_face: Int, to_face: Int) -> (Face, Face) {
+  error.check(from_face != to_face, "from_face and to_face have to be different faces.")
+  from = tx.find<Face>(access.faces(mold_id), from_face)
+  to = tx.find<Face>(access.faces(mold_id), to_face)
+  (
+    error.check_field("from_face", from, "isn't a face of this mold"),
+    error.check_field("to_face", to, "isn't a face of this mold"),
+  )
+}
 
 fn list_faces(
   _: SignedIn<Text>,
@@ -51,5 +62,11 @@ fn add_face(designer: Designer, edit tx: Tx, mold_id: Int, new: NewFace) -> Crea
 }
 
 fn remove_face(designer: Designer, edit tx: Tx, mold_id: Int, id: Int) {
+  if tx.one<Int>(
+    "select id from {access.dimensions(mold_id)} where {id} in (from_face, to_face) limit 1"
+  ) is not none {
+    fail error.conflict("A dimension still uses the face.", code: "in_use")
+  }
+
   tx.must_change("delete from {access.faces_to_edit(designer, mold_id)} where id = {id}")
 }

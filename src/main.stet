@@ -12,12 +12,14 @@ import ./access { Role }
 import ./accounts
 import ./database
 import ./faces
+import ./dimensions
 import ./molds
 
 fn add_routes(edit router: http.Router<Text>) {
   accounts.add_routes(edit router)
   molds.add_routes(edit router)
   faces.add_routes(edit router)
+  dimensions.add_routes(edit router)
   router.health("/healthz", () => true)
 }
 

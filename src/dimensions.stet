@@ -1,0 +1,137 @@
+// Designers enter the dimensions between faces.
+import error
+import json { Json }
+import sql { Row }
+import server/db { Page, Tx }
+import server/http { Created, SignedIn }
+import server/row
+import server/verbs { Verbs }
+import ./access { Designer }
+import ./drawings { DimensionRow }
+import ./faces
+import ./microns { Length, Offset }
+import ./molds
+
+pub fn add_routes(edit router: http.Router<Text>) {
+  router.query("GET /molds/:mold_id/dimensions", list_dimensions)
+  router.change("POST /molds/:mold_id/dimensions", add_dimension)
+  router.change("PATCH /molds/:mold_id/dimensions/:id", revise_dimension)
+  router.change("DELETE /molds/:mold_id/dimensions/:id", remove_dimension)
+}
+
+pub data DimensionView {
+  id: Int,
+  from_face: Int,
+  to_face: Int,
+  nominal_um: Int,
+  lower_um: Int,
+  upper_um: Int,
+  takes_shim: Bool,
+}
+
+pub DimensionView is Json { writes_null = true }
+
+pub fn view(stored: DimensionRow) -> DimensionView {
+  DimensionView {
+    id: stored.id,
+    from_face: stored.from_face,
+    to_face: stored.to_face,
+    nominal_um: stored.nominal_um,
+    lower_um: stored.lower_um,
+    upper_um: stored.upper_um,
+    takes_shim: stored.takes_shim,
+  }
+}
+
+// Fails with 404 unless the mold has this dimension.
+pub fn find(edit tx: Tx, mold_id: Int, id: Int) -> DimensionRow {
+  error.found(tx.find<DimensionRow>(drawings.dimension_rows(mold_id), id))
+}
+
+data Dimensions is Json { items: List<DimensionView> }
+
+fn list_dimensions(_: SignedIn<Text>, edit tx: Tx, mold_id: Int) -> Dimensions {
+  molds.must_exist(edit tx, mold_id)
+  rows = tx.all<DimensionRow>("select * from {drawings.dimension_rows(mold_id)} order by id")
+  Dimensions { items: rows.map(view) }
+}
+
+// `to_face` is further along the axis than `from_face`, by the nominal plus a deviation.
+data NewDimension is Json {
+  from_face: Int,
+  to_face: Int,
+  nominal_um: Length,
+  lower_um: Offset,
+  upper_um: Offset,
+  takes_shim: Bool = false,
+} where lower_um <= upper_um, "lower_um can't be more than upper_um"
+
+fn add_dimension(
+  designer: Designer,
+  edit tx: Tx,
+  mold_id: Int,
+  new: NewDimension,
+) -> Created<DimensionView> {
+  molds.must_exist(edit tx, mold_id)
+  check_faces(edit tx, mold_id, new.from_face, new.to_face, new.takes_shim)
+
+  // The transaction is serializable, so no other can join these faces before this one commits.
+  if drawings.load(edit tx, mold_id).joins(new.from_face, new.to_face) {
+    fail error.conflict(
+      "A chain already controls those faces. See /molds/{mold_id}/chain?from_face={new.from_face}&to_face={new.to_face}",
+      code: "second_chain",
+    )
+  }
+
+  id = row.required(tx.execute_one<Int>("""
+    insert into {access.dimensions_to_edit(designer, mold_id)}
+      (mold_id, from_face, to_face, nominal_um, lower_um, upper_um, takes_shim)
+    values ({mold_id}, {new.from_face}, {new.to_face},
+      {new.nominal_um}, {new.lower_um}, {new.upper_um}, {new.takes_shim})
+    returning id
+    """))
+
+  Created(view(find(edit tx, mold_id, id)))
+}
+
+fn check_faces(edit tx: Tx, mold_id: Int, from_face: Int, to_face: Int, takes_shim: Bool) {
+  (from, to) = faces.find_pair(edit tx, mold_id, from_face, to_face)
+  if takes_shim and from.part == to.part {
+    fail error.bad_request(
+      "A shim can only go between two different parts.",
+      code: "seat_in_one_part",
+    )
+  }
+}
+
+// A dimension's faces never change, so a revision can't close a loop.
+data Revision is Json { nominal_um: Length, lower_um: Offset, upper_um: Offset, takes_shim: Bool }
+  where lower_um <= upper_um, "lower_um can't be more than upper_um"
+
+Revision is Row
+
+fn revise_dimension(
+  designer: Designer,
+  edit tx: Tx,
+  mold_id: Int,
+  id: Int,
+  patch: http.Patch<Revision>,
+) -> DimensionView {
+  stored = find(edit tx, mold_id, id)
+  new = patch.applied_to(
+    row.required(tx.one<Revision>("select * from {access.dimensions(mold_id)} where id = {id}"))
+  )
+  check_faces(edit tx, mold_id, stored.from_face, stored.to_face, new.takes_shim)
+  tx.must_change("""
+    update {access.dimensions_to_edit(designer, mold_id)}
+    set nominal_um = {new.nominal_um}, lower_um = {new.lower_um}, upper_um = {new.upper_um},
+      takes_shim = {new.takes_shim}
+    where id = {id}
+    """)
+
+  view(find(edit tx, mold_id, id))
+}
+
+fn remove_dimension(designer: Designer, edit tx: Tx, mold_id: Int, id: Int) {
+  tx.must_change("delete from {access.dimensions_to_edit(designer, mold_id)} where id = {id}")
+}

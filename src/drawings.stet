@@ -1,0 +1,37 @@
+// Reads a mold's stored dimensions, in the form that chains are worked out from.
+import sql { Row }
+import server/db { Tx }
+import ./access
+import ./chains { Dimension }
+import ./forests { Forest }
+import ./ranges { Range }
+
+pub data DimensionRow is Row {
+  id: Int,
+  from_face: Int,
+  to_face: Int,
+  nominal_um: Int,
+  lower_um: Int,
+  upper_um: Int,
+  takes_shim: Bool,
+}
+
+pub fn dimension_rows(mold_id: Int) -> sql.Rows<DimensionRow> {
+  "select * from {access.dimensions(mold_id)}"
+}
+
+pub fn DimensionRow.dimension(self) -> Dimension {
+  Dimension {
+    id: @id,
+    from: @from_face,
+    to: @to_face,
+    drawn: Range { low: @nominal_um + @lower_um, high: @nominal_um + @upper_um },
+    takes_shim: @takes_shim,
+  }
+}
+
+pub fn load(edit tx: Tx, mold_id: Int) -> Forest {
+  rows = tx.all<DimensionRow>("select * from {dimension_rows(mold_id)} order by id")
+  Forest.of(rows.map(row => row.dimension()))
+    else panic("a dimension that closes a loop is refused")
+}
