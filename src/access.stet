@@ -105,3 +105,17 @@ pub fn dimensions(mold_id: Int) -> sql.Rows<Dimensions> {
 pub fn dimensions_to_edit(_: Designer, mold_id: Int) -> sql.Writable<Dimensions, sql.Everyone> {
   Dimensions.rows().where("mold_id = {mold_id}")
 }
+
+pub type Gaps {}
+Gaps is tables.Shared { name = "gap" }
+
+pub Gaps is row_ids.Table {
+  Key = Int
+  fn column() -> row_ids.Column { Gaps.whole().ids_in("id") }
+}
+
+pub fn gaps(mold_id: Int) -> sql.Rows<Gaps> { Gaps.rows().where("mold_id = {mold_id}").read_only() }
+
+pub fn gaps_to_edit(_: Designer, mold_id: Int) -> sql.Writable<Gaps, sql.Everyone> {
+  Gaps.rows().where("mold_id = {mold_id}")
+}

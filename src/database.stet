@@ -58,5 +58,21 @@ pub Migrations is db.Schema {
         create index on dimension (mold_id, to_face)
         """,
     ),
+    db.step(
+      "create_gap",
+      """
+        create table gap (
+          id bigserial primary key,
+          mold_id bigint not null,
+          name text not null,
+          from_face bigint not null,
+          to_face bigint not null check (to_face <> from_face),
+          min_um bigint not null,
+          max_um bigint not null check (max_um >= min_um),
+          unique (mold_id, name),
+          foreign key (mold_id, from_face) references face (mold_id, id),
+          foreign key (mold_id, to_face) references face (mold_id, id))
+        """,
+    ),
   ]
 }

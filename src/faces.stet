@@ -62,10 +62,14 @@ fn add_face(designer: Designer, edit tx: Tx, mold_id: Int, new: NewFace) -> Crea
 }
 
 fn remove_face(designer: Designer, edit tx: Tx, mold_id: Int, id: Int) {
-  if tx.one<Int>(
-    "select id from {access.dimensions(mold_id)} where {id} in (from_face, to_face) limit 1"
-  ) is not none {
-    fail error.conflict("A dimension still uses the face.", code: "in_use")
+  user = tx.one<Int>("""
+    select id from {access.dimensions(mold_id)} where {id} in (from_face, to_face)
+    union all select id from {access.gaps(mold_id)} where {id} in (from_face, to_face)
+    limit 1
+    """)
+
+  if user is not none {
+    fail error.conflict("A dimension or a gap still uses the face.", code: "in_use")
   }
 
   tx.must_change("delete from {access.faces_to_edit(designer, mold_id)} where id = {id}")

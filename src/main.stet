@@ -13,6 +13,7 @@ import ./accounts
 import ./database
 import ./faces
 import ./dimensions
+import ./gaps
 import ./molds
 
 fn add_routes(edit router: http.Router<Text>) {
@@ -20,6 +21,7 @@ fn add_routes(edit router: http.Router<Text>) {
   molds.add_routes(edit router)
   faces.add_routes(edit router)
   dimensions.add_routes(edit router)
+  gaps.add_routes(edit router)
   router.health("/healthz", () => true)
 }
 

@@ -3,7 +3,7 @@ import json
 import keys { FakeKeys }
 import tasks
 import server/db { Schema }
-import server/scenarios { Reply, TestClient, anonymous, as_user }
+import server/scenarios { Reply, TestClient, anonymous, as_user, kill, start }
 import server/test_db
 
 with scenarios
@@ -64,6 +64,50 @@ fn Bench.add_dimension(
 
 fn Bench.plain_faces(self, count: Size) -> List<Int> {
   List.filled_by(count, n => @face("part {n}", "top"))
+}
+
+fn Bench.add_gap(self, name: Str, from: Int, to: Int, least: Int, most: Int) -> Reply {
+  body = json.object()
+    .put("name", name)
+    .put("from_face", from)
+    .put("to_face", to)
+    .put("min_um", least)
+    .put("max_um", most)
+  @designer.post("{@mold}/gaps", body.finish())
+}
+
+fn Bench.gap(self, id: Int) -> Reply { @inspector.get("{@mold}/gaps/{id}") }
+
+// An insert stands on a seat in a pocket. The vent is from the insert's top up to the pocket's rim,
+// and is drawn as 80 to 120, but should be 10 to 30.
+data Pocket {
+  floor: Int,
+  rim: Int,
+  base: Int,
+  top: Int,
+  depth: Int,
+  seat: Int,
+  height: Int,
+  vent: Int,
+}
+
+fn Bench.draw_pocket(self) -> Pocket {
+  (floor, rim) = (@face("plate", "floor"), @face("plate", "rim"))
+  (base, top) = (@face("insert", "base"), @face("insert", "top"))
+  Pocket {
+    floor,
+    rim,
+    base,
+    top,
+    depth: @add_dimension(floor, rim, 20_000, 0, 20).int_at("id"),
+    seat: @add_dimension(floor, base, 0, takes_shim: true).int_at("id"),
+    height: @add_dimension(base, top, 19_915, -15, 5).int_at("id"),
+    vent: @add_gap("vent", top, rim, 10, 30).int_at("id"),
+  }
+}
+
+fn range_at(reply: Reply, path: Str = "range") -> (Int, Int) {
+  (reply.int_at("{path}.min_um"), reply.int_at("{path}.max_um"))
 }
 
 fn conflict_of(reply: Reply) -> Text? {
@@ -180,5 +224,66 @@ test "a dimension's size can be revised, but not its faces" {
 
     expect other.designer.patch(other.mold + path, `{"upper_um":7}`).status() == 404
     expect other.designer.delete(other.mold + path).status() == 404
+  })
+}
+
+// ## Gaps
+
+test "a gap shows its chain, with each dimension's direction, and outlasts a restart" {
+  with_server(() => {
+    bench = Bench()
+    pocket = bench.draw_pocket()
+    kill()
+    start([])
+
+    vent = bench.gap(pocket.vent)
+    expect range_at(vent) == (80, 120) and vent.text_at("verdict") == "out"
+    expect vent.int_at("chain.size") == 3
+    expect vent.int_at("chain.0.dimension_id") == pocket.height
+    expect vent.text_at("chain.0.direction") == "backward"
+    expect vent.int_at("chain.0.from_face") == pocket.top
+      and vent.int_at("chain.0.to_face") == pocket.base
+    expect range_at(vent, "chain.0.travel") == (-19_920, -19_900)
+    expect vent.text_at("chain.2.direction") == "forward"
+    expect range_at(vent, "chain.2.travel") == (20_000, 20_020)
+
+    listed = bench.inspector.get("{bench.mold}/gaps")
+    expect range_at(listed, "items.0.range") == (80, 120) and not listed.body.contains(`"chain"`)
+    back = bench.inspector.get("{bench.mold}/chain?from_face={pocket.rim}&to_face={pocket.top}")
+    expect range_at(back) == (-120, -80)
+  })
+}
+
+test "a gap follows changes to its limits and its dimensions" {
+  with_server(() => {
+    bench = Bench()
+    pocket = bench.draw_pocket()
+    (vent, depth) = ("{bench.mold}/gaps/{pocket.vent}", "{bench.mold}/dimensions/{pocket.depth}")
+    expect bench.designer.patch(vent, `{"max_um":119}`).text_at("verdict") == "at_risk"
+    expect bench.designer.patch(vent, `{"min_um":120}`).status() == 400
+    _ = bench.designer.patch(depth, `{"upper_um":19}`)
+    expect bench.gap(pocket.vent).text_at("verdict") == "within"
+
+    _ = bench.designer.delete(depth)
+    broken = bench.gap(pocket.vent)
+    expect broken.text_at("verdict") == "no_chain"
+    expect broken.json_at("range") == "null" and broken.json_at("chain") == "null"
+    ends = "from_face={pocket.top}&to_face={pocket.rim}"
+    expect bench.designer.get("{bench.mold}/chain?{ends}").text_at("code") == "no_chain"
+
+    expect conflict_of(bench.designer.delete("{bench.mold}/faces/{pocket.rim}")) == "in_use"
+    expect bench.designer.delete(vent).status() == 204 and bench.gap(pocket.vent).status() == 404
+  })
+}
+
+test "a gap needs a name of its own, two of its mold's faces, and limits in order" {
+  with_server(() => {
+    (bench, other) = (Bench(), Bench("bo"))
+    pocket = bench.draw_pocket()
+    expect conflict_of(bench.add_gap("vent", pocket.floor, pocket.rim, 0, 1)) == "name_taken"
+    expect bench.add_gap("new", pocket.rim, pocket.rim, 0, 1).status() == 400
+    expect bench.add_gap("new", pocket.floor, pocket.rim, 1, 0).status() == 400
+    expect other.add_gap("new", pocket.floor, pocket.rim, 0, 1).status() == 400
+    expect other.gap(pocket.vent).status() == 404
   })
 }

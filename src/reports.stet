@@ -1,0 +1,99 @@
+// What callers are told about a mold's gaps. Nothing here is stored, so none of it can be stale.
+import json { Json }
+import sql { Row }
+import server/db { Tx }
+import server/row_ids { Id }
+import ./access { Gaps }
+import ./chains { Link }
+import ./drawings
+import ./ranges { Range }
+import ./shims { Survey }
+import ./stackups { Gap, Stackup, Verdict }
+
+data GapRow is Row {
+  id: Id<Gaps>,
+  name: Text,
+  from_face: Int,
+  to_face: Int,
+  min_um: Int,
+  max_um: Int,
+}
+
+fn GapRow.gap(self) -> Gap {
+  Gap {
+    id: @id.value,
+    from: @from_face,
+    to: @to_face,
+    limits: Range { low: @min_um, high: @max_um },
+  }
+}
+
+// A mold as one transaction sees it.
+pub type Report { gaps: List<GapRow>, survey: Survey }
+
+pub fn load(edit tx: Tx, mold_id: Int) -> Report {
+  gaps = tx.all<GapRow>("select * from {access.gaps(mold_id)} order by id")
+  survey = Survey.of(drawings.load(edit tx, mold_id), gaps.map(row => row.gap()))
+  Report { gaps, survey }
+}
+
+// Returns none if the mold has no such gap, or the gap has no chain.
+fn Report.stackup(self, gap_id: Int) -> read Stackup? {
+  @survey.stackups.first_where(stackup => stackup.gap.id == gap_id)
+}
+
+pub data GapView {
+  id: Id<Gaps>,
+  name: Text,
+  from_face: Int,
+  to_face: Int,
+  min_um: Int,
+  max_um: Int,
+  verdict: Verdict = :no_chain,
+  range: Range? = none,
+  chain: List<LinkView>?? = none,  // It's left out of lists.
+}
+
+pub GapView is Json { writes_null = true }
+
+pub fn Report.all_gaps(self) -> List<GapView> { @gaps.map(row => @view(row)) }
+
+pub fn Report.gap_with_chain(self, gap_id: Int) -> GapView? {
+  row = try @gaps.first_where(row => row.id.value == gap_id)
+  GapView { ..@view(row), chain: some(@stackup(gap_id)?.links.map(link_view)) }
+}
+
+fn Report.view(self, row: GapRow) -> GapView {
+  specified = GapView {
+    id: row.id,
+    name: row.name,
+    from_face: row.from_face,
+    to_face: row.to_face,
+    min_um: row.min_um,
+    max_um: row.max_um,
+  }
+
+  stackup = @stackup(row.id.value) else return specified
+  GapView { ..specified, verdict: stackup.verdict(), range: stackup.range }
+}
+
+pub type Direction = forward | backward
+
+// `travel` is what this link adds to the gap, so it's negative if the link goes backward.
+pub data LinkView is Json {
+  dimension_id: Int,
+  direction: Direction,
+  from_face: Int,
+  to_face: Int,
+  travel: Range,
+}
+
+pub fn link_view(link: Link) -> LinkView {
+  LinkView {
+    dimension_id: link.dimension.id,
+    direction: if link.is_forward { :forward } else { :backward },
+    from_face: link.start(),
+    to_face: link.end(),
+    travel: link.travel(),
+  }
+}
