@@ -49,6 +49,16 @@ pub Designer is verbs.Caller<Text> {
   }
 }
 
+pub check Inspector { pub readonly id: Int }
+
+pub Inspector is verbs.Caller<Text> {
+  checks = ["inspector"]
+  fn admit(take by: SignedIn<Text>, _given: (), edit _tx: verbs.NoDatabase) -> Inspector {
+    if by.role != Int(Role.inspector) { fail error.forbidden("Only an inspector may do that.") }
+    Inspector { id: by.id.to_int() else panic("sign_in gives an account's number") }
+  }
+}
+
 // ## Tables
 // The service is for one toolroom, whose people all see everything. Their roles decide who writes.
 
@@ -118,4 +128,13 @@ pub fn gaps(mold_id: Int) -> sql.Rows<Gaps> { Gaps.rows().where("mold_id = {mold
 
 pub fn gaps_to_edit(_: Designer, mold_id: Int) -> sql.Writable<Gaps, sql.Everyone> {
   Gaps.rows().where("mold_id = {mold_id}")
+}
+
+pub type Measurements {}
+Measurements is tables.Shared { name = "measurement" }
+
+pub fn measurements() -> sql.Rows<Measurements> { Measurements.rows().read_only() }
+
+pub fn measurements_to_edit(_: Inspector) -> sql.Writable<Measurements, sql.Everyone> {
+  Measurements.rows()
 }

@@ -19,6 +19,9 @@ pub fn Dimension.size(self) -> Range {
   bare.plus(@shim)
 }
 
+// Returns none until it's measured.
+pub fn Dimension.is_in_tolerance(self) -> Bool? { @drawn.contains(Range.exactly(try @measured)) }
+
 // One step of a chain. It crosses a dimension from `from` to `to` if it's forward, and else back.
 pub data Link { dimension: Dimension, is_forward: Bool }
 

@@ -74,5 +74,17 @@ pub Migrations is db.Schema {
           foreign key (mold_id, to_face) references face (mold_id, id))
         """,
     ),
+    db.step(
+      "create_measurement",
+      """
+        create table measurement (
+          id bigserial primary key,
+          dimension_id bigint not null references dimension,
+          measured_um bigint not null,
+          inspector_id bigint not null references account,
+          measured_at timestamptz not null default now());
+        create index on measurement (dimension_id, id)
+        """,
+    ),
   ]
 }

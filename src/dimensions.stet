@@ -27,6 +27,8 @@ pub data DimensionView {
   lower_um: Int,
   upper_um: Int,
   takes_shim: Bool,
+  measured_um: Int?,
+  is_in_tolerance: Bool?,
 }
 
 pub DimensionView is Json { writes_null = true }
@@ -40,6 +42,8 @@ pub fn view(stored: DimensionRow) -> DimensionView {
     lower_um: stored.lower_um,
     upper_um: stored.upper_um,
     takes_shim: stored.takes_shim,
+    measured_um: stored.measured_um,
+    is_in_tolerance: stored.dimension().is_in_tolerance(),
   }
 }
 
@@ -133,5 +137,9 @@ fn revise_dimension(
 }
 
 fn remove_dimension(designer: Designer, edit tx: Tx, mold_id: Int, id: Int) {
+  if find(edit tx, mold_id, id).measured_um is not none {
+    fail error.conflict("An inspector has to withdraw its measurements first.", code: "in_use")
+  }
+
   tx.must_change("delete from {access.dimensions_to_edit(designer, mold_id)} where id = {id}")
 }

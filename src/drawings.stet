@@ -14,10 +14,17 @@ pub data DimensionRow is Row {
   lower_um: Int,
   upper_um: Int,
   takes_shim: Bool,
+  measured_um: Int?,  // The latest measurement.
 }
 
 pub fn dimension_rows(mold_id: Int) -> sql.Rows<DimensionRow> {
-  "select * from {access.dimensions(mold_id)}"
+  """
+    select dimension.*, (
+      select measurement.measured_um from {access.measurements()}
+      where measurement.dimension_id = dimension.id order by measurement.id desc limit 1
+    ) as measured_um
+    from {access.dimensions(mold_id)}
+    """
 }
 
 pub fn DimensionRow.dimension(self) -> Dimension {
@@ -26,6 +33,7 @@ pub fn DimensionRow.dimension(self) -> Dimension {
     from: @from_face,
     to: @to_face,
     drawn: Range { low: @nominal_um + @lower_um, high: @nominal_um + @upper_um },
+    measured: @measured_um,
     takes_shim: @takes_shim,
   }
 }

@@ -14,6 +14,7 @@ import ./database
 import ./faces
 import ./dimensions
 import ./gaps
+import ./measurements
 import ./molds
 
 fn add_routes(edit router: http.Router<Text>) {
@@ -22,6 +23,7 @@ fn add_routes(edit router: http.Router<Text>) {
   faces.add_routes(edit router)
   dimensions.add_routes(edit router)
   gaps.add_routes(edit router)
+  measurements.add_routes(edit router)
   router.health("/healthz", () => true)
 }
 

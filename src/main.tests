@@ -78,6 +78,14 @@ fn Bench.add_gap(self, name: Str, from: Int, to: Int, least: Int, most: Int) -> 
 
 fn Bench.gap(self, id: Int) -> Reply { @inspector.get("{@mold}/gaps/{id}") }
 
+fn Bench.measurements(self, dimension: Int) -> Text {
+  "{@mold}/dimensions/{dimension}/measurements"
+}
+
+fn Bench.measure(self, dimension: Int, length: Int) -> Reply {
+  @inspector.post(@measurements(dimension), json.object().put("measured_um", length).finish())
+}
+
 // An insert stands on a seat in a pocket. The vent is from the insert's top up to the pocket's rim,
 // and is drawn as 80 to 120, but should be 10 to 30.
 data Pocket {
@@ -285,5 +293,68 @@ test "a gap needs a name of its own, two of its mold's faces, and limits in orde
     expect bench.add_gap("new", pocket.floor, pocket.rim, 1, 0).status() == 400
     expect other.add_gap("new", pocket.floor, pocket.rim, 0, 1).status() == 400
     expect other.gap(pocket.vent).status() == 404
+  })
+}
+
+// ## Measurements
+
+test "each measurement narrows the gaps whose chains cross it, and no others" {
+  with_server(() => {
+    bench = Bench()
+    pocket = bench.draw_pocket()
+    rise = bench.add_gap("rise", pocket.floor, pocket.top, 19_900, 20_000).int_at("id")
+
+    first = bench.measure(pocket.depth, 20_020)
+    expect first.int_at("gaps.size") == 1 and range_at(first, "gaps.0.range") == (100, 120)
+    expect first.json_at("dimension.is_in_tolerance") == "true"
+    expect first.int_at("measurement.inspector_id") == 3
+    expect range_at(bench.gap(rise)) == (19_900, 19_920)
+
+    second = bench.measure(pocket.height, 19_905)
+    expect second.int_at("gaps.size") == 2 and range_at(second, "gaps.0.range") == (115, 115)
+  })
+}
+
+test "the latest measurement counts, even out of tolerance, until it's withdrawn" {
+  with_server(() => {
+    bench = Bench()
+    pocket = bench.draw_pocket()
+    history = bench.measurements(pocket.depth)
+    first = bench.measure(pocket.depth, 20_010).int_at("measurement.id")
+    second = bench.measure(pocket.depth, 19_999)
+    expect second.json_at("dimension.is_in_tolerance") == "false"
+    expect range_at(bench.gap(pocket.vent)) == (79, 99)
+    expect bench.designer.get(history).int_at("items.1.measured_um") == 20_010
+    expect conflict_of(bench.designer.delete("{bench.mold}/dimensions/{pocket.depth}")) == "in_use"
+
+    expect bench.inspector.delete("{history}/{second.int_at("measurement.id")}").status() == 204
+    expect range_at(bench.gap(pocket.vent)) == (90, 110)
+    expect bench.inspector.delete("{bench.measurements(pocket.height)}/{first}").status() == 404
+    expect bench.inspector.delete("{history}/{first}").status() == 204
+    expect range_at(bench.gap(pocket.vent)) == (80, 120)
+  })
+}
+
+test "only an inspector measures, and only a dimension of the mold in the path" {
+  with_server(() => {
+    (bench, other) = (Bench(), Bench("bo"))
+    pocket = bench.draw_pocket()
+    expect bench.designer.post(bench.measurements(pocket.depth), `{"measured_um":1}`).status()
+      == 403
+    expect other.measure(pocket.depth, 20_000).status() == 404
+    expect bench.measure(pocket.depth, 10_000_001).status() == 400
+    expect range_at(bench.gap(pocket.vent)) == (80, 120)
+  })
+}
+
+// This runs many times, and loses a different reply inside `simulate` each time.
+test "a retry doesn't enter a measurement twice, even if a reply is lost" {
+  with_server(() => {
+    var bench = Bench()
+    pocket = bench.draw_pocket()
+    bench.inspector = bench.inspector.with_header("idempotency-key", "k")
+    _ = simulate(only: [:lost_reply], () => bench.measure(pocket.depth, 20_010))
+    expect bench.measure(pocket.depth, 20_010).status() == 201
+    expect bench.designer.get(bench.measurements(pocket.depth)).int_at("items.size") == 1
   })
 }

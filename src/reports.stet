@@ -58,6 +58,13 @@ pub GapView is Json { writes_null = true }
 
 pub fn Report.all_gaps(self) -> List<GapView> { @gaps.map(row => @view(row)) }
 
+pub fn Report.gaps_across(self, dimension_id: Int) -> List<GapView> {
+  @gaps.filter_map(row => {
+    stackup = try @stackup(row.id.value)
+    if stackup.links.any(link => link.dimension.id == dimension_id) { @view(row) } else { none }
+  })
+}
+
 pub fn Report.gap_with_chain(self, gap_id: Int) -> GapView? {
   row = try @gaps.first_where(row => row.id.value == gap_id)
   GapView { ..@view(row), chain: some(@stackup(gap_id)?.links.map(link_view)) }

@@ -1,0 +1,67 @@
+// Inspectors say what a dimension really measures. Each entry is kept, and the latest one counts.
+import json { Json }
+import sql { Row }
+import server/db { Page, Tx }
+import server/http { Created, SignedIn }
+import server/owned
+import server/row
+import server/verbs { Verbs }
+import ./access { Inspector }
+import ./dimensions { DimensionView }
+import ./microns { Offset }
+import ./reports { GapView }
+
+pub fn add_routes(edit router: http.Router<Text>) {
+  router.query("GET /molds/:mold_id/dimensions/:dimension_id/measurements", list_measurements)
+  router.change("POST /molds/:mold_id/dimensions/:dimension_id/measurements", add_measurement)
+  router.change("DELETE /molds/:mold_id/dimensions/:dimension_id/measurements/:id", withdraw)
+}
+
+data Measurement is Json, Row { id: Int, measured_um: Int, inspector_id: Int, measured_at: Moment }
+
+fn list_measurements(
+  _: SignedIn<Text>,
+  edit tx: Tx,
+  mold_id: Int,
+  dimension_id: Int,
+  paging: owned.Wanted<100>,
+) -> Page<Measurement> {
+  _ = dimensions.find(edit tx, mold_id, dimension_id)
+  rows = access.measurements().where("dimension_id = {dimension_id}")
+  tx.page<Measurement>(rows, "id desc", paging.page())
+}
+
+// It may be negative, as when a face that was drawn flush turns out to be below the other.
+data NewMeasurement is Json { measured_um: Offset }
+
+// `gaps` are those whose chains cross the dimension, as they now stand.
+data Entered is Json { measurement: Measurement, dimension: DimensionView, gaps: List<GapView> }
+
+fn add_measurement(
+  inspector: Inspector,
+  edit tx: Tx,
+  mold_id: Int,
+  dimension_id: Int,
+  new: NewMeasurement,
+) -> Created<Entered> {
+  _ = dimensions.find(edit tx, mold_id, dimension_id)
+  measurement = row.required(tx.execute_one<Measurement>("""
+    insert into {access.measurements_to_edit(inspector)} (dimension_id, measured_um, inspector_id)
+    values ({dimension_id}, {new.measured_um}, {inspector.id}) returning *
+    """))
+
+  Created(Entered {
+    measurement,
+    dimension: dimensions.view(dimensions.find(edit tx, mold_id, dimension_id)),
+    gaps: reports.load(edit tx, mold_id).gaps_across(dimension_id),
+  })
+}
+
+// For an entry that was a mistake. The one before it, or else the drawing, counts again.
+fn withdraw(inspector: Inspector, edit tx: Tx, mold_id: Int, dimension_id: Int, id: Int) {
+  _ = dimensions.find(edit tx, mold_id, dimension_id)
+  tx.must_change("""
+    delete from {access.measurements_to_edit(inspector)}
+    where id = {id} and dimension_id = {dimension_id}
+    """)
+}
