@@ -138,3 +138,19 @@ pub fn measurements() -> sql.Rows<Measurements> { Measurements.rows().read_only(
 pub fn measurements_to_edit(_: Inspector) -> sql.Writable<Measurements, sql.Everyone> {
   Measurements.rows()
 }
+
+pub type Shims {}
+
+Shims is tables.Shared {
+  name = "shim"
+  fixed = ["thickness_um", "tolerance_um"]
+}
+
+pub Shims is row_ids.Table {
+  Key = Int
+  fn column() -> row_ids.Column { Shims.whole().ids_in("id") }
+}
+
+pub fn shims() -> sql.Rows<Shims> { Shims.rows().read_only() }
+
+pub fn shims_to_edit(_: Inspector) -> sql.Writable<Shims, sql.Everyone> { Shims.rows() }

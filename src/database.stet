@@ -86,5 +86,16 @@ pub Migrations is db.Schema {
         create index on measurement (dimension_id, id)
         """,
     ),
+    db.step(
+      "create_shim",
+      """
+        create table shim (
+          id bigserial primary key,
+          name text not null unique,
+          thickness_um bigint not null check (thickness_um > tolerance_um),
+          tolerance_um bigint not null check (tolerance_um >= 0),
+          on_hand bigint not null check (on_hand >= 0))
+        """,
+    ),
   ]
 }

@@ -16,6 +16,7 @@ import ./dimensions
 import ./gaps
 import ./measurements
 import ./molds
+import ./stock
 
 fn add_routes(edit router: http.Router<Text>) {
   accounts.add_routes(edit router)
@@ -24,6 +25,7 @@ fn add_routes(edit router: http.Router<Text>) {
   dimensions.add_routes(edit router)
   gaps.add_routes(edit router)
   measurements.add_routes(edit router)
+  stock.add_routes(edit router)
   router.health("/healthz", () => true)
 }
 

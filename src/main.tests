@@ -86,6 +86,15 @@ fn Bench.measure(self, dimension: Int, length: Int) -> Reply {
   @inspector.post(@measurements(dimension), json.object().put("measured_um", length).finish())
 }
 
+fn Bench.add_shim(self, name: Str, thickness: Int, tolerance: Int = 0, on_hand: Int = 1) -> Reply {
+  body = json.object()
+    .put("name", name)
+    .put("thickness_um", thickness)
+    .put("tolerance_um", tolerance)
+    .put("on_hand", on_hand)
+  @inspector.post("/shims", body.finish())
+}
+
 // An insert stands on a seat in a pocket. The vent is from the insert's top up to the pocket's rim,
 // and is drawn as 80 to 120, but should be 10 to 30.
 data Pocket {
@@ -356,5 +365,69 @@ test "a retry doesn't enter a measurement twice, even if a reply is lost" {
     _ = simulate(only: [:lost_reply], () => bench.measure(pocket.depth, 20_010))
     expect bench.measure(pocket.depth, 20_010).status() == 201
     expect bench.designer.get(bench.measurements(pocket.depth)).int_at("items.size") == 1
+  })
+}
+
+// ## Shims
+
+test "a shim is suggested once measurements have narrowed the gap enough, and while it's in stock" {
+  with_server(() => {
+    bench = Bench()
+    pocket = bench.draw_pocket()
+    _ = bench.add_shim("0.05", 50, 2)
+    shim = bench.add_shim("0.08", 80, 2).int_at("id")
+    expect bench.gap(pocket.vent).text_at("why_no_shim") == "range_too_wide"
+    expect bench.measure(pocket.depth, 20_010).text_at("gaps.0.why_no_shim")
+      == "nothing_in_stock_fits"
+
+    entered = bench.measure(pocket.height, 19_912)
+    expect range_at(entered, "gaps.0.range") == (98, 98)
+    expect entered.int_at("gaps.0.suggestion.shim_id") == shim
+    expect entered.int_at("gaps.0.suggestion.dimension_id") == pocket.seat
+    expect range_at(entered, "gaps.0.suggestion.thickness") == (78, 82)
+    expect range_at(entered, "gaps.0.suggestion.range") == (16, 20)
+    expect entered.json_at("gaps.0.why_no_shim") == "null"
+
+    expect bench.inspector.patch("/shims/{shim}", `{"on_hand":0}`).int_at("on_hand") == 0
+    expect bench.gap(pocket.vent).json_at("suggestion") == "null"
+    expect bench.gap(pocket.vent).text_at("why_no_shim") == "nothing_in_stock_fits"
+  })
+}
+
+// The vent is then exactly 100.
+fn Bench.measured_pocket(self) -> Pocket {
+  pocket = @draw_pocket()
+  _ = @measure(pocket.depth, 20_010)
+  _ = @measure(pocket.height, 19_910)
+  pocket
+}
+
+test "a shim isn't suggested if it would push another gap out, or has nowhere to go" {
+  with_server(() => {
+    bench = Bench()
+    pocket = bench.measured_pocket()
+    _ = bench.add_shim("0.08", 80)
+    rise = bench.add_gap("rise", pocket.floor, pocket.top, 19_900, 19_989)
+    expect rise.text_at("verdict") == "within" and rise.json_at("why_no_shim") == "null"
+    expect bench.gap(pocket.vent).text_at("why_no_shim") == "would_harm_other_gaps"
+
+    _ = bench.designer.patch("{bench.mold}/gaps/{rise.int_at("id")}", `{"max_um":19990}`)
+    expect range_at(bench.gap(pocket.vent), "suggestion.range") == (20, 20)
+    expect bench.add_gap("deep", pocket.floor, pocket.rim, 0, 1).text_at("why_no_shim") == "no_seat"
+  })
+}
+
+test "inspectors keep the stock, and a shim always has some thickness" {
+  with_server(() => {
+    bench = Bench()
+    path = "/shims/{bench.add_shim("0.05", 50).int_at("id")}"
+    expect conflict_of(bench.add_shim("0.05", 60)) == "name_taken"
+    expect bench.add_shim("foil", 0).status() == 400
+      and bench.add_shim("foil", 5, 5).status() == 400
+    expect bench.inspector.patch(path, `{"on_hand":-1}`).status() == 400
+    expect bench.designer.patch(path, `{"on_hand":9}`).status() == 403
+    expect bench.designer.get("/shims").int_at("items.0.on_hand") == 1
+    expect bench.inspector.delete(path).status() == 204
+    expect bench.inspector.patch(path, `{"on_hand":9}`).status() == 404
   })
 }

@@ -10,6 +10,10 @@ pub Range is Json {
 
 pub fn Range.exactly(length: Int) -> Range { Range { low: length, high: length } }
 
+pub fn Range.around(middle: Int, tolerance: Int) -> Range {
+  Range { low: middle - tolerance, high: middle + tolerance }
+}
+
 pub fn Range.contains(self, other: Range) -> Bool { @low <= other.low and other.high <= @high }
 
 pub fn Range.overlaps(self, other: Range) -> Bool { @low <= other.high and other.low <= @high }

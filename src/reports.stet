@@ -7,8 +7,9 @@ import ./access { Gaps }
 import ./chains { Link }
 import ./drawings
 import ./ranges { Range }
-import ./shims { Survey }
+import ./shims { Obstacle, Shim, Suggestion, Survey }
 import ./stackups { Gap, Stackup, Verdict }
+import ./stock
 
 data GapRow is Row {
   id: Id<Gaps>,
@@ -29,12 +30,12 @@ fn GapRow.gap(self) -> Gap {
 }
 
 // A mold as one transaction sees it.
-pub type Report { gaps: List<GapRow>, survey: Survey }
+pub type Report { gaps: List<GapRow>, survey: Survey, stock: List<Shim> }
 
 pub fn load(edit tx: Tx, mold_id: Int) -> Report {
   gaps = tx.all<GapRow>("select * from {access.gaps(mold_id)} order by id")
   survey = Survey.of(drawings.load(edit tx, mold_id), gaps.map(row => row.gap()))
-  Report { gaps, survey }
+  Report { gaps, survey, stock: stock.load(edit tx) }
 }
 
 // Returns none if the mold has no such gap, or the gap has no chain.
@@ -51,6 +52,8 @@ pub data GapView {
   max_um: Int,
   verdict: Verdict = :no_chain,
   range: Range? = none,
+  suggestion: SuggestionView? = none,
+  why_no_shim: Obstacle? = none,
   chain: List<LinkView>?? = none,  // It's left out of lists.
 }
 
@@ -81,7 +84,24 @@ fn Report.view(self, row: GapRow) -> GapView {
   }
 
   stackup = @stackup(row.id.value) else return specified
-  GapView { ..specified, verdict: stackup.verdict(), range: stackup.range }
+  judged = GapView { ..specified, verdict: stackup.verdict(), range: stackup.range }
+  if judged.verdict is :within { return judged }
+
+  suggestion = @survey.suggest(stackup, @stock)
+    else return GapView { ..judged, why_no_shim: shims.obstacle(stackup, @stock) }
+  GapView { ..judged, suggestion: suggestion_view(suggestion) }
+}
+
+// `range` is the gap's, once that shim is in that dimension's seat.
+pub data SuggestionView is Json { dimension_id: Int, shim_id: Int, thickness: Range, range: Range }
+
+fn suggestion_view(suggestion: Suggestion) -> SuggestionView {
+  SuggestionView {
+    dimension_id: suggestion.seat.id,
+    shim_id: suggestion.shim.id,
+    thickness: suggestion.shim.thickness,
+    range: suggestion.range,
+  }
 }
 
 pub type Direction = forward | backward

@@ -2,6 +2,7 @@
 
 part proofs/shims
 
+import json { Json }
 import ./chains { Dimension, Layout, Link, distance, leads, least_travel, most_travel, obeys }
 import ./forests { Forest, has_no_repeats }
 import ./ranges { Range }
@@ -94,6 +95,24 @@ pub fn Survey.suggest(self, target: Stackup, stock: [Shim]) -> Suggestion? {
   }
 
   best
+}
+
+pub type Obstacle = no_seat | range_too_wide | nothing_in_stock_fits | would_harm_other_gaps
+pub Obstacle is Json
+
+// Says what's in the way, for a gap that isn't within its limits and has no suggestion.
+pub fn obstacle(target: Stackup, stock: [Shim]) -> Obstacle {
+  var windows = List<Window>()
+  for link in target.links {
+    if link.dimension.takes_shim { windows.push(mending_window(target, link)) }
+  }
+
+  if windows.is_empty() { return :no_seat }
+  if windows.all(window => window.thinnest > window.thickest) { return :range_too_wide }
+
+  would_mend =
+    stock.any(shim => shim.on_hand > 0 and windows.any(window => window.admits(shim.thickness)))
+  if would_mend { :would_harm_other_gaps } else { :nothing_in_stock_fits }
 }
 
 fn margin(limits: Range, range: Range) -> Int {

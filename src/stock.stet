@@ -1,0 +1,78 @@
+// The toolroom's shims, which all of its molds draw on. Inspectors keep the counts.
+import error
+import json { Json }
+import sql { Row }
+import server/db { Page, Tx }
+import server/http { Created, SignedIn }
+import server/owned
+import server/row
+import server/row_ids { Id }
+import server/verbs { Verbs }
+import ./access { Inspector, Shims }
+import ./microns { Length }
+import ./names { Name }
+import ./ranges { Range }
+import ./shims { Shim }
+
+const max_sizes = 200
+
+pub fn add_routes(edit router: http.Router<Text>) {
+  router.read("GET /shims", list_shims)
+  router.change("POST /shims", add_shim)
+  router.change("PATCH /shims/:id", recount)
+  router.change("DELETE /shims/:id", remove_shim)
+}
+
+data ShimRow is Json, Row {
+  id: Id<Shims>,
+  name: Text,
+  thickness_um: Int,
+  tolerance_um: Int,
+  on_hand: Int,
+}
+
+// In the order that they were added.
+pub fn load(edit tx: Tx) -> List<Shim> {
+  tx.all<ShimRow>("select * from {access.shims()} order by id").map(stored => Shim {
+    id: stored.id.value,
+    thickness: Range.around(stored.thickness_um, stored.tolerance_um),
+    on_hand: stored.on_hand,
+  })
+}
+
+fn list_shims(_: SignedIn<Text>, paging: owned.Wanted<max_sizes>) -> Page<ShimRow> {
+  db.page<ShimRow>(access.shims(), "id", paging.page())
+}
+
+type Count = Int where 0 <= it <= 1_000_000
+
+data NewShim is Json { name: Name, thickness_um: Length, tolerance_um: Length, on_hand: Count }
+  where tolerance_um < thickness_um, "thickness_um has to be more than tolerance_um"
+
+fn add_shim(inspector: Inspector, edit tx: Tx, new: NewShim) -> Created<ShimRow> {
+  if row.required(tx.one<Int>("select count(*) from {access.shims()}")) >= max_sizes {
+    fail error.conflict("The stock can have {max_sizes} kinds of shim.", code: "too_many")
+  }
+
+  Created(
+    tx.execute_one<ShimRow>("""
+      insert into {access.shims_to_edit(inspector)} (name, thickness_um, tolerance_um, on_hand)
+      values ({new.name}, {new.thickness_um}, {new.tolerance_um}, {new.on_hand})
+      on conflict (name) do nothing returning *
+      """)
+      else fail error.conflict("Another shim has that name.", code: "name_taken")
+  )
+}
+
+data Recount is Json { on_hand: Count }
+
+fn recount(inspector: Inspector, edit tx: Tx, id: Int, new: Recount) -> ShimRow {
+  error.found(tx.execute_one<ShimRow>("""
+    update {access.shims_to_edit(inspector)} set on_hand = {new.on_hand} where id = {id}
+    returning *
+    """))
+}
+
+fn remove_shim(inspector: Inspector, edit tx: Tx, id: Int) {
+  tx.must_change("delete from {access.shims_to_edit(inspector)} where id = {id}")
+}
