@@ -154,3 +154,10 @@ pub Shims is row_ids.Table {
 pub fn shims() -> sql.Rows<Shims> { Shims.rows().read_only() }
 
 pub fn shims_to_edit(_: Inspector) -> sql.Writable<Shims, sql.Everyone> { Shims.rows() }
+
+pub type Fittings {}
+Fittings is tables.Shared { name = "fitting" }
+
+pub fn fittings() -> sql.Rows<Fittings> { Fittings.rows().read_only() }
+
+pub fn fittings_to_edit(_: Inspector) -> sql.Writable<Fittings, sql.Everyone> { Fittings.rows() }

@@ -97,5 +97,14 @@ pub Migrations is db.Schema {
           on_hand bigint not null check (on_hand >= 0))
         """,
     ),
+    db.step(
+      "create_fitting",
+      """
+        create table fitting (
+          dimension_id bigint primary key references dimension,
+          shim_id bigint not null references shim);
+        create index on fitting (shim_id)
+        """,
+    ),
   ]
 }

@@ -29,6 +29,7 @@ pub data DimensionView {
   takes_shim: Bool,
   measured_um: Int?,
   is_in_tolerance: Bool?,
+  shim_id: Int?,
 }
 
 pub DimensionView is Json { writes_null = true }
@@ -44,12 +45,19 @@ pub fn view(stored: DimensionRow) -> DimensionView {
     takes_shim: stored.takes_shim,
     measured_um: stored.measured_um,
     is_in_tolerance: stored.dimension().is_in_tolerance(),
+    shim_id: stored.shim_id,
   }
 }
 
 // Fails with 404 unless the mold has this dimension.
 pub fn find(edit tx: Tx, mold_id: Int, id: Int) -> DimensionRow {
   error.found(tx.find<DimensionRow>(drawings.dimension_rows(mold_id), id))
+}
+
+pub fn must_have_no_shim(stored: DimensionRow) {
+  if stored.shim_id is not none {
+    fail error.conflict("The dimension's shim has to be taken out first.", code: "shim_fitted")
+  }
 }
 
 data Dimensions is Json { items: List<DimensionView> }
@@ -126,6 +134,7 @@ fn revise_dimension(
     row.required(tx.one<Revision>("select * from {access.dimensions(mold_id)} where id = {id}"))
   )
   check_faces(edit tx, mold_id, stored.from_face, stored.to_face, new.takes_shim)
+  if not new.takes_shim { must_have_no_shim(stored) }
   tx.must_change("""
     update {access.dimensions_to_edit(designer, mold_id)}
     set nominal_um = {new.nominal_um}, lower_um = {new.lower_um}, upper_um = {new.upper_um},
@@ -137,7 +146,9 @@ fn revise_dimension(
 }
 
 fn remove_dimension(designer: Designer, edit tx: Tx, mold_id: Int, id: Int) {
-  if find(edit tx, mold_id, id).measured_um is not none {
+  stored = find(edit tx, mold_id, id)
+  must_have_no_shim(stored)
+  if stored.measured_um is not none {
     fail error.conflict("An inspector has to withdraw its measurements first.", code: "in_use")
   }
 

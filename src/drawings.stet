@@ -15,6 +15,9 @@ pub data DimensionRow is Row {
   upper_um: Int,
   takes_shim: Bool,
   measured_um: Int?,  // The latest measurement.
+  shim_id: Int?,
+  shim_thickness_um: Int,  // This and the next are 0 if no shim is fitted.
+  shim_tolerance_um: Int,
 }
 
 pub fn dimension_rows(mold_id: Int) -> sql.Rows<DimensionRow> {
@@ -22,8 +25,13 @@ pub fn dimension_rows(mold_id: Int) -> sql.Rows<DimensionRow> {
     select dimension.*, (
       select measurement.measured_um from {access.measurements()}
       where measurement.dimension_id = dimension.id order by measurement.id desc limit 1
-    ) as measured_um
+    ) as measured_um,
+    fitting.shim_id,
+    coalesce(shim.thickness_um, 0) as shim_thickness_um,
+    coalesce(shim.tolerance_um, 0) as shim_tolerance_um
     from {access.dimensions(mold_id)}
+    left join {access.fittings()} on fitting.dimension_id = dimension.id
+    left join {access.shims()} on shim.id = fitting.shim_id
     """
 }
 
@@ -35,6 +43,7 @@ pub fn DimensionRow.dimension(self) -> Dimension {
     drawn: Range { low: @nominal_um + @lower_um, high: @nominal_um + @upper_um },
     measured: @measured_um,
     takes_shim: @takes_shim,
+    shim: Range.around(@shim_thickness_um, @shim_tolerance_um),
   }
 }
 

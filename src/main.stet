@@ -15,6 +15,7 @@ import ./faces
 import ./dimensions
 import ./gaps
 import ./measurements
+import ./fitting
 import ./molds
 import ./stock
 
@@ -26,6 +27,7 @@ fn add_routes(edit router: http.Router<Text>) {
   gaps.add_routes(edit router)
   measurements.add_routes(edit router)
   stock.add_routes(edit router)
+  fitting.add_routes(edit router)
   router.health("/healthz", () => true)
 }
 

@@ -95,6 +95,16 @@ fn Bench.add_shim(self, name: Str, thickness: Int, tolerance: Int = 0, on_hand: 
   @inspector.post("/shims", body.finish())
 }
 
+fn Bench.fit(self, gap: Int, seat: Int, shim: Int) -> Reply {
+  body = json.object().put("dimension_id", seat).put("shim_id", shim)
+  @inspector.post("{@mold}/gaps/{gap}/shim", body.finish())
+}
+
+fn Bench.counts_on_hand(self) -> List<Int> {
+  listed = @inspector.get("/shims")
+  List.filled_by(listed.int_at("items.size"), n => listed.int_at("items.{n}.on_hand"))
+}
+
 // An insert stands on a seat in a pocket. The vent is from the insert's top up to the pocket's rim,
 // and is drawn as 80 to 120, but should be 10 to 30.
 data Pocket {
@@ -429,5 +439,96 @@ test "inspectors keep the stock, and a shim always has some thickness" {
     expect bench.designer.get("/shims").int_at("items.0.on_hand") == 1
     expect bench.inspector.delete(path).status() == 204
     expect bench.inspector.patch(path, `{"on_hand":9}`).status() == 404
+  })
+}
+
+// ## Fitting
+
+test "a fitted shim leaves the stock, and returns when it's swapped or taken out" {
+  with_server(() => {
+    bench = Bench()
+    pocket = bench.measured_pocket()
+    (thick, thin) =
+      (bench.add_shim("0.08", 80, 2).int_at("id"), bench.add_shim("0.05", 50).int_at("id"))
+    fitted = bench.fit(pocket.vent, pocket.seat, thick)
+    expect range_at(fitted, "gaps.0.range") == (18, 22)
+      and fitted.text_at("gaps.0.verdict") == "within"
+    expect fitted.int_at("dimension.shim_id") == thick and bench.counts_on_hand() == [0, 1]
+
+    expect bench.measure(pocket.depth, 19_980).int_at("gaps.0.suggestion.shim_id") == thin
+    expect range_at(bench.fit(pocket.vent, pocket.seat, thin), "gaps.0.range") == (20, 20)
+    expect bench.counts_on_hand() == [1, 0]
+
+    path = "{bench.mold}/dimensions/{pocket.seat}/shim"
+    expect bench.inspector.delete(path).status() == 204
+      and bench.inspector.delete(path).status() == 404
+    expect range_at(bench.gap(pocket.vent)) == (70, 70) and bench.counts_on_hand() == [1, 1]
+  })
+}
+
+test "a shim that wouldn't help, or no longer would, isn't fitted" {
+  with_server(() => {
+    (bench, other) = (Bench(), Bench("bo"))
+    pocket = bench.measured_pocket()
+    (right, wrong) =
+      (bench.add_shim("0.08", 80).int_at("id"), bench.add_shim("0.05", 50).int_at("id"))
+    expect other.fit(pocket.vent, pocket.seat, right).status() == 404
+    for (seat, shim) in [
+      (pocket.seat, wrong),
+      (pocket.seat, 99),
+      (pocket.height, right),
+      (99, right),
+    ] {
+      expect conflict_of(bench.fit(pocket.vent, seat, shim)) == "would_not_help"
+    }
+
+    expect bench.gap(pocket.vent).int_at("suggestion.shim_id") == right
+    _ = bench.add_gap("rise", pocket.floor, pocket.top, 19_900, 19_989)
+    expect conflict_of(bench.fit(pocket.vent, pocket.seat, right)) == "would_not_help"
+    expect bench.counts_on_hand() == [1, 1]
+  })
+}
+
+test "a seat that holds a shim can't be measured, removed or made solid" {
+  with_server(() => {
+    bench = Bench()
+    pocket = bench.measured_pocket()
+    shim = bench.add_shim("0.08", 80).int_at("id")
+    _ = bench.fit(pocket.vent, pocket.seat, shim)
+    seat = "{bench.mold}/dimensions/{pocket.seat}"
+    expect conflict_of(bench.measure(pocket.seat, 80)) == "shim_fitted"
+    expect conflict_of(bench.designer.delete(seat)) == "shim_fitted"
+    expect conflict_of(bench.designer.patch(seat, `{"takes_shim":false}`)) == "shim_fitted"
+    expect conflict_of(bench.inspector.delete("/shims/{shim}")) == "in_use"
+  })
+}
+
+test "when two molds want the last shim at once, only one gets it" {
+  with_server(() => {
+    benches = [Bench(), Bench("bo")]
+    pockets = benches.map(bench => bench.measured_pocket())
+    shim = benches[0].add_shim("0.08", 80).int_at("id")
+    statuses =
+      tasks.map_index(2, n => benches[n].fit(pockets[n].vent, pockets[n].seat, shim).status())
+    expect statuses.sorted() == [200, 409] and benches[0].counts_on_hand() == [0]
+  })
+}
+
+test "of two shims that would together push a third gap out, only one is fitted" {
+  with_server(() => {
+    bench = Bench()
+    [a, b, c] = bench.plain_faces(3) else panic("there are three")
+    seats = [(a, b), (b, c)].map(
+      ((from, to)) => bench.add_dimension(from, to, 0, takes_shim: true).int_at("id")
+    )
+    wanting = [(a, b), (b, c)].map(
+      ((from, to)) => bench.add_gap("at {from}", from, to, 50, 60).int_at("id")
+    )
+    overall = bench.add_gap("overall", a, c, 0, 100).int_at("id")
+
+    // They're of different kinds, so that the two requests write no row in common.
+    kinds = [50, 51].map(thickness => bench.add_shim("{thickness}", thickness).int_at("id"))
+    statuses = tasks.map_index(2, n => bench.fit(wanting[n], seats[n], kinds[n]).status())
+    expect statuses.sorted() == [200, 409] and bench.gap(overall).text_at("verdict") == "within"
   })
 }

@@ -44,7 +44,8 @@ fn add_measurement(
   dimension_id: Int,
   new: NewMeasurement,
 ) -> Created<Entered> {
-  _ = dimensions.find(edit tx, mold_id, dimension_id)
+  // A measurement across a shim would count that shim twice.
+  dimensions.must_have_no_shim(dimensions.find(edit tx, mold_id, dimension_id))
   measurement = row.required(tx.execute_one<Measurement>("""
     insert into {access.measurements_to_edit(inspector)} (dimension_id, measured_um, inspector_id)
     values ({dimension_id}, {new.measured_um}, {inspector.id}) returning *

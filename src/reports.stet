@@ -43,6 +43,15 @@ fn Report.stackup(self, gap_id: Int) -> read Stackup? {
   @survey.stackups.first_where(stackup => stackup.gap.id == gap_id)
 }
 
+// Returns none if the mold has no such gap.
+pub fn Report.would_help(self, gap_id: Int, seat_id: Int, shim_id: Int) -> Bool? {
+  if not @gaps.any(row => row.id.value == gap_id) { return none }
+
+  stackup = @stackup(gap_id) else return false
+  shim = @stock.first_where(shim => shim.id == shim_id) else return false
+  @survey.would_help(stackup, seat_id, shim)
+}
+
 pub data GapView {
   id: Id<Gaps>,
   name: Text,

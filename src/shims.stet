@@ -84,8 +84,7 @@ pub fn Survey.suggest(self, target: Stackup, stock: [Shim]) -> Suggestion? {
   var best: Suggestion? = none
   for link in target.links {
     if not link.dimension.takes_shim { continue }
-    mending = mending_window(target, link)
-    window = @harmless.get(link.dimension)?.intersection(mending) else mending
+    window = @helpful_window(target, link)
     for shim in stock {
       if shim.on_hand <= 0 or not window.admits(shim.thickness) { continue }
       range = range_with(target, link, shim.thickness)
@@ -95,6 +94,22 @@ pub fn Survey.suggest(self, target: Stackup, stock: [Shim]) -> Suggestion? {
   }
 
   best
+}
+
+// Judges a shim that someone has picked by the same rule as a suggestion, though it needn't be the
+// best.
+pub fn Survey.would_help(self, target: Stackup, seat_id: Int, shim: Shim) -> Bool {
+  claim result == any link in target.links {
+    link.dimension.id == seat_id and @helps(target, link.dimension, shim)
+  }
+
+  if target.verdict() is :within or shim.on_hand <= 0 { return false }
+  for link in target.links {
+    if link.dimension.id != seat_id or not link.dimension.takes_shim { continue }
+    if @helpful_window(target, link).admits(shim.thickness) { return true }
+  }
+
+  false
 }
 
 pub type Obstacle = no_seat | range_too_wide | nothing_in_stock_fits | would_harm_other_gaps
@@ -164,6 +179,14 @@ fn mending_window(stackup: Stackup, link: Link) -> Window {
   } else {
     Window { thinnest: fitted.low - room_above, thickest: fitted.high + room_below }
   }
+}
+
+// The shims that, in this link's seat, mend the gap and harm no other.
+fn Survey.helpful_window(self, target: Stackup, link: Link) -> Window {
+  proved require target.links.has(link)
+
+  mending = mending_window(target, link)
+  @harmless.get(link.dimension)?.intersection(mending) else mending
 }
 
 // The shims that, in this link's seat, only move the gap toward a limit that it then surely meets.

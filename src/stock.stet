@@ -74,5 +74,10 @@ fn recount(inspector: Inspector, edit tx: Tx, id: Int, new: Recount) -> ShimRow 
 }
 
 fn remove_shim(inspector: Inspector, edit tx: Tx, id: Int) {
+  if tx.one<Int>("select shim_id from {access.fittings()} where shim_id = {id} limit 1")
+      is not none {
+    fail error.conflict("One of those shims is fitted in a mold.", code: "in_use")
+  }
+
   tx.must_change("delete from {access.shims_to_edit(inspector)} where id = {id}")
 }

@@ -1,0 +1,71 @@
+// Inspectors record which shims went in, so that later suggestions allow for them.
+import error
+import json { Json }
+import server/db { Tx }
+import server/http
+import server/verbs { Verbs }
+import ./access { Inspector }
+import ./dimensions { DimensionView }
+import ./reports { GapView }
+
+pub fn add_routes(edit router: http.Router<Text>) {
+  router.change("POST /molds/:mold_id/gaps/:gap_id/shim", fit_shim)
+  router.change("DELETE /molds/:mold_id/dimensions/:dimension_id/shim", take_shim_out)
+}
+
+data Choice is Json { dimension_id: Int, shim_id: Int }
+
+// `gaps` are those whose chains cross the seat, as they now stand.
+data Fitted is Json { dimension: DimensionView, gaps: List<GapView> }
+
+// The mold or the stock may have changed since the suggestion was made, so it's judged again.
+fn fit_shim(
+  inspector: Inspector,
+  edit tx: Tx,
+  mold_id: Int,
+  gap_id: Int,
+  choice: Choice,
+) -> Fitted {
+  (seat_id, shim_id) = (choice.dimension_id, choice.shim_id)
+  if not error.found(reports.load(edit tx, mold_id).would_help(gap_id, seat_id, shim_id)) {
+    fail error.conflict(
+      "That shim isn't in stock, wouldn't mend the gap from there, or would harm another gap.",
+      code: "would_not_help",
+    )
+  }
+
+  _ = return_to_stock(inspector, edit tx, seat_id)
+  tx.must_change(
+    "update {access.shims_to_edit(inspector)} set on_hand = on_hand - 1 where id = {shim_id}"
+  )
+  tx.execute("""
+    insert into {access.fittings_to_edit(inspector)} (dimension_id, shim_id)
+    values ({seat_id}, {shim_id})
+    """)
+
+  Fitted {
+    dimension: dimensions.view(dimensions.find(edit tx, mold_id, seat_id)),
+    gaps: reports.load(edit tx, mold_id).gaps_across(seat_id),
+  }
+}
+
+fn take_shim_out(inspector: Inspector, edit tx: Tx, mold_id: Int, dimension_id: Int) {
+  _ = dimensions.find(edit tx, mold_id, dimension_id)
+  if not return_to_stock(inspector, edit tx, dimension_id) {
+    fail error.not_found("No shim is fitted there.")
+  }
+}
+
+// Empties a seat, and returns whether it had a shim.
+fn return_to_stock(inspector: Inspector, edit tx: Tx, seat_id: Int) -> Bool {
+  shim_id = tx.execute_one<Int>("""
+    delete from {access.fittings_to_edit(inspector)} where dimension_id = {seat_id}
+    returning shim_id
+    """)
+    else return false
+
+  tx.must_change(
+    "update {access.shims_to_edit(inspector)} set on_hand = on_hand + 1 where id = {shim_id}"
+  )
+  true
+}
