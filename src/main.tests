@@ -2,6 +2,7 @@
 import json
 import keys { FakeKeys }
 import tasks
+import server/access_test { Customer }
 import server/db { Schema }
 import server/scenarios { Reply, TestClient, anonymous, as_user, kill, start }
 import server/test_db
@@ -531,4 +532,40 @@ test "of two shims that would together push a third gap out, only one is fitted"
     statuses = tasks.map_index(2, n => bench.fit(wanting[n], seats[n], kinds[n]).status())
     expect statuses.sorted() == [200, 409] and bench.gap(overall).text_at("verdict") == "within"
   })
+}
+
+// ## Roles
+
+// Sends each route a request that works, for the test below to copy.
+fn set_up_toolroom(name: Str) -> Customer {
+  bench = Bench(name)
+  pocket = bench.measured_pocket()
+  shim = bench.add_shim("{name}'s shim", 80, on_hand: 9).int_at("id")
+  _ = bench.fit(pocket.vent, pocket.seat, shim)
+  _ = bench.inspector.get("{bench.mold}/chain?from_face={pocket.top}&to_face={pocket.rim}")
+  (designer, inspector) = (bench.designer, bench.inspector)
+  Customer {
+    people: [designer, inspector],
+    never_changes: [
+      ([inspector], "select * from mold"),
+      ([inspector], "select * from face"),
+      ([inspector], "select * from dimension"),
+      ([inspector], "select * from gap"),
+      ([designer], "select * from measurement"),
+      ([designer], "select * from shim"),
+      ([designer], "select * from fitting"),
+      ([designer, inspector], "select id, name, role, token_hash::text from account"),
+    ],
+  }
+}
+
+// This finds each route by itself, including any that's added later.
+test "no route lets one role do another's work" {
+  set_time_limit(5m)
+  access_test.run(
+    with_server,
+    set_up_toolroom,
+    [:shared("/*"), :untested("/accounts/*")],  // The first test has the admin's routes.
+    read_rows: test_db.rows,
+  )
 }
