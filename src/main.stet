@@ -24,10 +24,15 @@ fn add_routes(edit router: http.Router<Text>) {
   molds.add_routes(edit router)
   faces.add_routes(edit router)
   dimensions.add_routes(edit router)
-  gaps.add_routes(edit router)
-  measurements.add_routes(edit router)
   stock.add_routes(edit router)
-  fitting.add_routes(edit router)
+
+  // These work out all of a mold's gaps, which for the largest takes more than the usual 250 ms.
+  router.with(http.Options { cpu: 5s }, group => {
+    gaps.add_routes(edit group)
+    measurements.add_routes(edit group)
+    fitting.add_routes(edit group)
+  })
+
   router.health("/healthz", () => true)
 }
 

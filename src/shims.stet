@@ -80,16 +80,21 @@ pub fn Survey.suggest(self, target: Stackup, stock: [Shim]) -> Suggestion? {
 
   if target.verdict() is :within { return none }
 
-  limits = target.gap.limits
-  var best: Suggestion? = none
+  var best: Suggestion? = none, best_margin = 0
   for link in target.links {
     if not link.dimension.takes_shim { continue }
-    window = @helpful_window(target, link)
+    (helpful, mending) = (@helpful_window(target, link), mending_window(target, link))
     for shim in stock {
-      if shim.on_hand <= 0 or not window.admits(shim.thickness) { continue }
-      range = range_with(target, link, shim.thickness)
-      if best is some(rival) and margin(limits, range) <= margin(limits, rival.range) { continue }
-      best = Suggestion { seat: link.dimension, shim, range }
+      if shim.on_hand <= 0 or not helpful.admits(shim.thickness) { continue }
+      margin = mending.margin(shim.thickness)
+      if best is not none and margin <= best_margin { continue }
+      best = Suggestion {
+        seat: link.dimension,
+        shim,
+        range: range_with(target, link, shim.thickness),
+      }
+
+      best_margin = margin
     }
   }
 
@@ -130,10 +135,6 @@ pub fn obstacle(target: Stackup, stock: [Shim]) -> Obstacle {
   if would_mend { :would_harm_other_gaps } else { :nothing_in_stock_fits }
 }
 
-fn margin(limits: Range, range: Range) -> Int {
-  min(range.low - limits.low, limits.high - range.high)
-}
-
 // The gap's range with a shim of this thickness in the link's seat, in place of any that's there.
 fn range_with(stackup: Stackup, link: Link, thickness: Range) -> Range {
   proved require stackup.links.has(link)
@@ -155,6 +156,11 @@ data Window { thinnest: Int, thickest: Int }
 
 fn Window.admits(self, thickness: Range) -> Bool {
   @thinnest <= thickness.low and thickness.high <= @thickest
+}
+
+// In a mending window, this is also how far the gap would be from its nearer limit.
+fn Window.margin(self, thickness: Range) -> Int {
+  min(thickness.low - @thinnest, @thickest - thickness.high)
 }
 
 fn Window.intersection(self, other: Window) -> Window {

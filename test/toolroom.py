@@ -1,0 +1,163 @@
+#!/usr/bin/env python3
+"""Runs two copies of the built server on one database. It races them against each other, and then
+takes the largest and slowest mold that the limits allow through the routes."""
+import http.client
+import json
+import os
+import subprocess
+import time
+from concurrent.futures import ThreadPoolExecutor
+
+ADMIN = "an-admin-token-for-this-script"
+PORTS = [int(os.environ["PORT"]), int(os.environ["PORT"]) + 1]
+MAX_FACES, MAX_GAPS, MAX_SHIMS = 1000, 500, 200
+
+
+def call(token, method, path, body=None, copy=0):
+    connection = http.client.HTTPConnection("127.0.0.1", PORTS[copy], timeout=60)
+    headers = {"authorization": f"Bearer {token}", "content-type": "application/json"}
+    connection.request(method, path, None if body is None else json.dumps(body), headers)
+    reply = connection.getresponse()
+    text = reply.read()
+    connection.close()
+    return reply.status, json.loads(text) if text.startswith(b"{") else None
+
+
+def must(token, method, path, body=None):
+    status, reply = call(token, method, path, body)
+    assert 200 <= status < 300, (method, path, status, reply)
+    return reply
+
+
+def timed(token, method, path, body=None):
+    began = time.monotonic()
+    reply = must(token, method, path, body)
+    print(f"{time.monotonic() - began:.3f} s  {method} {path}")
+    return reply
+
+
+def wait_until_up(copy):
+    for _ in range(600):
+        try:
+            if call(ADMIN, "GET", "/healthz", copy=copy)[0] == 200:
+                return
+        except OSError:
+            pass
+        time.sleep(0.1)
+    raise SystemExit("the server didn't start")
+
+
+def hire(role):
+    account = must(ADMIN, "POST", "/accounts", {"name": role, "role": role})
+    return must(ADMIN, "POST", f"/accounts/{account['id']}/token")["token"]
+
+
+def new_mold(designer, name, face_count):
+    mold = f"/molds/{must(designer, 'POST', '/molds', {'name': name})['id']}"
+    bodies = [{"part": f"plate {n}", "name": "top"} for n in range(face_count)]
+    return mold, [must(designer, "POST", f"{mold}/faces", body)["id"] for body in bodies]
+
+
+def seat(from_face, to_face, nominal):
+    return {"from_face": from_face, "to_face": to_face, "takes_shim": True,
+            "nominal_um": nominal, "lower_um": 0, "upper_um": 0}
+
+
+def race(designer, inspector):
+    """Every pair of 8 faces is dimensioned at once. Just 7 can be, and they join all 8."""
+    mold, faces = new_mold(designer, "raced", 8)
+    pairs = [(a, b) for a in faces for b in faces if a < b]
+
+    def send(n):
+        status, reply = call(designer, "POST", f"{mold}/dimensions", seat(*pairs[n], 10), n % 2)
+        return status, reply.get("code")
+
+    with ThreadPoolExecutor(len(pairs)) as pool:
+        outcomes = list(pool.map(send, range(len(pairs))))
+    assert outcomes.count((201, None)) == 7, outcomes
+    assert outcomes.count((409, "second_chain")) == len(pairs) - 7, outcomes
+    for face in faces[1:]:
+        must(designer, "GET", f"{mold}/chain?from_face={faces[0]}&to_face={face}")
+
+    # Then each is measured 8 times at once. None is lost, and the latest counts.
+    ids = [each["id"] for each in must(inspector, "GET", f"{mold}/dimensions")["items"]]
+
+    def measure(n):
+        path = f"{mold}/dimensions/{ids[n % 7]}/measurements"
+        return call(inspector, "POST", path, {"measured_um": n}, n % 2)[0]
+
+    with ThreadPoolExecutor(28) as pool:
+        assert list(pool.map(measure, range(56))) == [201] * 56
+    for each in must(inspector, "GET", f"{mold}/dimensions")["items"]:
+        history = must(inspector, "GET", f"{mold}/dimensions/{each['id']}/measurements")["items"]
+        assert len(history) == 8 and each["measured_um"] == history[0]["measured_um"]
+
+
+def is_too_many(token, path, body):
+    status, reply = call(token, "POST", path, body)
+    return status == 409 and reply["code"] == "too_many"
+
+
+def largest(designer, inspector):
+    """Every gap crosses every dimension, each is a seat, and every shim would mend every gap."""
+    mold, faces = new_mold(designer, "largest", MAX_FACES)
+    assert is_too_many(designer, f"{mold}/faces", {"part": "one more", "name": "top"})
+
+    # The gaps go in while nothing joins their faces, which is quickest.
+    span = (MAX_FACES - 1) * 9_000
+    gap = {"from_face": faces[0], "to_face": faces[-1], "min_um": span + 1, "max_um": span + 299}
+    gaps = [must(designer, "POST", f"{mold}/gaps", {"name": f"gap {n}", **gap})["id"]
+            for n in range(MAX_GAPS - 1)]
+    seats = [must(designer, "POST", f"{mold}/dimensions", seat(a, b, 9_000))["id"]
+             for a, b in zip(faces, faces[1:])]
+
+    shim = {"tolerance_um": 0, "on_hand": 1}
+    shims = {n: must(inspector, "POST", "/shims", {"name": f"{n}", "thickness_um": n, **shim})["id"]
+             for n in range(1, MAX_SHIMS + 1)}
+    assert is_too_many(inspector, "/shims", {"name": "one more", "thickness_um": 1, **shim})
+
+    last = timed(designer, "POST", f"{mold}/gaps", {"name": "last", **gap})
+    assert len(last["chain"]) == MAX_FACES - 1 and last["range"] == {"min_um": span, "max_um": span}
+    assert is_too_many(designer, f"{mold}/gaps", {"name": "one more", **gap})
+    assert len(timed(designer, "GET", f"{mold}/faces")["items"]) == MAX_FACES
+    assert len(timed(designer, "GET", f"{mold}/dimensions")["items"]) == MAX_FACES - 1
+    timed(designer, "GET", f"{mold}/chain?from_face={faces[-1]}&to_face={faces[0]}")
+    timed(designer, "GET", f"{mold}/gaps/{gaps[0]}")
+    timed(designer, "PATCH", f"{mold}/gaps/{gaps[0]}", {"min_um": span + 1})
+
+    listed = timed(designer, "GET", f"{mold}/gaps")["items"]
+    assert [each["suggestion"]["shim_id"] for each in listed] == [shims[150]] * MAX_GAPS
+
+    path = f"{mold}/dimensions/{seats[500]}/measurements"
+    narrowed = timed(inspector, "POST", path, {"measured_um": 8_990})["gaps"]
+    assert [each["suggestion"]["shim_id"] for each in narrowed] == [shims[160]] * MAX_GAPS
+
+    choice = {"dimension_id": seats[0], "shim_id": shims[160]}
+    mended = timed(inspector, "POST", f"{mold}/gaps/{gaps[0]}/shim", choice)["gaps"]
+    assert [each["verdict"] for each in mended] == ["within"] * MAX_GAPS
+
+    # A shim in any seat would now move the other gaps out.
+    must(designer, "PATCH", f"{mold}/gaps/{gaps[0]}", {"min_um": span + 300, "max_um": span + 400})
+    listed = timed(designer, "GET", f"{mold}/gaps")["items"]
+    assert listed[0]["why_no_shim"] == "would_harm_other_gaps"
+
+
+def main():
+    servers = [
+        subprocess.Popen([os.environ["PROGRAM"]],
+                         env={**os.environ, "PORT": str(port), "ADMIN_TOKEN": ADMIN})
+        for port in PORTS
+    ]
+    try:
+        for copy in range(len(PORTS)):
+            wait_until_up(copy)
+        designer, inspector = hire("designer"), hire("inspector")
+        race(designer, inspector)
+        largest(designer, inspector)
+    finally:
+        for server in servers:
+            server.terminate()
+            server.wait()
+
+
+main()
