@@ -23,3 +23,31 @@
 5. A suggested shim never pushes another gap out, or further out.
 6. If a stocked shim would do that, I'm told of one.
 7. Only designers change a drawing, and only inspectors say what was measured.
+
+## Other rules
+
+- The service is for one toolroom. Everyone who's signed in sees every mold, and all molds share one
+  stock. An admin only manages accounts.
+- A second chain is refused even if it agrees with the first. There are no reference dimensions, so
+  an inspector can only measure a dimension that's on the drawing.
+- Faces aren't joined just because they're on one part. The designer dimensions each part's faces to
+  each other, since a shim is taken to move everything that's chained to its side of the seat.
+- A length that's exactly on a limit is within it.
+- A gap may be specified before its chain exists. Until then, suggestions can't allow for it.
+- A shim is suggested as soon as one would work in the worst case, even with nothing measured, and
+  never for a gap that's already within its limits.
+- Of the shims that work, the suggestion leaves the gap furthest from its nearer limit. A tie goes to
+  the first seat in the chain, and then to the kind of shim that was added first.
+- Each suggestion is for the mold as it stands, and reserves nothing. Two may want the same seat or
+  the last shim, so fitting one judges it again, and refuses it if it no longer helps.
+- A suggestion may replace a fitted shim, but is never just to take one out.
+- Fitting a shim takes it from the stock, and one that comes out goes back. Recount if it's scrapped.
+- A seat that holds a shim can't be measured, removed, or made to take no shim.
+- A dimension's latest measurement counts, and still does after the dimension is revised. Any
+  inspector may withdraw any measurement.
+- Nothing that's in use can be removed: a mold with faces, a face with a dimension or a gap, a
+  dimension with measurements, or a kind of shim that's fitted.
+- Names have 1 to 100 characters, with no space at either end, and are compared exactly. Those of
+  molds, of shims, of a mold's gaps and of a part's faces are unique.
+- A length that's entered is at most 10 m. A mold has up to 1,000 faces and 500 gaps. The stock has up
+  to 200 kinds of shim, and a count that's entered is at most 1,000,000.

@@ -2,3 +2,109 @@
 
 A toolroom service that follows dimensions across a mold's plates and inserts, works out the possible
 gap between two faces, and chooses a stocked shim to correct it. It's an HTTP API on Postgres.
+
+## Running it
+
+Postgres 14 or later has to be installed. This builds the server, and serves it at
+http://127.0.0.1:8080 on a development database:
+
+    export ADMIN_TOKEN=$(openssl rand -hex 16)
+    stet build
+    kit/bin/with-database tmp/main &
+
+In production, set DATABASE_URL and ADMIN_TOKEN, and HOST, PORT and HOSTS as you need them. The
+server makes its own tables, and any number of copies can share them.
+
+## An example
+
+An insert stands in a pocket, and the vent above it should be 10 to 30 µm. The ids are those of a
+new database.
+
+    api() { curl -s "127.0.0.1:8080$2" -H "Authorization: Bearer $1" ${3:+--json "$3"}; echo; }
+    api $ADMIN_TOKEN /accounts '{"name": "Li", "role": "designer"}'
+    api $ADMIN_TOKEN /accounts '{"name": "Chen", "role": "inspector"}'
+    LI=$(api $ADMIN_TOKEN /accounts/2/token '{}' | cut -d'"' -f4)
+    CHEN=$(api $ADMIN_TOKEN /accounts/3/token '{}' | cut -d'"' -f4)
+
+    api $LI /molds '{"name": "Cap 28"}'
+    api $LI /molds/1/faces '{"part": "plate", "name": "floor"}'
+    api $LI /molds/1/faces '{"part": "plate", "name": "rim"}'
+    api $LI /molds/1/faces '{"part": "insert", "name": "base"}'
+    api $LI /molds/1/faces '{"part": "insert", "name": "top"}'
+    api $LI /molds/1/dimensions '{"from_face": 1, "to_face": 2, "nominal_um": 20000, "lower_um": 0, "upper_um": 20}'
+    api $LI /molds/1/dimensions '{"from_face": 1, "to_face": 3, "nominal_um": 0, "lower_um": 0, "upper_um": 0, "takes_shim": true}'
+    api $LI /molds/1/dimensions '{"from_face": 3, "to_face": 4, "nominal_um": 19915, "lower_um": -15, "upper_um": 5}'
+    api $LI /molds/1/gaps '{"name": "vent", "from_face": 4, "to_face": 2, "min_um": 10, "max_um": 30}'
+
+The vent is 80 to 120 µm, which is too wide a range for any one shim. Two measurements narrow it to
+98, and the second reply suggests the shim. Fitting that leaves 16 to 20.
+
+    api $CHEN /shims '{"name": "0.08 steel", "thickness_um": 80, "tolerance_um": 2, "on_hand": 5}'
+    api $CHEN /molds/1/dimensions/1/measurements '{"measured_um": 20010}'
+    api $CHEN /molds/1/dimensions/3/measurements '{"measured_um": 19912}'
+    api $CHEN /molds/1/gaps/1/shim '{"dimension_id": 2, "shim_id": 1}'
+
+## The API
+
+Lengths are whole microns. **A dimension's `to_face` is further along the axis than its
+`from_face`,** by `nominal_um` plus something from `lower_um` to `upper_um`. For one that points the
+other way, swap its faces. Two faces that touch have a dimension of 0 between them. `takes_shim`
+makes a dimension a seat, where a shim moves `to_face` further along. A gap is also read from
+`from_face` to `to_face`, and is negative where they overlap.
+
+Anyone with a token may read, apart from the accounts. Below, `…` is `/molds/:id`.
+
+| Path | Methods | Who writes | Fields |
+|-|-|-|-|
+| `/accounts` | GET, POST | admin | `name`, `role` (`admin`, `designer` or `inspector`) |
+| `/accounts/:id/token` | POST, DELETE | admin | It replaces or revokes the token |
+| `/molds` | GET, POST | designer | `name` |
+| `…` | DELETE | designer | |
+| `…/faces` | GET, POST | designer | `part`, `name` |
+| `…/faces/:id` | DELETE | designer | |
+| `…/dimensions` | GET, POST | designer | `from_face`, `to_face`, `nominal_um`, `lower_um`, `upper_um`, `takes_shim` |
+| `…/dimensions/:id` | PATCH, DELETE | designer | Any of those but the faces |
+| `…/gaps` | GET, POST | designer | `name`, `from_face`, `to_face`, `min_um`, `max_um` |
+| `…/gaps/:id` | GET, PATCH, DELETE | designer | `min_um`, `max_um` |
+| `…/chain?from_face=&to_face=` | GET | | The chain and the range between any two faces |
+| `…/dimensions/:id/measurements` | GET, POST | inspector | `measured_um` |
+| `…/dimensions/:id/measurements/:id` | DELETE | inspector | It withdraws a mistaken entry |
+| `/shims` | GET, POST | inspector | `name`, `thickness_um`, `tolerance_um` (±), `on_hand` |
+| `/shims/:id` | PATCH, DELETE | inspector | `on_hand` |
+| `…/gaps/:id/shim` | POST | inspector | `dimension_id`, `shim_id`. It records a shim as fitted |
+| `…/dimensions/:id/shim` | DELETE | inspector | It takes the shim out |
+
+A gap is shown with its worst-case `range`, a `verdict` (`within`, `at_risk`, `out` or `no_chain`)
+and, outside lists, its `chain`. One that's at risk or out has either a `suggestion` or a
+`why_no_shim`: `no_seat`, `range_too_wide`, `nothing_in_stock_fits` or `would_harm_other_gaps`.
+
+A list is in `items`. If it has a `next`, send that as `?after=` for more. An error is
+`{"error": …}`, often with a `code`, such as `second_chain` on the 409 for a second controlling
+chain. A write that's retried with the same `Idempotency-Key` header is done once. NOTES.md has the
+limits and the smaller rules.
+
+## What's proved, and what's tested
+
+These are proved of the calculations, for any dimensions, gaps and stock:
+
+- If any chain joins two faces, the service knows that they're joined. The chain that it gives leads
+  from one to the other, crosses no dimension twice, and is the only such chain.
+- A gap's range is the exact sum of its dimensions' extremes, each in its own direction. No real
+  mold whose parts are as drawn or as measured has a gap outside it.
+- A suggested shim is on hand, goes in a seat, and brings its gap within limits in every such mold.
+  No other gap that has a chain goes out, or further out. A shim that's picked for fitting is judged
+  by the same rule.
+- If a gap that's at risk or out gets no suggestion, then no one stocked shim in any one seat meets
+  that rule.
+
+That a mold's stored dimensions have no loop is checked each time they're read, as is overflow.
+
+These are only tested:
+
+- That the parts can reach each end of a range, and that the suggestion is the best-centered one.
+  Both are compared with a model that builds every extreme of 1,500 small molds.
+- That dimensions with no loop always pass that check, and the reason in `why_no_shim`.
+- Everything between the calculations and the caller: reading the rows and the latest measurement,
+  the route's refusal of a second chain, the replies, the stock's counts, roles and retries.
+- Requests that arrive at once, including at two copies of the server. Transactions are serializable.
+- The largest mold, whose slowest request took about 0.4 s.

@@ -1,5 +1,9 @@
 // A toolroom service that follows dimensions across a mold to find the gap between two faces, and
 // chooses a shim to correct it. Any number of copies can share the database.
+//
+// The calculations use no database, and build on each other in this order: ranges, chains, forests,
+// stackups and shims. drawings and reports feed them a mold's rows. database has the tables, access
+// says who may write each, and the modules in add_routes have the routes.
 
 import cores
 import keys
@@ -52,7 +56,8 @@ fn main() {
   http_config.validate(host)
 
   // Transactions behave as if they ran one at a time, across all copies of the server. So what a
-  // handler has checked is still true when it commits.
+  // handler has checked is still true when it commits. Refusing a second chain and fitting a shim
+  // both rely on that, and take no locks.
   var opened = db.open_from_settings(db.all_serializable())
   opened.migrate<database.Migrations>()
 
