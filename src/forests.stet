@@ -172,7 +172,7 @@ pub proof fn there_is_one_chain(forest: Forest, one: [Link], other: [Link], from
   first_link_heads_for_the_end(forest, one, from, to)
   first_link_heads_for_the_end(forest, other, from, to)
   if one.size > 0 and other.size > 0 {
-    prove one[0] == other[0]
+    prove one[0] == other[0]  // The same ends give the same first link, and so on down the chain.
     there_is_one_chain(forest, one[1..], other[1..], one[0].end(), to)
   }
 }

@@ -47,6 +47,5 @@ proof fn first_link_heads_for_the_end(forest: Forest, links: [Link], from: Int, 
     first_link_heads_for_the_end(forest, links[1..], first.end(), to)
     ancestors_are_in_line(forest, to, forest.depth(from) - 1)
     ancestors_are_in_line(forest, to, forest.depth(from))
-    ancestors_are_in_line(forest, to, forest.depth(from) + 1)
   }
 }

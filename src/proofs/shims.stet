@@ -11,21 +11,6 @@ proof fn only_the_seat_changes(stackup: Stackup, link: Link, thickness: Range) {
     == stackup.range.high
       - most_travel(link)
       + most_travel(link.with_shim(link.dimension, thickness))
-
-  if stackup.links.find(link) is some(at) {
-    sum_differs_at(
-      stackup.links,
-      at,
-      each => least_travel(each),
-      each => least_travel(each.with_shim(link.dimension, thickness)),
-    )
-    sum_differs_at(
-      stackup.links,
-      at,
-      each => most_travel(each),
-      each => most_travel(each.with_shim(link.dimension, thickness)),
-    )
-  }
 }
 
 // The real gap ends up in its new range, and moves only if its chain crosses the seat.
