@@ -1,5 +1,6 @@
 // The tables. `stet test` checks every statement in the program against them.
 import server/db
+import server/db_rules
 import server/idempotency_sql
 
 pub type Migrations {}
@@ -105,6 +106,29 @@ pub Migrations is db.Schema {
           shim_id bigint not null references shim);
         create index on fitting (shim_id)
         """,
+    ),
+    // A stored loop would make every later reading of its mold's gaps fail.
+    db_rules.on_insert(
+      "no_second_chain",
+      "dimension",
+      """
+        new.from_face not in (
+          with recursive reached (face_id) as (
+            select new.to_face
+            union
+            select next.face_id from reached, lateral (
+              select to_face as face_id from dimension
+              where mold_id = new.mold_id and from_face = reached.face_id and id <> new.id
+              union all
+              select from_face from dimension
+              where mold_id = new.mold_id and to_face = reached.face_id and id <> new.id) next)
+          select reached.face_id from reached)
+        """,
+    ),
+    db_rules.on_update(
+      "dimension_keeps_its_faces",
+      "dimension",
+      "new.from_face = old.from_face and new.to_face = old.to_face",
     ),
   ]
 }

@@ -1,6 +1,7 @@
 // These tests run the real server beside an empty database, on a simulated network and clock.
 import json
 import keys { FakeKeys }
+import sql
 import tasks
 import server/access_test { Customer }
 import server/db { Schema }
@@ -531,6 +532,52 @@ test "of two shims that would together push a third gap out, only one is fitted"
     kinds = [50, 51].map(thickness => bench.add_shim("{thickness}", thickness).int_at("id"))
     statuses = tasks.map_index(2, n => bench.fit(wanting[n], seats[n], kinds[n]).status())
     expect statuses.sorted() == [200, 409] and bench.gap(overall).text_at("verdict") == "within"
+  })
+}
+
+// ## What the database refuses
+// These write as a careless new route would, with none of the handlers' checks.
+
+// Returns the rule that the statement broke, or none if it was committed.
+fn broken_by(statement: sql.Statement) -> Text? {
+  with db.Pool = db.new_pool(), Db = test_db.of_scene() {
+    db.transaction(tx => tx.execute(statement)) catch e {
+      return "{e}".replace("it broke the rule ", "")
+    }
+  }
+
+  none
+}
+
+fn force_dimension(from: Int, to: Int) -> Text? {
+  broken_by("insert into dimension values (default, 1, {from}, {to}, 100, 0, 0, false)")
+}
+
+test "the database refuses a loop, whoever writes it" {
+  with_server(() => {
+    [a, b, c, d, e] = Bench().plain_faces(5) else panic("there are five")
+    for (from, to) in [(a, b), (c, b), (c, d)] { expect force_dimension(from, to) is none }
+    for (from, to) in [(a, b), (b, a), (a, c), (a, d), (d, a)] {
+      expect force_dimension(from, to) == "no_second_chain"
+    }
+
+    expect broken_by("""
+      insert into dimension values
+        (default, 1, {a}, {e}, 100, 0, 0, false), (default, 1, {e}, {d}, 100, 0, 0, false)
+      """)
+      == "no_second_chain"
+
+    expect force_dimension(d, e) is none
+    expect broken_by("update dimension set to_face = {a} where to_face = {e}")
+      == "dimension_keeps_its_faces"
+  })
+}
+
+test "the database refuses one side of a ring whose sides are written at once" {
+  with_server(() => {
+    ring = Bench().plain_faces(4)
+    broken = tasks.map_index(4, n => force_dimension(ring[n], ring[(n + 1) % 4]))
+    expect broken.filter_map(rule => rule) == ["no_second_chain"]
   })
 }
 
