@@ -130,5 +130,30 @@ pub Migrations is db.Schema {
       "dimension",
       "new.from_face = old.from_face and new.to_face = old.to_face",
     ),
+    // `owned` counts a kind's shims in the stock and in molds. Only a recount changes it. An older
+    // build doesn't set it, so it couldn't add a kind or recount one.
+    db.step(
+      "add_shim_owned",
+      """
+        alter table shim add column owned bigint;
+        update shim set owned = on_hand + (select count(*) from fitting where shim_id = shim.id);
+        alter table shim alter column owned set not null
+        """,
+    ).block_rollback(),
+    db_rules.always(
+      "no_shim_is_made_or_lost",
+      "shim",
+      "owned = on_hand + (select count(*) from fitting where shim_id = shim.id)",
+    ),
+    db_rules.always(
+      "shim_is_in_a_seat",
+      "fitting",
+      "(select takes_shim from dimension where id = fitting.dimension_id)",
+    ),
+    db_rules.on_insert(
+      "no_measurement_across_a_shim",
+      "measurement",
+      "not exists (select 1 from fitting where dimension_id = new.dimension_id)",
+    ),
   ]
 }

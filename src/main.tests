@@ -581,6 +581,53 @@ test "the database refuses one side of a ring whose sides are written at once" {
   })
 }
 
+test "the database refuses to make or lose a shim, or to count one twice" {
+  with_server(() => {
+    bench = Bench()
+    pocket = bench.measured_pocket()
+    (fitted, spare) =
+      (bench.add_shim("0.08", 80).int_at("id"), bench.add_shim("0.05", 50).int_at("id"))
+    miscounted = "no_shim_is_made_or_lost"
+    expect broken_by("insert into fitting values ({pocket.seat}, {fitted})") == miscounted
+    expect broken_by("update shim set on_hand = on_hand - 1") == miscounted
+
+    expect bench.fit(pocket.vent, pocket.seat, fitted).status() == 200
+    expect broken_by("delete from fitting") == miscounted
+    expect broken_by("update fitting set shim_id = {spare}") == miscounted
+    expect broken_by("update shim set on_hand = on_hand + 1") == miscounted
+    expect broken_by("update dimension set takes_shim = false") == "shim_is_in_a_seat"
+    expect broken_by("update fitting set dimension_id = {pocket.depth}") == "shim_is_in_a_seat"
+    expect broken_by("insert into measurement values (default, {pocket.seat}, 80, 1)")
+      == "no_measurement_across_a_shim"
+    expect bench.counts_on_hand() == [0, 1]
+  })
+}
+
+// ## Upgrading
+
+// Starts on the first release's tables, which hold `rows`.
+fn with_upgraded_server(rows: [Sql], scene: fn()) {
+  test_db.run(main, database.Migrations.steps[..10], inserts: rows, scene)
+}
+
+const shimmed_mold: Sql = """
+  insert into mold (name) values ('old');
+  insert into face (mold_id, part, name) values (1, 'plate', 'floor'), (1, 'insert', 'base');
+  insert into dimension values (default, 1, 1, 2, 0, 0, 0, true);
+  insert into shim values (default, '0.05', 50, 0, 4);
+  insert into fitting values (1, 1)
+  """
+
+test "a shim that was fitted before the upgrade is still counted, even after a recount" {
+  with_upgraded_server([shimmed_mold], () => {
+    bench = Bench()
+    expect bench.counts_on_hand() == [4]
+    expect bench.inspector.patch("/shims/1", `{"on_hand":2}`).status() == 200
+    expect bench.inspector.delete("/molds/1/dimensions/1/shim").status() == 204
+    expect bench.counts_on_hand() == [3]
+  })
+}
+
 // ## Roles
 
 // Sends each route a request that works, for the test below to copy.

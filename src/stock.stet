@@ -56,8 +56,9 @@ fn add_shim(inspector: Inspector, edit tx: Tx, new: NewShim) -> Created<ShimRow>
 
   Created(
     tx.execute_one<ShimRow>("""
-      insert into {access.shims_to_edit(inspector)} (name, thickness_um, tolerance_um, on_hand)
-      values ({new.name}, {new.thickness_um}, {new.tolerance_um}, {new.on_hand})
+      insert into {access.shims_to_edit(inspector)}
+        (name, thickness_um, tolerance_um, on_hand, owned)
+      values ({new.name}, {new.thickness_um}, {new.tolerance_um}, {new.on_hand}, {new.on_hand})
       on conflict (name) do nothing returning *
       """)
       else fail error.conflict("Another shim has that name.", code: "name_taken")
@@ -68,8 +69,9 @@ data Recount is Json { on_hand: Count }
 
 fn recount(inspector: Inspector, edit tx: Tx, id: Int, new: Recount) -> ShimRow {
   error.found(tx.execute_one<ShimRow>("""
-    update {access.shims_to_edit(inspector)} set on_hand = {new.on_hand} where id = {id}
-    returning *
+    update {access.shims_to_edit(inspector)}
+    set on_hand = {new.on_hand}, owned = owned - on_hand + {new.on_hand}
+    where id = {id} returning *
     """))
 }
 
