@@ -14,9 +14,12 @@ pub type Forest { pub readonly dimensions: List<Dimension>, places: Map<Int, Pla
 
 // Returns none if the dimensions close a loop.
 pub fn Forest.of(take dimensions: List<Dimension>) -> Forest? {
+  claim (result is not none)
+    == every dimension in old dimensions { is_on_no_loop(old dimensions, dimension) }
   claim if result is some(forest) { forest.dimensions == old dimensions }
 
   places = hang(dimensions)
+  proof all_hang_unless_there_is_a_loop(places, dimensions)
   if not dimensions.all(dimension => is_branch(places, dimension)) { return none }
   Forest { dimensions, places }
 }
@@ -66,22 +69,30 @@ fn Forest.up(self, face: Int) -> Link {
 
 // Gives every face a place. A dimension that closes a loop is left out.
 fn hang(dimensions: [Dimension]) -> Map<Int, Place> {
-  claim are_hung(result, dimensions)
+  claim are_hung(result, dimensions) and are_spanned(result, dimensions)
 
   links_from = links_by_start(dimensions)
   var places = Map<Int, Place>()
   for root, _ in links_from {
-    invariant are_hung(places, dimensions)
+    invariant are_hung(places, dimensions) and are_reached(places, dimensions, [])
+    invariant every face, _ in links_from { _rest.has(face) or places.has(face) }
 
     if places.has(root) { continue }
 
     places[root] = Place { root, depth: 0, up: none }
+    spec earlier = places
     var waiting: List<Int> = [root]
     while waiting.pop() is some(face) {
-      invariant are_hung(places, dimensions)
+      invariant are_hung(places, dimensions) and are_reached(places, dimensions, waiting)
+      invariant every other, _ in earlier { places.has(other) }
+      invariant every other in waiting { places.get(other)?.root == root }
 
-      for link in links_from[face] {
-        invariant are_hung(places, dimensions)
+      for at, link in links_from[face] {
+        invariant are_hung(places, dimensions) and are_reached(places, dimensions, waiting + [face])
+        invariant every other, _ in earlier { places.has(other) }
+        invariant every other in waiting { places.get(other)?.root == root }
+        invariant places.get(face)?.root == root
+        invariant every passed in links_from[face][..at] { places.has(passed.end()) }
 
         if places.has(link.end()) { continue }
         places[link.end()] = Place {
@@ -103,8 +114,12 @@ fn links_by_start(dimensions: [Dimension]) -> Map<Int, List<Link>> {
     every link in links { link.start() == face and dimensions.has(link.dimension) }
   }
 
+  claim every dimension in dimensions { is_listed(result, dimension) }
+
   var links_from = Map<Int, List<Link>>()
-  for dimension in dimensions {
+  for at, dimension in dimensions {
+    invariant every passed in dimensions[..at] { is_listed(links_from, passed) }
+
     links_from.get_or_insert(dimension.from, []).push(Link { dimension, is_forward: true })
     links_from.get_or_insert(dimension.to, []).push(Link { dimension, is_forward: false })
   }
@@ -127,6 +142,44 @@ pub spec fn Forest.has_chain(self, links: [Link], from: Int, to: Int) -> Bool {
 pub spec fn has_no_repeats(links: [Link]) -> Bool {
   every i in 0..links.size {
     every j in 0..i { links[i].dimension != links[j].dimension }
+  }
+}
+
+// Some of a mold's faces.
+pub spec data Side { faces: List<Int> }
+
+pub spec fn Side.splits(self, from: Int, to: Int) -> Bool { @faces.has(from) != @faces.has(to) }
+
+// Whether `dimension`, and no other, joins this side to the rest of the mold.
+pub spec fn Side.hangs_by(self, dimension: Dimension, dimensions: [Dimension]) -> Bool {
+  every other in dimensions { @splits(other.from, other.to) == (other == dimension) }
+}
+
+// A loop that left such a side would have no other way back.
+pub spec fn is_on_no_loop(dimensions: [Dimension], dimension: Dimension) -> Bool {
+  any side: Side { side.hangs_by(dimension, dimensions) }
+}
+
+spec fn is_listed(links_from: Map<Int, List<Link>>, dimension: Dimension) -> Bool {
+  links_from.get(dimension.from) is some(forward)
+    and forward.has(Link { dimension, is_forward: true })
+    and links_from.get(dimension.to) is some(backward)
+    and backward.has(Link { dimension, is_forward: false })
+}
+
+// Whether each dimension's faces are in one tree or in none, unless one is waiting to be followed.
+spec fn are_reached(places: Map<Int, Place>, dimensions: [Dimension], waiting: [Int]) -> Bool {
+  every dimension in dimensions {
+    places.get(dimension.from)?.root == places.get(dimension.to)?.root
+      or (waiting.has(dimension.from) and not places.has(dimension.to))
+      or (waiting.has(dimension.to) and not places.has(dimension.from))
+  }
+}
+
+// Whether each dimension's faces are in one tree.
+spec fn are_spanned(places: Map<Int, Place>, dimensions: [Dimension]) -> Bool {
+  every dimension in dimensions {
+    places.get(dimension.from) is some(place) and places.get(dimension.to)?.root == place.root
   }
 }
 

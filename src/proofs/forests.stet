@@ -49,3 +49,106 @@ proof fn first_link_heads_for_the_end(forest: Forest, links: [Link], from: Int, 
     ancestors_are_in_line(forest, to, forest.depth(from))
   }
 }
+
+// Whether the climb from `face` to its root crosses the dimension.
+spec fn is_below(places: Map<Int, Place>, face: Int, dimension: Dimension) -> Bool {
+  decreases max(places.get(face)?.depth else 0, 0)
+
+  place = places.get(face) else return false
+  up = place.up else return false
+  parent = places.get(up.end()) else return false
+  up.dimension == dimension
+    or (0 <= parent.depth < place.depth and is_below(places, up.end(), dimension))
+}
+
+spec fn side_below(places: Map<Int, Place>, dimension: Dimension) -> Side {
+  claim every face: Int { result.faces.has(face) == is_below(places, face, dimension) }
+
+  Side { faces: places.keys().filter(face => is_below(places, face, dimension)) }
+}
+
+proof fn a_branch_holds_what_is_below_it(
+  places: Map<Int, Place>,
+  dimensions: [Dimension],
+  dimension: Dimension,
+  other: Dimension,
+) {
+  require are_hung(places, dimensions), is_branch(places, other)
+  claim side_below(places, dimension).splits(other.from, other.to) == (other == dimension)
+
+  nothing_above_is_below(places, dimensions, other, other.from)
+  nothing_above_is_below(places, dimensions, other, other.to)
+}
+
+proof fn nothing_above_is_below(
+  places: Map<Int, Place>,
+  dimensions: [Dimension],
+  dimension: Dimension,
+  face: Int,
+) {
+  require are_hung(places, dimensions)
+  decreases places.get(face)?.depth else 0
+  claim if is_below(places, face, dimension) {
+    (places.get(face)?.depth else 0)
+      >= max(places.get(dimension.from)?.depth else 0, places.get(dimension.to)?.depth else 0)
+  }
+
+  if places.get(face)?.up is some(up) {
+    nothing_above_is_below(places, dimensions, dimension, up.end())
+  }
+}
+
+// If no branch leaves a side, each face is on the same side as its root.
+proof fn a_tree_is_on_one_side(
+  places: Map<Int, Place>,
+  dimensions: [Dimension],
+  dimension: Dimension,
+  side: Side,
+  face: Int,
+) {
+  require are_hung(places, dimensions), side.hangs_by(dimension, dimensions)
+  require not is_branch(places, dimension)
+  decreases places.get(face)?.depth else 0
+  claim if places.get(face) is some(place) { not side.splits(face, place.root) }
+
+  if places.get(face)?.up is some(up) {
+    a_tree_is_on_one_side(places, dimensions, dimension, side, up.end())
+  }
+}
+
+proof fn what_is_left_out_closes_a_loop(
+  places: Map<Int, Place>,
+  dimensions: [Dimension],
+  dimension: Dimension,
+) {
+  require are_hung(places, dimensions), are_spanned(places, dimensions)
+  require dimensions.has(dimension), not is_branch(places, dimension)
+  claim not is_on_no_loop(dimensions, dimension)
+
+  prove every side: Side {
+    if side.hangs_by(dimension, dimensions) { false }
+  } by {
+    a_tree_is_on_one_side(places, dimensions, dimension, side, dimension.from)
+    a_tree_is_on_one_side(places, dimensions, dimension, side, dimension.to)
+  }
+}
+
+proof fn all_hang_unless_there_is_a_loop(places: Map<Int, Place>, dimensions: [Dimension]) {
+  require are_hung(places, dimensions), are_spanned(places, dimensions)
+  claim (every dimension in dimensions { is_branch(places, dimension) })
+    == every dimension in dimensions { is_on_no_loop(dimensions, dimension) }
+
+  if dimensions.first_where(dimension => not is_branch(places, dimension)) is some(left_out) {
+    what_is_left_out_closes_a_loop(places, dimensions, left_out)
+  } else {
+    prove every dimension in dimensions { is_on_no_loop(dimensions, dimension) } by {
+      prove every other in dimensions {
+        side_below(places, dimension).splits(other.from, other.to) == (other == dimension)
+      } by {
+        a_branch_holds_what_is_below_it(places, dimensions, dimension, other)
+      }
+
+      prove side_below(places, dimension).hangs_by(dimension, dimensions)
+    }
+  }
+}
