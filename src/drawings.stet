@@ -4,6 +4,7 @@ import server/db { Tx }
 import ./access
 import ./chains { Dimension }
 import ./forests { Forest }
+import ./parts { Parts }
 import ./ranges { Range }
 
 pub data DimensionRow is Row {
@@ -51,4 +52,11 @@ pub fn load(edit tx: Tx, mold_id: Int) -> Forest {
   rows = tx.all<DimensionRow>("select * from {dimension_rows(mold_id)} order by id")
   Forest.of(rows.map(row => row.dimension()))
     else panic("a dimension that closes a loop is refused")
+}
+
+data FaceRow is Row { id: Int, part: Text }
+
+pub fn load_parts(edit tx: Tx, mold_id: Int) -> Parts {
+  rows = tx.all<FaceRow>("select id, part from {access.faces(mold_id)} order by id")
+  Map.of(rows, face => (face.id, face.part))
 }

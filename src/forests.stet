@@ -58,6 +58,26 @@ pub fn Forest.chain(self, from: Int, to: Int) -> List<Link>? {
   outward + homeward.reversed().map(link => link.reversed())
 }
 
+// For dimensions that needn't be a forest. Each that's left out of one closes a loop, with the
+// chain between its faces.
+pub fn on_loops(dimensions: [Dimension]) -> Set<Dimension> {
+  places = hang(dimensions)
+  forest = Forest {
+    dimensions: dimensions.filter(dimension => is_branch(places, dimension)),
+    places,
+  }
+
+  var looped = Set<Dimension>()
+  for dimension in dimensions {
+    if is_branch(forest.places, dimension) { continue }
+    links = forest.chain(dimension.from, dimension.to) else panic("its faces hang in one tree")
+    looped.add(dimension)
+    for link in links { looped.add(link.dimension) }
+  }
+
+  looped
+}
+
 // A face that no dimension names is a tree by itself.
 fn Forest.root(self, face: Int) -> Int { @places.get(face)?.root else face }
 

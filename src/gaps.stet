@@ -27,11 +27,12 @@ pub fn add_routes(edit router: http.Router<Text>) {
   router.query("GET /molds/:mold_id/chain", show_chain)
 }
 
-data GapList is Json { items: List<GapView> }
+data GapList is Json { items: List<GapView>, bypassed_seats: List<Int> }
 
 fn list_gaps(_: SignedIn<Text>, edit tx: Tx, mold_id: Int) -> GapList {
   molds.must_exist(edit tx, mold_id)
-  GapList { items: reports.load(edit tx, mold_id).all_gaps() }
+  report = reports.load(edit tx, mold_id)
+  GapList { items: report.all_gaps(), bypassed_seats: report.bypassed_seats() }
 }
 
 fn show_gap(_: SignedIn<Text>, edit tx: Tx, mold_id: Int, id: Int) -> GapView {

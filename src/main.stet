@@ -2,8 +2,8 @@
 // chooses a shim to correct it. Any number of copies can share the database.
 //
 // The calculations use no database, and build on each other in this order: ranges, chains, forests,
-// stackups and shims. drawings and reports feed them a mold's rows. database has the tables, access
-// says who may write each, and the modules in add_routes have the routes.
+// parts, stackups and shims. drawings and reports feed them a mold's rows. database has the tables
+// and their rules, access says who may write each, and the modules in add_routes have the routes.
 
 import cores
 import keys

@@ -628,6 +628,36 @@ test "a shim that was fitted before the upgrade is still counted, even after a r
   })
 }
 
+// The insert's step is dimensioned from the plate's floor, so its chain to the rim misses the seat.
+const bypassed_mold: Sql = """
+  insert into mold (name) values ('old');
+  insert into face (mold_id, part, name) values (1, 'plate', 'floor'), (1, 'plate', 'rim'),
+    (1, 'insert', 'base'), (1, 'insert', 'top'), (1, 'insert', 'step');
+  insert into dimension values
+    (default, 1, 1, 2, 20000, 0, 0, false), (default, 1, 1, 3, 0, 0, 0, true),
+    (default, 1, 3, 4, 19930, 0, 0, false), (default, 1, 1, 5, 19995, 0, 0, false);
+  insert into gap values (default, 1, 'vent', 4, 2, 10, 30), (default, 1, 'step', 5, 2, 0, 10);
+  insert into shim values (default, '0.05', 50, 1, 1)
+  """
+
+test "no shim goes in a stored seat that a part bypasses, until that part is redrawn" {
+  with_upgraded_server([bypassed_mold], () => {
+    bench = Bench { ..Bench(), mold: "/molds/1" }
+    (vent, seat, shim, base, step) = (1, 2, 1, 3, 5)
+    expect bench.gap(vent).json_at("suggestion") == "null"
+    expect bench.gap(vent).text_at("why_no_shim") == "seat_bypassed"
+    expect conflict_of(bench.fit(vent, seat, shim)) == "would_not_help"
+    expect bench.designer.get("/molds/1/gaps").json_at("bypassed_seats") == "[{seat}]"
+
+    expect bench.designer.delete("/molds/1/dimensions/4").status() == 204
+    expect bench.add_dimension(base, step, 19_995).status() == 201
+    expect bench.designer.get("/molds/1/gaps").json_at("bypassed_seats") == "[]"
+    expect bench.gap(vent).text_at("why_no_shim") == "would_harm_other_gaps"
+    _ = bench.designer.patch("/molds/1/gaps/2", `{"min_um":-46}`)
+    expect range_at(bench.fit(vent, seat, shim), "gaps.1.range") == (-46, -44)
+  })
+}
+
 // ## Roles
 
 // Sends each route a request that works, for the test below to copy.

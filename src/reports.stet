@@ -34,7 +34,8 @@ pub type Report { gaps: List<GapRow>, survey: Survey, stock: List<Shim> }
 
 pub fn load(edit tx: Tx, mold_id: Int) -> Report {
   gaps = tx.all<GapRow>("select * from {access.gaps(mold_id)} order by id")
-  survey = Survey.of(drawings.load(edit tx, mold_id), gaps.map(row => row.gap()))
+  forest = drawings.load(edit tx, mold_id)
+  survey = Survey.of(forest, drawings.load_parts(edit tx, mold_id), gaps.map(row => row.gap()))
   Report { gaps, survey, stock: stock.load(edit tx) }
 }
 
@@ -51,6 +52,8 @@ pub fn Report.would_help(self, gap_id: Int, seat_id: Int, shim_id: Int) -> Bool?
   shim = @stock.first_where(shim => shim.id == shim_id) else return false
   @survey.would_help(stackup, seat_id, shim)
 }
+
+pub fn Report.bypassed_seats(self) -> List<Int> { @survey.bypassed.map(seat => seat.id) }
 
 pub data GapView {
   id: Id<Gaps>,
@@ -97,7 +100,7 @@ fn Report.view(self, row: GapRow) -> GapView {
   if judged.verdict is :within { return judged }
 
   suggestion = @survey.suggest(stackup, @stock)
-    else return GapView { ..judged, why_no_shim: shims.obstacle(stackup, @stock) }
+    else return GapView { ..judged, why_no_shim: @survey.obstacle(stackup, @stock) }
   GapView { ..judged, suggestion: suggestion_view(suggestion) }
 }
 

@@ -5,6 +5,7 @@ part proofs/shims
 import json { Json }
 import ./chains { Dimension, Layout, Link, distance, leads, least_travel, most_travel, obeys }
 import ./forests { Forest, has_no_repeats }
+import ./parts { Parts, bypassed_seats }
 import ./ranges { Range }
 import ./stackups { Gap, Stackup }
 
@@ -14,7 +15,11 @@ pub data Shim { id: Int, thickness: Range, on_hand: Int }
 pub data Suggestion { seat: Dimension, shim: Shim, range: Range }
 
 // Every gap of a mold that has a chain, and what each seat can take without harming one of them.
-pub type Survey { pub readonly stackups: List<Stackup>, harmless: Map<Dimension, Window> }
+pub type Survey {
+  pub readonly stackups: List<Stackup>,
+  pub readonly bypassed: Set<Dimension>,
+  harmless: Map<Dimension, Window>,
+}
   claim every seat: Dimension, thickness: Range {
     if seat.takes_shim {
       allows(@harmless, seat, thickness)
@@ -22,7 +27,7 @@ pub type Survey { pub readonly stackups: List<Stackup>, harmless: Map<Dimension,
     }
   }
 
-pub fn Survey.of(forest: Forest, gaps: [Gap]) -> Survey {
+pub fn Survey.of(forest: Forest, parts: Parts, gaps: [Gap]) -> Survey {
   claim every gap in gaps {
     if forest.joins(gap.from, gap.to) {
       any stackup in result.stackups { stackup.gap == gap }
@@ -33,7 +38,8 @@ pub fn Survey.of(forest: Forest, gaps: [Gap]) -> Survey {
     gaps.has(stackup.gap) and forest.has_chain(stackup.links, stackup.gap.from, stackup.gap.to)
   }
 
-  var survey = Survey { stackups: [], harmless: Map() }
+  bypassed = bypassed_seats(forest.dimensions, parts)
+  var survey = Survey { stackups: [], bypassed, harmless: Map() }
   for gap in gaps {
     if Stackup.of(forest, gap) is some(stackup) { survey.add(stackup) }
   }
@@ -62,6 +68,10 @@ fn Survey.add(edit self, take stackup: Stackup) {
   @stackups.push(stackup)
 }
 
+fn Survey.can_shim(self, dimension: Dimension) -> Bool {
+  dimension.takes_shim and not @bypassed.has(dimension)
+}
+
 // Of the shims that help, returns the one that leaves the gap furthest from its nearer limit. A tie
 // goes to the first seat in the chain, and then to the first shim in `stock`.
 pub fn Survey.suggest(self, target: Stackup, stock: [Shim]) -> Suggestion? {
@@ -82,7 +92,7 @@ pub fn Survey.suggest(self, target: Stackup, stock: [Shim]) -> Suggestion? {
 
   var best: Suggestion? = none, best_margin = 0
   for link in target.links {
-    if not link.dimension.takes_shim { continue }
+    if not @can_shim(link.dimension) { continue }
     (helpful, mending) = (@helpful_window(target, link), mending_window(target, link))
     for shim in stock {
       if shim.on_hand <= 0 or not helpful.admits(shim.thickness) { continue }
@@ -110,24 +120,32 @@ pub fn Survey.would_help(self, target: Stackup, seat_id: Int, shim: Shim) -> Boo
 
   if target.verdict() is :within or shim.on_hand <= 0 { return false }
   for link in target.links {
-    if link.dimension.id != seat_id or not link.dimension.takes_shim { continue }
+    if link.dimension.id != seat_id or not @can_shim(link.dimension) { continue }
     if @helpful_window(target, link).admits(shim.thickness) { return true }
   }
 
   false
 }
 
-pub type Obstacle = no_seat | range_too_wide | nothing_in_stock_fits | would_harm_other_gaps
+pub type Obstacle =
+  | no_seat
+  | seat_bypassed
+  | range_too_wide
+  | nothing_in_stock_fits
+  | would_harm_other_gaps
+
 pub Obstacle is Json
 
 // Says what's in the way, for a gap that isn't within its limits and has no suggestion.
-pub fn obstacle(target: Stackup, stock: [Shim]) -> Obstacle {
+pub fn Survey.obstacle(self, target: Stackup, stock: [Shim]) -> Obstacle {
+  if not target.links.any(link => link.dimension.takes_shim) { return :no_seat }
+
   var windows = List<Window>()
   for link in target.links {
-    if link.dimension.takes_shim { windows.push(mending_window(target, link)) }
+    if @can_shim(link.dimension) { windows.push(mending_window(target, link)) }
   }
 
-  if windows.is_empty() { return :no_seat }
+  if windows.is_empty() { return :seat_bypassed }
   if windows.all(window => window.thinnest > window.thickest) { return :range_too_wide }
 
   would_mend =
@@ -269,6 +287,7 @@ spec fn allows(windows: Map<Dimension, Window>, seat: Dimension, thickness: Rang
 pub spec fn Survey.helps(self, target: Stackup, seat: Dimension, shim: Shim) -> Bool {
   shim.on_hand > 0
     and seat.takes_shim
+    and not @bypassed.has(seat)
     and (any link in target.links { link.dimension == seat })
     and not target.gap.limits.contains(target.range)
     and target.gap.limits.low <= least_after(target, seat, shim.thickness)

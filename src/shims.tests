@@ -29,7 +29,7 @@ fn stock_of(thicknesses: [Int]) -> List<Shim> {
 
 // The id of the shim that's suggested for the first gap.
 fn chosen(forest: Forest, gaps: [Gap], stock: [Shim]) -> Int? {
-  survey = Survey.of(forest, gaps)
+  survey = Survey.of(forest, Map(), gaps)
   survey.suggest(survey.stackups[0], stock)?.shim.id
 }
 
@@ -164,7 +164,7 @@ test "ranges and suggestions agree with every real mold" {
     })
 
     forest = Forest.of(dimensions) else panic("each dimension adds a face")
-    survey = Survey.of(forest, gaps)
+    survey = Survey.of(forest, Map(), gaps)
     expect survey.stackups.size == gaps.size
     for stackup in survey.stackups {
       real = extreme_lengths(dimensions).map(lengths => real_gap(dimensions, lengths, stackup.gap))
