@@ -61,6 +61,10 @@ pub fn Forest.chain(self, from: Int, to: Int) -> List<Link>? {
 // For dimensions that needn't be a forest. Each that's left out of one closes a loop, with the
 // chain between its faces.
 pub fn on_loops(dimensions: [Dimension]) -> Set<Dimension> {
+  claim every dimension in dimensions {
+    result.has(dimension) == not is_on_no_loop(dimensions, dimension)
+  }
+
   places = hang(dimensions)
   forest = Forest {
     dimensions: dimensions.filter(dimension => is_branch(places, dimension)),
@@ -68,11 +72,29 @@ pub fn on_loops(dimensions: [Dimension]) -> Set<Dimension> {
   }
 
   var looped = Set<Dimension>()
-  for dimension in dimensions {
+  for at, dimension in dimensions {
+    invariant every found in looped { not is_on_no_loop(dimensions, found) }
+    invariant every passed in dimensions[..at] { has_loop_of(looped, forest.places, passed) }
+
     if is_branch(forest.places, dimension) { continue }
     links = forest.chain(dimension.from, dimension.to) else panic("its faces hang in one tree")
+    proof what_is_left_out_closes_a_loop(forest.places, dimensions, dimension)
+    proof its_chain_is_the_loop(forest, dimensions, dimension, links)
     looped.add(dimension)
-    for link in links { looped.add(link.dimension) }
+    spec earlier = looped
+    for done, link in links {
+      invariant every found in looped { not is_on_no_loop(dimensions, found) }
+      invariant every found in earlier { looped.has(found) }
+      invariant every passed in links[..done] { looped.has(passed.dimension) }
+
+      looped.add(link.dimension)
+    }
+  }
+
+  prove every dimension in dimensions {
+    if not looped.has(dimension) { is_on_no_loop(dimensions, dimension) }
+  } by {
+    no_loop_is_missed(forest.places, dimensions, looped, dimension)
   }
 
   looped

@@ -3,7 +3,7 @@
 // they can't, as when a part has a face chained to each side of it.
 
 import ./chains { Dimension }
-import ./forests
+import ./forests { Side, is_on_no_loop }
 import ./ranges { Range }
 
 // The name of each face's part. A face that isn't listed is a part by itself.
@@ -11,14 +11,40 @@ pub type Parts = Map<Int, Text>
 
 // A part's steel joins its faces as dimensions would, so a bypassed seat is then on a loop.
 pub fn bypassed_seats(dimensions: [Dimension], parts: Parts) -> Set<Dimension> {
-  looped = forests.on_loops(dimensions + steel(parts))
+  claim every seat in result { dimensions.has(seat) }
+  claim every seat in dimensions {
+    result.has(seat) == (seat.takes_shim and not can_open(seat, dimensions, parts))
+  }
+
+  ties = steel(parts)
+  prove every seat in dimensions {
+    if seat.takes_shim {
+      can_open(seat, dimensions, parts) == is_on_no_loop(dimensions + ties, seat)
+    }
+  } by {
+    ties_stand_for_parts(seat, dimensions, parts, ties)
+  }
+
+  looped = forests.on_loops(dimensions + ties)
   Set.of(dimensions.filter(dimension => dimension.takes_shim and looped.has(dimension)))
 }
 
 // Joins the first face of each part to its others. Their lengths don't matter.
 fn steel(parts: Parts) -> List<Dimension> {
+  claim are_within_parts(result, parts)
+  claim every side: Side {
+    if splits_none(side, result) { has_whole_parts(side, parts) }
+  }
+
   var firsts = Map<Text, Int>(), ties = List<Dimension>()
   for face, part in parts {
+    invariant are_within_parts(ties, parts)
+    invariant every name, first in firsts { parts.get(first) == name }
+    invariant every other, name in parts {
+      _rest.has(other)
+        or (firsts.get(name) is some(first) and (first == other or ties.has(tie(first, other))))
+    }
+
     if firsts.get(part) is some(first) { ties.push(tie(first, face)) } else { firsts[part] = face }
   }
 
@@ -26,3 +52,53 @@ fn steel(parts: Parts) -> List<Dimension> {
 }
 
 fn tie(from: Int, to: Int) -> Dimension { Dimension { id: 0, from, to, drawn: Range.exactly(0) } }
+
+// ## What the claims mean
+
+pub spec fn has_whole_parts(side: Side, parts: Parts) -> Bool {
+  every face, part in parts {
+    every other, other_part in parts {
+      if part == other_part { not side.splits(face, other) }
+    }
+  }
+}
+
+// Whether some whole parts can slide along the axis, changing this dimension and no other.
+pub spec fn can_open(seat: Dimension, dimensions: [Dimension], parts: Parts) -> Bool {
+  any side: Side {
+    has_whole_parts(side, parts) and side.hangs_by(seat, dimensions)
+  }
+}
+
+spec fn are_within_parts(ties: [Dimension], parts: Parts) -> Bool {
+  every each_one in ties {
+    not each_one.takes_shim
+      and parts.has(each_one.from)
+      and parts.get(each_one.from) == parts.get(each_one.to)
+  }
+}
+
+spec fn splits_none(side: Side, ties: [Dimension]) -> Bool {
+  every each_one in ties { not side.splits(each_one.from, each_one.to) }
+}
+
+proof fn ties_stand_for_parts(
+  seat: Dimension,
+  dimensions: [Dimension],
+  parts: Parts,
+  ties: [Dimension],
+) {
+  require seat.takes_shim, are_within_parts(ties, parts)
+  require every side: Side {
+    if splits_none(side, ties) { has_whole_parts(side, parts) }
+  }
+
+  claim can_open(seat, dimensions, parts) == is_on_no_loop(dimensions + ties, seat)
+
+  prove every side: Side {
+    side.hangs_by(seat, dimensions + ties)
+      == (splits_none(side, ties) and side.hangs_by(seat, dimensions))
+  }
+
+  prove every side: Side { splits_none(side, ties) == has_whole_parts(side, parts) }
+}

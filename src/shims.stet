@@ -4,8 +4,8 @@ part proofs/shims
 
 import json { Json }
 import ./chains { Dimension, Layout, Link, distance, leads, least_travel, most_travel, obeys }
-import ./forests { Forest, has_no_repeats }
-import ./parts { Parts, bypassed_seats }
+import ./forests { Forest, Side, has_no_repeats }
+import ./parts { Parts, bypassed_seats, can_open, has_whole_parts }
 import ./ranges { Range }
 import ./stackups { Gap, Stackup }
 
@@ -36,6 +36,10 @@ pub fn Survey.of(forest: Forest, parts: Parts, gaps: [Gap]) -> Survey {
 
   claim every stackup in result.stackups {
     gaps.has(stackup.gap) and forest.has_chain(stackup.links, stackup.gap.from, stackup.gap.to)
+  }
+
+  claim every seat in forest.dimensions {
+    result.bypassed.has(seat) == (seat.takes_shim and not can_open(seat, forest.dimensions, parts))
   }
 
   bypassed = bypassed_seats(forest.dimensions, parts)
@@ -240,13 +244,14 @@ pub spec fn is_swapped(before: Layout, after: Layout, swap: Swap, dimension: Dim
   was = distance(before, dimension.from, dimension.to)
   now = distance(after, dimension.from, dimension.to)
   if dimension != swap.seat { return obeys(before, dimension) and now == was }
+  holds_what_is_removed(before, swap) and now == was - swap.removed + swap.inserted
+}
 
-  bare = was - swap.removed
-  (dimension.measured else dimension.drawn.low)
-      <= bare
-      <= (dimension.measured else dimension.drawn.high)
-    and dimension.shim.has(swap.removed)
-    and now == bare + swap.inserted
+pub spec fn holds_what_is_removed(before: Layout, swap: Swap) -> Bool {
+  seat = swap.seat
+  bare = distance(before, seat.from, seat.to) - swap.removed
+  (seat.measured else seat.drawn.low) <= bare <= (seat.measured else seat.drawn.high)
+    and seat.shim.has(swap.removed)
 }
 
 // The gap that a shim was suggested for ends up within its limits. Every other gap that was within
@@ -274,6 +279,48 @@ pub proof fn a_suggestion_does_no_harm(
     target.links, target.gap.from, target.gap.to, shim.thickness, swap, before, after,
   )
   effect_of_a_swap(other.links, other.gap.from, other.gap.to, shim.thickness, swap, before, after)
+}
+
+// Whether this side's faces have all moved that far along the axis, and no others have moved.
+pub spec fn has_slid(before: Layout, after: Layout, side: Side, travel: Int) -> Bool {
+  every face: Int {
+    (after.get(face) else 0) - (before.get(face) else 0)
+      == if side.faces.has(face) { travel } else { 0 }
+  }
+}
+
+// The proof above supposes that a swap changes only its seat. Solid parts can really do that: there
+// are whole parts whose sliding makes room for the shim, and leaves every other dimension alone.
+pub proof fn solid_parts_can_make_the_swap(
+  forest: Forest,
+  parts: Parts,
+  gaps: [Gap],
+  target: Stackup,
+  shim: Shim,
+  swap: Swap,
+  before: Layout,
+) {
+  require Survey.of(forest, parts, gaps).stackups.has(target)
+  require Survey.of(forest, parts, gaps).helps(target, swap.seat, shim)
+  require every dimension in forest.dimensions { obeys(before, dimension) }
+  require holds_what_is_removed(before, swap)
+
+  spec growth = swap.inserted - swap.removed
+  claim any side: Side {
+    has_whole_parts(side, parts) and every after: Layout {
+      if has_slid(
+        before,
+        after,
+        side,
+        if side.faces.has(swap.seat.to) { growth } else { -growth },
+      ) {
+        every dimension in forest.dimensions { is_swapped(before, after, swap, dimension) }
+      }
+    }
+  }
+
+  prove forest.dimensions.has(swap.seat)
+  prove can_open(swap.seat, forest.dimensions, parts)
 }
 
 // ## What the claims mean

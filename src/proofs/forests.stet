@@ -152,3 +152,77 @@ proof fn all_hang_unless_there_is_a_loop(places: Map<Int, Place>, dimensions: [D
     }
   }
 }
+
+// Whether `looped` has all of the loop that `closer` closes, if it closes one.
+spec fn has_loop_of(looped: Set<Dimension>, places: Map<Int, Place>, closer: Dimension) -> Bool {
+  is_branch(places, closer)
+    or (looped.has(closer) and every branch: Dimension {
+      if side_below(places, branch).splits(closer.from, closer.to) { looped.has(branch) }
+    })
+}
+
+proof fn a_chain_crosses_once(links: [Link], from: Int, to: Int, side: Side, only: Dimension) {
+  require leads(links, from, to), has_no_repeats(links)
+  require every link in links {
+    side.splits(link.dimension.from, link.dimension.to) == (link.dimension == only)
+  }
+
+  claim side.splits(from, to) == any link in links { link.dimension == only }
+
+  if links.last() is some(last) {
+    a_chain_crosses_once(links[..links.size - 1], from, last.start(), side, only)
+  }
+}
+
+proof fn its_chain_is_the_loop(
+  forest: Forest,
+  dimensions: [Dimension],
+  closer: Dimension,
+  links: [Link],
+) {
+  require every branch in forest.dimensions { dimensions.has(branch) }
+  require dimensions.has(closer), not is_branch(forest.places, closer)
+  require forest.has_chain(links, closer.from, closer.to), has_no_repeats(links)
+  claim every link in links { not is_on_no_loop(dimensions, link.dimension) } by {
+    prove every side: Side {
+      if side.hangs_by(link.dimension, dimensions) { false }
+    } by {
+      a_chain_crosses_once(links, closer.from, closer.to, side, link.dimension)
+    }
+  }
+
+  claim every branch: Dimension {
+    if side_below(forest.places, branch).splits(closer.from, closer.to) {
+      any link in links { link.dimension == branch }
+    }
+  } by {
+    spec side = side_below(forest.places, branch)
+    prove every link in links {
+      side.splits(link.dimension.from, link.dimension.to) == (link.dimension == branch)
+    } by {
+      a_branch_holds_what_is_below_it(forest.places, forest.dimensions, branch, link.dimension)
+    }
+
+    a_chain_crosses_once(links, closer.from, closer.to, side, branch)
+  }
+}
+
+proof fn no_loop_is_missed(
+  places: Map<Int, Place>,
+  dimensions: [Dimension],
+  looped: Set<Dimension>,
+  dimension: Dimension,
+) {
+  require are_hung(places, dimensions), not looped.has(dimension)
+  require every other in dimensions { has_loop_of(looped, places, other) }
+  claim is_on_no_loop(dimensions, dimension)
+
+  spec side = side_below(places, dimension)
+  prove every other in dimensions {
+    if is_branch(places, other) { side.splits(other.from, other.to) == (other == dimension) }
+  } by {
+    a_branch_holds_what_is_below_it(places, dimensions, dimension, other)
+  }
+
+  prove side.hangs_by(dimension, dimensions)
+}
