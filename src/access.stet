@@ -86,7 +86,12 @@ pub fn molds() -> sql.Rows<Molds> { Molds.rows().read_only() }
 pub fn molds_to_edit(_: Designer) -> sql.Writable<Molds, sql.Everyone> { Molds.rows() }
 
 pub type Faces {}
-Faces is tables.Shared { name = "face" }
+
+// Moving a face to another part could bypass a seat.
+Faces is tables.Shared {
+  name = "face"
+  fixed = ["mold_id", "part"]
+}
 
 pub Faces is row_ids.Table {
   Key = Int

@@ -7,10 +7,12 @@ import server/http { Created, SignedIn }
 import server/row
 import server/verbs { Verbs }
 import ./access { Designer }
+import ./chains { Dimension }
 import ./drawings { DimensionRow }
 import ./faces
 import ./microns { Length, Offset }
 import ./molds
+import ./parts { bypassed_seats }
 
 pub fn add_routes(edit router: http.Router<Text>) {
   router.query("GET /molds/:mold_id/dimensions", list_dimensions)
@@ -88,7 +90,8 @@ fn add_dimension(
   check_faces(edit tx, mold_id, new.from_face, new.to_face, new.takes_shim)
 
   // The transaction is serializable, so no other can join these faces before this one commits.
-  if drawings.load(edit tx, mold_id).joins(new.from_face, new.to_face) {
+  forest = drawings.load(edit tx, mold_id)
+  if forest.joins(new.from_face, new.to_face) {
     fail error.conflict(
       "A chain already controls those faces. See /molds/{mold_id}/chain?from_face={new.from_face}&to_face={new.to_face}",
       code: "second_chain",
@@ -103,7 +106,21 @@ fn add_dimension(
     returning id
     """))
 
-  Created(view(find(edit tx, mold_id, id)))
+  added = find(edit tx, mold_id, id)
+  must_bypass_no_seat(edit tx, mold_id, forest.dimensions, added.dimension())
+  Created(view(added))
+}
+
+// A seat that was bypassed already, as the first release allowed, doesn't hold up other work.
+fn must_bypass_no_seat(edit tx: Tx, mold_id: Int, others: [Dimension], new: Dimension) {
+  parts = drawings.load_parts(edit tx, mold_id)
+  newly = bypassed_seats(others + [new], parts).difference(bypassed_seats(others, parts))
+  if newly.keys().first() is some(seat) {
+    fail error.conflict(
+      "The seat from face {seat.from} to face {seat.to} would have its two parts joined another way too. Dimension each part's faces to each other.",
+      code: "seat_bypassed",
+    )
+  }
 }
 
 fn check_faces(edit tx: Tx, mold_id: Int, from_face: Int, to_face: Int, takes_shim: Bool) {
@@ -142,7 +159,13 @@ fn revise_dimension(
     where id = {id}
     """)
 
-  view(find(edit tx, mold_id, id))
+  revised = find(edit tx, mold_id, id)
+  if revised.takes_shim and not stored.takes_shim {
+    others = drawings.load(edit tx, mold_id).dimensions.filter(other => other.id != id)
+    must_bypass_no_seat(edit tx, mold_id, others, revised.dimension())
+  }
+
+  view(revised)
 }
 
 fn remove_dimension(designer: Designer, edit tx: Tx, mold_id: Int, id: Int) {

@@ -256,6 +256,48 @@ test "a dimension's size can be revised, but not its faces" {
   })
 }
 
+test "a dimension that would put a part on both sides of a seat is refused" {
+  with_server(() => {
+    bench = Bench()
+    pocket = bench.draw_pocket()
+    (ledge, step) = (bench.face("plate", "ledge"), bench.face("insert", "step"))
+    for (from, to) in [(pocket.floor, step), (step, pocket.rim), (ledge, step)] {
+      expect conflict_of(bench.add_dimension(from, to, 5)) == "seat_bypassed"
+    }
+
+    expect bench.add_dimension(ledge, step, 0)
+      .contains("from face {pocket.floor} to face {pocket.base}")
+    expect bench.designer.get("{bench.mold}/dimensions").int_at("items.size") == 3
+    expect bench.add_dimension(pocket.base, step, 19_995).status() == 201
+  })
+}
+
+test "a seat can't be added, or marked later, between parts that are joined another way" {
+  with_server(() => {
+    bench = Bench()
+    (floor, base, step) =
+      (bench.face("plate", "floor"), bench.face("insert", "base"), bench.face("insert", "step"))
+    other_way = bench.add_dimension(floor, step, 19_995).int_at("id")
+    expect conflict_of(bench.add_dimension(floor, base, 0, takes_shim: true)) == "seat_bypassed"
+
+    contact = "{bench.mold}/dimensions/{bench.add_dimension(floor, base, 0).int_at("id")}"
+    expect conflict_of(bench.designer.patch(contact, `{"takes_shim":true}`)) == "seat_bypassed"
+    _ = bench.designer.delete("{bench.mold}/dimensions/{other_way}")
+    expect bench.designer.patch(contact, `{"takes_shim":true}`).status() == 200
+  })
+}
+
+test "of a seat and a dimension around it that are sent at once, one is refused" {
+  with_server(() => {
+    bench = Bench()
+    floor = bench.face("plate", "floor")
+    ends = [bench.face("insert", "base"), bench.face("insert", "step")]
+    statuses =
+      tasks.map_index(2, n => bench.add_dimension(floor, ends[n], 0, takes_shim: n == 0).status())
+    expect statuses.sorted() == [201, 409]
+  })
+}
+
 // ## Gaps
 
 test "a gap shows its chain, with each dimension's direction, and outlasts a restart" {
@@ -648,6 +690,7 @@ test "no shim goes in a stored seat that a part bypasses, until that part is red
     expect bench.gap(vent).text_at("why_no_shim") == "seat_bypassed"
     expect conflict_of(bench.fit(vent, seat, shim)) == "would_not_help"
     expect bench.designer.get("/molds/1/gaps").json_at("bypassed_seats") == "[{seat}]"
+    expect bench.add_dimension(step, bench.face("pin", "tip"), 100).status() == 201
 
     expect bench.designer.delete("/molds/1/dimensions/4").status() == 204
     expect bench.add_dimension(base, step, 19_995).status() == 201
