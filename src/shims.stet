@@ -86,6 +86,12 @@ pub fn Survey.suggest(self, target: Stackup, stock: [Shim]) -> Suggestion? {
       and found.range.high == most_after(target, found.seat, found.shim.thickness)
   }
 
+  claim if result is some(found) {
+    every at in 0..target.links.size {
+      every n in 0..stock.size { @is_preferred(found, target, at, stock, n) }
+    }
+  }
+
   claim if result is none {
     every link in target.links {
       every shim in stock { not @helps(target, link.dimension, shim) }
@@ -95,10 +101,28 @@ pub fn Survey.suggest(self, target: Stackup, stock: [Shim]) -> Suggestion? {
   if target.verdict() is :within { return none }
 
   var best: Suggestion? = none, best_margin = 0
-  for link in target.links {
+  for at, link in target.links {
+    invariant if best is some(found) { best_margin == room(target, found.seat, found.shim) }
+    invariant if best is some(found) {
+      any passed in target.links[..at] { passed.dimension == found.seat }
+    }
+
+    invariant every done in 0..at {
+      every n in 0..stock.size { @is_preferred(best, target, done, stock, n) }
+    }
+
     if not @can_shim(link.dimension) { continue }
     (helpful, mending) = (@helpful_window(target, link), mending_window(target, link))
-    for shim in stock {
+    for n, shim in stock {
+      invariant if best is some(found) { best_margin == room(target, found.seat, found.shim) }
+      invariant if best is some(found) { is_listed_by(found, target.links[..at], link, stock[..n]) }
+      invariant every done in 0..at {
+        every m in 0..stock.size { @is_preferred(best, target, done, stock, m) }
+      }
+
+      invariant every m in 0..n { @is_preferred(best, target, at, stock, m) }
+
+      proof only_the_seat_changes(target, link, shim.thickness)
       if shim.on_hand <= 0 or not helpful.admits(shim.thickness) { continue }
       margin = mending.margin(shim.thickness)
       if best is not none and margin <= best_margin { continue }
@@ -340,6 +364,38 @@ pub spec fn Survey.helps(self, target: Stackup, seat: Dimension, shim: Shim) -> 
     and target.gap.limits.low <= least_after(target, seat, shim.thickness)
     and most_after(target, seat, shim.thickness) <= target.gap.limits.high
     and every stackup in @stackups { spares(stackup, seat, shim.thickness) }
+}
+
+// How far the gap would be from its nearer limit, in the worst case.
+pub spec fn room(target: Stackup, seat: Dimension, shim: Shim) -> Int {
+  min(
+    least_after(target, seat, shim.thickness) - target.gap.limits.low,
+    target.gap.limits.high - most_after(target, seat, shim.thickness),
+  )
+}
+
+// Whether it's right to offer `best`, and not shim `n` in the seat of link `at`.
+pub spec fn Survey.is_preferred(
+  self,
+  best: Suggestion?,
+  target: Stackup,
+  at: Int,
+  stock: [Shim],
+  n: Int,
+) -> Bool {
+  link = target.links.get(at) else return true
+  shim = stock.get(n) else return true
+  if not @helps(target, link.dimension, shim) { return true }
+
+  found = best else return false
+  lead = room(target, found.seat, found.shim) - room(target, link.dimension, shim)
+  lead > 0 or (lead == 0 and is_listed_by(found, target.links[..at], link, stock[..n + 1]))
+}
+
+// Whether it's for one of the earlier seats, or is one of these shims in this link's.
+pub spec fn is_listed_by(found: Suggestion, earlier: [Link], link: Link, shims: [Shim]) -> Bool {
+  (any passed in earlier { passed.dimension == found.seat })
+    or (link.dimension == found.seat and shims.has(found.shim))
 }
 
 // The ends of the gap's range, added up afresh with the new shim in its seat.
