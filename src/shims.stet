@@ -166,19 +166,46 @@ pub Obstacle is Json
 
 // Says what's in the way, for a gap that isn't within its limits and has no suggestion.
 pub fn Survey.obstacle(self, target: Stackup, stock: [Shim]) -> Obstacle {
-  if not target.links.any(link => link.dimension.takes_shim) { return :no_seat }
-
-  var windows = List<Window>()
-  for link in target.links {
-    if @can_shim(link.dimension) { windows.push(mending_window(target, link)) }
+  spec has_seat = any link in target.links { link.dimension.takes_shim }
+  spec has_usable_seat = any link in target.links { @is_usable(link.dimension) }
+  spec is_narrow = any link in target.links {
+    @is_usable(link.dimension) and is_narrow_enough(target, link.dimension)
   }
 
-  if windows.is_empty() { return :seat_bypassed }
-  if windows.all(window => window.thinnest > window.thickest) { return :range_too_wide }
+  spec is_mendable = any link in target.links {
+    any shim in stock { @mends(target, link.dimension, shim) }
+  }
 
-  would_mend =
-    stock.any(shim => shim.on_hand > 0 and windows.any(window => window.admits(shim.thickness)))
-  if would_mend { :would_harm_other_gaps } else { :nothing_in_stock_fits }
+  claim (result is :no_seat) == not has_seat
+  claim (result is :seat_bypassed) == (has_seat and not has_usable_seat)
+  claim (result is :range_too_wide) == (has_usable_seat and not is_narrow)
+  claim (result is :nothing_in_stock_fits) == (is_narrow and not is_mendable)
+  claim (result is :would_harm_other_gaps) == is_mendable
+
+  if not target.links.any(link => link.dimension.takes_shim) { return :no_seat }
+  if not target.links.any(link => @can_shim(link.dimension)) { return :seat_bypassed }
+
+  var could_fit = false
+  for at, link in target.links {
+    invariant could_fit == any passed in target.links[..at] {
+      @is_usable(passed.dimension) and is_narrow_enough(target, passed.dimension)
+    }
+
+    invariant every passed in target.links[..at] {
+      every shim in stock { not @mends(target, passed.dimension, shim) }
+    }
+
+    if not @can_shim(link.dimension) { continue }
+    proof only_the_seat_changes(target, link, Range.exactly(0))
+    window = mending_window(target, link)
+    if stock.any(shim => shim.on_hand > 0 and window.admits(shim.thickness)) {
+      return :would_harm_other_gaps
+    }
+
+    if window.thinnest <= window.thickest { could_fit = true }
+  }
+
+  if could_fit { :nothing_in_stock_fits } else { :range_too_wide }
 }
 
 // The gap's range with a shim of this thickness in the link's seat, in place of any that's there.
@@ -356,14 +383,29 @@ spec fn allows(windows: Map<Dimension, Window>, seat: Dimension, thickness: Rang
 
 // The rule for a suggestion.
 pub spec fn Survey.helps(self, target: Stackup, seat: Dimension, shim: Shim) -> Bool {
-  shim.on_hand > 0
-    and seat.takes_shim
-    and not @bypassed.has(seat)
+  @mends(target, seat, shim)
     and (any link in target.links { link.dimension == seat })
     and not target.gap.limits.contains(target.range)
+    and every stackup in @stackups { spares(stackup, seat, shim.thickness) }
+}
+
+// Whether the shim would leave this gap within its limits, whatever it did to the others.
+pub spec fn Survey.mends(self, target: Stackup, seat: Dimension, shim: Shim) -> Bool {
+  shim.on_hand > 0
+    and @is_usable(seat)
     and target.gap.limits.low <= least_after(target, seat, shim.thickness)
     and most_after(target, seat, shim.thickness) <= target.gap.limits.high
-    and every stackup in @stackups { spares(stackup, seat, shim.thickness) }
+}
+
+pub spec fn Survey.is_usable(self, seat: Dimension) -> Bool {
+  seat.takes_shim and not @bypassed.has(seat)
+}
+
+// Whether the gap's range, with this seat empty, is no wider than its limits.
+pub spec fn is_narrow_enough(target: Stackup, seat: Dimension) -> Bool {
+  empty = Range.exactly(0)
+  most_after(target, seat, empty) - least_after(target, seat, empty)
+    <= target.gap.limits.high - target.gap.limits.low
 }
 
 // How far the gap would be from its nearer limit, in the worst case.

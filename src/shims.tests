@@ -65,6 +65,20 @@ test "a fitted shim that's too thick is swapped for a thinner one" {
   expect chosen(pocket(Range.exactly(100)), [vent], stock_of([20, 80])) == 80
 }
 
+test "a bypassed seat gives way to another in the chain" {
+  forest = Forest.of([
+    Dimension { id: 1, from: 1, to: 2, drawn: Range.exactly(0), takes_shim: true },
+    Dimension { id: 2, from: 2, to: 3, drawn: Range.exactly(0), takes_shim: true },
+    Dimension { id: 3, from: 1, to: 4, drawn: Range.exactly(500) },
+  ]) else panic("these have no loop")
+
+  var insert = Map<Int, Text>()
+  for face in [2, 4] { insert[face] = "insert" }
+  survey = Survey.of(forest, insert, [Gap { id: 1, from: 1, to: 3, limits: Range.exactly(80) }])
+  expect survey.suggest(survey.stackups[0], stock_of([80]))?.seat.id == 2
+  expect survey.obstacle(survey.stackups[0], stock_of([70])) == :nothing_in_stock_fits
+}
+
 // ## Against real molds
 // The model knows nothing of chains. It builds every mold whose parts are at an end of their
 // tolerances, and reads the gaps off the faces' positions.
@@ -148,8 +162,32 @@ fn real_margin(dimensions: [Dimension], gaps: [Gap], seat: Dimension, shim: Shim
   if least >= 0 { least } else { none }
 }
 
-test "ranges and suggestions agree with every real mold" {
-  var rng = random.new(1), suggested = 0, blocked = 0
+// Why the gap has no suggestion. A seat is on its chain if lengthening the seat moves the gap.
+fn real_obstacle(dimensions: [Dimension], gap: Gap, stock: [Shim]) -> Obstacle {
+  seats = dimensions.filter(seat => {
+    lengths = dimensions.map(other => if other == seat { 1 } else { 0 })
+    seat.takes_shim and real_gap(dimensions, lengths, gap) != 0
+  })
+
+  if seats.is_empty() { return :no_seat }
+  if seats.any(seat => stock.any(shim => real_margin(dimensions, [gap], seat, shim) is not none)) {
+    return :would_harm_other_gaps
+  }
+
+  for seat in seats {
+    var bare = copy dimensions
+    bare[seat.id].shim = Range.exactly(0)
+    real = extreme_lengths(bare).map(lengths => real_gap(dimensions, lengths, gap)).sorted()
+    if real[real.size - 1] - real[0] <= gap.limits.high - gap.limits.low {
+      return :nothing_in_stock_fits
+    }
+  }
+
+  :range_too_wide
+}
+
+test "ranges, suggestions and obstacles agree with every real mold" {
+  var rng = random.new(1), suggested = 0, blocked = 0, obstacles = List<Obstacle>()
   for _ in 0..1_500 {
     dimensions = List.filled_by(4, id => random_dimension(edit rng, id))
     stock = List.filled_by(4, id => Shim {
@@ -182,10 +220,16 @@ test "ranges and suggestions agree with every real mold" {
       suggested += 1
     } else {
       expect margins.is_empty()
+      obstacle = survey.obstacle(target, stock)
+      expect obstacle == real_obstacle(dimensions, gaps[0], stock)
+      obstacles.push(obstacle)
       if chosen(forest, gaps[..1], stock) is not none { blocked += 1 }
     }
   }
 
   // Otherwise the molds would be too dull to show much.
   expect suggested >= 30 and blocked >= 30
+  for kind in Obstacle.all {
+    expect kind is :seat_bypassed or obstacles.count(seen => seen == kind) >= 30
+  }
 }
