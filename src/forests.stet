@@ -3,7 +3,7 @@
 
 part proofs/forests
 
-import ./chains { Dimension, Link, leads }
+import ./chains { Dimension, Link, leads, least_travel, longest, most_travel, shortest }
 
 // `up` leads one step nearer the root, and is none for the root itself.
 data Place { root: Int, depth: Int, up: Link? }
@@ -202,6 +202,30 @@ pub spec fn is_on_no_loop(dimensions: [Dimension], dimension: Dimension) -> Bool
   any side: Side { side.hangs_by(dimension, dimensions) }
 }
 
+// The mold whose parts make this chain go as far along the axis as it can, or as little.
+spec data Extreme { links: List<Link>, is_most: Bool }
+
+spec fn Extreme.length(self, dimension: Dimension) -> Int {
+  if @links.has(Link { dimension, is_forward: @is_most }) {
+    longest(dimension)
+  } else {
+    shortest(dimension)
+  }
+}
+
+// Where a face is in that mold, if each root is at 0.
+spec fn Forest.position(self, mold: Extreme, face: Int) -> Int {
+  decreases @depth(face)
+
+  up = @places.get(face)?.up else return 0
+  length = mold.length(up.dimension)
+  @position(mold, up.end()) + if up.is_forward { -length } else { length }
+}
+
+spec fn Forest.span(self, mold: Extreme, from: Int, to: Int) -> Int {
+  @position(mold, to) - @position(mold, from)
+}
+
 spec fn is_listed(links_from: Map<Int, List<Link>>, dimension: Dimension) -> Bool {
   links_from.get(dimension.from) is some(forward)
     and forward.has(Link { dimension, is_forward: true })
@@ -270,4 +294,27 @@ pub proof fn there_is_one_chain(forest: Forest, one: [Link], other: [Link], from
     prove one[0] == other[0]  // The same ends give the same first link, and so on down the chain.
     there_is_one_chain(forest, one[1..], other[1..], one[0].end(), to)
   }
+}
+
+// The parts can really reach each end of a chain's range. There's a position for every face that
+// has all of the mold's dimensions as drawn or as measured, and puts the gap at that end.
+pub proof fn each_end_is_reached(forest: Forest, links: [Link], from: Int, to: Int, is_most: Bool) {
+  require forest.has_chain(links, from, to), has_no_repeats(links)
+
+  spec mold = Extreme { links, is_most }
+  claim every dimension in forest.dimensions {
+    shortest(dimension) <= forest.span(mold, dimension.from, dimension.to) <= longest(dimension)
+  } by {
+    each_is_built_to_length(forest, mold, dimension)
+  }
+
+  claim forest.span(mold, from, to)
+    == if is_most {
+      links.sum(link => most_travel(link))
+    } else {
+      links.sum(link => least_travel(link))
+    }
+
+  prove every link in links { mold.takes_to_its_end(link) }
+  lengths_add_up(forest, mold, links, from, to)
 }

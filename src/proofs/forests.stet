@@ -226,3 +226,27 @@ proof fn no_loop_is_missed(
 
   prove side.hangs_by(dimension, dimensions)
 }
+
+proof fn each_is_built_to_length(forest: Forest, mold: Extreme, dimension: Dimension) {
+  require forest.dimensions.has(dimension)
+  claim forest.span(mold, dimension.from, dimension.to) == mold.length(dimension)
+}
+
+spec fn Extreme.takes_to_its_end(self, link: Link) -> Bool {
+  @length(link.dimension)
+    == if link.is_forward == @is_most { longest(link.dimension) } else { shortest(link.dimension) }
+}
+
+proof fn lengths_add_up(forest: Forest, mold: Extreme, links: [Link], from: Int, to: Int) {
+  require forest.has_chain(links, from, to), every link in links { mold.takes_to_its_end(link) }
+  claim if mold.is_most {
+    forest.span(mold, from, to) == links.sum(link => most_travel(link))
+  } else {
+    forest.span(mold, from, to) == links.sum(link => least_travel(link))
+  }
+
+  if links.last() is some(last) {
+    each_is_built_to_length(forest, mold, last.dimension)
+    lengths_add_up(forest, mold, links[..links.size - 1], from, last.start())
+  }
+}
