@@ -1,0 +1,173 @@
+// A slow, plain toolroom for main.tests to compare the server with. It shares no code with the
+// server, and knows nothing of trees or windows. It sees what moves when a dimension is lengthened.
+
+pub data Face { id: Int, mold: Int, part: Int }
+pub data Measurement { id: Int, length: Int }
+
+pub data Drawn {
+  id: Int = 0,
+  from: Face,
+  to: Face,
+  nominal: Int,
+  lower: Int,
+  upper: Int,
+  is_seat: Bool,
+  measurements: List<Measurement> = [],
+  shim_id: Int? = none,
+}
+
+pub data Gap { id: Int = 0, from: Face, to: Face, least: Int, most: Int }
+pub data Kind { id: Int, thickness: Int, tolerance: Int, on_hand: Int }
+
+pub data Toolroom {
+  faces: List<Face> = [],
+  drawn: List<Drawn> = [],
+  gaps: List<Gap> = [],
+  kinds: List<Kind> = [],
+}
+
+// Each mold's parts are numbered from 0.
+pub const part_count = 4
+
+// ## Drawings
+
+// How far the faces move apart if this dimension grows by 1, or none if nothing joins them.
+fn Toolroom.effect(self, grown_id: Int?, from: Face, to: Face) -> Int? {
+  var moved = Map.of_pairs([(from.id, 0)])
+  for _ in @drawn {
+    for each_one in @drawn {
+      growth = if each_one.id == grown_id { 1 } else { 0 }
+      if moved.get(each_one.from.id) is some(at) { moved[each_one.to.id] = at + growth }
+      if moved.get(each_one.to.id) is some(at) { moved[each_one.from.id] = at - growth }
+    }
+  }
+
+  moved.get(to.id)
+}
+
+fn Toolroom.joins(self, from: Face, to: Face) -> Bool { @effect(none, from, to) is not none }
+
+// Tries every choice of parts to slide.
+fn can_open(seat: Drawn, drawing: [Drawn]) -> Bool {
+  for sliding in 0..(1 << part_count) {
+    changed = drawing.filter(each_one => {
+      ((sliding >> each_one.from.part) & 1) != ((sliding >> each_one.to.part) & 1)
+    })
+
+    if changed == [seat] { return true }
+  }
+
+  false
+}
+
+// The code that this dimension is refused with, or "ok". It replaces any that has its id.
+pub fn Toolroom.judge(self, new: Drawn) -> Str {
+  if new.is_seat and new.from.part == new.to.part { return "seat_in_one_part" }
+  if new.shim_id is not none and not new.is_seat { return "shim_fitted" }
+
+  others = @drawn.filter(other => other.from.mold == new.from.mold and other.id != new.id)
+  if (Toolroom { drawn: others }).joins(new.from, new.to) { return "second_chain" }
+  drawing = others + [new]
+  if drawing.any(seat => seat.is_seat and not can_open(seat, drawing)) {
+    "seat_bypassed"
+  } else {
+    "ok"
+  }
+}
+
+// ## Gaps
+
+fn Toolroom.thickness(self, shim_id: Int?) -> [Int; 2] {
+  kind = @kinds.first_where(kind => kind.id == shim_id) else return [0, 0]
+  [kind.thickness - kind.tolerance, kind.thickness + kind.tolerance]
+}
+
+// It leaves out any shim in the seat `emptied`.
+pub fn Toolroom.range(self, from: Face, to: Face, emptied: Int? = none) -> (Int, Int)? {
+  if not @joins(from, to) { return none }
+
+  var least = 0, most = 0
+  for each_one in @drawn {
+    effect = try @effect(each_one.id, from, to)
+    measured = each_one.measurements.last()?.length
+    [thin, thick] = @thickness(if each_one.id == emptied { none } else { each_one.shim_id })
+    short = effect * ((measured else (each_one.nominal + each_one.lower)) + thin)
+    long = effect * ((measured else (each_one.nominal + each_one.upper)) + thick)
+    least += min(short, long)
+    most += max(short, long)
+  }
+
+  (least, most)
+}
+
+pub fn Toolroom.verdict(self, gap: Gap) -> Str {
+  (least, most) = @range(gap.from, gap.to) else return "no_chain"
+  are_in = List.filled_by(most - least + 1, n => gap.least <= least + n <= gap.most)
+  if not are_in.has(false) { "within" } else if are_in.has(true) { "at_risk" } else { "out" }
+}
+
+// ## Shims
+
+// The real gap before and after a swap, at each extreme of the parts and of both shims.
+fn Toolroom.swaps(self, gap: Gap, seat: Drawn, kind: Kind) -> List<(Int, Int)> {
+  effect = @effect(seat.id, gap.from, gap.to) else return []
+  (least, most) = @range(gap.from, gap.to, emptied: seat.id) else return []
+  var found = List<(Int, Int)>()
+  for bare in [least, most] {
+    for removed in @thickness(seat.shim_id) {
+      for inserted in @thickness(kind.id) {
+        found.push((bare + effect * removed, bare + effect * inserted))
+      }
+    }
+  }
+
+  found
+}
+
+// A stocked shim that would bring a gap within its limits.
+pub data Remedy { seat: Drawn, shim_id: Int, least: Int, most: Int, is_harmless: Bool }
+
+pub fn Toolroom.remedies(self, gap: Gap) -> List<Remedy> {
+  var found = List<Remedy>()
+  if @verdict(gap) is "within" | "no_chain" { return found }
+
+  for seat in @drawn.filter(each_one => each_one.is_seat) {
+    for kind in @kinds.filter(kind => kind.on_hand > 0) {
+      after = @swaps(gap, seat, kind).map(swap => swap.1).sorted()
+      (least, most) = (after[0], after[after.size - 1])
+      if least < gap.least or most > gap.most { continue }
+
+      is_harmless = @gaps.all(other => @swaps(other, seat, kind)
+        .all(((was, now)) => { min(was, other.least) <= now <= max(was, other.most) }))
+      found.push(Remedy { seat, shim_id: kind.id, least, most, is_harmless })
+    }
+  }
+
+  found
+}
+
+fn Toolroom.steps(self, from: Face, to: Face) -> Int {
+  @drawn.count(each_one => @effect(each_one.id, from, to) != 0)
+}
+
+pub fn Toolroom.suggestion(self, gap: Gap) -> Remedy? {
+  @remedies(gap)
+    .filter(remedy => remedy.is_harmless)
+    .min_by(
+      remedy => (
+        -min(remedy.least - gap.least, gap.most - remedy.most),
+        @steps(gap.from, remedy.seat.from) + @steps(gap.from, remedy.seat.to),
+        remedy.shim_id,
+      )
+    )
+}
+
+// Puts a shim in a seat, or none, and returns what was there to the stock.
+pub fn Toolroom.set_shim(edit self, at: Int, shim_id: Int?) {
+  for edit kind in @kinds {
+    if kind.id == @drawn[at].shim_id { kind.on_hand += 1 }
+    if kind.id == shim_id { kind.on_hand -= 1 }
+  }
+
+  @drawn[at].shim_id = shim_id
+}
