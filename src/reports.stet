@@ -6,6 +6,8 @@ import server/row_ids { Id }
 import ./access { Gaps }
 import ./chains { Link }
 import ./drawings
+import ./forests { Forest }
+import ./parts { Parts, can_open }
 import ./ranges { Range }
 import ./shims { Obstacle, Shim, Suggestion, Survey }
 import ./stackups { Gap, Stackup, Verdict }
@@ -29,28 +31,82 @@ fn GapRow.gap(self) -> Gap {
   }
 }
 
+spec fn GapRow.specifies(self, gap: Gap) -> Bool {
+  (gap.id, gap.from, gap.to) == (@id.value, @from_face, @to_face)
+    and (gap.limits.low, gap.limits.high) == (@min_um, @max_um)
+}
+
 // A mold as one transaction sees it.
-pub type Report { gaps: List<GapRow>, survey: Survey, stock: List<Shim> }
+pub type Report {
+  gaps: List<GapRow>,
+  forest: Forest,
+  parts: Parts,
+  survey: Survey,
+  stock: List<Shim>,
+}
+  // Whichever gap is asked about, a shim is judged against all of them, and against every part.
+  claim every row in @gaps {
+    if @forest.joins(row.from_face, row.to_face) {
+      any stackup in @survey.stackups { row.specifies(stackup.gap) }
+    }
+  }
+  claim every stackup in @survey.stackups {
+    (any row in @gaps { row.specifies(stackup.gap) })
+      and @forest.has_chain(stackup.links, stackup.gap.from, stackup.gap.to)
+  }
+  claim every seat in @forest.dimensions {
+    @survey.is_usable(seat) == (seat.takes_shim and can_open(seat, @forest.dimensions, @parts))
+  }
 
 pub fn load(edit tx: Tx, mold_id: Int) -> Report {
   gaps = tx.all<GapRow>("select * from {access.gaps(mold_id)} order by id")
   forest = drawings.load(edit tx, mold_id)
-  survey = Survey.of(forest, drawings.load_parts(edit tx, mold_id), gaps.map(row => row.gap()))
-  Report { gaps, survey, stock: stock.load(edit tx) }
+  parts = drawings.load_parts(edit tx, mold_id)
+  Report.of(gaps, forest, parts, stock.load(edit tx))
 }
 
-// Returns none if the mold has no such gap, or the gap has no chain.
-fn Report.stackup(self, gap_id: Int) -> read Stackup? {
-  @survey.stackups.first_where(stackup => stackup.gap.id == gap_id)
+fn Report.of(
+  take gaps: List<GapRow>,
+  take forest: Forest,
+  take parts: Parts,
+  take kinds: List<Shim>,
+) -> Report {
+  survey = Survey.of(forest, parts, gaps.map(row => row.gap()))
+  Report { gaps, forest, parts, survey, stock: kinds }
+}
+
+fn Report.row(self, gap_id: Int) -> read GapRow? {
+  @gaps.first_where(row => row.id.value == gap_id)
+}
+
+// Returns none if the gap has no chain.
+fn Report.stackup(self, gap: Gap) -> read Stackup? {
+  @survey.stackups.first_where(stackup => stackup.gap == gap)
 }
 
 // Returns none if the mold has no such gap.
 pub fn Report.would_help(self, gap_id: Int, seat_id: Int, shim_id: Int) -> Bool? {
-  if not @gaps.any(row => row.id.value == gap_id) { return none }
+  claim if result == true {
+    any stackup in @survey.stackups {
+      stackup.gap.id == gap_id and @helps(stackup, seat_id, shim_id)
+    }
+  }
 
-  stackup = @stackup(gap_id) else return false
+  row = try @row(gap_id)
+  stackup = @stackup(row.gap()) else return false
   shim = @stock.first_where(shim => shim.id == shim_id) else return false
   @survey.would_help(stackup, seat_id, shim)
+}
+
+// The rule for a suggestion, by the ids that a caller sees.
+spec fn Report.helps(self, target: Stackup, seat_id: Int, shim_id: Int) -> Bool {
+  any link in target.links {
+    any shim in @stock {
+      link.dimension.id == seat_id
+        and shim.id == shim_id
+        and @survey.helps(target, link.dimension, shim)
+    }
+  }
 }
 
 pub fn Report.bypassed_seats(self) -> List<Int> { @survey.bypassed.map(seat => seat.id) }
@@ -75,17 +131,25 @@ pub fn Report.all_gaps(self) -> List<GapView> { @gaps.map(row => @view(row)) }
 
 pub fn Report.gaps_across(self, dimension_id: Int) -> List<GapView> {
   @gaps.filter_map(row => {
-    stackup = try @stackup(row.id.value)
+    stackup = try @stackup(row.gap())
     if stackup.links.any(link => link.dimension.id == dimension_id) { @view(row) } else { none }
   })
 }
 
 pub fn Report.gap_with_chain(self, gap_id: Int) -> GapView? {
-  row = try @gaps.first_where(row => row.id.value == gap_id)
-  GapView { ..@view(row), chain: some(@stackup(gap_id)?.links.map(link_view)) }
+  row = try @row(gap_id)
+  GapView { ..@view(row), chain: some(@stackup(row.gap())?.links.map(link_view)) }
 }
 
 fn Report.view(self, row: GapRow) -> GapView {
+  claim if @survey.stackups.first_where(stackup => row.specifies(stackup.gap)) is some(stackup) {
+    result.range == stackup.range
+      and result.verdict == stackup.verdict()
+      and @advises(result, stackup)
+  } else {
+    result.verdict is :no_chain and result.range is none and result.suggestion is none
+  }
+
   specified = GapView {
     id: row.id,
     name: row.name,
@@ -95,13 +159,21 @@ fn Report.view(self, row: GapRow) -> GapView {
     max_um: row.max_um,
   }
 
-  stackup = @stackup(row.id.value) else return specified
+  stackup = @stackup(row.gap()) else return specified
   judged = GapView { ..specified, verdict: stackup.verdict(), range: stackup.range }
   if judged.verdict is :within { return judged }
 
   suggestion = @survey.suggest(stackup, @stock)
     else return GapView { ..judged, why_no_shim: @survey.obstacle(stackup, @stock) }
   GapView { ..judged, suggestion: suggestion_view(suggestion) }
+}
+
+// Whether the view names a shim that helps, if there's any.
+spec fn Report.advises(self, view: GapView, stackup: Stackup) -> Bool {
+  if view.suggestion is some(shown) { return @helps(stackup, shown.dimension_id, shown.shim_id) }
+  every link in stackup.links {
+    every shim in @stock { not @survey.helps(stackup, link.dimension, shim) }
+  }
 }
 
 // `range` is the gap's, once that shim is in that dimension's seat.
