@@ -170,6 +170,7 @@ test "a designer adds a mold, under a name of its own" {
     expect bench.designer.post("/molds", `{"name":"M-1"}`).text_at("name") == "M-1"
     expect conflict_of(bench.designer.post("/molds", `{"name":"M-1"}`)) == "name_taken"
     expect bench.designer.post("/molds", `{"name":" "}`).status() == 400
+    expect bench.designer.post("/molds", `{"name":"M\u0000"}`).status() == 400
     expect anonymous().post("/molds", `{"name":"M-2"}`).status() == 401
     expect bench.inspector.post("/molds", `{"name":"M-2"}`).status() == 403
     expect admin().post("/molds", `{"name":"M-2"}`).status() == 403
@@ -406,6 +407,7 @@ test "only an inspector measures, and only a dimension of the mold in the path" 
     pocket = bench.draw_pocket()
     expect bench.designer.post(bench.measurements(pocket.depth), `{"measured_um":1}`).status()
       == 403
+    expect admin().post(bench.measurements(pocket.depth), `{"measured_um":1}`).status() == 403
     expect other.measure(pocket.depth, 20_000).status() == 404
     expect bench.measure(pocket.depth, 10_000_001).status() == 400
     expect range_at(bench.gap(pocket.vent)) == (80, 120)
@@ -557,6 +559,25 @@ test "when two molds want the last shim at once, only one gets it" {
     statuses =
       tasks.map_index(2, n => benches[n].fit(pockets[n].vent, pockets[n].seat, shim).status())
     expect statuses.sorted() == [200, 409] and benches[0].counts_on_hand() == [0]
+  })
+}
+
+test "no shim is made or lost if one is taken out twice while it's swapped, whatever fails" {
+  set_time_limit(5m)
+  with_server(() => {
+    bench = Bench()
+    pocket = bench.measured_pocket()
+    (thick, thin) =
+      (bench.add_shim("0.08", 80).int_at("id"), bench.add_shim("0.05", 50).int_at("id"))
+    _ = bench.fit(pocket.vent, pocket.seat, thick)
+    _ = bench.measure(pocket.depth, 19_980)
+    path = "{bench.mold}/dimensions/{pocket.seat}/shim"
+    _ = simulate(() => tasks.map_index(3, n => {
+      if n == 0 { bench.fit(pocket.vent, pocket.seat, thin) } else { bench.inspector.delete(path) }
+    }))
+
+    _ = bench.inspector.delete(path)
+    expect bench.counts_on_hand() == [1, 1] and range_at(bench.gap(pocket.vent)) == (70, 70)
   })
 }
 

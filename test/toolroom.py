@@ -1,6 +1,6 @@
 #!/usr/bin/env python3
 """Runs two copies of the built server on one database. It races them against each other, and then
-takes the largest and slowest mold that the limits allow through the routes."""
+takes the largest and slowest molds that the limits allow through the routes."""
 import http.client
 import json
 import os
@@ -52,9 +52,9 @@ def hire(role):
     return must(ADMIN, "POST", f"/accounts/{account['id']}/token")["token"]
 
 
-def new_mold(designer, name, face_count):
+def new_mold(designer, name, face_count, part_of=lambda n: n):
     mold = f"/molds/{must(designer, 'POST', '/molds', {'name': name})['id']}"
-    bodies = [{"part": f"plate {n}", "name": "top"} for n in range(face_count)]
+    bodies = [{"part": f"plate {part_of(n)}", "name": f"face {n}"} for n in range(face_count)]
     return mold, [must(designer, "POST", f"{mold}/faces", body)["id"] for body in bodies]
 
 
@@ -142,6 +142,19 @@ def largest(designer, inspector):
     assert listed[0]["why_no_shim"] == "would_harm_other_gaps"
 
 
+def folded(designer):
+    """The chain comes back through the parts it went out by, so each part closes a long loop."""
+    mold, faces = new_mold(designer, "folded", MAX_FACES, lambda n: min(n, MAX_FACES - 1 - n))
+    for a, b in zip(faces[1:], faces[2:]):
+        must(designer, "POST", f"{mold}/dimensions", {**seat(a, b, 10), "takes_shim": False})
+
+    last = seat(faces[0], faces[1], 10)
+    status, reply = call(designer, "POST", f"{mold}/dimensions", last)
+    assert (status, reply["code"]) == (409, "seat_bypassed"), reply
+    timed(designer, "POST", f"{mold}/dimensions", {**last, "takes_shim": False})
+    assert timed(designer, "GET", f"{mold}/gaps")["bypassed_seats"] == []
+
+
 def main():
     servers = [
         subprocess.Popen([os.environ["PROGRAM"]],
@@ -154,6 +167,7 @@ def main():
         designer, inspector = hire("designer"), hire("inspector")
         race(designer, inspector)
         largest(designer, inspector)
+        folded(designer)
     finally:
         for server in servers:
             server.terminate()
