@@ -5,6 +5,12 @@
 - **Where can a shim go?** The spec doesn't say, and a shim can't go inside a solid plate. A designer
   marks the dimensions that are seats, each between faces of two different parts. A seat holds one
   shim, which lengthens it. A suggestion is one shim in one seat, and never a stack of several.
+- **What if a part has faces on both sides of a seat?** Say an insert's step is dimensioned from the
+  plate. A shim under the insert lifts that step, though no chain shows it. We call such a seat
+  *bypassed*: its two parts are also joined another way, directly or through other parts. The drawing
+  doesn't say which dimension would give, so we refuse to store it. A bypassed seat that the first
+  release stored stays, and takes no new shim. **If one already holds a shim, the ranges around it may
+  be wrong,** so look at each old mold's `bypassed_seats`, and redraw those parts.
 - **What does "pushing any other gap out" mean for a gap that's already in doubt, or out?** We took
   the safer reading. A shim may only move another gap toward a limit that the gap is then sure to
   meet. So it never makes a bad gap worse, though it needn't mend it.
@@ -23,6 +29,8 @@
 5. A suggested shim never pushes another gap out, or further out.
 6. If a stocked shim would do that, I'm told of one.
 7. Only designers change a drawing, and only inspectors say what was measured.
+8. No shim is suggested for a bypassed seat or fitted in one, and no change to a drawing bypasses one.
+9. Fitting, swapping and taking out a shim never make or lose one.
 
 ## Other rules
 
@@ -30,8 +38,8 @@
   stock. An admin only manages accounts.
 - A second chain is refused even if it agrees with the first. There are no reference dimensions, so
   an inspector can only measure a dimension that's on the drawing.
-- Faces aren't joined just because they're on one part. The designer dimensions each part's faces to
-  each other, since a shim is taken to move everything that's chained to its side of the seat.
+- No chain joins faces just because they're on one part. A drawing that dimensions each part's faces
+  to each other never has a bypassed seat. A part is known only by its exact name.
 - A length that's exactly on a limit is within it.
 - A gap may be specified before its chain exists. Until then, suggestions can't allow for it.
 - A shim is suggested as soon as one would work in the worst case, even with nothing measured, and

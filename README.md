@@ -13,7 +13,8 @@ http://127.0.0.1:8080 on a development database:
     kit/bin/with-database tmp/main &
 
 In production, set DATABASE_URL and ADMIN_TOKEN, and HOST, PORT and HOSTS as you need them. The
-server makes its own tables, and any number of copies can share them.
+server makes its own tables, and any number of copies can share them. When you upgrade from the
+first release, stop its copies first, since they can't keep the stock in the new tables.
 
 ## An example
 
@@ -76,7 +77,13 @@ Anyone with a token may read, apart from the accounts. Below, `…` is `/molds/:
 
 A gap is shown with its worst-case `range`, a `verdict` (`within`, `at_risk`, `out` or `no_chain`)
 and, outside lists, its `chain`. One that's at risk or out has either a `suggestion` or a
-`why_no_shim`: `no_seat`, `range_too_wide`, `nothing_in_stock_fits` or `would_harm_other_gaps`.
+`why_no_shim`: `no_seat`, `seat_bypassed`, `range_too_wide`, `nothing_in_stock_fits` or
+`would_harm_other_gaps`.
+
+**A shim moves whole parts, so a seat has to be all that joins its two.** A dimension or a revision
+that would leave them joined another way too gets a 409, with the code `seat_bypassed`. So dimension
+an insert's step from the insert's base, and not from the plate. The list of gaps has
+`bypassed_seats`, with the ids of any such seats that the first release stored.
 
 A list is in `items`. If it has a `next`, send that as `?after=` for more. An error is
 `{"error": …}`, often with a `code`, such as `second_chain` on the 409 for a second controlling
@@ -85,26 +92,45 @@ limits and the smaller rules.
 
 ## What's proved, and what's tested
 
-These are proved of the calculations, for any dimensions, gaps and stock:
+These are proved of the calculations, for any dimensions, parts, gaps and stock:
 
+- Dimensions pass the check on reading exactly when they have no loop.
 - If any chain joins two faces, the service knows that they're joined. The chain that it gives leads
   from one to the other, crosses no dimension twice, and is the only such chain.
 - A gap's range is the exact sum of its dimensions' extremes, each in its own direction. No real
-  mold whose parts are as drawn or as measured has a gap outside it.
-- A suggested shim is on hand, goes in a seat, and brings its gap within limits in every such mold.
-  No other gap that has a chain goes out, or further out. A shim that's picked for fitting is judged
-  by the same rule.
+  mold whose parts are as drawn or as measured has a gap outside it, and one such mold reaches each end.
+- A seat counts as bypassed exactly when no whole parts can slide to open it and leave every other
+  dimension alone.
+- A suggested shim is on hand, and goes in a seat that isn't bypassed. Once the parts have slid to
+  make room, its gap is within limits in every such mold. No other gap that has a chain goes out, or
+  further out. A shim that's picked for fitting has to meet the same rule.
 - If a gap that's at risk or out gets no suggestion, then no one stocked shim in any one seat meets
   that rule.
+- Of the shims that meet it, the suggestion leaves the gap furthest from its nearer limit. A tie goes
+  to the first seat in the chain, and then to the first shim in the stock.
+- Each reason for having no shim is worked out exactly when it's the first that applies.
+- A gap is shown with the range and the verdict of its own chain, and with a shim just if one meets
+  the rule, judged against every gap and part that was read.
 
-That a mold's stored dimensions have no loop is checked each time they're read, as is overflow.
+The proofs begin once the rows have been turned into dimensions, parts and shims, and end before a
+reply's JSON is written. They take the drawing's word for which part a face is on. Overflow and the
+code's own panics aren't ruled out, and would fail the request.
+
+These are checked at run time. Postgres refuses a commit that breaks one, whichever route made it:
+
+- A new dimension closes no loop, and a stored one keeps its faces. Each reading checks for loops too.
+- A kind's shims on hand and in molds add up to the number owned, which is set when the kind is added
+  or recounted. No count is negative.
+- A fitted shim is in a seat, and no measurement is entered across one.
 
 These are only tested:
 
-- That the parts can reach each end of a range, and that the suggestion is the best-centered one.
-  Both are compared with a model that builds every extreme of 1,500 small molds.
-- That dimensions with no loop always pass that check, and the reason in `why_no_shim`.
-- Everything between the calculations and the caller: reading the rows and the latest measurement,
-  the route's refusal of a second chain, the replies, the stock's counts, roles and retries.
-- Requests that arrive at once, including at two copies of the server. Transactions are serializable.
-- The largest mold, whose slowest request took about 0.4 s.
+- The way from the rows to a reply. Random work is done on the server and on a plain model: drawing,
+  revising, measuring, withdrawing, recounting, fitting, swapping and taking out. After each step they
+  have to agree on any refusal, and on every range, verdict, suggestion and count.
+- The routes' refusal to bypass a seat. The database doesn't check that, so a new route that writes
+  dimensions has to. If it didn't, such a seat would still get no new shim.
+- The rest of each reply, roles, retries, and upgrading the first release's rows.
+- Requests that arrive at once, including at two copies of the server, and the stock's counts through
+  crashes and lost replies. Transactions are serializable.
+- The largest mold, whose slowest request took about 0.2 s.
