@@ -475,6 +475,18 @@ test "a shim isn't suggested if it would push another gap out, or has nowhere to
   })
 }
 
+test "a tie goes to the kind of shim that was added first, even after it's recounted" {
+  with_server(() => {
+    bench = Bench()
+    pocket = bench.measured_pocket()
+    thickness = each(75, 85)
+    first = bench.add_shim("steel", thickness).int_at("id")
+    _ = bench.add_shim("brass", 160 - thickness)
+    _ = bench.inspector.patch("/shims/{first}", `{"on_hand":2}`)
+    expect bench.gap(pocket.vent).int_at("suggestion.shim_id") == first
+  })
+}
+
 test "inspectors keep the stock, and a shim always has some thickness" {
   with_server(() => {
     bench = Bench()
