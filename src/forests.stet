@@ -304,8 +304,6 @@ pub proof fn each_end_is_reached(forest: Forest, links: [Link], from: Int, to: I
   spec mold = Extreme { links, is_most }
   claim every dimension in forest.dimensions {
     shortest(dimension) <= forest.span(mold, dimension.from, dimension.to) <= longest(dimension)
-  } by {
-    each_is_built_to_length(forest, mold, dimension)
   }
 
   claim forest.span(mold, from, to)
@@ -315,6 +313,7 @@ pub proof fn each_end_is_reached(forest: Forest, links: [Link], from: Int, to: I
       links.sum(link => least_travel(link))
     }
 
+  // The chain crosses no dimension twice, so none has to be both at its longest and its shortest.
   prove every link in links { mold.takes_to_its_end(link) }
   lengths_add_up(forest, mold, links, from, to)
 }

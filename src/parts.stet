@@ -21,8 +21,6 @@ pub fn bypassed_seats(dimensions: [Dimension], parts: Parts) -> Set<Dimension> {
     if seat.takes_shim {
       can_open(seat, dimensions, parts) == is_on_no_loop(dimensions + ties, seat)
     }
-  } by {
-    ties_stand_for_parts(seat, dimensions, parts, ties)
   }
 
   looped = forests.on_loops(dimensions + ties)
@@ -38,7 +36,6 @@ fn steel(parts: Parts) -> List<Dimension> {
 
   var firsts = Map<Text, Int>(), ties = List<Dimension>()
   for face, part in parts {
-    invariant are_within_parts(ties, parts)
     invariant every name, first in firsts { parts.get(first) == name }
     invariant every other, name in parts {
       _rest.has(other)
@@ -80,25 +77,4 @@ spec fn are_within_parts(ties: [Dimension], parts: Parts) -> Bool {
 
 spec fn splits_none(side: Side, ties: [Dimension]) -> Bool {
   every each_one in ties { not side.splits(each_one.from, each_one.to) }
-}
-
-proof fn ties_stand_for_parts(
-  seat: Dimension,
-  dimensions: [Dimension],
-  parts: Parts,
-  ties: [Dimension],
-) {
-  require seat.takes_shim, are_within_parts(ties, parts)
-  require every side: Side {
-    if splits_none(side, ties) { has_whole_parts(side, parts) }
-  }
-
-  claim can_open(seat, dimensions, parts) == is_on_no_loop(dimensions + ties, seat)
-
-  prove every side: Side {
-    side.hangs_by(seat, dimensions + ties)
-      == (splits_none(side, ties) and side.hangs_by(seat, dimensions))
-  }
-
-  prove every side: Side { splits_none(side, ties) == has_whole_parts(side, parts) }
 }

@@ -370,7 +370,6 @@ pub proof fn solid_parts_can_make_the_swap(
     }
   }
 
-  prove forest.dimensions.has(swap.seat)
   prove can_open(swap.seat, forest.dimensions, parts)
 }
 

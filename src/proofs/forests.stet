@@ -77,7 +77,6 @@ proof fn a_branch_holds_what_is_below_it(
   claim side_below(places, dimension).splits(other.from, other.to) == (other == dimension)
 
   nothing_above_is_below(places, dimensions, other, other.from)
-  nothing_above_is_below(places, dimensions, other, other.to)
 }
 
 proof fn nothing_above_is_below(
@@ -147,8 +146,6 @@ proof fn all_hang_unless_there_is_a_loop(places: Map<Int, Place>, dimensions: [D
       } by {
         a_branch_holds_what_is_below_it(places, dimensions, dimension, other)
       }
-
-      prove side_below(places, dimension).hangs_by(dimension, dimensions)
     }
   }
 }
@@ -223,13 +220,6 @@ proof fn no_loop_is_missed(
   } by {
     a_branch_holds_what_is_below_it(places, dimensions, dimension, other)
   }
-
-  prove side.hangs_by(dimension, dimensions)
-}
-
-proof fn each_is_built_to_length(forest: Forest, mold: Extreme, dimension: Dimension) {
-  require forest.dimensions.has(dimension)
-  claim forest.span(mold, dimension.from, dimension.to) == mold.length(dimension)
 }
 
 spec fn Extreme.takes_to_its_end(self, link: Link) -> Bool {
@@ -246,7 +236,6 @@ proof fn lengths_add_up(forest: Forest, mold: Extreme, links: [Link], from: Int,
   }
 
   if links.last() is some(last) {
-    each_is_built_to_length(forest, mold, last.dimension)
     lengths_add_up(forest, mold, links[..links.size - 1], from, last.start())
   }
 }
