@@ -475,6 +475,38 @@ test "a shim isn't suggested if it would push another gap out, or has nowhere to
   })
 }
 
+test "a gap is still spared while its chain is being redrawn" {
+  with_server(() => {
+    bench = Bench()
+    pocket = bench.measured_pocket()
+    shim = bench.add_shim("0.08", 80).int_at("id")
+    tip = bench.face(each("insert", "pin"), "tip")
+    length = bench.add_dimension(pocket.base, tip, 20_005).int_at("id")
+    shutoff = bench.add_gap("shutoff", tip, pocket.rim, 0, 10).int_at("id")
+    expect bench.gap(pocket.vent).text_at("why_no_shim") == "would_harm_other_gaps"
+
+    _ = bench.designer.delete("{bench.mold}/dimensions/{length}")
+    expect bench.gap(pocket.vent).json_at("suggestion") == "null"
+    expect bench.gap(pocket.vent).text_at("why_no_shim") == "other_gap_has_no_chain"
+    expect conflict_of(bench.fit(pocket.vent, pocket.seat, shim)) == "would_not_help"
+
+    _ = bench.add_dimension(pocket.top, tip, 95)
+    expect bench.gap(shutoff).text_at("verdict") == "within"
+  })
+}
+
+test "a gap that has no chain doesn't hold up a shim that can't move it" {
+  with_server(() => {
+    bench = Bench()
+    pocket = bench.measured_pocket()
+    shim = bench.add_shim("0.08", 80).int_at("id")
+    ledge = bench.add_gap("ledge", bench.face("plate", "ledge"), pocket.rim, 0, 10)
+    expect ledge.text_at("verdict") == "no_chain"
+    expect bench.gap(pocket.vent).int_at("suggestion.shim_id") == shim
+    expect bench.fit(pocket.vent, pocket.seat, shim).status() == 200
+  })
+}
+
 test "a tie goes to the kind of shim that was added first, even after it's recounted" {
   with_server(() => {
     bench = Bench()
