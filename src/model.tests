@@ -47,17 +47,17 @@ fn Toolroom.effect(self, grown_id: Int?, from: Face, to: Face) -> Int? {
 
 fn Toolroom.joins(self, from: Face, to: Face) -> Bool { @effect(none, from, to) is not none }
 
-// Tries every choice of parts to slide.
-fn can_open(seat: Drawn, drawing: [Drawn]) -> Bool {
-  for sliding in 0..(1 << part_count) {
-    changed = drawing.filter(each_one => {
-      ((sliding >> each_one.from.part) & 1) != ((sliding >> each_one.to.part) & 1)
-    })
+// `sliding` has a bit for each part that slides.
+fn moves_apart(sliding: Int, from: Face, to: Face) -> Bool {
+  ((sliding >> from.part) & 1) != ((sliding >> to.part) & 1)
+}
 
-    if changed == [seat] { return true }
-  }
-
-  false
+// Every choice of parts to slide that changes the seat, and no other dimension of its mold.
+fn ways_to_open(seat: Drawn, drawn: [Drawn]) -> List<Int> {
+  drawing = drawn.filter(each_one => each_one.from.mold == seat.from.mold)
+  List.filled_by(1 << part_count, sliding => sliding).filter(sliding => {
+    drawing.filter(each_one => moves_apart(sliding, each_one.from, each_one.to)) == [seat]
+  })
 }
 
 // The code that this dimension is refused with, or "ok". It replaces any that has its id.
@@ -68,7 +68,7 @@ pub fn Toolroom.judge(self, new: Drawn) -> Str {
   others = @drawn.filter(other => other.from.mold == new.from.mold and other.id != new.id)
   if (Toolroom { drawn: others }).joins(new.from, new.to) { return "second_chain" }
   drawing = others + [new]
-  if drawing.any(seat => seat.is_seat and not can_open(seat, drawing)) {
+  if drawing.any(seat => seat.is_seat and ways_to_open(seat, drawing).is_empty()) {
     "seat_bypassed"
   } else {
     "ok"
@@ -124,6 +124,13 @@ fn Toolroom.swaps(self, gap: Gap, seat: Drawn, kind: Kind) -> List<(Int, Int)> {
   found
 }
 
+// Whether a shim in this seat might move a gap whose size nobody knows.
+pub fn Toolroom.is_a_gamble(self, seat: Drawn) -> Bool {
+  unknown = @gaps.filter(gap => gap.from.mold == seat.from.mold and not @joins(gap.from, gap.to))
+  ways_to_open(seat, @drawn)
+    .any(sliding => unknown.any(gap => moves_apart(sliding, gap.from, gap.to)))
+}
+
 // A stocked shim that would bring a gap within its limits.
 pub data Remedy { seat: Drawn, shim_id: Int, least: Int, most: Int, is_harmless: Bool }
 
@@ -137,8 +144,9 @@ pub fn Toolroom.remedies(self, gap: Gap) -> List<Remedy> {
       (least, most) = (after[0], after[after.size - 1])
       if least < gap.least or most > gap.most { continue }
 
-      is_harmless = @gaps.all(other => @swaps(other, seat, kind)
-        .all(((was, now)) => { min(was, other.least) <= now <= max(was, other.most) }))
+      is_harmless = not @is_a_gamble(seat)
+        and @gaps.all(other => @swaps(other, seat, kind)
+          .all(((was, now)) => { min(was, other.least) <= now <= max(was, other.most) }))
       found.push(Remedy { seat, shim_id: kind.id, least, most, is_harmless })
     }
   }

@@ -373,6 +373,25 @@ pub proof fn solid_parts_can_make_the_swap(
   prove can_open(swap.seat, forest.dimensions, parts)
 }
 
+// Nobody knows how much room a gap has until it has a chain. So a suggested shim doesn't move one
+// that has none, whichever whole parts turn out to slide with the seat.
+pub proof fn a_suggestion_moves_no_gap_that_lacks_a_chain(
+  forest: Forest,
+  parts: Parts,
+  gaps: [Gap],
+  target: Stackup,
+  seat: Dimension,
+  shim: Shim,
+  side: Side,
+) {
+  require Survey.of(forest, parts, gaps).stackups.has(target)
+  require Survey.of(forest, parts, gaps).helps(target, seat, shim)
+  require has_whole_parts(side, parts), side.hangs_by(seat, forest.dimensions)
+  claim every gap in gaps {
+    forest.joins(gap.from, gap.to) or not side.splits(gap.from, gap.to)
+  }
+}
+
 // ## What the claims mean
 
 spec fn allows(windows: Map<Dimension, Window>, seat: Dimension, thickness: Range) -> Bool {
