@@ -27,7 +27,7 @@
 3. No two faces are ever controlled by two chains, even if two designers enter dimensions at once.
 4. A suggested shim is in stock, and brings my gap within its limits in the worst case.
 5. A suggested shim never pushes another gap out, or further out.
-6. If a stocked shim would do that, I'm told of one.
+6. If a stocked shim is sure to do that, I'm told of one.
 7. Only designers change a drawing, and only inspectors say what was measured.
 8. No shim is suggested for a bypassed seat or fitted in one, and no change to a drawing bypasses one.
 9. Fitting, swapping and taking out a shim never make or lose one.
@@ -41,7 +41,8 @@
 - No chain joins faces just because they're on one part. A drawing that dimensions each part's faces
   to each other never has a bypassed seat. A part is known only by its exact name.
 - A length that's exactly on a limit is within it.
-- A gap may be specified before its chain exists. Until then, suggestions can't allow for it.
+- A gap may be specified before its chain exists. Until then, no shim that might move it is suggested
+  or fitted. If nothing joins its two parts yet, that's every shim in the mold.
 - A shim is suggested as soon as one would work in the worst case, even with nothing measured, and
   never for a gap that's already within its limits.
 - Of the shims that work, the suggestion leaves the gap furthest from its nearer limit. A tie goes to

@@ -77,8 +77,9 @@ Anyone with a token may read, apart from the accounts. Below, `…` is `/molds/:
 
 A gap is shown with its worst-case `range`, a `verdict` (`within`, `at_risk`, `out` or `no_chain`)
 and, outside lists, its `chain`. One that's at risk or out has either a `suggestion` or a
-`why_no_shim`: `no_seat`, `seat_bypassed`, `range_too_wide`, `nothing_in_stock_fits` or
-`would_harm_other_gaps`.
+`why_no_shim`: `no_seat`, `seat_bypassed`, `range_too_wide`, `nothing_in_stock_fits`,
+`other_gap_has_no_chain` or `would_harm_other_gaps`. **A shim waits while it might move a gap that has
+no chain,** so finish the dimensions for each `no_chain` gap, or remove it.
 
 **A shim moves whole parts, so a seat has to be all that joins its two.** A dimension or a revision
 that would leave them joined another way too gets a 409, with the code `seat_bypassed`. So dimension
@@ -103,7 +104,8 @@ These are proved of the calculations, for any dimensions, parts, gaps and stock:
   dimension alone.
 - A suggested shim is on hand, and goes in a seat that isn't bypassed. Once the parts have slid to
   make room, its gap is within limits in every such mold. No other gap that has a chain goes out, or
-  further out. A shim that's picked for fitting has to meet the same rule.
+  further out, and none that lacks one moves. A shim that's picked for fitting has to meet the same rule.
+- A seat waits for a gap that has no chain exactly when whole parts that open it could move that gap.
 - If a gap that's at risk or out gets no suggestion, then no one stocked shim in any one seat meets
   that rule.
 - Of the shims that meet it, the suggestion leaves the gap furthest from its nearer limit. A tie goes

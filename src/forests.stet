@@ -65,12 +65,7 @@ pub fn on_loops(dimensions: [Dimension]) -> Set<Dimension> {
     result.has(dimension) == not is_on_no_loop(dimensions, dimension)
   }
 
-  places = hang(dimensions)
-  forest = Forest {
-    dimensions: dimensions.filter(dimension => is_branch(places, dimension)),
-    places,
-  }
-
+  forest = Forest.spanning(dimensions)
   var looped = Set<Dimension>()
   for at, dimension in dimensions {
     invariant every found in looped { not is_on_no_loop(dimensions, found) }
@@ -98,6 +93,46 @@ pub fn on_loops(dimensions: [Dimension]) -> Set<Dimension> {
   }
 
   looped
+}
+
+// The dimensions that may lie between a pair of faces, of those that are on no loop. If nothing
+// joins a pair yet, any dimension may turn out to.
+pub fn between(dimensions: [Dimension], pairs: [(Int, Int)]) -> Set<Dimension> {
+  claim every dimension in dimensions {
+    if is_on_no_loop(dimensions, dimension) {
+      result.has(dimension) == any pair in pairs { may_be_between(dimensions, dimension, pair) }
+    }
+  }
+
+  forest = Forest.spanning(dimensions)
+  var found = Set<Dimension>()
+  for at, pair in pairs {
+    invariant every dimension in dimensions {
+      if is_on_no_loop(dimensions, dimension) {
+        found.has(dimension)
+          == any passed in pairs[..at] { may_be_between(dimensions, dimension, passed) }
+      }
+    }
+
+    links = forest.chain(pair.0, pair.1) else {
+      proof any_may_join_two_trees(forest, dimensions, pair)
+      return Set.of(dimensions)
+    }
+
+    proof only_its_chain_is_between(dimensions, links, pair)
+    found.extend(links.map(link => link.dimension))
+  }
+
+  found
+}
+
+// Leaves out each dimension that closes a loop.
+fn Forest.spanning(dimensions: [Dimension]) -> Forest {
+  claim are_hung(result.places, dimensions) and are_spanned(result.places, dimensions)
+  claim every branch in result.dimensions { dimensions.has(branch) }
+
+  places = hang(dimensions)
+  Forest { dimensions: dimensions.filter(dimension => is_branch(places, dimension)), places }
 }
 
 // A face that no dimension names is a tree by itself.
@@ -200,6 +235,16 @@ pub spec fn Side.hangs_by(self, dimension: Dimension, dimensions: [Dimension]) -
 // A loop that left such a side would have no other way back.
 pub spec fn is_on_no_loop(dimensions: [Dimension], dimension: Dimension) -> Bool {
   any side: Side { side.hangs_by(dimension, dimensions) }
+}
+
+pub spec fn may_be_between(
+  dimensions: [Dimension],
+  dimension: Dimension,
+  pair: (Int, Int),
+) -> Bool {
+  any side: Side {
+    side.hangs_by(dimension, dimensions) and side.splits(pair.0, pair.1)
+  }
 }
 
 // The mold whose parts make this chain go as far along the axis as it can, or as little.

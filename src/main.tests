@@ -849,8 +849,12 @@ fn Shift.compare_gap(edit self, reply: Reply, at: Str, gap: model.Gap) {
     expect range_at(reply, "{at}.suggestion.range") == (best.least, best.most)
   } else {
     expect reply.json_at("{at}.suggestion") == "null"
-    is_blocked = not @room.remedies(gap).is_empty()
+    remedies = @room.remedies(gap)
+    is_held_up = remedies.any(remedy => @room.is_a_gamble(remedy.seat))
+    is_blocked = not remedies.is_empty() and not is_held_up
+    expect (reply.json_at("{at}.why_no_shim") == `"other_gap_has_no_chain"`) == is_held_up
     expect (reply.json_at("{at}.why_no_shim") == `"would_harm_other_gaps"`) == is_blocked
+    if is_held_up { @seen.add("held up") }
     if is_blocked { @seen.add("blocked") }
   }
 }
@@ -885,7 +889,7 @@ test "the server agrees with a model through a long shift that has every kind of
       "second_chain", "seat_bypassed", "seat_in_one_part", "shim_fitted", "in_use",
       "would_not_help",
     ]
-    events = ["an earlier measurement", "blocked", "swapped", "taken out"]
+    events = ["an earlier measurement", "blocked", "held up", "swapped", "taken out"]
     verdicts = ["within", "at_risk", "out", "no_chain"]
     for wanted in refusals[..] + events + verdicts { expect seen.has(wanted) }
   })

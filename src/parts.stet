@@ -3,7 +3,7 @@
 // they can't, as when a part has a face chained to each side of it.
 
 import ./chains { Dimension }
-import ./forests { Side, is_on_no_loop }
+import ./forests { Side, is_on_no_loop, may_be_between }
 import ./ranges { Range }
 
 // The name of each face's part. A face that isn't listed is a part by itself.
@@ -25,6 +25,35 @@ pub fn bypassed_seats(dimensions: [Dimension], parts: Parts) -> Set<Dimension> {
 
   looped = forests.on_loops(dimensions + ties)
   Set.of(dimensions.filter(dimension => dimension.takes_shim and looped.has(dimension)))
+}
+
+// The seats where a shim might move one face of a pair and not the other, even if no chain joins
+// them. A part that nothing locates yet may turn out to be on either side of any seat.
+pub fn seats_between(dimensions: [Dimension], parts: Parts, pairs: [(Int, Int)]) -> Set<Dimension> {
+  claim every seat in dimensions {
+    if seat.takes_shim and can_open(seat, dimensions, parts) {
+      result.has(seat) == any pair in pairs { may_move_apart(seat, dimensions, parts, pair) }
+    }
+  }
+
+  ties = steel(parts)
+  prove every seat in dimensions {
+    if seat.takes_shim and can_open(seat, dimensions, parts) {
+      is_on_no_loop(dimensions + ties, seat)
+    }
+  }
+
+  prove every seat in dimensions {
+    every pair in pairs {
+      if seat.takes_shim {
+        may_move_apart(seat, dimensions, parts, pair)
+          == may_be_between(dimensions + ties, seat, pair)
+      }
+    }
+  }
+
+  found = forests.between(dimensions + ties, pairs)
+  Set.of(dimensions.filter(dimension => dimension.takes_shim and found.has(dimension)))
 }
 
 // Joins the first face of each part to its others. Their lengths don't matter.
@@ -64,6 +93,18 @@ pub spec fn has_whole_parts(side: Side, parts: Parts) -> Bool {
 pub spec fn can_open(seat: Dimension, dimensions: [Dimension], parts: Parts) -> Bool {
   any side: Side {
     has_whole_parts(side, parts) and side.hangs_by(seat, dimensions)
+  }
+}
+
+// Whether some such parts have one of the two faces, and not the other.
+pub spec fn may_move_apart(
+  seat: Dimension,
+  dimensions: [Dimension],
+  parts: Parts,
+  pair: (Int, Int),
+) -> Bool {
+  any side: Side {
+    has_whole_parts(side, parts) and side.hangs_by(seat, dimensions) and side.splits(pair.0, pair.1)
   }
 }
 

@@ -9,7 +9,7 @@ import ./drawings
 import ./forests { Forest }
 import ./parts { Parts, can_open }
 import ./ranges { Range }
-import ./shims { Obstacle, Shim, Suggestion, Survey }
+import ./shims { Obstacle, Shim, Suggestion, Survey, holds_up }
 import ./stackups { Gap, Stackup, Verdict }
 import ./stock
 
@@ -56,6 +56,13 @@ pub type Report {
   }
   claim every seat in @forest.dimensions {
     @survey.is_usable(seat) == (seat.takes_shim and can_open(seat, @forest.dimensions, @parts))
+  }
+  claim every seat in @forest.dimensions {
+    if @survey.is_usable(seat) {
+      @survey.on_hold.has(seat) == any row in @gaps {
+        holds_up(@forest, @parts, (row.from_face, row.to_face), seat)
+      }
+    }
   }
 
 pub fn load(edit tx: Tx, mold_id: Int) -> Report {

@@ -5,7 +5,7 @@ part proofs/shims
 import json { Json }
 import ./chains { Dimension, Layout, Link, distance, leads, least_travel, most_travel, obeys }
 import ./forests { Forest, Side, has_no_repeats }
-import ./parts { Parts, bypassed_seats, can_open, has_whole_parts }
+import ./parts { Parts, bypassed_seats, can_open, has_whole_parts, may_move_apart, seats_between }
 import ./ranges { Range }
 import ./stackups { Gap, Stackup }
 
@@ -18,6 +18,8 @@ pub data Suggestion { seat: Dimension, shim: Shim, range: Range }
 pub type Survey {
   pub readonly stackups: List<Stackup>,
   pub readonly bypassed: Set<Dimension>,
+  // A shim in one of these seats might move a gap that has no chain, so its harm can't be judged.
+  pub readonly on_hold: Set<Dimension>,
   harmless: Map<Dimension, Window>,
 }
   claim every seat: Dimension, thickness: Range {
@@ -42,8 +44,17 @@ pub fn Survey.of(forest: Forest, parts: Parts, gaps: [Gap]) -> Survey {
     result.bypassed.has(seat) == (seat.takes_shim and not can_open(seat, forest.dimensions, parts))
   }
 
+  claim every seat in forest.dimensions {
+    if result.is_usable(seat) {
+      result.on_hold.has(seat)
+        == any gap in gaps { holds_up(forest, parts, (gap.from, gap.to), seat) }
+    }
+  }
+
   bypassed = bypassed_seats(forest.dimensions, parts)
-  var survey = Survey { stackups: [], bypassed, harmless: Map() }
+  unjoined = gaps.map(gap => (gap.from, gap.to)).filter(ends => not forest.joins(ends.0, ends.1))
+  on_hold = seats_between(forest.dimensions, parts, unjoined)
+  var survey = Survey { stackups: [], bypassed, on_hold, harmless: Map() }
   for gap in gaps {
     if Stackup.of(forest, gap) is some(stackup) { survey.add(stackup) }
   }
@@ -111,7 +122,7 @@ pub fn Survey.suggest(self, target: Stackup, stock: [Shim]) -> Suggestion? {
       every n in 0..stock.size { @is_preferred(best, target, done, stock, n) }
     }
 
-    if not @can_shim(link.dimension) { continue }
+    if not @can_shim(link.dimension) or @on_hold.has(link.dimension) { continue }
     (helpful, mending) = (@helpful_window(target, link), mending_window(target, link))
     for n, shim in stock {
       invariant if best is some(found) { best_margin == room(target, found.seat, found.shim) }
@@ -148,7 +159,8 @@ pub fn Survey.would_help(self, target: Stackup, seat_id: Int, shim: Shim) -> Boo
 
   if target.verdict() is :within or shim.on_hand <= 0 { return false }
   for link in target.links {
-    if link.dimension.id != seat_id or not @can_shim(link.dimension) { continue }
+    seat = link.dimension
+    if seat.id != seat_id or not @can_shim(seat) or @on_hold.has(seat) { continue }
     if @helpful_window(target, link).admits(shim.thickness) { return true }
   }
 
@@ -160,6 +172,7 @@ pub type Obstacle =
   | seat_bypassed
   | range_too_wide
   | nothing_in_stock_fits
+  | other_gap_has_no_chain
   | would_harm_other_gaps
 
 pub Obstacle is Json
@@ -176,35 +189,48 @@ pub fn Survey.obstacle(self, target: Stackup, stock: [Shim]) -> Obstacle {
     any shim in stock { @mends(target, link.dimension, shim) }
   }
 
+  spec is_held_up = any link in target.links {
+    @on_hold.has(link.dimension) and any shim in stock { @mends(target, link.dimension, shim) }
+  }
+
   claim (result is :no_seat) == not has_seat
   claim (result is :seat_bypassed) == (has_seat and not has_usable_seat)
   claim (result is :range_too_wide) == (has_usable_seat and not is_narrow)
   claim (result is :nothing_in_stock_fits) == (is_narrow and not is_mendable)
-  claim (result is :would_harm_other_gaps) == is_mendable
+  claim (result is :other_gap_has_no_chain) == is_held_up
+  claim (result is :would_harm_other_gaps) == (is_mendable and not is_held_up)
 
   if not target.links.any(link => link.dimension.takes_shim) { return :no_seat }
   if not target.links.any(link => @can_shim(link.dimension)) { return :seat_bypassed }
 
-  var could_fit = false
+  var could_fit = false, could_mend = false
   for at, link in target.links {
     invariant could_fit == any passed in target.links[..at] {
       @is_usable(passed.dimension) and is_narrow_enough(target, passed.dimension)
     }
 
+    invariant could_mend == any passed in target.links[..at] {
+      any shim in stock { @mends(target, passed.dimension, shim) }
+    }
+
     invariant every passed in target.links[..at] {
-      every shim in stock { not @mends(target, passed.dimension, shim) }
+      if @on_hold.has(passed.dimension) {
+        every shim in stock { not @mends(target, passed.dimension, shim) }
+      }
     }
 
     if not @can_shim(link.dimension) { continue }
     proof only_the_seat_changes(target, link, Range.exactly(0))
     window = mending_window(target, link)
     if stock.any(shim => shim.on_hand > 0 and window.admits(shim.thickness)) {
-      return :would_harm_other_gaps
+      if @on_hold.has(link.dimension) { return :other_gap_has_no_chain }
+      could_mend = true
     }
 
     if window.thinnest <= window.thickest { could_fit = true }
   }
 
+  if could_mend { return :would_harm_other_gaps }
   if could_fit { :nothing_in_stock_fits } else { :range_too_wide }
 }
 
@@ -404,7 +430,13 @@ pub spec fn Survey.helps(self, target: Stackup, seat: Dimension, shim: Shim) -> 
   @mends(target, seat, shim)
     and (any link in target.links { link.dimension == seat })
     and not target.gap.limits.contains(target.range)
+    and not @on_hold.has(seat)
     and every stackup in @stackups { spares(stackup, seat, shim.thickness) }
+}
+
+// Whether no chain joins a gap's ends, and a shim in this seat might move them.
+pub spec fn holds_up(forest: Forest, parts: Parts, ends: (Int, Int), seat: Dimension) -> Bool {
+  not forest.joins(ends.0, ends.1) and may_move_apart(seat, forest.dimensions, parts, ends)
 }
 
 // Whether the shim would leave this gap within its limits, whatever it did to the others.

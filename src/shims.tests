@@ -230,6 +230,7 @@ test "ranges, suggestions and obstacles agree with every real mold" {
   // Otherwise the molds would be too dull to show much.
   expect suggested >= 30 and blocked >= 30
   for kind in Obstacle.all {
-    expect kind is :seat_bypassed or obstacles.count(seen => seen == kind) >= 30
+    if kind is :seat_bypassed | :other_gap_has_no_chain { continue }  // These molds have neither.
+    expect obstacles.count(seen => seen == kind) >= 30
   }
 }

@@ -222,6 +222,59 @@ proof fn no_loop_is_missed(
   }
 }
 
+proof fn only_its_chain_is_between(dimensions: [Dimension], links: [Link], pair: (Int, Int)) {
+  require leads(links, pair.0, pair.1), has_no_repeats(links)
+  require every link in links { dimensions.has(link.dimension) }
+  claim every dimension in dimensions {
+    if is_on_no_loop(dimensions, dimension) {
+      may_be_between(dimensions, dimension, pair)
+        == any link in links { link.dimension == dimension }
+    }
+  } by {
+    prove every side: Side {
+      if side.hangs_by(dimension, dimensions) {
+        side.splits(pair.0, pair.1) == any link in links { link.dimension == dimension }
+      }
+    } by {
+      a_chain_crosses_once(links, pair.0, pair.1, side, dimension)
+    }
+  }
+}
+
+// This side, with each face of one tree moved onto it or off it.
+spec fn Forest.flip_tree(self, side: Side, face: Int) -> Side {
+  claim every other: Int {
+    result.faces.has(other) == (side.faces.has(other) != @is_in_tree(other, face))
+  }
+
+  known = side.faces + @places.keys() + [face]
+  prove every other: Int {
+    if side.faces.has(other) or @is_in_tree(other, face) { known.has(other) }
+  }
+
+  Side { faces: known.filter(other => side.faces.has(other) != @is_in_tree(other, face)) }
+}
+
+spec fn Forest.is_in_tree(self, other: Int, face: Int) -> Bool {
+  other == face or (@places.get(other) is some(place) and @places.get(face)?.root == place.root)
+}
+
+// No dimension leaves a tree, so a whole tree can be put on either side.
+proof fn any_may_join_two_trees(forest: Forest, dimensions: [Dimension], pair: (Int, Int)) {
+  require are_spanned(forest.places, dimensions), not forest.is_in_tree(pair.1, pair.0)
+  claim every dimension in dimensions {
+    if is_on_no_loop(dimensions, dimension) { may_be_between(dimensions, dimension, pair) }
+  } by {
+    prove every side: Side {
+      if side.hangs_by(dimension, dimensions) { may_be_between(dimensions, dimension, pair) }
+    } by {
+      spec flipped = forest.flip_tree(side, pair.0)
+      prove flipped.hangs_by(dimension, dimensions)
+      prove flipped.splits(pair.0, pair.1) != side.splits(pair.0, pair.1)
+    }
+  }
+}
+
 spec fn Extreme.takes_to_its_end(self, link: Link) -> Bool {
   @length(link.dimension)
     == if link.is_forward == @is_most { longest(link.dimension) } else { shortest(link.dimension) }
