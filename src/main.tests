@@ -275,6 +275,27 @@ test "a dimension that would put a part on both sides of a seat is refused" {
   })
 }
 
+test "a part is the same part when it's typed in full-width letters" {
+  with_server(() => {
+    bench = Bench()
+    (floor, base) = (bench.face("模板", "底"), bench.face("镶件(A)", "底"))
+    step = bench.face("镶件（Ａ）", "台阶")
+    expect bench.add_dimension(floor, base, 0, takes_shim: true).status() == 201
+    expect conflict_of(bench.add_dimension(floor, step, 19_995)) == "seat_bypassed"
+    expect bench.add_dimension(base, step, 0, takes_shim: true).text_at("code")
+      == "seat_in_one_part"
+  })
+}
+
+test "a face can't be added again under another spelling, to take a second chain" {
+  with_server(() => {
+    bench = Bench()
+    twins = [("plate", "rim"), ("Plate", "rim"), ("plate", "rim\u{200b}")]
+    statuses = tasks.map_index(3, n => bench.add_face(twins[n].0, twins[n].1).status())
+    expect statuses.sorted() == [201, 409, 409]
+  })
+}
+
 test "a seat can't be added, or marked later, between parts that are joined another way" {
   with_server(() => {
     bench = Bench()
