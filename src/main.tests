@@ -682,10 +682,12 @@ fn Shift.new(seed: u64) -> Shift {
   for mold in 0..2 {
     for n in 0..6 {
       part = n % model.part_count
-      id = shift.benches[mold].face("part {part}", "face {n}")
+      id = shift.add_face(mold, part, n).int_at("id")
       shift.room.faces.push(model.Face { id, mold, part })
     }
   }
+
+  expect conflict_of(shift.add_face(0, 0, 0)) == "name_taken"
 
   for (thickness, tolerance) in [(4, 1), (2, 0), (6, 0), (8, 1)] {
     id = shift.benches[0].add_shim("{thickness}", thickness, tolerance, 2).int_at("id")
@@ -695,6 +697,28 @@ fn Shift.new(seed: u64) -> Shift {
   for _ in 0..12 { shift.add_dimension() }
   for _ in 0..6 { shift.add_gap() }
   shift
+}
+
+fn Shift.add_face(edit self, mold: Int, part: Int, number: Int) -> Reply {
+  part_name = @typed("part {part}")
+  name = @typed("face {number}")
+  @benches[mold].add_face(part_name, name)
+}
+
+// An ASCII name as it might arrive from another keyboard, or be pasted from a drawing.
+fn Shift.typed(edit self, name: Str) -> Text {
+  name.char_list()
+    .map(letter => {
+      forms: List<Text> = if letter == ' ' {
+        [" ", "", "  ", "\u{a0}", "\u{3000}"]
+      } else {
+        wide = Char.of(u32(Int(letter) + 0xfee0)) else panic("ASCII has full-width forms")
+        ["{letter}", "{letter}".upper_ascii(), "{wide}", "{letter}\u{200b}"]
+      }
+
+      forms[@rng.below(forms.size)]
+    })
+    .join("")
 }
 
 // Expects a success if `expected` is "ok", and otherwise that code or status.
