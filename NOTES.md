@@ -39,7 +39,7 @@
 - A second chain is refused even if it agrees with the first. There are no reference dimensions, so
   an inspector can only measure a dimension that's on the drawing.
 - No chain joins faces just because they're on one part. A drawing that dimensions each part's faces
-  to each other never has a bypassed seat. A part is known only by its exact name.
+  to each other never has a bypassed seat.
 - A length that's exactly on a limit is within it.
 - A gap may be specified before its chain exists. Until then, no shim that might move it is suggested
   or fitted. If nothing joins its two parts yet, that's every shim in the mold.
@@ -56,7 +56,9 @@
   inspector may withdraw any measurement.
 - Nothing that's in use can be removed: a mold with faces, a face with a dimension or a gap, a
   dimension with measurements, or a kind of shim that's fitted.
-- Names have 1 to 100 characters, with no space at either end, and are compared exactly. Those of
-  molds, of shims, of a mold's gaps and of a part's faces are unique.
+- Names have 1 to 100 characters, with no space at either end. Those of molds, of shims, of a mold's
+  gaps and of a part's faces are unique.
+- A part is known only by its name. Names of parts and faces are compared without regard to case,
+  spaces, invisible characters or forms such as full-width letters. Other names are compared exactly.
 - A length that's entered is at most 10 m. A mold has up to 1,000 faces and 500 gaps. The stock has up
   to 200 kinds of shim, and a count that's entered is at most 1,000,000.

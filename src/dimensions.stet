@@ -12,6 +12,7 @@ import ./drawings { DimensionRow }
 import ./faces
 import ./microns { Length, Offset }
 import ./molds
+import ./names
 import ./parts { bypassed_seats }
 
 pub fn add_routes(edit router: http.Router<Text>) {
@@ -125,7 +126,7 @@ fn must_bypass_no_seat(edit tx: Tx, mold_id: Int, others: [Dimension], new: Dime
 
 fn check_faces(edit tx: Tx, mold_id: Int, from_face: Int, to_face: Int, takes_shim: Bool) {
   (from, to) = faces.find_pair(edit tx, mold_id, from_face, to_face)
-  if takes_shim and from.part == to.part {
+  if takes_shim and names.key(from.part) == names.key(to.part) {
     fail error.bad_request(
       "A shim can only go between two different parts.",
       code: "seat_in_one_part",

@@ -4,6 +4,7 @@ import server/db { Tx }
 import ./access
 import ./chains { Dimension }
 import ./forests { Forest }
+import ./names
 import ./parts { Parts }
 import ./ranges { Range }
 
@@ -58,5 +59,5 @@ data FaceRow is Row { id: Int, part: Text }
 
 pub fn load_parts(edit tx: Tx, mold_id: Int) -> Parts {
   rows = tx.all<FaceRow>("select id, part from {access.faces(mold_id)} order by id")
-  Map.of(rows, face => (face.id, face.part))
+  Map.of(rows, face => (face.id, names.key(face.part)))
 }

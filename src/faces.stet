@@ -5,7 +5,6 @@ import sql { Row }
 import server/db { Page, Tx }
 import server/http { Created, SignedIn }
 import server/owned
-import server/row
 import server/row_ids { Id }
 import server/verbs { Verbs }
 import ./access { Designer, Faces }
@@ -47,8 +46,14 @@ fn list_faces(
 
 fn add_face(designer: Designer, edit tx: Tx, mold_id: Int, new: NewFace) -> Created<Face> {
   molds.must_exist(edit tx, mold_id)
-  if row.required(tx.one<Int>("select count(*) from {access.faces(mold_id)}")) >= max_faces {
+  others = tx.all<Face>("select * from {access.faces(mold_id)} order by id")
+  if others.size >= max_faces {
     fail error.conflict("A mold can have {max_faces} faces.", code: "too_many")
+  }
+
+  (part, name) = (names.key(new.part), names.key(new.name))
+  if others.any(other => names.key(other.part) == part and names.key(other.name) == name) {
+    fail name_taken()
   }
 
   Created(
@@ -57,8 +62,12 @@ fn add_face(designer: Designer, edit tx: Tx, mold_id: Int, new: NewFace) -> Crea
       values ({mold_id}, {new.part}, {new.name})
       on conflict (mold_id, part, name) do nothing returning *
       """)
-      else fail error.conflict("That part already has a face of that name.", code: "name_taken")
+      else fail name_taken()
   )
+}
+
+fn name_taken() -> error.Error {
+  error.conflict("That part already has a face of that name.", code: "name_taken")
 }
 
 fn remove_face(designer: Designer, edit tx: Tx, mold_id: Int, id: Int) {

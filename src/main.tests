@@ -290,9 +290,9 @@ test "a part is the same part when it's typed in full-width letters" {
 test "a face can't be added again under another spelling, to take a second chain" {
   with_server(() => {
     bench = Bench()
-    twins = [("plate", "rim"), ("Plate", "rim"), ("plate", "rim\u{200b}")]
-    statuses = tasks.map_index(3, n => bench.add_face(twins[n].0, twins[n].1).status())
-    expect statuses.sorted() == [201, 409, 409]
+    twins = [("plate", "rim"), ("plate", "rim"), ("Plate", "rim"), ("plate", "rim\u{200b}")]
+    statuses = tasks.map_index(4, n => bench.add_face(twins[n].0, twins[n].1).status())
+    expect statuses.sorted() == [201, 409, 409, 409]
   })
 }
 
@@ -673,12 +673,18 @@ test "of two shims that would together push a third gap out, only one is fitted"
 type Shift {
   benches: List<Bench>,
   rng: random.Rng,
+  typist: random.Rng,
   room: Toolroom = Toolroom {},
   seen: Set<Text> = Set(),
 }
 
 fn Shift.new(seed: u64) -> Shift {
-  var shift = Shift { benches: [Bench(), Bench("bo")], rng: random.new(seed) }
+  var shift = Shift {
+    benches: [Bench(), Bench("bo")],
+    rng: random.new(seed),
+    typist: random.new(seed),
+  }
+
   for mold in 0..2 {
     for n in 0..6 {
       part = n % model.part_count
@@ -716,7 +722,7 @@ fn Shift.typed(edit self, name: Str) -> Text {
         ["{letter}", "{letter}".upper_ascii(), "{wide}", "{letter}\u{200b}"]
       }
 
-      forms[@rng.below(forms.size)]
+      forms[@typist.below(forms.size)]
     })
     .join("")
 }

@@ -8,3 +8,21 @@ pub type Name = Text
 
 expect Name.of("前模仁 A") is not none
 expect Name.of(each("", " ", "core ", "\u{3000}core")) is none
+
+// Tells parts apart, and a part's faces. It ignores case, spaces, invisible characters and the
+// full-width forms that a Chinese keyboard types, so that another spelling can't get round a rule.
+pub type NameKey = distinct Text
+
+pub fn key(name: Str) -> NameKey {
+  var visible = ""
+  for letter in unicode.nfkd(name).chars {
+    if not letter.is_space() and not unicode.is_default_ignorable(letter) {
+      visible.push_char(letter)
+    }
+  }
+
+  NameKey(unicode.name_key(visible))
+}
+
+expect key("镶件 (é)") == key(each("镶件（É）", "镶件\u{3000}(e\u{301})", "\u{feff}镶件(é)"))
+expect key("镶件 A") != key(each("镶件 B", "镶件 A'", "镶针 A"))

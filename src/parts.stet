@@ -4,10 +4,11 @@
 
 import ./chains { Dimension }
 import ./forests { Side, is_on_no_loop, may_be_between }
+import ./names { NameKey }
 import ./ranges { Range }
 
 // The name of each face's part. A face that isn't listed is a part by itself.
-pub type Parts = Map<Int, Text>
+pub type Parts = Map<Int, NameKey>
 
 // A part's steel joins its faces as dimensions would, so a bypassed seat is then on a loop.
 pub fn bypassed_seats(dimensions: [Dimension], parts: Parts) -> Set<Dimension> {
@@ -63,7 +64,7 @@ fn steel(parts: Parts) -> List<Dimension> {
     if splits_none(side, result) { has_whole_parts(side, parts) }
   }
 
-  var firsts = Map<Text, Int>(), ties = List<Dimension>()
+  var firsts = Map<NameKey, Int>(), ties = List<Dimension>()
   for face, part in parts {
     invariant every name, first in firsts { parts.get(first) == name }
     invariant every other, name in parts {

@@ -1,7 +1,7 @@
 // Face n is on the part that's named by letter n of `letters`. Returns positions in `drawn`.
 fn bypassed(letters: Str, drawn: [(Int, Int, Bool)]) -> List<Int> {
-  var parts = Map<Int, Text>()
-  for face, letter in letters.char_list() { parts[face] = "{letter}" }
+  var parts = Map<Int, NameKey>()
+  for face, letter in letters.char_list() { parts[face] = names.key("{letter}") }
   dimensions = List.filled_by(drawn.size, id => {
     (from, to, takes_shim) = drawn[id]
     Dimension { id, from, to, drawn: Range.exactly(0), takes_shim }

@@ -1,4 +1,5 @@
 import random
+import ./names
 
 // A pocket (faces 1 to 2) has a seat on its floor (1 to 3), where an insert stands (3 to 4). The
 // insert has a shoulder (3 to 5), which is below the pocket's ledge (1 to 6).
@@ -72,8 +73,8 @@ test "a bypassed seat gives way to another in the chain" {
     Dimension { id: 3, from: 1, to: 4, drawn: Range.exactly(500) },
   ]) else panic("these have no loop")
 
-  var insert = Map<Int, Text>()
-  for face in [2, 4] { insert[face] = "insert" }
+  var insert: Parts = Map()
+  for face in [2, 4] { insert[face] = names.key("insert") }
   survey = Survey.of(forest, insert, [Gap { id: 1, from: 1, to: 3, limits: Range.exactly(80) }])
   expect survey.suggest(survey.stackups[0], stock_of([80]))?.seat.id == 2
   expect survey.obstacle(survey.stackups[0], stock_of([70])) == :nothing_in_stock_fits
