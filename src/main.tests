@@ -162,6 +162,13 @@ test "only an admin hands out tokens, and a token ends when it's replaced or rev
   })
 }
 
+test "the first admin's token is a setting, so the routes don't pretend to end it" {
+  with_server(() => {
+    expect conflict_of(admin().delete("/accounts/1/token")) == "token_is_a_setting"
+    expect conflict_of(admin().post("/accounts/1/token", "")) == "token_is_a_setting"
+  })
+}
+
 // ## Molds and faces
 
 test "a designer adds a mold, under a name of its own" {
@@ -1041,6 +1048,16 @@ test "a shim that was fitted before the upgrade is still counted, even after a r
     expect bench.inspector.patch("/shims/1", `{"on_hand":2}`).status() == 200
     expect bench.inspector.delete("/molds/1/dimensions/1/shim").status() == 204
     expect bench.counts_on_hand() == [3]
+  })
+}
+
+const second_admin_token: Sql =
+  "update account set token_hash = sha256('a second token') where id = 1"
+
+test "a second token that was issued to the first admin ends with the upgrade" {
+  with_upgraded_server([second_admin_token], () => {
+    expect with_token("admin", "a second token").get("/accounts").status() == 401
+    expect admin().get("/accounts").status() == 200
   })
 }
 
