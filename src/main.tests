@@ -162,6 +162,18 @@ test "only an admin hands out tokens, and a token ends when it's replaced or rev
   })
 }
 
+test "whoever's token is said to be replaced or revoked, it ends, and no other does" {
+  with_server(() => {
+    people = [admin()] + Role.all.map(role => hire(role.name, role))
+    at = each(0..people.size)
+    reply = admin().call(each("POST", "DELETE"), "/accounts/{at + 1}/token", "")
+    for n, person in people {
+      has_ended = n == at and reply.status() < 300
+      expect person.get("/molds").status() == if has_ended { 401 } else { 200 }
+    }
+  })
+}
+
 test "the first admin's token is a setting, so the routes don't pretend to end it" {
   with_server(() => {
     expect conflict_of(admin().delete("/accounts/1/token")) == "token_is_a_setting"
