@@ -58,7 +58,7 @@ Anyone with a token may read, apart from the accounts. Below, `…` is `/molds/:
 | Path | Methods | Who writes | Fields |
 |-|-|-|-|
 | `/accounts` | GET, POST | admin | `name`, `role` (`admin`, `designer` or `inspector`) |
-| `/accounts/:id/token` | POST, DELETE | admin | It replaces or revokes the token |
+| `/accounts/:id/token` | POST, DELETE | admin | It replaces or revokes the token. For account 1, change ADMIN_TOKEN instead |
 | `/molds` | GET, POST | designer | `name` |
 | `…` | DELETE | designer | |
 | `…/faces` | GET, POST | designer | `part`, `name` |

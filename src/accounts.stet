@@ -1,4 +1,5 @@
 // An admin adds accounts, and hands out their tokens.
+import error
 import json { Json }
 import sql { Row }
 import server/auth
@@ -37,6 +38,7 @@ fn add_account(staff: Staff<Text>, edit tx: Tx, new: NewAccount) -> Created<Adde
 
 // The account's last token stops working. `must_change` fails with 404 if no row matches.
 fn replace_token(staff: Staff<Text>, edit tx: Tx, id: Int) -> http.Response {
+  must_not_be_first_admin(id)
   token = auth.new_token()
   tx.must_change(
     "update {access.accounts_for_staff(staff)} set token_hash = {token.hash} where id = {id}"
@@ -46,5 +48,15 @@ fn replace_token(staff: Staff<Text>, edit tx: Tx, id: Int) -> http.Response {
 
 // The account stays, as a record of who did what.
 fn revoke_token(staff: Staff<Text>, edit tx: Tx, id: Int) {
+  must_not_be_first_admin(id)
   tx.must_change("update {access.accounts_for_staff(staff)} set token_hash = null where id = {id}")
+}
+
+fn must_not_be_first_admin(id: Int) {
+  if id == access.admin_id {
+    fail error.conflict(
+      "That account's token is the setting ADMIN_TOKEN. Change it, and restart each copy of the server.",
+      code: "token_is_a_setting",
+    )
+  }
 }

@@ -155,5 +155,13 @@ pub Migrations is db.Schema {
       "measurement",
       "not exists (select 1 from fitting where dimension_id = new.dimension_id)",
     ),
+    // A stored token for the first admin would outlast a change of ADMIN_TOKEN.
+    db.step(
+      "first_admin_has_no_stored_token",
+      """
+        update account set token_hash = null where id = 1;
+        alter table account add check (id <> 1 or token_hash is null)
+        """,
+    ),
   ]
 }
