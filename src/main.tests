@@ -9,6 +9,7 @@ import server/db { Schema }
 import server/scenarios { Reply, TestClient, anonymous, as_user, kill, start }
 import server/test_db
 import ./model { Drawn, Toolroom }
+import ./reports
 
 with scenarios
 
@@ -1035,6 +1036,47 @@ test "the database refuses to make or lose a shim, or to count one twice" {
     expect broken_by("insert into measurement values (default, {pocket.seat}, 80, 1)")
       == "no_measurement_across_a_shim"
     expect bench.counts_on_hand() == [0, 1]
+  })
+}
+
+// ## What a reading costs
+
+// A chain of 50 dimensions. The first few have been measured 5,000 times between them.
+fn store_long_history(measured: Int) {
+  with db.Pool = db.new_pool(), Db = test_db.of_scene() {
+    db.transaction(tx => {
+      tx.execute("insert into mold (name) values ('busy')")
+      tx.execute("insert into face select n, 1, n, 'top' from generate_series(1, 51) n")
+      tx.execute(
+        "insert into dimension select n, 1, n, n + 1, 9, 0, 0, false from generate_series(1, 50) n"
+      )
+      tx.execute("""
+        insert into measurement (dimension_id, measured_um, inspector_id)
+        select 1 + n % {measured}, 9, 1 from generate_series(1, 5000) n
+        """)
+      tx.execute("analyze measurement")
+    })
+  }
+}
+
+// How many rows of measurements Postgres goes through for that mold's gaps.
+fn measurements_read() -> Int {
+  with db.Pool = db.new_pool(), Db = test_db.of_scene() {
+    db.snapshot(tx => {
+      _ = reports.load(edit tx, 1)
+      tx.one<Int>("""
+        select coalesce(seq_tup_read + idx_tup_fetch, 0) from pg_stat_xact_user_tables
+        where relname = 'measurement'
+        """)
+        else panic("the table exists")
+    })
+  }
+}
+
+test "a dimension that's measured again and again doesn't slow down reading the others" {
+  with_server(() => {
+    store_long_history(1)
+    expect measurements_read() == 1
   })
 }
 
