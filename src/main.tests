@@ -1080,6 +1080,14 @@ test "a dimension that's measured again and again doesn't slow down reading the 
   })
 }
 
+test "however the measurements are spread, a reading goes through only each dimension's latest" {
+  with_server(() => {
+    measured = each(2, 3, 5, 10, 25, 50)
+    store_long_history(measured)
+    expect measurements_read() == measured
+  })
+}
+
 // ## Upgrading
 
 // Starts on the first release's tables, which hold `rows`.
