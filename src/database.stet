@@ -163,5 +163,14 @@ pub Migrations is db.Schema {
         alter table account add check (id <> 1 or token_hash is null)
         """,
     ),
+    // Given an index on `id` alone, Postgres may walk all of it for each dimension's latest.
+    db.step(
+      "key_measurement_by_dimension",
+      """
+        alter table measurement drop constraint measurement_pkey;
+        alter table measurement add constraint measurement_pkey primary key (dimension_id, id);
+        drop index measurement_dimension_id_id_idx
+        """,
+    ),
   ]
 }
