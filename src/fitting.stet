@@ -26,6 +26,10 @@ fn fit_shim(
   gap_id: Int,
   choice: Choice,
 ) -> Fitted {
+  claim before access.fittings_to_edit(_) {
+    reports.Report.would_help(_, gap_id, choice.dimension_id, choice.shim_id) returned some(true)
+  }
+
   (seat_id, shim_id) = (choice.dimension_id, choice.shim_id)
   if not error.found(reports.load(edit tx, mold_id).would_help(gap_id, seat_id, shim_id)) {
     fail error.conflict(

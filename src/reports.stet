@@ -78,6 +78,9 @@ fn Report.of(
   take parts: Parts,
   take kinds: List<Shim>,
 ) -> Report {
+  claim result.gaps == old gaps and result.stock == old kinds
+  claim result.forest.dimensions == (old forest).dimensions and identical(result.parts, old parts)
+
   survey = Survey.of(forest, parts, gaps.map(row => row.gap()))
   Report { gaps, forest, parts, survey, stock: kinds }
 }
@@ -96,6 +99,15 @@ pub fn Report.would_help(self, gap_id: Int, seat_id: Int, shim_id: Int) -> Bool?
   claim if result == true {
     any stackup in @survey.stackups {
       stackup.gap.id == gap_id and @helps(stackup, seat_id, shim_id)
+    }
+  }
+
+  // Nor is a shim that helps refused.
+  claim if @gaps.first_where(row => row.id.value == gap_id) is some(asked)
+      and @survey.stackups.first_where(stackup => asked.specifies(stackup.gap)) is some(target)
+      and @stock.first_where(shim => shim.id == shim_id) is some(picked) {
+    result == any link in target.links {
+      link.dimension.id == seat_id and @survey.helps(target, link.dimension, picked)
     }
   }
 
@@ -157,6 +169,18 @@ fn Report.view(self, row: GapRow) -> GapView {
     result.verdict is :no_chain and result.range is none and result.suggestion is none
   }
 
+  // What's shown is what was worked out, so the claims of `suggest` and `obstacle` hold of it.
+  claim if @survey.stackups.first_where(stackup => row.specifies(stackup.gap)) is some(stackup)
+      and result.verdict is not :within {
+    if @survey.suggest(stackup, @stock) is some(best) {
+      result.suggestion is some(shown) and shown.describes(best) and result.why_no_shim is none
+    } else {
+      result.why_no_shim == @survey.obstacle(stackup, @stock)
+    }
+  } else {
+    result.suggestion is none and result.why_no_shim is none
+  }
+
   specified = GapView {
     id: row.id,
     name: row.name,
@@ -185,6 +209,11 @@ spec fn Report.advises(self, view: GapView, stackup: Stackup) -> Bool {
 
 // `range` is the gap's, once that shim is in that dimension's seat.
 pub data SuggestionView is Json { dimension_id: Int, shim_id: Int, thickness: Range, range: Range }
+
+spec fn SuggestionView.describes(self, best: Suggestion) -> Bool {
+  (@dimension_id, @shim_id) == (best.seat.id, best.shim.id)
+    and (@thickness, @range) == (best.shim.thickness, best.range)
+}
 
 fn suggestion_view(suggestion: Suggestion) -> SuggestionView {
   SuggestionView {

@@ -36,6 +36,7 @@ pub Verdict is Json
 pub fn Stackup.verdict(self) -> Verdict {
   claim (result is :within) == (@gap.limits.low <= @range.low and @range.high <= @gap.limits.high)
   claim (result is :out) == (@range.high < @gap.limits.low or @gap.limits.high < @range.low)
+  claim result is not :no_chain
 
   if @gap.limits.contains(@range) { return :within }
   if @gap.limits.overlaps(@range) { :at_risk } else { :out }
