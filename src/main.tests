@@ -1163,17 +1163,17 @@ fn set_up_toolroom(name: Str) -> Customer {
   shim = bench.add_shim("{name}'s shim", 80, on_hand: 9).int_at("id")
   _ = bench.fit(pocket.vent, pocket.seat, shim)
   _ = bench.inspector.get("{bench.mold}/chain?from_face={pocket.top}&to_face={pocket.rim}")
-  (designer, inspector) = (bench.designer, bench.inspector)
+  (designer, inspector, boss) = (bench.designer, bench.inspector, hire("{name} the admin", :admin))
   Customer {
-    people: [designer, inspector],
+    people: [designer, inspector, boss],
     never_changes: [
-      ([inspector], "select * from mold"),
-      ([inspector], "select * from face"),
-      ([inspector], "select * from dimension"),
-      ([inspector], "select * from gap"),
-      ([designer], "select * from measurement"),
-      ([designer], "select * from shim"),
-      ([designer], "select * from fitting"),
+      ([inspector, boss], "select * from mold"),
+      ([inspector, boss], "select * from face"),
+      ([inspector, boss], "select * from dimension"),
+      ([inspector, boss], "select * from gap"),
+      ([designer, boss], "select * from measurement"),
+      ([designer, boss], "select * from shim"),
+      ([designer, boss], "select * from fitting"),
       ([designer, inspector], "select id, name, role, token_hash::text from account"),
     ],
   }
