@@ -270,6 +270,8 @@ proof fn any_may_join_two_trees(forest: Forest, dimensions: [Dimension], pair: (
     } by {
       spec flipped = forest.flip_tree(side, pair.0)
       prove flipped.hangs_by(dimension, dimensions)
+
+      // So one of the two sides splits the pair.
       prove flipped.splits(pair.0, pair.1) != side.splits(pair.0, pair.1)
     }
   }
