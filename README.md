@@ -50,8 +50,9 @@ The vent is 80 to 120 µm, which is too wide a range for any one shim. Two measu
 Lengths are whole microns. **A dimension's `to_face` is further along the axis than its
 `from_face`,** by `nominal_um` plus something from `lower_um` to `upper_um`. For one that points the
 other way, swap its faces. Two faces that touch have a dimension of 0 between them. `takes_shim`
-makes a dimension a seat, where a shim moves `to_face` further along. A gap is also read from
-`from_face` to `to_face`, and is negative where they overlap.
+makes a dimension a seat, where a shim moves `to_face` further along, so a seat's direction matters
+even if its size is 0. A gap is also read from `from_face` to `to_face`, and is negative where they
+overlap.
 
 Anyone with a token may read, apart from the accounts. Below, `…` is `/molds/:id`.
 
@@ -84,7 +85,7 @@ no chain,** so finish the dimensions for each `no_chain` gap, or remove it.
 **A shim moves whole parts, so a seat has to be all that joins its two.** A dimension or a revision
 that would leave them joined another way too gets a 409, with the code `seat_bypassed`. So dimension
 an insert's step from the insert's base, and not from the plate. The list of gaps has
-`bypassed_seats`, with the ids of any such seats that the first release stored.
+`bypassed_seats`, with the ids of any such seats that an earlier release stored.
 
 A list is in `items`. If it has a `next`, send that as `?after=` for more. An error is
 `{"error": …}`, often with a `code`, such as `second_chain` on the 409 for a second controlling
@@ -102,17 +103,19 @@ These are proved of the calculations, for any dimensions, parts, gaps and stock:
   mold whose parts are as drawn or as measured has a gap outside it, and one such mold reaches each end.
 - A seat counts as bypassed exactly when no whole parts can slide to open it and leave every other
   dimension alone.
+- A seat waits for a gap that has no chain exactly when whole parts that open it could move that gap.
 - A suggested shim is on hand, and goes in a seat that isn't bypassed. Once the parts have slid to
   make room, its gap is within limits in every such mold. No other gap that has a chain goes out, or
-  further out, and none that lacks one moves. A shim that's picked for fitting has to meet the same rule.
-- A seat waits for a gap that has no chain exactly when whole parts that open it could move that gap.
+  further out, and none that lacks one moves. A shim that's picked for fitting has to meet the same
+  rule.
 - If a gap that's at risk or out gets no suggestion, then no one stocked shim in any one seat meets
   that rule.
 - Of the shims that meet it, the suggestion leaves the gap furthest from its nearer limit. A tie goes
   to the first seat in the chain, and then to the first shim in the stock.
 - Each reason for having no shim is worked out exactly when it's the first that applies.
 - A gap is shown with the range and the verdict of its own chain, and with a shim just if one meets
-  the rule, judged against every gap and part that was read.
+  the rule, judged against every gap and part that was read. The shim, its range and any reason for
+  having none are shown as they were worked out.
 
 The proofs begin once the rows have been turned into dimensions, parts and shims, and end before a
 reply's JSON is written. They take the drawing's word for which part a face is on. Overflow and the
@@ -124,6 +127,7 @@ These are checked at run time. Postgres refuses a commit that breaks one, whiche
 - A kind's shims on hand and in molds add up to the number owned, which is set when the kind is added
   or recounted. No count is negative.
 - A fitted shim is in a seat, and no measurement is entered across one.
+- The first admin has no token but ADMIN_TOKEN.
 
 These are only tested:
 
@@ -132,7 +136,10 @@ These are only tested:
   have to agree on any refusal, and on every range, verdict, suggestion and count.
 - The routes' refusal to bypass a seat. The database doesn't check that, so a new route that writes
   dimensions has to. If it didn't, such a seat would still get no new shim.
-- The rest of each reply, roles, retries, and upgrading the first release's rows.
+- That other spellings of a part's or a face's name count as the same.
+- That a fitting saves the shim and the seat that were judged.
+- The rest of each reply, including its `chain`, and roles, tokens, retries and upgrading old rows.
 - Requests that arrive at once, including at two copies of the server, and the stock's counts through
   crashes and lost replies. Transactions are serializable.
-- The largest mold, whose slowest request took about 0.2 s.
+- The largest mold, whose slowest request took about 0.4 s, and that old measurements don't slow a
+  reading.

@@ -112,7 +112,7 @@ fn add_dimension(
   Created(view(added))
 }
 
-// A seat that was bypassed already, as the first release allowed, doesn't hold up other work.
+// A seat that was bypassed already, as an earlier release allowed, doesn't hold up other work.
 fn must_bypass_no_seat(edit tx: Tx, mold_id: Int, others: [Dimension], new: Dimension) {
   parts = drawings.load_parts(edit tx, mold_id)
   newly = bypassed_seats(others + [new], parts).difference(bypassed_seats(others, parts))
