@@ -209,6 +209,7 @@ pub fn Survey.obstacle(self, target: Stackup, stock: [Shim]) -> Obstacle {
       @is_usable(passed.dimension) and is_narrow_enough(target, passed.dimension)
     }
 
+    invariant could_fit or not could_mend  // This spares the prover a long search.
     invariant could_mend == any passed in target.links[..at] {
       any shim in stock { @mends(target, passed.dimension, shim) }
     }
@@ -223,6 +224,7 @@ pub fn Survey.obstacle(self, target: Stackup, stock: [Shim]) -> Obstacle {
     proof only_the_seat_changes(target, link, Range.exactly(0))
     window = mending_window(target, link)
     if stock.any(shim => shim.on_hand > 0 and window.admits(shim.thickness)) {
+      prove is_narrow_enough(target, link.dimension)  // Or no shim could have mended it.
       if @on_hold.has(link.dimension) { return :other_gap_has_no_chain }
       could_mend = true
     }
