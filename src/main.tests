@@ -685,6 +685,35 @@ test "of two shims that would together push a third gap out, only one is fitted"
   })
 }
 
+// ## Revising what was measured
+
+// README.md's mold, with its measurements and its one kind of shim. The vent is exactly 98.
+fn Bench.example(self) -> (Pocket, Int) {
+  pocket = @draw_pocket()
+  _ = @measure(pocket.depth, 20_010)
+  _ = @measure(pocket.height, 19_912)
+  (pocket, @add_shim("0.08 steel", 80, 2, on_hand: 5).int_at("id"))
+}
+
+fn Bench.revise(self, dimension: Int, nominal: Int, lower: Int, upper: Int) -> Reply {
+  body = json.object().put("nominal_um", nominal).put("lower_um", lower).put("upper_um", upper)
+  @designer.patch("{@mold}/dimensions/{dimension}", body.finish())
+}
+
+test "a measurement of the old insert doesn't get a shim fitted under the new one" {
+  with_server(() => {
+    bench = Bench()
+    (pocket, shim) = bench.example()
+    expect bench.revise(pocket.height, 19_995, -15, 5).int_at("measured_um") == 19_912
+
+    vent = bench.gap(pocket.vent)
+    expect range_at(vent) == (10, 98)
+    expect vent.text_at("verdict") == "at_risk" and vent.text_at("why_no_shim") == "range_too_wide"
+    expect range_at(vent, "chain.0.travel") == (-20_000, -19_912)
+    expect conflict_of(bench.fit(pocket.vent, pocket.seat, shim)) == "would_not_help"
+  })
+}
+
 // ## Against a model
 // Two small molds share a stock. Random work is done on the server and on a model, and after each
 // request the two have to agree on every gap and every count.
