@@ -13,8 +13,9 @@ http://127.0.0.1:8080 on a development database:
     kit/bin/with-database tmp/main &
 
 In production, set DATABASE_URL and ADMIN_TOKEN, and HOST, PORT and HOSTS as you need them. The
-server makes its own tables, and any number of copies can share them. When you upgrade from the
-first release, stop its copies first, since they can't keep the stock in the new tables.
+server makes its own tables, and any number of copies can share them. When you upgrade, stop the
+earlier release's copies first, since they can't enter measurements in the new tables. An earlier
+release won't start on those tables.
 
 ## An example
 

@@ -136,7 +136,12 @@ pub fn gaps_to_edit(_: Designer, mold_id: Int) -> sql.Writable<Gaps, sql.Everyon
 }
 
 pub type Measurements {}
-Measurements is tables.Shared { name = "measurement" }
+
+// Moving a measurement on to a later drawing would hide that the part may have been remade.
+Measurements is tables.Shared {
+  name = "measurement"
+  fixed = ["against_min_um", "against_max_um"]
+}
 
 pub fn measurements() -> sql.Rows<Measurements> { Measurements.rows().read_only() }
 

@@ -2,25 +2,30 @@
 
 import ./ranges { Range }
 
+// `against` is the range that the dimension was drawn with when this length was entered.
+pub data Measured { length: Int, against: Range }
+
 // Says how much further along the axis the face `to` is than the face `from`.
 pub data Dimension {
   id: Int,
   from: Int,
   to: Int,
   drawn: Range,
-  measured: Int? = none,
+  measured: Measured? = none,
   takes_shim: Bool = false,
   shim: Range = Range { low: 0, high: 0 },  // The fitted shim's thickness.
 }
 
 // A measurement replaces the drawn range, even if it's outside it.
 pub fn Dimension.size(self) -> Range {
-  bare = if @measured is some(length) { Range.exactly(length) } else { @drawn }
+  bare = if @measured is some(measured) { Range.exactly(measured.length) } else { @drawn }
   bare.plus(@shim)
 }
 
 // Returns none until it's measured.
-pub fn Dimension.is_in_tolerance(self) -> Bool? { @drawn.contains(Range.exactly(try @measured)) }
+pub fn Dimension.is_in_tolerance(self) -> Bool? {
+  @drawn.contains(Range.exactly(try @measured?.length))
+}
 
 // One step of a chain. It crosses a dimension from `from` to `to` if it's forward, and else back.
 pub data Link { dimension: Dimension, is_forward: Bool }
@@ -59,11 +64,11 @@ pub fn worst_case(links: [Link]) -> Range {
 // ## What the claims mean
 
 pub spec fn shortest(dimension: Dimension) -> Int {
-  (dimension.measured else dimension.drawn.low) + dimension.shim.low
+  (dimension.measured?.length else dimension.drawn.low) + dimension.shim.low
 }
 
 pub spec fn longest(dimension: Dimension) -> Int {
-  (dimension.measured else dimension.drawn.high) + dimension.shim.high
+  (dimension.measured?.length else dimension.drawn.high) + dimension.shim.high
 }
 
 pub spec fn least_travel(link: Link) -> Int {

@@ -16,9 +16,13 @@ test "the same chain from its other end gives the opposite range" {
   expect worst_case(back) == Range { low: -85, high: -45 }
 }
 
+fn measured_insert(length: Int) -> Dimension {
+  Dimension { ..insert, measured: Measured { length, against: insert.drawn } }
+}
+
 test "a measurement replaces its tolerance, even from outside it" {
-  expect worst_case(above(Dimension { ..insert, measured: 19_940 })) == Range { low: 60, high: 80 }
-  expect worst_case(above(Dimension { ..insert, measured: 20_010 })) == Range { low: -10, high: 10 }
+  expect worst_case(above(measured_insert(19_940))) == Range { low: 60, high: 80 }
+  expect worst_case(above(measured_insert(20_010))) == Range { low: -10, high: 10 }
 }
 
 test "a shim lengthens its dimension, and adds its own tolerance" {

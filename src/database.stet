@@ -172,5 +172,32 @@ pub Migrations is db.Schema {
         drop index measurement_dimension_id_id_idx
         """,
     ),
+    // The dimension's drawn range when the measurement was entered. Nothing says what that was for
+    // those already stored, so they get today's. An older build couldn't enter a measurement, and
+    // would trust one that a revision has put in doubt.
+    db.step(
+      "add_measurement_against",
+      """
+        alter table measurement add column against_min_um bigint, add column against_max_um bigint;
+        update measurement
+        set against_min_um = nominal_um + lower_um, against_max_um = nominal_um + upper_um
+        from dimension where dimension.id = measurement.dimension_id;
+        alter table measurement
+          alter column against_min_um set not null,
+          alter column against_max_um set not null,
+          add check (against_max_um >= against_min_um)
+        """,
+    ).block_rollback(),
+    db_rules.on_insert(
+      "measured_against_todays_drawing",
+      "measurement",
+      """
+        exists (
+          select 1 from dimension
+          where id = new.dimension_id
+            and nominal_um + lower_um = new.against_min_um
+            and nominal_um + upper_um = new.against_max_um)
+        """,
+    ),
   ]
 }

@@ -2,7 +2,7 @@
 import sql { Row }
 import server/db { Tx }
 import ./access
-import ./chains { Dimension }
+import ./chains { Dimension, Measured }
 import ./forests { Forest }
 import ./names
 import ./parts { Parts }
@@ -16,7 +16,9 @@ pub data DimensionRow is Row {
   lower_um: Int,
   upper_um: Int,
   takes_shim: Bool,
-  measured_um: Int?,  // The latest measurement.
+  measured_um: Int?,  // This and the next two are from the latest measurement.
+  against_min_um: Int?,
+  against_max_um: Int?,
   shim_id: Int?,
   shim_thickness_um: Int,  // This and the next are 0 if no shim is fitted.
   shim_tolerance_um: Int,
@@ -24,14 +26,15 @@ pub data DimensionRow is Row {
 
 pub fn dimension_rows(mold_id: Int) -> sql.Rows<DimensionRow> {
   """
-    select dimension.*, (
-      select measurement.measured_um from {access.measurements()}
-      where measurement.dimension_id = dimension.id order by measurement.id desc limit 1
-    ) as measured_um,
+    select dimension.*, latest.measured_um, latest.against_min_um, latest.against_max_um,
     fitting.shim_id,
     coalesce(shim.thickness_um, 0) as shim_thickness_um,
     coalesce(shim.tolerance_um, 0) as shim_tolerance_um
     from {access.dimensions(mold_id)}
+    left join lateral (
+      select * from {access.measurements()}
+      where measurement.dimension_id = dimension.id order by measurement.id desc limit 1
+    ) latest on true
     left join {access.fittings()} on fitting.dimension_id = dimension.id
     left join {access.shims()} on shim.id = fitting.shim_id
     """
@@ -43,9 +46,16 @@ pub fn DimensionRow.dimension(self) -> Dimension {
     from: @from_face,
     to: @to_face,
     drawn: Range { low: @nominal_um + @lower_um, high: @nominal_um + @upper_um },
-    measured: @measured_um,
+    measured: @measured(),
     takes_shim: @takes_shim,
     shim: Range.around(@shim_thickness_um, @shim_tolerance_um),
+  }
+}
+
+fn DimensionRow.measured(self) -> Measured? {
+  Measured {
+    length: try @measured_um,
+    against: Range { low: try @against_min_um, high: try @against_max_um },
   }
 }
 

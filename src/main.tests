@@ -1018,6 +1018,13 @@ fn force_dimension(from: Int, to: Int) -> Text? {
   broken_by("insert into dimension values (default, 1, {from}, {to}, 100, 0, 0, false)")
 }
 
+fn force_measurement(dimension: Int, against_min: Int, against_max: Int) -> Text? {
+  broken_by("""
+    insert into measurement
+    values (default, {dimension}, 80, 1, default, {against_min}, {against_max})
+    """)
+}
+
 test "the database refuses a loop, whoever writes it" {
   with_server(() => {
     [a, b, c, d, e] = Bench().plain_faces(5) else panic("there are five")
@@ -1062,9 +1069,19 @@ test "the database refuses to make or lose a shim, or to count one twice" {
     expect broken_by("update shim set on_hand = on_hand + 1") == miscounted
     expect broken_by("update dimension set takes_shim = false") == "shim_is_in_a_seat"
     expect broken_by("update fitting set dimension_id = {pocket.depth}") == "shim_is_in_a_seat"
-    expect broken_by("insert into measurement values (default, {pocket.seat}, 80, 1)")
-      == "no_measurement_across_a_shim"
+    expect force_measurement(pocket.seat, 0, 0) == "no_measurement_across_a_shim"
     expect bench.counts_on_hand() == [0, 1]
+  })
+}
+
+test "the database refuses a measurement that's entered against any drawing but today's" {
+  with_server(() => {
+    depth = Bench().draw_pocket().depth
+    for (low, high) in [(19_999, 20_020), (20_000, 20_021), (19_900, 19_920)] {
+      expect force_measurement(depth, low, high) == "measured_against_todays_drawing"
+    }
+
+    expect force_measurement(depth, 20_000, 20_020) is none
   })
 }
 
@@ -1080,8 +1097,9 @@ fn store_long_history(measured: Int) {
         "insert into dimension select n, 1, n, n + 1, 9, 0, 0, false from generate_series(1, 50) n"
       )
       tx.execute("""
-        insert into measurement (dimension_id, measured_um, inspector_id)
-        select 1 + n % {measured}, 9, 1 from generate_series(1, 5000) n
+        insert into measurement
+          (dimension_id, measured_um, inspector_id, against_min_um, against_max_um)
+        select 1 + n % {measured}, 9, 1, 9, 9 from generate_series(1, 5000) n
         """)
       tx.execute("analyze measurement")
     })
@@ -1180,6 +1198,28 @@ test "no shim goes in a stored seat that a part bypasses, until that part is red
     expect bench.gap(vent).text_at("why_no_shim") == "would_harm_other_gaps"
     _ = bench.designer.patch("/molds/1/gaps/2", `{"min_um":-46}`)
     expect range_at(bench.fit(vent, seat, shim), "gaps.1.range") == (-46, -44)
+  })
+}
+
+// README.md's mold, whose insert was measured twice and then revised. Its seat is measured too.
+const revised_mold: Sql = """
+  insert into mold (name) values ('old');
+  insert into face (mold_id, part, name) values (1, 'plate', 'floor'), (1, 'plate', 'rim'),
+    (1, 'insert', 'base'), (1, 'insert', 'top');
+  insert into dimension values (default, 1, 1, 2, 20000, 0, 20, false),
+    (default, 1, 1, 3, 0, 0, 0, true), (default, 1, 3, 4, 19995, -15, 5, false);
+  insert into measurement (dimension_id, measured_um, inspector_id)
+  values (1, 20010, 1), (2, 0, 1), (3, 19911, 1), (3, 19912, 1);
+  insert into gap values (default, 1, 'vent', 4, 2, 10, 30);
+  insert into shim values (default, '0.08 steel', 80, 2, 5)
+  """
+
+const its_shim_fitted: Sql = "insert into fitting values (2, 1); update shim set on_hand = 4"
+
+test "each stored measurement is given its own dimension's drawing, even under a shim" {
+  with_upgraded_server([revised_mold, its_shim_fitted], () => {
+    expect test_db.rows("select against_min_um, against_max_um from measurement order by id")
+      == [["20000", "20020"], ["0", "0"], ["19980", "20000"], ["19980", "20000"]]
   })
 }
 

@@ -44,11 +44,16 @@ fn add_measurement(
   dimension_id: Int,
   new: NewMeasurement,
 ) -> Created<Entered> {
+  stored = dimensions.find(edit tx, mold_id, dimension_id)
+
   // A measurement across a shim would count that shim twice.
-  dimensions.must_have_no_shim(dimensions.find(edit tx, mold_id, dimension_id))
+  dimensions.must_have_no_shim(stored)
+  drawn = stored.dimension().drawn
   measurement = row.required(tx.execute_one<Measurement>("""
-    insert into {access.measurements_to_edit(inspector)} (dimension_id, measured_um, inspector_id)
-    values ({dimension_id}, {new.measured_um}, {inspector.id}) returning *
+    insert into {access.measurements_to_edit(inspector)}
+      (dimension_id, measured_um, inspector_id, against_min_um, against_max_um)
+    values ({dimension_id}, {new.measured_um}, {inspector.id}, {drawn.low}, {drawn.high})
+    returning *
     """))
 
   Created(Entered {

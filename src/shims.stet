@@ -329,7 +329,9 @@ pub spec fn is_swapped(before: Layout, after: Layout, swap: Swap, dimension: Dim
 pub spec fn holds_what_is_removed(before: Layout, swap: Swap) -> Bool {
   seat = swap.seat
   bare = distance(before, seat.from, seat.to) - swap.removed
-  (seat.measured else seat.drawn.low) <= bare <= (seat.measured else seat.drawn.high)
+  (seat.measured?.length else seat.drawn.low)
+      <= bare
+      <= (seat.measured?.length else seat.drawn.high)
     and seat.shim.has(swap.removed)
 }
 

@@ -1,4 +1,5 @@
 import random
+import ./chains { Measured }
 import ./names
 
 // A pocket (faces 1 to 2) has a seat on its floor (1 to 3), where an insert stands (3 to 4). The
@@ -87,12 +88,17 @@ test "a bypassed seat gives way to another in the chain" {
 // Dimension n joins face n + 1 to an earlier face.
 fn random_dimension(edit rng: random.Rng, id: Int) -> Dimension {
   (earlier, is_upward, takes_shim) = (rng.below(id + 1), rng.below(2) == 0, rng.below(2) == 0)
+  drawn = random_range(edit rng, 0, 3)
   Dimension {
     id,
     from: if is_upward { earlier } else { id + 1 },
     to: if is_upward { id + 1 } else { earlier },
-    drawn: random_range(edit rng, 0, 3),
-    measured: if rng.below(3) == 0 { rng.below(6) } else { none },
+    drawn,
+    measured: if rng.below(3) == 0 {
+      Measured { length: rng.below(6), against: drawn }
+    } else {
+      none
+    },
     takes_shim,
     shim: if takes_shim and rng.below(3) == 0 {
       random_range(edit rng, 1, 2)
@@ -112,8 +118,8 @@ fn extreme_lengths(dimensions: [Dimension]) -> List<List<Int>> {
   var molds: List<List<Int>> = [[]]
   for each_one in dimensions {
     ends = [
-      (each_one.measured else each_one.drawn.low) + each_one.shim.low,
-      (each_one.measured else each_one.drawn.high) + each_one.shim.high,
+      (each_one.measured?.length else each_one.drawn.low) + each_one.shim.low,
+      (each_one.measured?.length else each_one.drawn.high) + each_one.shim.high,
     ]
     molds = molds.flat_map(lengths => ends.map(end => lengths + [end]))
   }
