@@ -18,6 +18,18 @@ pub data Dimension {
 
 // A measurement replaces the drawn range, even if it's outside it.
 pub fn Dimension.size(self) -> Range {
+  // Whichever part is in the mold, it's in this range, and some part is at each end.
+  claim every length: Int {
+    if could_be(self, length) { result.has(length) }
+  }
+
+  claim could_be(self, result.low) and could_be(self, result.high)
+
+  // A measurement that's entered against today's drawing counts exactly.
+  claim if @measured is some(latest) and latest.against == @drawn {
+    result.low == latest.length + @shim.low and result.high == latest.length + @shim.high
+  }
+
   bare = if @measured is some(measured) { Range.exactly(measured.length) } else { @drawn }
   bare.plus(@shim)
 }
@@ -63,6 +75,21 @@ pub fn worst_case(links: [Link]) -> Range {
 
 // ## What the claims mean
 
+// Whether a part that the drawing allows may be in the mold, and never have been measured. Once one
+// has been measured, that takes a remake, to meet a revision that the measured part doesn't.
+pub spec fn may_be_unmeasured(dimension: Dimension) -> Bool {
+  latest = dimension.measured else return true
+  latest.against != dimension.drawn and not dimension.drawn.has(latest.length)
+}
+
+// Whether the real part, together with any fitted shim, could be this long.
+pub spec fn could_be(dimension: Dimension, length: Int) -> Bool {
+  (drawn, shim) = (dimension.drawn, dimension.shim)
+  is_as_measured = dimension.measured is some(latest) and shim.has(length - latest.length)
+  is_as_drawn = drawn.low + shim.low <= length <= drawn.high + shim.high
+  is_as_measured or (is_as_drawn and may_be_unmeasured(dimension))
+}
+
 pub spec fn shortest(dimension: Dimension) -> Int {
   (dimension.measured?.length else dimension.drawn.low) + dimension.shim.low
 }
@@ -96,7 +123,7 @@ pub spec fn distance(layout: Layout, from: Int, to: Int) -> Int {
 
 // Whether the real mold is as this dimension says.
 pub spec fn obeys(layout: Layout, dimension: Dimension) -> Bool {
-  shortest(dimension) <= distance(layout, dimension.from, dimension.to) <= longest(dimension)
+  could_be(dimension, distance(layout, dimension.from, dimension.to))
 }
 
 // No real mold has a gap outside the worst case, whichever way its dimensions point.

@@ -3,7 +3,7 @@
 
 part proofs/forests
 
-import ./chains { Dimension, Link, leads, least_travel, longest, most_travel, shortest }
+import ./chains { Dimension, Link, could_be, leads, least_travel, longest, most_travel, shortest }
 
 // `up` leads one step nearer the root, and is none for the root itself.
 data Place { root: Int, depth: Int, up: Link? }
@@ -342,13 +342,13 @@ pub proof fn there_is_one_chain(forest: Forest, one: [Link], other: [Link], from
 }
 
 // The parts can really reach each end of a chain's range. There's a position for every face that
-// has all of the mold's dimensions as drawn or as measured, and puts the gap at that end.
+// gives each dimension a length that its real part could have, and puts the gap at that end.
 pub proof fn each_end_is_reached(forest: Forest, links: [Link], from: Int, to: Int, is_most: Bool) {
   require forest.has_chain(links, from, to), has_no_repeats(links)
 
   spec mold = Extreme { links, is_most }
   claim every dimension in forest.dimensions {
-    shortest(dimension) <= forest.span(mold, dimension.from, dimension.to) <= longest(dimension)
+    could_be(dimension, forest.span(mold, dimension.from, dimension.to))
   }
 
   claim forest.span(mold, from, to)

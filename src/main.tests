@@ -801,6 +801,20 @@ fn Shift.draw(edit self, from: model.Face, to: model.Face) -> Drawn {
   Drawn { from, to, nominal: @rng.below(8), lower, upper, is_seat: @rng.below(3) > 0 }
 }
 
+// It often goes back to a range that the dimension was measured against, from another nominal.
+fn Shift.redraw(edit self, stored: Drawn) -> Drawn {
+  new = Drawn {
+    ..@draw(stored.from, stored.to),
+    id: stored.id,
+    measurements: stored.measurements,
+    shim_id: stored.shim_id,
+  }
+
+  earlier = @rng.choice(stored.measurements) else return new
+  if @rng.below(3) > 0 { return new }
+  Drawn { ..new, lower: earlier.limits[0] - new.nominal, upper: earlier.limits[1] - new.nominal }
+}
+
 fn Shift.add_dimension(edit self) {
   (from, to) = @two_faces()
   new = @draw(from, to)
@@ -821,13 +835,7 @@ fn Shift.work_on_dimension(edit self, job: Job) {
   has_shim = stored.shim_id is not none
   match job {
     :revise => {
-      new = Drawn {
-        ..@draw(stored.from, stored.to),
-        id: stored.id,
-        measurements: stored.measurements,
-        shim_id: stored.shim_id,
-      }
-
+      new = @redraw(stored)
       body = json.object()
         .put("nominal_um", new.nominal)
         .put("lower_um", new.lower)
@@ -855,6 +863,7 @@ fn Shift.work_on_dimension(edit self, job: Job) {
         @room.drawn[at].measurements.push(model.Measurement {
           id: reply.int_at("measurement.id"),
           length,
+          limits: stored.limits(),
         })
       }
     }

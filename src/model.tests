@@ -2,7 +2,9 @@
 // server, and knows nothing of trees or windows. It sees what moves when a dimension is lengthened.
 
 pub data Face { id: Int, mold: Int, part: Int }
-pub data Measurement { id: Int, length: Int }
+
+// `limits` are its dimension's when it was entered.
+pub data Measurement { id: Int, length: Int, limits: List<Int> }
 
 pub data Drawn {
   id: Int = 0,
@@ -75,6 +77,22 @@ pub fn Toolroom.judge(self, new: Drawn) -> Str {
   }
 }
 
+// ## Parts
+
+pub fn Drawn.limits(self) -> List<Int> { [@nominal + @lower, @nominal + @upper] }
+
+pub fn Drawn.needs_measuring(self) -> Bool {
+  latest = @measurements.last() else return false
+  deviation = latest.length - @nominal
+  latest.limits != @limits() and (deviation < @lower or deviation > @upper)
+}
+
+// The part that was measured, and the shortest and longest that may have been made instead.
+fn Drawn.real_lengths(self) -> List<Int> {
+  latest = @measurements.last() else return @limits()
+  if @needs_measuring() { @limits() + [latest.length] } else { [latest.length] }
+}
+
 // ## Gaps
 
 fn Toolroom.thickness(self, shim_id: Int?) -> [Int; 2] {
@@ -89,12 +107,10 @@ pub fn Toolroom.range(self, from: Face, to: Face, emptied: Int? = none) -> (Int,
   var least = 0, most = 0
   for each_one in @drawn {
     effect = try @effect(each_one.id, from, to)
-    measured = each_one.measurements.last()?.length
-    [thin, thick] = @thickness(if each_one.id == emptied { none } else { each_one.shim_id })
-    short = effect * ((measured else (each_one.nominal + each_one.lower)) + thin)
-    long = effect * ((measured else (each_one.nominal + each_one.upper)) + thick)
-    least += min(short, long)
-    most += max(short, long)
+    shims = @thickness(if each_one.id == emptied { none } else { each_one.shim_id })
+    added = each_one.real_lengths().flat_map(bare => shims.map(shim => effect * (bare + shim)))
+    least += try added.min()
+    most += try added.max()
   }
 
   (least, most)

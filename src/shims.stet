@@ -3,7 +3,9 @@
 part proofs/shims
 
 import json { Json }
-import ./chains { Dimension, Layout, Link, distance, leads, least_travel, most_travel, obeys }
+import ./chains {
+  Dimension, Layout, Link, could_be, distance, leads, least_travel, most_travel, obeys,
+}
 import ./forests { Forest, Side, has_no_repeats }
 import ./parts { Parts, bypassed_seats, can_open, has_whole_parts, may_move_apart, seats_between }
 import ./ranges { Range }
@@ -329,10 +331,7 @@ pub spec fn is_swapped(before: Layout, after: Layout, swap: Swap, dimension: Dim
 pub spec fn holds_what_is_removed(before: Layout, swap: Swap) -> Bool {
   seat = swap.seat
   bare = distance(before, seat.from, seat.to) - swap.removed
-  (seat.measured?.length else seat.drawn.low)
-      <= bare
-      <= (seat.measured?.length else seat.drawn.high)
-    and seat.shim.has(swap.removed)
+  could_be(Dimension { ..seat, shim: Range.exactly(0) }, bare) and seat.shim.has(swap.removed)
 }
 
 // The gap that a shim was suggested for ends up within its limits. Every other gap that was within

@@ -89,16 +89,13 @@ test "a bypassed seat gives way to another in the chain" {
 fn random_dimension(edit rng: random.Rng, id: Int) -> Dimension {
   (earlier, is_upward, takes_shim) = (rng.below(id + 1), rng.below(2) == 0, rng.below(2) == 0)
   drawn = random_range(edit rng, 0, 3)
+  against = if rng.below(2) == 0 { drawn } else { random_range(edit rng, 0, 3) }
   Dimension {
     id,
     from: if is_upward { earlier } else { id + 1 },
     to: if is_upward { id + 1 } else { earlier },
     drawn,
-    measured: if rng.below(3) == 0 {
-      Measured { length: rng.below(6), against: drawn }
-    } else {
-      none
-    },
+    measured: if rng.below(3) == 0 { Measured { length: rng.below(6), against } } else { none },
     takes_shim,
     shim: if takes_shim and rng.below(3) == 0 {
       random_range(edit rng, 1, 2)
@@ -113,15 +110,21 @@ fn random_range(edit rng: random.Rng, least: Int, widths: Int) -> Range {
   Range { low, high: low + rng.below(widths) }
 }
 
-// Every combination of the dimensions' shortest and longest real lengths.
+// The part that was measured, and the ends of the drawing if the part may have been made since.
+fn real_parts(dimension: Dimension) -> List<Int> {
+  (low, high) = (dimension.drawn.low, dimension.drawn.high)
+  latest = dimension.measured else return [low, high]
+  is_kept = latest.against == dimension.drawn or low <= latest.length <= high
+  if is_kept { [latest.length] } else { [latest.length, low, high] }
+}
+
+// Every combination of those parts, with each fitted shim at its thinnest and at its thickest.
 fn extreme_lengths(dimensions: [Dimension]) -> List<List<Int>> {
   var molds: List<List<Int>> = [[]]
   for each_one in dimensions {
-    ends = [
-      (each_one.measured?.length else each_one.drawn.low) + each_one.shim.low,
-      (each_one.measured?.length else each_one.drawn.high) + each_one.shim.high,
-    ]
-    molds = molds.flat_map(lengths => ends.map(end => lengths + [end]))
+    shim = each_one.shim
+    ends = real_parts(each_one).flat_map(bare => [bare + shim.low, bare + shim.high])
+    molds = molds.flat_map(lengths => Set.of(ends).map(end => lengths + [end]))
   }
 
   molds
