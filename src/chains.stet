@@ -16,7 +16,7 @@ pub data Dimension {
   shim: Range = Range { low: 0, high: 0 },  // The fitted shim's thickness.
 }
 
-// A measurement replaces the drawn range, even if it's outside it.
+// How long it can be, with any fitted shim.
 pub fn Dimension.size(self) -> Range {
   // Whichever part is in the mold, it's in this range, and some part is at each end.
   claim every length: Int {
@@ -30,8 +30,20 @@ pub fn Dimension.size(self) -> Range {
     result.low == latest.length + @shim.low and result.high == latest.length + @shim.high
   }
 
-  bare = if @measured is some(measured) { Range.exactly(measured.length) } else { @drawn }
-  bare.plus(@shim)
+  @bare_size().plus(@shim)
+}
+
+// A measurement replaces the drawn range, even from outside it, unless the part may be a new one.
+fn Dimension.bare_size(self) -> Range {
+  latest = @measured else return @drawn
+  if @needs_measuring() { @drawn.including(latest.length) } else { Range.exactly(latest.length) }
+}
+
+// Whether the part may have been remade since it was measured, to meet a revision.
+pub fn Dimension.needs_measuring(self) -> Bool {
+  claim result == (@measured is not none and may_be_unmeasured(self))
+
+  @measured is some(latest) and latest.against != @drawn and @is_in_tolerance() == false
 }
 
 // Returns none until it's measured.
@@ -91,11 +103,15 @@ pub spec fn could_be(dimension: Dimension, length: Int) -> Bool {
 }
 
 pub spec fn shortest(dimension: Dimension) -> Int {
-  (dimension.measured?.length else dimension.drawn.low) + dimension.shim.low
+  known = dimension.measured?.length else dimension.drawn.low
+  bare = if may_be_unmeasured(dimension) { min(known, dimension.drawn.low) } else { known }
+  bare + dimension.shim.low
 }
 
 pub spec fn longest(dimension: Dimension) -> Int {
-  (dimension.measured?.length else dimension.drawn.high) + dimension.shim.high
+  known = dimension.measured?.length else dimension.drawn.high
+  bare = if may_be_unmeasured(dimension) { max(known, dimension.drawn.high) } else { known }
+  bare + dimension.shim.high
 }
 
 pub spec fn least_travel(link: Link) -> Int {

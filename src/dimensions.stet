@@ -32,12 +32,14 @@ pub data DimensionView {
   takes_shim: Bool,
   measured_um: Int?,
   is_in_tolerance: Bool?,
+  needs_measuring: Bool,
   shim_id: Int?,
 }
 
 pub DimensionView is Json { writes_null = true }
 
 pub fn view(stored: DimensionRow) -> DimensionView {
+  dimension = stored.dimension()
   DimensionView {
     id: stored.id,
     from_face: stored.from_face,
@@ -47,7 +49,8 @@ pub fn view(stored: DimensionRow) -> DimensionView {
     upper_um: stored.upper_um,
     takes_shim: stored.takes_shim,
     measured_um: stored.measured_um,
-    is_in_tolerance: stored.dimension().is_in_tolerance(),
+    is_in_tolerance: dimension.is_in_tolerance(),
+    needs_measuring: dimension.needs_measuring(),
     shim_id: stored.shim_id,
   }
 }

@@ -700,11 +700,20 @@ fn Bench.revise(self, dimension: Int, nominal: Int, lower: Int, upper: Int) -> R
   @designer.patch("{@mold}/dimensions/{dimension}", body.finish())
 }
 
+// The ids of the dimensions that are listed as needing it.
+fn Bench.to_measure(self) -> List<Int> {
+  listed = json.parse(@inspector.get("{@mold}/dimensions").body)
+  needing = listed.at("items").items().filter(item => item.at("needs_measuring").bool())
+  needing.map(item => item.at("id").int())
+}
+
 test "a measurement of the old insert doesn't get a shim fitted under the new one" {
   with_server(() => {
     bench = Bench()
     (pocket, shim) = bench.example()
-    expect bench.revise(pocket.height, 19_995, -15, 5).int_at("measured_um") == 19_912
+    revised = bench.revise(pocket.height, 19_995, -15, 5)
+    expect revised.json_at("needs_measuring") == "true" and revised.int_at("measured_um") == 19_912
+    expect bench.to_measure() == [pocket.height]
 
     vent = bench.gap(pocket.vent)
     expect range_at(vent) == (10, 98)
@@ -944,6 +953,10 @@ fn Shift.compare(edit self) {
     expected = @room.gaps.filter(gap => gap.from.mold == mold)
     expect listed.int_at("items.size") == expected.size
     for n, gap in expected { @compare_gap(listed, "items.{n}", gap) }
+
+    in_doubt = @room.drawn.filter(drawn => drawn.from.mold == mold and drawn.needs_measuring())
+    expect @benches[mold].to_measure() == in_doubt.map(drawn => drawn.id)
+    if not in_doubt.is_empty() { @seen.add("needs measuring") }
   }
 }
 
@@ -998,7 +1011,14 @@ test "the server agrees with a model through a long shift that has every kind of
       "second_chain", "seat_bypassed", "seat_in_one_part", "shim_fitted", "in_use",
       "would_not_help",
     ]
-    events = ["an earlier measurement", "blocked", "held up", "swapped", "taken out"]
+    events = [
+      "an earlier measurement",
+      "blocked",
+      "held up",
+      "needs measuring",
+      "swapped",
+      "taken out",
+    ]
     verdicts = ["within", "at_risk", "out", "no_chain"]
     for wanted in refusals[..] + events + verdicts { expect seen.has(wanted) }
   })

@@ -18,6 +18,11 @@ pub fn Range.contains(self, other: Range) -> Bool { @low <= other.low and other.
 
 pub fn Range.overlaps(self, other: Range) -> Bool { @low <= other.high and other.low <= @high }
 
+// The smallest range that holds both this one and `length`.
+pub fn Range.including(self, length: Int) -> Range {
+  Range { low: min(@low, length), high: max(@high, length) }
+}
+
 pub fn Range.plus(self, other: Range) -> Range {
   Range { low: @low + other.low, high: @high + other.high }
 }

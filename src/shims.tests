@@ -198,7 +198,7 @@ fn real_obstacle(dimensions: [Dimension], gap: Gap, stock: [Shim]) -> Obstacle {
 
 test "ranges, suggestions and obstacles agree with every real mold" {
   var rng = random.new(1), suggested = 0, blocked = 0, obstacles = List<Obstacle>()
-  for _ in 0..1_500 {
+  for _ in 0..2_000 {
     dimensions = List.filled_by(4, id => random_dimension(edit rng, id))
     stock = List.filled_by(4, id => Shim {
       id,
