@@ -141,6 +141,13 @@ def largest(designer, inspector):
     listed = timed(designer, "GET", f"{mold}/gaps")["items"]
     assert listed[0]["why_no_shim"] == "would_harm_other_gaps"
 
+    # The seat that was measured at 8,990 may now have been remade at 9,020.
+    revised = timed(designer, "PATCH", f"{mold}/dimensions/{seats[500]}", {"nominal_um": 9_020})
+    assert revised["needs_measuring"]
+    listed = timed(designer, "GET", f"{mold}/gaps")["items"]
+    either = {"min_um": span + 150, "max_um": span + 180}
+    assert [each["range"] for each in listed] == [either] * MAX_GAPS
+
 
 def folded(designer):
     """The chain comes back through the parts it went out by, so each part closes a long loop."""
