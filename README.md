@@ -88,6 +88,18 @@ that would leave them joined another way too gets a 409, with the code `seat_byp
 an insert's step from the insert's base, and not from the plate. The list of gaps has
 `bypassed_seats`, with the ids of any such seats that an earlier release stored.
 
+**A revised part may have been remade, so its dimension may need measuring.** A dimension shows its
+latest measurement as `measured_um`, and whether that meets today's drawing as `is_in_tolerance`. It
+has `needs_measuring` true if that measurement is outside today's drawn range, and the range isn't the
+one that it was entered against. It then counts, in every gap and for every shim, as the smallest
+range that holds both the measurement and today's range. A new measurement settles it, even one that's
+out of tolerance, and so does a revision back to the earlier range. When a measurement is withdrawn,
+the one before it is judged in the same way.
+
+**A measurement that an earlier release stored counts as entered against the drawing as it stood at
+the upgrade,** since nothing says which it was taken against. So a revision from before the upgrade
+isn't flagged. Measure again any part whose `is_in_tolerance` is false and that may have been remade.
+
 A list is in `items`. If it has a `next`, send that as `?after=` for more. An error is
 `{"error": …}`, often with a `code`, such as `second_chain` on the 409 for a second controlling
 chain. A write that's retried with the same `Idempotency-Key` header is done once. NOTES.md has the
@@ -101,12 +113,16 @@ These are proved of the calculations, for any dimensions, parts, gaps and stock:
 - If any chain joins two faces, the service knows that they're joined. The chain that it gives leads
   from one to the other, crosses no dimension twice, and is the only such chain.
 - A gap's range is the exact sum of its dimensions' extremes, each in its own direction. No real
-  mold whose parts are as drawn or as measured has a gap outside it, and one such mold reaches each end.
+  mold has a gap outside it, and one reaches each end. In a real mold, an unmeasured part is as drawn.
+  A measured one is as measured, or has been remade to today's drawing because that's a revision that
+  it didn't meet.
+- A dimension needs measuring exactly when its part may have been remade in that way. A measurement
+  that's entered against today's drawing counts exactly.
 - A seat counts as bypassed exactly when no whole parts can slide to open it and leave every other
   dimension alone.
 - A seat waits for a gap that has no chain exactly when whole parts that open it could move that gap.
 - A suggested shim is on hand, and goes in a seat that isn't bypassed. Once the parts have slid to
-  make room, its gap is within limits in every such mold. No other gap that has a chain goes out, or
+  make room, its gap is within limits in every real mold. No other gap that has a chain goes out, or
   further out, and none that lacks one moves. A shim that's picked for fitting has to meet the same
   rule.
 - If a gap that's at risk or out gets no suggestion, then no one stocked shim in any one seat meets
@@ -128,13 +144,14 @@ These are checked at run time. Postgres refuses a commit that breaks one, whiche
 - A kind's shims on hand and in molds add up to the number owned, which is set when the kind is added
   or recounted. No count is negative.
 - A fitted shim is in a seat, and no measurement is entered across one.
+- A new measurement is stored with its dimension's drawn range as it then stands.
 - The first admin has no token but ADMIN_TOKEN.
 
 These are only tested:
 
 - The way from the rows to a reply. Random work is done on the server and on a plain model: drawing,
   revising, measuring, withdrawing, recounting, fitting, swapping and taking out. After each step they
-  have to agree on any refusal, and on every range, verdict, suggestion and count.
+  have to agree on any refusal, and on every range, verdict, suggestion, count and `needs_measuring`.
 - The routes' refusal to bypass a seat. The database doesn't check that, so a new route that writes
   dimensions has to. If it didn't, such a seat would still get no new shim.
 - That other spellings of a part's or a face's name count as the same.
@@ -142,5 +159,5 @@ These are only tested:
 - The rest of each reply, including its `chain`, and roles, tokens, retries and upgrading old rows.
 - Requests that arrive at once, including at two copies of the server, and the stock's counts through
   crashes and lost replies. Transactions are serializable.
-- The largest mold, whose slowest request took about 0.4 s, and that old measurements don't slow a
+- The largest mold, whose slowest request took 0.4 to 0.5 s, and that old measurements don't slow a
   reading.
