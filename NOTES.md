@@ -2,11 +2,7 @@
 
 ## Open questions about the spec
 
-- **What if a part is remade for one revision, and revised again before it's measured?** Only its
-  measurement and today's drawing count, so a part that was made to a drawing in between can be
-  outside the range that's shown. If the second revision goes back to the first range, or takes in
-  the old measurement, it isn't even flagged. The alternative is to count every drawing since the
-  measurement, but then undoing a mistyped revision would take a new measurement.
+None.
 
 ## Rules that must always hold
 
@@ -15,14 +11,18 @@
    have been remade to today's drawing because it no longer met it.
 2. That range is exact in whole microns: the parts could really reach each of its ends.
 3. No two faces are ever controlled by two chains, even if two designers enter dimensions at once.
-4. A suggested shim is in stock, and brings my gap within its limits in the worst case.
-5. A suggested shim never pushes another gap out, or further out, even one that has no chain yet.
-6. If a stocked shim is sure to do that, I'm told of one.
+4. A suggested stack brings my gap within its limits in the worst case.
+5. A suggested stack never pushes another gap out, or further out, even one that has no chain yet.
+6. If any stack is sure to mend my gap and harm no other, I'm told of one, with the fewest shims.
 7. Only designers change a drawing, and only inspectors say what was measured.
-8. No shim is suggested for a bypassed seat or fitted in one, and no change to a drawing bypasses one.
-9. Fitting, swapping and taking out a shim never make or lose one.
+8. No stack, even the empty one, is suggested for a bypassed seat or fitted in one, and no change to a
+   drawing bypasses one.
+9. Fitting, swapping and taking out a stack change the seat and the counts wholly or not at all, and
+   never make or lose a shim, even when inspectors fit at once.
 10. If I'm told that a token is replaced or revoked, no new request can use it.
 11. A measurement that's entered against today's drawing counts exactly.
+12. A stack never uses more of a kind than are on hand or already in its seat.
+13. Any piece within the `spacer` range mends my gap and harms no other.
 
 ## Other rules
 
@@ -31,7 +31,7 @@
 - A second chain is refused even if it agrees with the first. There are no reference dimensions, so
   an inspector can only measure a dimension that's on the drawing.
 - A shim goes only in a dimension that's marked as a seat, between faces of two different parts. A
-  seat holds one shim, and a suggestion is one shim in one seat.
+  seat holds a stack of zero to three shims, and a suggestion is the whole stack for one seat.
 - A seat's direction is taken on the designer's word. One that's entered backward gets a shim that
   moves the gap the wrong way.
 - A seat is *bypassed* if its two parts are also joined another way, directly or through other parts.
@@ -41,22 +41,26 @@
 - No chain joins faces just because they're on one part. A drawing that dimensions each part's faces
   to each other never has a bypassed seat.
 - A length that's exactly on a limit is within it.
-- A gap may be specified before its chain exists. Until then, no shim that might move it is suggested
-  or fitted. If nothing joins its two parts yet, that's every shim in the mold.
-- A shim is suggested as soon as one would work in the worst case, even with nothing measured, and
-  never for a gap that's already within its limits.
-- Of the shims that work, the suggestion leaves the gap furthest from its nearer limit. A tie goes to
-  the first seat in the chain, and then to the kind of shim that was added first.
+- A gap may be specified before its chain exists. Until then, no stack that might move it is suggested
+  or fitted. If nothing joins its two parts yet, that's every stack in the mold.
+- A stack is suggested as soon as one would work in the worst case, even with nothing measured. None
+  is suggested or fitted for a gap that's already within its limits.
+- Of the working stacks with the fewest shims, the suggestion leaves the gap furthest from its nearer
+  limit. A tie goes to the first seat in the chain, then to the least total tolerance, and then to the
+  lowest kind ids, sorted upward and compared from the first.
 - Each suggestion is for the mold as it stands, and reserves nothing. Two may want the same seat or
   the last shim, so fitting one judges it again, and refuses it if it no longer helps.
-- A shim never makes a bad gap worse, and needn't mend it. It may only move another gap toward a
+- A stack never makes a bad gap worse, and needn't mend it. It may only move another gap toward a
   limit that the gap is then sure to meet.
-- A suggestion may replace a fitted shim.
-- Taking a shim out is recorded without being judged, and isn't suggested. A gap that only needs its
-  shim out says `nothing_in_stock_fits`.
-- Fitting a shim takes it from the stock, and one that comes out goes back. Recount if it's scrapped.
+- A stack replaces the one that's fitted. Of each kind, as many stay in the seat as both have. Those
+  keep their real thickness, so only the shims that leave or enter can move another gap.
+- In a fitting, a `shim_id` or `shim_ids` that's null counts as left out.
+- DELETE on a seat's shim takes out its whole stack without being judged. Fitting `[]` is judged.
+- Shims that enter a seat come from the stock, and those that leave go back. Recount if one's scrapped.
+- A `spacer` is only advice. To record one that's been ground, add it as a kind of shim and fit that.
 - A seat that holds a shim can't be measured, removed, or made to take no shim. So if it needs
   measuring, its shim has to come out first.
+- Only a part's measurement and today's drawing count, even if it was remade for a revision in between.
 - A dimension's latest measurement counts. Any inspector may withdraw any measurement.
 - Unless its dimension needs measuring, a measurement is exact, and is used even if it's out of
   tolerance. The gauge's own error isn't counted, so allow for it in a gap's limits.
