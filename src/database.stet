@@ -199,5 +199,15 @@ pub Migrations is db.Schema {
             and nominal_um + upper_um = new.against_max_um)
         """,
     ),
+    // A seat has three slots, and each row is one shim. An older build would read a seat with two
+    // rows as two dimensions.
+    db.step(
+      "add_fitting_slot",
+      """
+        alter table fitting add column slot bigint not null default 1 check (slot between 1 and 3);
+        alter table fitting drop constraint fitting_pkey;
+        alter table fitting add constraint fitting_pkey primary key (dimension_id, slot)
+        """,
+    ).block_rollback(),
   ]
 }

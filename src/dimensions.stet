@@ -14,6 +14,7 @@ import ./microns { Length, Offset }
 import ./molds
 import ./names
 import ./parts { bypassed_seats }
+import ./stacks
 
 pub fn add_routes(edit router: http.Router<Text>) {
   router.query("GET /molds/:mold_id/dimensions", list_dimensions)
@@ -34,6 +35,7 @@ pub data DimensionView {
   is_in_tolerance: Bool?,
   needs_measuring: Bool,
   shim_id: Int?,
+  shim_ids: List<Int>,
 }
 
 pub DimensionView is Json { writes_null = true }
@@ -51,7 +53,8 @@ pub fn view(stored: DimensionRow) -> DimensionView {
     measured_um: stored.measured_um,
     is_in_tolerance: dimension.is_in_tolerance(),
     needs_measuring: dimension.needs_measuring(),
-    shim_id: stored.shim_id,
+    shim_id: stacks.only_id(stored.shim_ids),
+    shim_ids: stored.shim_ids,
   }
 }
 
@@ -61,7 +64,7 @@ pub fn find(edit tx: Tx, mold_id: Int, id: Int) -> DimensionRow {
 }
 
 pub fn must_have_no_shim(stored: DimensionRow) {
-  if stored.shim_id is not none {
+  if not stored.shim_ids.is_empty() {
     fail error.conflict("The dimension's shim has to be taken out first.", code: "shim_fitted")
   }
 }

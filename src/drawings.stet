@@ -19,24 +19,29 @@ pub data DimensionRow is Row {
   measured_um: Int?,  // This and the next two are from the latest measurement.
   against_min_um: Int?,
   against_max_um: Int?,
-  shim_id: Int?,
-  shim_thickness_um: Int,  // This and the next are 0 if no shim is fitted.
-  shim_tolerance_um: Int,
+  shim_ids: List<Int>,  // This and the next two have an item for each fitted shim, in order of id.
+  shim_thicknesses_um: List<Int>,
+  shim_tolerances_um: List<Int>,
 }
 
 pub fn dimension_rows(mold_id: Int) -> sql.Rows<DimensionRow> {
   """
     select dimension.*, latest.measured_um, latest.against_min_um, latest.against_max_um,
-    fitting.shim_id,
-    coalesce(shim.thickness_um, 0) as shim_thickness_um,
-    coalesce(shim.tolerance_um, 0) as shim_tolerance_um
+    coalesce(stack.ids, array[]::bigint[]) as shim_ids,
+    coalesce(stack.thicknesses, array[]::bigint[]) as shim_thicknesses_um,
+    coalesce(stack.tolerances, array[]::bigint[]) as shim_tolerances_um
     from {access.dimensions(mold_id)}
     left join lateral (
       select * from {access.measurements()}
       where measurement.dimension_id = dimension.id order by measurement.id desc limit 1
     ) latest on true
-    left join {access.fittings()} on fitting.dimension_id = dimension.id
-    left join {access.shims()} on shim.id = fitting.shim_id
+    left join lateral (
+      select array_agg(shim.id order by shim.id) as ids,
+        array_agg(shim.thickness_um order by shim.id) as thicknesses,
+        array_agg(shim.tolerance_um order by shim.id) as tolerances
+      from {access.fittings()} join {access.shims()} on shim.id = fitting.shim_id
+      where fitting.dimension_id = dimension.id
+    ) stack on true
     """
 }
 
@@ -48,7 +53,7 @@ pub fn DimensionRow.dimension(self) -> Dimension {
     drawn: Range { low: @nominal_um + @lower_um, high: @nominal_um + @upper_um },
     measured: @measured(),
     takes_shim: @takes_shim,
-    shim: Range.around(@shim_thickness_um, @shim_tolerance_um),
+    shim: Range.around(@shim_thicknesses_um.sum(), @shim_tolerances_um.sum()),
   }
 }
 

@@ -38,15 +38,7 @@ fn fit_shim(
     )
   }
 
-  _ = return_to_stock(inspector, edit tx, seat_id)
-  tx.must_change(
-    "update {access.shims_to_edit(inspector)} set on_hand = on_hand - 1 where id = {shim_id}"
-  )
-  tx.execute("""
-    insert into {access.fittings_to_edit(inspector)} (dimension_id, shim_id)
-    values ({seat_id}, {shim_id})
-    """)
-
+  set_stack(inspector, edit tx, seat_id, [shim_id])
   Fitted {
     dimension: dimensions.view(dimensions.find(edit tx, mold_id, seat_id)),
     gaps: reports.load(edit tx, mold_id).gaps_across(seat_id),
@@ -54,22 +46,33 @@ fn fit_shim(
 }
 
 fn take_shim_out(inspector: Inspector, edit tx: Tx, mold_id: Int, dimension_id: Int) {
-  _ = dimensions.find(edit tx, mold_id, dimension_id)
-  if not return_to_stock(inspector, edit tx, dimension_id) {
+  if dimensions.find(edit tx, mold_id, dimension_id).shim_ids.is_empty() {
     fail error.not_found("No shim is fitted there.")
   }
+
+  set_stack(inspector, edit tx, dimension_id, [])
 }
 
-// Empties a seat, and returns whether it had a shim.
-fn return_to_stock(inspector: Inspector, edit tx: Tx, seat_id: Int) -> Bool {
-  shim_id = tx.execute_one<Int>("""
+// Shims that enter the seat come from the stock, and those that leave go back.
+fn set_stack(inspector: Inspector, edit tx: Tx, seat_id: Int, shim_ids: [Int]) {
+  old_ids = tx.execute_all<Int>("""
     delete from {access.fittings_to_edit(inspector)} where dimension_id = {seat_id}
     returning shim_id
     """)
-    else return false
 
-  tx.must_change(
-    "update {access.shims_to_edit(inspector)} set on_hand = on_hand + 1 where id = {shim_id}"
-  )
-  true
+  // The counts change in order of id, so that two fittings can't deadlock over them.
+  for kind in Set.of(old_ids + shim_ids).keys().sorted() {
+    returned = old_ids.count(id => id == kind) - shim_ids.count(id => id == kind)
+    if returned == 0 { continue }
+    tx.must_change("""
+      update {access.shims_to_edit(inspector)} set on_hand = on_hand + {returned} where id = {kind}
+      """)
+  }
+
+  for at, shim_id in shim_ids {
+    tx.execute("""
+      insert into {access.fittings_to_edit(inspector)} (dimension_id, shim_id, slot)
+      values ({seat_id}, {shim_id}, {at + 1})
+      """)
+  }
 }

@@ -110,6 +110,19 @@ fn Bench.counts_on_hand(self) -> List<Int> {
   List.filled_by(listed.int_at("items.size"), n => listed.int_at("items.{n}.on_hand"))
 }
 
+// The `shim_ids` of a dimension or a suggestion, whose `shim_id` has to agree.
+fn stack_at(reply: Reply, path: Str) -> List<Int> {
+  ids = json.decode<List<Int>>(reply.json_at("{path}.shim_ids"))
+  expect reply.json_at("{path}.shim_id") == if ids.size == 1 { "{ids[0]}" } else { "null" }
+  ids
+}
+
+fn Bench.stack_in(self, seat: Int) -> List<Int>? {
+  listed = @inspector.get("{@mold}/dimensions")
+  ids = List.filled_by(listed.int_at("items.size"), n => listed.int_at("items.{n}.id"))
+  stack_at(listed, "items.{try ids.find(seat)}")
+}
+
 // An insert stands on a seat in a pocket. The vent is from the insert's top up to the pocket's rim,
 // and is drawn as 80 to 120, but should be 10 to 30.
 data Pocket {
@@ -1218,6 +1231,32 @@ test "the database refuses to make or lose a shim, or to count one twice" {
     expect broken_by("update fitting set dimension_id = {pocket.depth}") == "shim_is_in_a_seat"
     expect force_measurement(pocket.seat, 0, 0) == "no_measurement_across_a_shim"
     expect bench.counts_on_hand() == [0, 1]
+  })
+}
+
+test "a stored stack adds up, has no room for a fourth shim, and comes out whole" {
+  with_server(() => {
+    bench = Bench()
+    pocket = bench.measured_pocket()
+    _ = bench.add_shim("0.05", 50, 2, on_hand: 5)
+    _ = bench.add_shim("0.02", 20, 1, on_hand: 5)
+    expect broken_by("""
+      with taken as (update shim set on_hand = on_hand - id)
+      insert into fitting values (2, 2, 1), (2, 1, 2), (2, 2, 3)
+      """)
+      is none
+    expect bench.stack_in(pocket.seat) == [1, 2, 2] and range_at(bench.gap(pocket.vent)) == (6, 14)
+
+    for slot in [0, 3, 4] {
+      expect broken_by("""
+        with taken as (update shim set on_hand = on_hand - 1 where id = 1)
+        insert into fitting values (2, 1, {slot})
+        """)
+        is not none
+    }
+
+    expect bench.inspector.delete("{bench.mold}/dimensions/{pocket.seat}/shim").status() == 204
+    expect bench.stack_in(pocket.seat) == [] and bench.counts_on_hand() == [5, 5]
   })
 }
 
