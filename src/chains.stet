@@ -1,6 +1,7 @@
 // Dimensions, the chains that they form, and how long a chain can be.
 
-import ./ranges { Range }
+import ./ranges { Range, Span }
+import ./stacks { Shim, thickness_of, total }
 
 // `against` is the range that the dimension was drawn with when this length was entered.
 pub data Measured { length: Int, against: Range }
@@ -13,10 +14,10 @@ pub data Dimension {
   drawn: Range,
   measured: Measured? = none,
   takes_shim: Bool = false,
-  shim: Range = Range { low: 0, high: 0 },  // The fitted shim's thickness.
+  shims: List<Shim> = [],  // The stack that's fitted.
 }
 
-// How long it can be, with any fitted shim.
+// How long it can be, with any fitted shims.
 pub fn Dimension.size(self) -> Range {
   // Whichever part is in the mold, it's in this range, and some part is at each end.
   claim every length: Int {
@@ -27,10 +28,11 @@ pub fn Dimension.size(self) -> Range {
 
   // A measurement that's entered against today's drawing counts exactly.
   claim if @measured is some(latest) and latest.against == @drawn {
-    result.low == latest.length + @shim.low and result.high == latest.length + @shim.high
+    result.low == latest.length + total(@shims).low
+      and result.high == latest.length + total(@shims).high
   }
 
-  @bare_size().plus(@shim)
+  @bare_size().plus(thickness_of(@shims))
 }
 
 // A measurement replaces the drawn range, even from outside it, unless the part may be a new one.
@@ -64,12 +66,6 @@ pub fn Link.end(self) -> Int {
 
 pub fn Link.reversed(self) -> Link { Link { dimension: @dimension, is_forward: not @is_forward } }
 
-// This link as it would be with a new shim in `seat`, which may be some other dimension.
-pub fn Link.with_shim(self, seat: Dimension, thickness: Range) -> Link {
-  if @dimension != seat { return self }
-  Link { dimension: Dimension { ..seat, shim: thickness }, is_forward: @is_forward }
-}
-
 // How far along the axis this step goes.
 pub fn Link.travel(self) -> Range {
   if @is_forward { @dimension.size() } else { @dimension.size().negated() }
@@ -80,9 +76,9 @@ pub fn worst_case(links: [Link]) -> Range {
   claim result.low == links.sum(link => least_travel(link))
   claim result.high == links.sum(link => most_travel(link))
 
-  var total = Range.exactly(0)
-  for link in links { total = total.plus(link.travel()) }
-  total
+  var sum = Range.exactly(0)
+  for link in links { sum = sum.plus(link.travel()) }
+  sum
 }
 
 // ## What the claims mean
@@ -94,24 +90,27 @@ pub spec fn may_be_unmeasured(dimension: Dimension) -> Bool {
   latest.against != dimension.drawn and not dimension.drawn.has(latest.length)
 }
 
-// Whether the real part, together with any fitted shim, could be this long.
+// Whether the real part, together with any fitted shims, could be this long.
 pub spec fn could_be(dimension: Dimension, length: Int) -> Bool {
-  (drawn, shim) = (dimension.drawn, dimension.shim)
+  (drawn, shim) = (dimension.drawn, total(dimension.shims))
   is_as_measured = dimension.measured is some(latest) and shim.has(length - latest.length)
   is_as_drawn = drawn.low + shim.low <= length <= drawn.high + shim.high
   is_as_measured or (is_as_drawn and may_be_unmeasured(dimension))
 }
 
+spec fn bare_span(dimension: Dimension) -> Span {
+  drawn = dimension.drawn
+  known = dimension.measured?.length else return drawn.span()
+  if not may_be_unmeasured(dimension) { return Span.exactly(known) }
+  Span { low: min(known, drawn.low), high: max(known, drawn.high) }
+}
+
 pub spec fn shortest(dimension: Dimension) -> Int {
-  known = dimension.measured?.length else dimension.drawn.low
-  bare = if may_be_unmeasured(dimension) { min(known, dimension.drawn.low) } else { known }
-  bare + dimension.shim.low
+  bare_span(dimension).low + total(dimension.shims).low
 }
 
 pub spec fn longest(dimension: Dimension) -> Int {
-  known = dimension.measured?.length else dimension.drawn.high
-  bare = if may_be_unmeasured(dimension) { max(known, dimension.drawn.high) } else { known }
-  bare + dimension.shim.high
+  bare_span(dimension).high + total(dimension.shims).high
 }
 
 pub spec fn least_travel(link: Link) -> Int {
@@ -120,6 +119,17 @@ pub spec fn least_travel(link: Link) -> Int {
 
 pub spec fn most_travel(link: Link) -> Int {
   if link.is_forward { longest(link.dimension) } else { -shortest(link.dimension) }
+}
+
+// These two suppose that the link's dimension holds shims of this thickness instead.
+pub spec fn least_travel_with(link: Link, shims: Span) -> Int {
+  bare = bare_span(link.dimension)
+  if link.is_forward { bare.low + shims.low } else { -(bare.high + shims.high) }
+}
+
+pub spec fn most_travel_with(link: Link, shims: Span) -> Int {
+  bare = bare_span(link.dimension)
+  if link.is_forward { bare.high + shims.high } else { -(bare.low + shims.low) }
 }
 
 // Whether the links lead from one face to the other, with no break.

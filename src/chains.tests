@@ -26,6 +26,6 @@ test "a measurement replaces its tolerance, even from outside it" {
 }
 
 test "a shim lengthens its dimension, and adds its own tolerance" {
-  shimmed = Dimension { ..insert, shim: Range { low: 28, high: 32 } }
+  shimmed = Dimension { ..insert, shims: [Shim { id: 1, thickness: Range.around(30, 2) }] }
   expect worst_case(above(shimmed)) == Range { low: 13, high: 57 }
 }

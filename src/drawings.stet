@@ -7,6 +7,7 @@ import ./forests { Forest }
 import ./names
 import ./parts { Parts }
 import ./ranges { Range }
+import ./stacks { Shim }
 
 pub data DimensionRow is Row {
   id: Int,
@@ -53,7 +54,10 @@ pub fn DimensionRow.dimension(self) -> Dimension {
     drawn: Range { low: @nominal_um + @lower_um, high: @nominal_um + @upper_um },
     measured: @measured(),
     takes_shim: @takes_shim,
-    shim: Range.around(@shim_thicknesses_um.sum(), @shim_tolerances_um.sum()),
+    shims: List.filled_by(@shim_ids.size, at => Shim {
+      id: @shim_ids[at],
+      thickness: Range.around(@shim_thicknesses_um[at], @shim_tolerances_um[at]),
+    }),
   }
 }
 

@@ -7,13 +7,23 @@ import server/verbs { Verbs }
 import ./access { Inspector }
 import ./dimensions { DimensionView }
 import ./reports { GapView }
+import ./stacks { max_shims }
 
 pub fn add_routes(edit router: http.Router<Text>) {
   router.change("POST /molds/:mold_id/gaps/:gap_id/shim", fit_shim)
   router.change("DELETE /molds/:mold_id/dimensions/:dimension_id/shim", take_shim_out)
 }
 
-data Choice is Json { dimension_id: Int, shim_id: Int }
+type ShimIds = List<Int> where it.size <= max_shims, "can't have more than three shims"
+
+data Choice is Json { dimension_id: Int, shim_id: Int?, shim_ids: ShimIds? }
+  where (shim_id is none) != (shim_ids is none), "send either shim_ids or shim_id"
+
+// The seat's whole new stack.
+fn Choice.stack(self) -> List<Int> {
+  if @shim_id is some(only) { return [only] }
+  @shim_ids else panic("a choice has one or the other")
+}
 
 // `gaps` are those whose chains cross the seat, as they now stand.
 data Fitted is Json { dimension: DimensionView, gaps: List<GapView> }
@@ -26,19 +36,22 @@ fn fit_shim(
   gap_id: Int,
   choice: Choice,
 ) -> Fitted {
-  claim before access.fittings_to_edit(_) {
-    reports.Report.would_help(_, gap_id, choice.dimension_id, choice.shim_id) returned some(true)
+  claim before access.fittings_to_edit(_) { set_stack called }
+  claim before set_stack(_, _, seat, stack) {
+    seat == choice.dimension_id
+      and stack == choice.stack()
+      and reports.Report.would_help(_, gap_id, seat, stack) returned some(true)
   }
 
-  (seat_id, shim_id) = (choice.dimension_id, choice.shim_id)
-  if not error.found(reports.load(edit tx, mold_id).would_help(gap_id, seat_id, shim_id)) {
+  (seat_id, shim_ids) = (choice.dimension_id, choice.stack())
+  if not error.found(reports.load(edit tx, mold_id).would_help(gap_id, seat_id, shim_ids)) {
     fail error.conflict(
-      "That shim isn't in stock, wouldn't mend the gap from there, or would harm another gap.",
+      "That stack isn't in stock, wouldn't mend the gap from there, or would harm another gap.",
       code: "would_not_help",
     )
   }
 
-  set_stack(inspector, edit tx, seat_id, [shim_id])
+  set_stack(inspector, edit tx, seat_id, shim_ids)
   Fitted {
     dimension: dimensions.view(dimensions.find(edit tx, mold_id, seat_id)),
     gaps: reports.load(edit tx, mold_id).gaps_across(seat_id),

@@ -105,6 +105,11 @@ fn Bench.fit(self, gap: Int, seat: Int, shim: Int) -> Reply {
   @inspector.post("{@mold}/gaps/{gap}/shim", body.finish())
 }
 
+fn Bench.fit_stack(self, gap: Int, seat: Int, shims: [Int]) -> Reply {
+  body = json.object().put("dimension_id", seat).put("shim_ids", copy shims)
+  @inspector.post("{@mold}/gaps/{gap}/shim", body.finish())
+}
+
 fn Bench.counts_on_hand(self) -> List<Int> {
   listed = @inspector.get("/shims")
   List.filled_by(listed.int_at("items.size"), n => listed.int_at("items.{n}.on_hand"))
@@ -854,6 +859,147 @@ test "a measurement that's sent along with a revision is against the drawing in 
   })
 }
 
+// ## Stacks
+
+// README.md's mold, with kinds 1 to 4 in stock.
+fn Bench.stacking_example(self) -> Pocket {
+  (pocket, _) = @example()
+  _ = @add_shim("0.05", 50, 2, on_hand: 5)
+  _ = @add_shim("0.10", 100, 2, on_hand: 1)
+  _ = @add_shim("0.02", 20, 1, on_hand: 5)
+  pocket
+}
+
+test "a stack is fitted in any order, added to, and taken out whole" {
+  with_server(() => {
+    bench = Bench()
+    pocket = bench.stacking_example()
+    seat = "{bench.mold}/dimensions/{pocket.seat}"
+    entered = bench.measure(pocket.height, 19_840)
+    expect range_at(entered, "gaps.0.range") == (170, 170)
+
+    fitted = bench.fit_stack(pocket.vent, pocket.seat, [3, 2])
+    expect stack_at(fitted, "dimension") == [2, 3] and bench.counts_on_hand() == [5, 4, 0, 5]
+    expect range_at(fitted, "gaps.0.range") == (16, 24)
+    expect fitted.text_at("gaps.0.verdict") == "within"
+    for kind in [2, 3] {
+      expect conflict_of(bench.inspector.delete("/shims/{kind}")) == "in_use"
+    }
+
+    expect conflict_of(bench.measure(pocket.seat, 150)) == "shim_fitted"
+    expect conflict_of(bench.designer.delete(seat)) == "shim_fitted"
+    expect conflict_of(bench.designer.patch(seat, `{"takes_shim":false}`)) == "shim_fitted"
+
+    again = bench.measure(pocket.height, 19_820)
+    expect range_at(again, "gaps.0.range") == (36, 44)
+    expect bench.fit_stack(pocket.vent, pocket.seat, [2, 3, 4]).status() == 200
+    expect bench.counts_on_hand() == [5, 4, 0, 4]
+
+    expect bench.inspector.delete("{seat}/shim").status() == 204
+    expect bench.stack_in(pocket.seat) == [] and bench.counts_on_hand() == [5, 5, 1, 5]
+    expect range_at(bench.gap(pocket.vent)) == (190, 190)
+  })
+}
+
+test "a stack that works is accepted, even if one shim would do" {
+  with_server(() => {
+    bench = Bench()
+    pocket = bench.stacking_example()
+    entered = bench.measure(pocket.height, 19_897)
+    expect range_at(entered, "gaps.0.suggestion.range") == (11, 15)
+
+    fitted = bench.fit_stack(pocket.vent, pocket.seat, [4, 2, 4])
+    expect range_at(fitted, "gaps.0.range") == (19, 27) and bench.counts_on_hand() == [5, 4, 1, 3]
+  })
+}
+
+test "a stack has at most three shims, and no more of a kind than there are" {
+  with_server(() => {
+    bench = Bench()
+    pocket = bench.stacking_example()
+    _ = bench.measure(pocket.height, 19_790)
+    expect conflict_of(bench.fit_stack(pocket.vent, pocket.seat, [3, 3])) == "would_not_help"
+    expect conflict_of(bench.fit_stack(pocket.vent, pocket.seat, [3, 99])) == "would_not_help"
+    expect bench.fit_stack(pocket.vent, pocket.seat, [2, 2, 2, 2]).status() == 400
+    expect bench.counts_on_hand() == [5, 5, 1, 5]
+
+    _ = bench.inspector.patch("/shims/3", `{"on_hand":2}`)
+    expect conflict_of(bench.fit_stack(pocket.vent, pocket.seat, [3, 3, 99])) == "would_not_help"
+    expect bench.fit_stack(pocket.vent, pocket.seat, [3, 3]).status() == 200
+  })
+}
+
+test "a fitting has either shim_id or shim_ids, and a null counts as neither" {
+  with_server(() => {
+    bench = Bench()
+    path = "{bench.mold}/gaps/{bench.stacking_example().vent}/shim"
+    for body in [
+      `{"dimension_id":2}`,
+      `{"dimension_id":2,"shim_id":null,"shim_ids":null}`,
+      `{"dimension_id":2,"shim_id":1,"shim_ids":[1]}`,
+      `{"dimension_id":2,"shim_id":1,"shim_ids":[]}`,
+    ] {
+      expect bench.inspector.post(path, body).status() == 400
+    }
+
+    fitted = bench.inspector.post(path, `{"dimension_id":2,"shim_id":null,"shim_ids":[1]}`)
+    expect stack_at(fitted, "dimension") == [1]
+  })
+}
+
+test "a shim that stays in its seat can't move another gap" {
+  with_server(() => {
+    bench = Bench()
+    pocket = bench.stacking_example()
+    _ = bench.fit(pocket.vent, pocket.seat, 1)
+    _ = bench.add_shim("foil", 3)
+    expect range_at(bench.measure(pocket.height, 19_900), "gaps.0.range") == (28, 32)
+    lift = bench.add_gap("lift", pocket.floor, pocket.base, 200, 300)
+    expect range_at(lift) == (78, 82) and lift.text_at("verdict") == "out"
+
+    // Another kind of the same size would replace the 80, and might be 4 thinner than it.
+    twin = bench.add_shim("0.08 brass", 80, 2).int_at("id")
+    expect conflict_of(bench.fit_stack(pocket.vent, pocket.seat, [twin, 5])) == "would_not_help"
+    expect bench.fit_stack(pocket.vent, pocket.seat, [1, 5]).status() == 200
+  })
+}
+
+test "of two stacks that want the last of a kind at once, one is fitted whole and one not at all" {
+  set_time_limit(5m)
+  with_server(() => {
+    benches = [Bench(), Bench("bo")]
+    pockets = benches.map(bench => bench.measured_pocket())
+    _ = benches[0].add_shim("0.015", 15, on_hand: 4)
+    _ = benches[0].add_shim("0.05", 50)
+    wanted = [[1, 1, 2], [2, 1, 1]]
+    statuses = simulate(only: [], () => tasks.map_index(2, n => {
+      benches[n].fit_stack(pockets[n].vent, pockets[n].seat, wanted[n]).status()
+    }))
+
+    expect statuses.sorted() == [200, 409] and benches[0].counts_on_hand() == [2, 0]
+    for n, status in statuses {
+      expected: List<Int> = if status == 200 { [1, 1, 2] } else { [] }
+      expect benches[n].stack_in(pockets[n].seat) == expected
+    }
+  })
+}
+
+test "a stack is swapped wholly or not at all, whatever fails" {
+  set_time_limit(5m)
+  with_server(() => {
+    bench = Bench()
+    pocket = bench.stacking_example()
+    _ = bench.measure(pocket.height, 19_840)
+    _ = bench.fit_stack(pocket.vent, pocket.seat, [2, 3])
+    _ = bench.measure(pocket.height, 19_790)
+    _ = simulate(() => bench.fit_stack(pocket.vent, pocket.seat, [1, 3, 4]))
+
+    stack = bench.stack_in(pocket.seat)
+    expect stack == [2, 3] or stack == [1, 3, 4]
+    expect bench.counts_on_hand() == if stack == [2, 3] { [5, 4, 0, 5] } else { [4, 5, 0, 4] }
+  })
+}
+
 // ## Against a model
 // Two small molds share a stock. Random work is done on the server and on a model, and after each
 // request the two have to agree on every gap and every count.
@@ -1427,6 +1573,8 @@ fn set_up_toolroom(name: Str) -> Customer {
   pocket = bench.measured_pocket()
   shim = bench.add_shim("{name}'s shim", 80, on_hand: 9).int_at("id")
   _ = bench.fit(pocket.vent, pocket.seat, shim)
+  _ = bench.measure(pocket.height, 19_830)
+  _ = bench.fit_stack(pocket.vent, pocket.seat, [shim, shim])
   _ = bench.inspector.get("{bench.mold}/chain?from_face={pocket.top}&to_face={pocket.rim}")
   (designer, inspector, boss) = (bench.designer, bench.inspector, hire("{name} the admin", :admin))
   Customer {

@@ -32,5 +32,19 @@ pub fn Range.negated(self) -> Range { Range { low: -@high, high: -@low } }
 
 pub spec fn Range.has(self, length: Int) -> Bool { @low <= length <= @high }
 
+// A Range for claims, whose sums can't overflow.
+pub spec data Span { low: Int, high: Int }
+
+pub spec fn Range.span(self) -> Span { Span { low: @low, high: @high } }
+
+pub spec fn Span.exactly(length: Int) -> Span { Span { low: length, high: length } }
+
+pub spec fn Span.has(self, length: Int) -> Bool { @low <= length <= @high }
+
+// What's left of a sum once one of its terms is taken away.
+pub spec fn Span.without(self, term: Span) -> Span {
+  Span { low: @low - term.low, high: @high - term.high }
+}
+
 expect Range { low: 1, high: 2 }.plus(Range { low: 10, high: 30 }.negated())
   == Range { low: -29, high: -8 }

@@ -9,7 +9,8 @@ import ./drawings
 import ./forests { Forest }
 import ./parts { Parts, can_open }
 import ./ranges { Range }
-import ./shims { Obstacle, Shim, Suggestion, Survey, holds_up }
+import ./shims { Obstacle, Suggestion, Survey, holds_up }
+import ./stacks { Shim }
 import ./stackups { Gap, Stackup, Verdict }
 import ./stock
 
@@ -95,35 +96,35 @@ fn Report.stackup(self, gap: Gap) -> read Stackup? {
 }
 
 // Returns none if the mold has no such gap.
-pub fn Report.would_help(self, gap_id: Int, seat_id: Int, shim_id: Int) -> Bool? {
+pub fn Report.would_help(self, gap_id: Int, seat_id: Int, shim_ids: [Int]) -> Bool? {
   claim if result == true {
     any stackup in @survey.stackups {
-      stackup.gap.id == gap_id and @helps(stackup, seat_id, shim_id)
+      stackup.gap.id == gap_id and @helps(stackup, seat_id, shim_ids)
     }
   }
 
-  // Nor is a shim that helps refused.
+  // Nor is a stack that helps refused.
   claim if @gaps.first_where(row => row.id.value == gap_id) is some(asked)
       and @survey.stackups.first_where(stackup => asked.specifies(stackup.gap)) is some(target)
-      and @stock.first_where(shim => shim.id == shim_id) is some(picked) {
-    result == any link in target.links {
-      link.dimension.id == seat_id and @survey.helps(target, link.dimension, picked)
-    }
+      and target.links.first_where(link => link.dimension.id == seat_id) is some(named)
+      and stacks.look_up(shim_ids, named.dimension.shims + @stock) is some(picked) {
+    result == @survey.helps(target, named.dimension, picked, @stock)
   }
 
   row = try @row(gap_id)
   stackup = @stackup(row.gap()) else return false
-  shim = @stock.first_where(shim => shim.id == shim_id) else return false
-  @survey.would_help(stackup, seat_id, shim)
+  link = stackup.links.first_where(link => link.dimension.id == seat_id) else return false
+  stack = stacks.look_up(shim_ids, link.dimension.shims + @stock) else return false
+  @survey.would_help(stackup, link, stack, @stock)
 }
 
-// The rule for a suggestion, by the ids that a caller sees.
-spec fn Report.helps(self, target: Stackup, seat_id: Int, shim_id: Int) -> Bool {
+// The rule for a stack, by the ids that a caller sees.
+spec fn Report.helps(self, target: Stackup, seat_id: Int, shim_ids: [Int]) -> Bool {
   any link in target.links {
-    any shim in @stock {
+    any stack: List<Shim> {
       link.dimension.id == seat_id
-        and shim.id == shim_id
-        and @survey.helps(target, link.dimension, shim)
+        and is_permutation(stack.map(shim => shim.id), shim_ids)
+        and @survey.helps(target, link.dimension, stack, @stock)
     }
   }
 }
@@ -201,9 +202,9 @@ fn Report.view(self, row: GapRow) -> GapView {
 
 // Whether the view names a shim that helps, if there's any.
 spec fn Report.advises(self, view: GapView, stackup: Stackup) -> Bool {
-  if view.suggestion is some(shown) { return @helps(stackup, shown.dimension_id, shown.shim_id) }
+  if view.suggestion is some(shown) { return @helps(stackup, shown.dimension_id, [shown.shim_id]) }
   every link in stackup.links {
-    every shim in @stock { not @survey.helps(stackup, link.dimension, shim) }
+    every shim in @stock { not @survey.helps(stackup, link.dimension, [shim], @stock) }
   }
 }
 

@@ -4,14 +4,15 @@ part proofs/shims
 
 import json { Json }
 import ./chains {
-  Dimension, Layout, Link, could_be, distance, leads, least_travel, most_travel, obeys,
+  Dimension, Layout, Link, could_be, distance, leads, least_travel, least_travel_with, most_travel,
+  most_travel_with, obeys,
 }
 import ./forests { Forest, Side, has_no_repeats }
 import ./parts { Parts, bypassed_seats, can_open, has_whole_parts, may_move_apart, seats_between }
-import ./ranges { Range }
+import ./ranges { Range, Span }
+import ./stacks { Shim, in_both, is_stack_from, thickness_of, total }
 import ./stackups { Gap, Stackup }
-
-pub data Shim { id: Int, thickness: Range, on_hand: Int }
+import ./windows { Window }
 
 // Put `shim` in `seat`, in place of any that's there, and the gap will be in `range`.
 pub data Suggestion { seat: Dimension, shim: Shim, range: Range }
@@ -22,12 +23,13 @@ pub type Survey {
   pub readonly bypassed: Set<Dimension>,
   // A shim in one of these seats might move a gap that has no chain, so its harm can't be judged.
   pub readonly on_hold: Set<Dimension>,
-  harmless: Map<Dimension, Window>,
+  // The stacks that would leave every gap across a seat within its limits.
+  mends_all: Map<Dimension, Window>,
 }
-  claim every seat: Dimension, thickness: Range {
+  claim every seat: Dimension, thickness: Span, kept: Span {
     if seat.takes_shim {
-      allows(@harmless, seat, thickness)
-        == every stackup in @stackups { spares(stackup, seat, thickness) }
+      allows(@mends_all, seat, thickness, kept)
+        == every stackup in @stackups { spares(stackup, seat, thickness, kept) }
     }
   }
 
@@ -56,7 +58,7 @@ pub fn Survey.of(forest: Forest, parts: Parts, gaps: [Gap]) -> Survey {
   bypassed = bypassed_seats(forest.dimensions, parts)
   unjoined = gaps.map(gap => (gap.from, gap.to)).filter(ends => not forest.joins(ends.0, ends.1))
   on_hold = seats_between(forest.dimensions, parts, unjoined)
-  var survey = Survey { stackups: [], bypassed, on_hold, harmless: Map() }
+  var survey = Survey { stackups: [], bypassed, on_hold, mends_all: Map() }
   for gap in gaps {
     if Stackup.of(forest, gap) is some(stackup) { survey.add(stackup) }
   }
@@ -68,18 +70,19 @@ fn Survey.add(edit self, take stackup: Stackup) {
   claim @stackups == old @stackups + [old stackup]
 
   for at, link in stackup.links {
-    invariant every seat: Dimension, thickness: Range {
+    invariant every seat: Dimension, thickness: Span, kept: Span {
       if seat.takes_shim {
-        allows(@harmless, seat, thickness)
-          == (allows(old @harmless, seat, thickness) and every passed in stackup.links[..at] {
-            if passed.dimension == seat { spares_at(stackup, passed, thickness) }
-          })
+        allows(@mends_all, seat, thickness, kept)
+          == (allows(old @mends_all, seat, thickness, kept)
+            and every passed in stackup.links[..at] {
+              if passed.dimension == seat { spares_at(stackup, passed, thickness, kept) }
+            })
       }
     }
 
     if not link.dimension.takes_shim { continue }
-    window = harmless_window(stackup, link)
-    @harmless[link.dimension] = @harmless.get(link.dimension)?.intersection(window) else window
+    window = mending_window(stackup, link)
+    @mends_all[link.dimension] = @mends_all.get(link.dimension)?.intersection(window) else window
   }
 
   @stackups.push(stackup)
@@ -93,10 +96,9 @@ fn Survey.can_shim(self, dimension: Dimension) -> Bool {
 // goes to the first seat in the chain, and then to the first shim in `stock`.
 pub fn Survey.suggest(self, target: Stackup, stock: [Shim]) -> Suggestion? {
   claim if result is some(found) {
-    stock.has(found.shim)
-      and @helps(target, found.seat, found.shim)
-      and found.range.low == least_after(target, found.seat, found.shim.thickness)
-      and found.range.high == most_after(target, found.seat, found.shim.thickness)
+    @helps(target, found.seat, [found.shim], stock)
+      and found.range.low == least_after(target, found.seat, found.shim.thickness.span())
+      and found.range.high == most_after(target, found.seat, found.shim.thickness.span())
   }
 
   claim if result is some(found) {
@@ -107,7 +109,7 @@ pub fn Survey.suggest(self, target: Stackup, stock: [Shim]) -> Suggestion? {
 
   claim if result is none {
     every link in target.links {
-      every shim in stock { not @helps(target, link.dimension, shim) }
+      every shim in stock { not @helps(target, link.dimension, [shim], stock) }
     }
   }
 
@@ -125,7 +127,8 @@ pub fn Survey.suggest(self, target: Stackup, stock: [Shim]) -> Suggestion? {
     }
 
     if not @can_shim(link.dimension) or @on_hold.has(link.dimension) { continue }
-    (helpful, mending) = (@helpful_window(target, link), mending_window(target, link))
+    (helpful, mending) =
+      (@helpful_window(target, link, Range.exactly(0)), mending_window(target, link))
     for n, shim in stock {
       invariant if best is some(found) { best_margin == room(target, found.seat, found.shim) }
       invariant if best is some(found) { is_listed_by(found, target.links[..at], link, stock[..n]) }
@@ -135,8 +138,8 @@ pub fn Survey.suggest(self, target: Stackup, stock: [Shim]) -> Suggestion? {
 
       invariant every m in 0..n { @is_preferred(best, target, at, stock, m) }
 
-      proof only_the_seat_changes(target, link, shim.thickness)
-      if shim.on_hand <= 0 or not helpful.admits(shim.thickness) { continue }
+      proof only_the_seat_changes(target, link, shim.thickness.span())
+      if not helpful.admits(shim.thickness) { continue }
       margin = mending.margin(shim.thickness)
       if best is not none and margin <= best_margin { continue }
       best = Suggestion {
@@ -152,21 +155,17 @@ pub fn Survey.suggest(self, target: Stackup, stock: [Shim]) -> Suggestion? {
   best
 }
 
-// Judges a shim that someone has picked by the same rule as a suggestion, though it needn't be the
+// Judges a stack that someone has picked by the same rule as a suggestion, though it needn't be the
 // best.
-pub fn Survey.would_help(self, target: Stackup, seat_id: Int, shim: Shim) -> Bool {
-  claim result == any link in target.links {
-    link.dimension.id == seat_id and @helps(target, link.dimension, shim)
-  }
+pub fn Survey.would_help(self, target: Stackup, link: Link, stack: [Shim], stock: [Shim]) -> Bool {
+  proved require target.links.has(link)
+  claim result == @helps(target, link.dimension, stack, stock)
 
-  if target.verdict() is :within or shim.on_hand <= 0 { return false }
-  for link in target.links {
-    seat = link.dimension
-    if seat.id != seat_id or not @can_shim(seat) or @on_hold.has(seat) { continue }
-    if @helpful_window(target, link).admits(shim.thickness) { return true }
-  }
-
-  false
+  seat = link.dimension
+  if target.verdict() is :within or not @can_shim(seat) or @on_hold.has(seat) { return false }
+  kept = thickness_of(stacks.staying(seat.shims, stack))
+  stacks.can_make(stack, seat.shims + stock)
+    and @helpful_window(target, link, kept).admits(thickness_of(stack))
 }
 
 pub type Obstacle =
@@ -188,11 +187,12 @@ pub fn Survey.obstacle(self, target: Stackup, stock: [Shim]) -> Obstacle {
   }
 
   spec is_mendable = any link in target.links {
-    any shim in stock { @mends(target, link.dimension, shim) }
+    any shim in stock { @mends(target, link.dimension, shim.thickness.span()) }
   }
 
   spec is_held_up = any link in target.links {
-    @on_hold.has(link.dimension) and any shim in stock { @mends(target, link.dimension, shim) }
+    @on_hold.has(link.dimension)
+      and any shim in stock { @mends(target, link.dimension, shim.thickness.span()) }
   }
 
   claim (result is :no_seat) == not has_seat
@@ -213,19 +213,19 @@ pub fn Survey.obstacle(self, target: Stackup, stock: [Shim]) -> Obstacle {
 
     invariant could_fit or not could_mend  // This spares the prover a long search.
     invariant could_mend == any passed in target.links[..at] {
-      any shim in stock { @mends(target, passed.dimension, shim) }
+      any shim in stock { @mends(target, passed.dimension, shim.thickness.span()) }
     }
 
     invariant every passed in target.links[..at] {
       if @on_hold.has(passed.dimension) {
-        every shim in stock { not @mends(target, passed.dimension, shim) }
+        every shim in stock { not @mends(target, passed.dimension, shim.thickness.span()) }
       }
     }
 
     if not @can_shim(link.dimension) { continue }
-    proof only_the_seat_changes(target, link, Range.exactly(0))
+    proof only_the_seat_changes(target, link, Span.exactly(0))
     window = mending_window(target, link)
-    if stock.any(shim => shim.on_hand > 0 and window.admits(shim.thickness)) {
+    if stock.any(shim => window.admits(shim.thickness)) {
       prove is_narrow_enough(target, link.dimension)  // Or no shim could have mended it.
       if @on_hold.has(link.dimension) { return :other_gap_has_no_chain }
       could_mend = true
@@ -238,14 +238,20 @@ pub fn Survey.obstacle(self, target: Stackup, stock: [Shim]) -> Obstacle {
   if could_fit { :nothing_in_stock_fits } else { :range_too_wide }
 }
 
-// The gap's range with a shim of this thickness in the link's seat, in place of any that's there.
+// The gap's range with a stack of this thickness in the link's seat, in place of the one there.
 fn range_with(stackup: Stackup, link: Link, thickness: Range) -> Range {
   proved require stackup.links.has(link)
-  claim result.low == least_after(stackup, link.dimension, thickness)
-  claim result.high == most_after(stackup, link.dimension, thickness)
+  claim result.low == least_after(stackup, link.dimension, thickness.span())
+  claim result.high == most_after(stackup, link.dimension, thickness.span())
 
-  proof only_the_seat_changes(stackup, link, thickness)
-  (before, after) = (link.travel(), link.with_shim(link.dimension, thickness).travel())
+  proof only_the_seat_changes(stackup, link, thickness.span())
+  fitted = thickness_of(link.dimension.shims)
+  (before, after) = if link.is_forward {
+    (fitted, thickness)
+  } else {
+    (fitted.negated(), thickness.negated())
+  }
+
   Range {
     low: stackup.range.low - before.low + after.low,
     high: stackup.range.high - before.high + after.high,
@@ -254,26 +260,10 @@ fn range_with(stackup: Stackup, link: Link, thickness: Range) -> Range {
 
 // ## Windows
 
-// Bounds on a shim's thickness. Unlike a Range, it may be empty.
-data Window { thinnest: Int, thickest: Int }
-
-fn Window.admits(self, thickness: Range) -> Bool {
-  @thinnest <= thickness.low and thickness.high <= @thickest
-}
-
-// In a mending window, this is also how far the gap would be from its nearer limit.
-fn Window.margin(self, thickness: Range) -> Int {
-  min(thickness.low - @thinnest, @thickest - thickness.high)
-}
-
-fn Window.intersection(self, other: Window) -> Window {
-  Window { thinnest: max(@thinnest, other.thinnest), thickest: min(@thickest, other.thickest) }
-}
-
-// The shims that, in this link's seat, leave the gap within its limits.
+// The stacks that, in this link's seat, leave the gap within its limits.
 fn mending_window(stackup: Stackup, link: Link) -> Window {
   proved require stackup.links.has(link)
-  claim every thickness: Range {
+  claim every thickness: Span {
     (result.thinnest <= thickness.low) == holds_when_thinnest(stackup, link, thickness)
       and (thickness.high <= result.thickest) == holds_when_thickest(stackup, link, thickness)
   } by {
@@ -282,7 +272,7 @@ fn mending_window(stackup: Stackup, link: Link) -> Window {
 
   room_below = stackup.range.low - stackup.gap.limits.low
   room_above = stackup.gap.limits.high - stackup.range.high
-  fitted = link.dimension.shim
+  fitted = thickness_of(link.dimension.shims)
   if link.is_forward {
     Window { thinnest: fitted.low - room_below, thickest: fitted.high + room_above }
   } else {
@@ -290,35 +280,28 @@ fn mending_window(stackup: Stackup, link: Link) -> Window {
   }
 }
 
-// The shims that, in this link's seat, mend the gap and harm no other.
-fn Survey.helpful_window(self, target: Stackup, link: Link) -> Window {
+// The stacks that, in this link's seat, mend the gap and harm no other. `kept` is the thickness of
+// their shims that are already there.
+fn Survey.helpful_window(self, target: Stackup, link: Link, kept: Range) -> Window {
   proved require target.links.has(link)
 
   mending = mending_window(target, link)
-  @harmless.get(link.dimension)?.intersection(mending) else mending
-}
-
-// The shims that, in this link's seat, only move the gap toward a limit that it then surely meets.
-fn harmless_window(stackup: Stackup, link: Link) -> Window {
-  proved require stackup.links.has(link)
-  claim every thickness: Range {
-    result.admits(thickness) == spares_at(stackup, link, thickness)
-  }
-
-  mending = mending_window(stackup, link)
-  fitted = link.dimension.shim
-  Window {
-    thinnest: min(mending.thinnest, fitted.high),
-    thickest: max(mending.thickest, fitted.low),
-  }
+  mends_all = @mends_all.get(link.dimension) else return mending
+  mends_all.or_no_worse(thickness_of(link.dimension.shims), kept).intersection(mending)
 }
 
 // ## The harm that must never happen
-// These speak of a real mold before and after a shim is swapped, and not of ranges or windows.
+// These speak of a real mold before and after shims are swapped, and not of ranges or windows.
 
-// The real thicknesses of the shim that came out of `seat`, which is 0 if it was empty, and of the
-// one that went in.
-pub spec data Swap { seat: Dimension, removed: Int, inserted: Int }
+// The real thicknesses of the shims that stayed in `seat`, that came out of it, and that went in.
+pub spec data Swap { seat: Dimension, kept: Int, removed: Int, inserted: Int }
+
+// Whether the swap could be one to a stack of this thickness, of which `kept` was already there.
+pub spec fn Swap.is_to(self, thickness: Span, kept: Span) -> Bool {
+  kept.has(@kept)
+    and total(@seat.shims).without(kept).has(@removed)
+    and thickness.without(kept).has(@inserted)
+}
 
 // Whether the real mold was as this dimension says, and only the swap has changed it.
 pub spec fn is_swapped(before: Layout, after: Layout, swap: Swap, dimension: Dimension) -> Bool {
@@ -330,22 +313,25 @@ pub spec fn is_swapped(before: Layout, after: Layout, swap: Swap, dimension: Dim
 
 pub spec fn holds_what_is_removed(before: Layout, swap: Swap) -> Bool {
   seat = swap.seat
-  bare = distance(before, seat.from, seat.to) - swap.removed
-  could_be(Dimension { ..seat, shim: Range.exactly(0) }, bare) and seat.shim.has(swap.removed)
+  bare = distance(before, seat.from, seat.to) - swap.kept - swap.removed
+  could_be(Dimension { ..seat, shims: [] }, bare)
+    and total(seat.shims).has(swap.kept + swap.removed)
 }
 
-// The gap that a shim was suggested for ends up within its limits. Every other gap that was within
+// The gap that a stack was suggested for ends up within its limits. Every other gap that was within
 // its limits stays there, and one that was out gets no further out.
 pub proof fn a_suggestion_does_no_harm(
   survey: Survey,
   target: Stackup,
   other: Stackup,
-  shim: Shim,
+  stack: [Shim],
+  stock: [Shim],
   swap: Swap,
   before: Layout,
   after: Layout,
 ) {
-  require survey.helps(target, swap.seat, shim), shim.thickness.has(swap.inserted)
+  require survey.helps(target, swap.seat, stack, stock)
+  require swap.is_to(total(stack), total(in_both(swap.seat.shims, stack)))
   require survey.stackups.has(other)
   require every link in target.links { is_swapped(before, after, swap, link.dimension) }
   require every link in other.links { is_swapped(before, after, swap, link.dimension) }
@@ -355,10 +341,8 @@ pub proof fn a_suggestion_does_no_harm(
   claim target.gap.limits.has(distance(after, target.gap.from, target.gap.to))
   claim min(was, other.gap.limits.low) <= now <= max(was, other.gap.limits.high)
 
-  effect_of_a_swap(
-    target.links, target.gap.from, target.gap.to, shim.thickness, swap, before, after,
-  )
-  effect_of_a_swap(other.links, other.gap.from, other.gap.to, shim.thickness, swap, before, after)
+  effect_of_a_swap(target.links, target.gap.from, target.gap.to, total(stack), swap, before, after)
+  effect_of_a_swap(other.links, other.gap.from, other.gap.to, total(stack), swap, before, after)
 }
 
 // Whether this side's faces have all moved that far along the axis, and no others have moved.
@@ -370,18 +354,19 @@ pub spec fn has_slid(before: Layout, after: Layout, side: Side, travel: Int) -> 
 }
 
 // The proof above supposes that a swap changes only its seat. Solid parts can really do that: there
-// are whole parts whose sliding makes room for the shim, and leaves every other dimension alone.
+// are whole parts whose sliding makes room for the stack, and leaves every other dimension alone.
 pub proof fn solid_parts_can_make_the_swap(
   forest: Forest,
   parts: Parts,
   gaps: [Gap],
   target: Stackup,
-  shim: Shim,
+  thickness: Span,
+  kept: Span,
   swap: Swap,
   before: Layout,
 ) {
   require Survey.of(forest, parts, gaps).stackups.has(target)
-  require Survey.of(forest, parts, gaps).helps(target, swap.seat, shim)
+  require Survey.of(forest, parts, gaps).works(target, swap.seat, thickness, kept)
   require every dimension in forest.dimensions { obeys(before, dimension) }
   require holds_what_is_removed(before, swap)
 
@@ -402,7 +387,7 @@ pub proof fn solid_parts_can_make_the_swap(
   prove can_open(swap.seat, forest.dimensions, parts)
 }
 
-// Nobody knows how much room a gap has until it has a chain. So a suggested shim doesn't move one
+// Nobody knows how much room a gap has until it has a chain. So a suggested stack doesn't move one
 // that has none, whichever whole parts turn out to slide with the seat.
 pub proof fn a_suggestion_moves_no_gap_that_lacks_a_chain(
   forest: Forest,
@@ -410,11 +395,12 @@ pub proof fn a_suggestion_moves_no_gap_that_lacks_a_chain(
   gaps: [Gap],
   target: Stackup,
   seat: Dimension,
-  shim: Shim,
+  thickness: Span,
+  kept: Span,
   side: Side,
 ) {
   require Survey.of(forest, parts, gaps).stackups.has(target)
-  require Survey.of(forest, parts, gaps).helps(target, seat, shim)
+  require Survey.of(forest, parts, gaps).works(target, seat, thickness, kept)
   require has_whole_parts(side, parts), side.hangs_by(seat, forest.dimensions)
   claim every gap in gaps {
     forest.joins(gap.from, gap.to) or not side.splits(gap.from, gap.to)
@@ -423,18 +409,41 @@ pub proof fn a_suggestion_moves_no_gap_that_lacks_a_chain(
 
 // ## What the claims mean
 
-spec fn allows(windows: Map<Dimension, Window>, seat: Dimension, thickness: Range) -> Bool {
+spec fn allows(
+  windows: Map<Dimension, Window>,
+  seat: Dimension,
+  thickness: Span,
+  kept: Span,
+) -> Bool {
   window = windows.get(seat) else return true
-  window.admits(thickness)
+  window.tolerates(thickness, total(seat.shims), kept)
 }
 
-// The rule for a suggestion.
-pub spec fn Survey.helps(self, target: Stackup, seat: Dimension, shim: Shim) -> Bool {
-  @mends(target, seat, shim)
+// The rule for a stack. `stock` has an item for each shim on hand.
+pub spec fn Survey.helps(
+  self,
+  target: Stackup,
+  seat: Dimension,
+  stack: [Shim],
+  stock: [Shim],
+) -> Bool {
+  is_stack_from(stack, seat.shims + stock)
+    and @works(target, seat, total(stack), total(in_both(seat.shims, stack)))
+}
+
+// Whether this thickness, of which `kept` is already in the seat, mends the gap and harms no other.
+pub spec fn Survey.works(
+  self,
+  target: Stackup,
+  seat: Dimension,
+  thickness: Span,
+  kept: Span,
+) -> Bool {
+  @mends(target, seat, thickness)
     and (any link in target.links { link.dimension == seat })
     and not target.gap.limits.contains(target.range)
     and not @on_hold.has(seat)
-    and every stackup in @stackups { spares(stackup, seat, shim.thickness) }
+    and every stackup in @stackups { spares(stackup, seat, thickness, kept) }
 }
 
 // Whether no chain joins a gap's ends, and a shim in this seat might move them.
@@ -442,12 +451,11 @@ pub spec fn holds_up(forest: Forest, parts: Parts, ends: (Int, Int), seat: Dimen
   not forest.joins(ends.0, ends.1) and may_move_apart(seat, forest.dimensions, parts, ends)
 }
 
-// Whether the shim would leave this gap within its limits, whatever it did to the others.
-pub spec fn Survey.mends(self, target: Stackup, seat: Dimension, shim: Shim) -> Bool {
-  shim.on_hand > 0
-    and @is_usable(seat)
-    and target.gap.limits.low <= least_after(target, seat, shim.thickness)
-    and most_after(target, seat, shim.thickness) <= target.gap.limits.high
+// Whether this thickness would leave the gap within its limits, whatever it did to the others.
+pub spec fn Survey.mends(self, target: Stackup, seat: Dimension, thickness: Span) -> Bool {
+  @is_usable(seat)
+    and target.gap.limits.low <= least_after(target, seat, thickness)
+    and most_after(target, seat, thickness) <= target.gap.limits.high
 }
 
 pub spec fn Survey.is_usable(self, seat: Dimension) -> Bool {
@@ -456,7 +464,7 @@ pub spec fn Survey.is_usable(self, seat: Dimension) -> Bool {
 
 // Whether the gap's range, with this seat empty, is no wider than its limits.
 pub spec fn is_narrow_enough(target: Stackup, seat: Dimension) -> Bool {
-  empty = Range.exactly(0)
+  empty = Span.exactly(0)
   most_after(target, seat, empty) - least_after(target, seat, empty)
     <= target.gap.limits.high - target.gap.limits.low
 }
@@ -464,8 +472,8 @@ pub spec fn is_narrow_enough(target: Stackup, seat: Dimension) -> Bool {
 // How far the gap would be from its nearer limit, in the worst case.
 pub spec fn room(target: Stackup, seat: Dimension, shim: Shim) -> Int {
   min(
-    least_after(target, seat, shim.thickness) - target.gap.limits.low,
-    target.gap.limits.high - most_after(target, seat, shim.thickness),
+    least_after(target, seat, shim.thickness.span()) - target.gap.limits.low,
+    target.gap.limits.high - most_after(target, seat, shim.thickness.span()),
   )
 }
 
@@ -480,7 +488,7 @@ pub spec fn Survey.is_preferred(
 ) -> Bool {
   link = target.links.get(at) else return true
   shim = stock.get(n) else return true
-  if not @helps(target, link.dimension, shim) { return true }
+  if not @helps(target, link.dimension, [shim], stock) { return true }
 
   found = best else return false
   lead = room(target, found.seat, found.shim) - room(target, link.dimension, shim)
@@ -493,30 +501,35 @@ pub spec fn is_listed_by(found: Suggestion, earlier: [Link], link: Link, shims: 
     or (link.dimension == found.seat and shims.has(found.shim))
 }
 
-// The ends of the gap's range, added up afresh with the new shim in its seat.
-pub spec fn least_after(stackup: Stackup, seat: Dimension, thickness: Range) -> Int {
-  stackup.links.sum(link => least_travel(link.with_shim(seat, thickness)))
+// The ends of the gap's range, added up afresh with the new stack in its seat.
+pub spec fn least_after(stackup: Stackup, seat: Dimension, thickness: Span) -> Int {
+  stackup.links.sum(link => least_travel_with(link, shims_after(link, seat, thickness)))
 }
 
-pub spec fn most_after(stackup: Stackup, seat: Dimension, thickness: Range) -> Int {
-  stackup.links.sum(link => most_travel(link.with_shim(seat, thickness)))
+pub spec fn most_after(stackup: Stackup, seat: Dimension, thickness: Span) -> Int {
+  stackup.links.sum(link => most_travel_with(link, shims_after(link, seat, thickness)))
 }
 
-pub spec fn spares(stackup: Stackup, seat: Dimension, thickness: Range) -> Bool {
+spec fn shims_after(link: Link, seat: Dimension, thickness: Span) -> Span {
+  if link.dimension == seat { thickness } else { total(link.dimension.shims) }
+}
+
+pub spec fn spares(stackup: Stackup, seat: Dimension, thickness: Span, kept: Span) -> Bool {
   every link in stackup.links {
-    if link.dimension == seat { spares_at(stackup, link, thickness) }
+    if link.dimension == seat { spares_at(stackup, link, thickness, kept) }
   }
 }
 
-spec fn spares_at(stackup: Stackup, link: Link, thickness: Range) -> Bool {
-  may_be_thinner = thickness.low < link.dimension.shim.high
-  may_be_thicker = thickness.high > link.dimension.shim.low
+spec fn spares_at(stackup: Stackup, link: Link, thickness: Span, kept: Span) -> Bool {
+  (entering, leaving) = (thickness.without(kept), total(link.dimension.shims).without(kept))
+  may_be_thinner = entering.low < leaving.high
+  may_be_thicker = entering.high > leaving.low
   (not may_be_thinner or holds_when_thinnest(stackup, link, thickness))
     and (not may_be_thicker or holds_when_thickest(stackup, link, thickness))
 }
 
 // Whether the gap is sure to meet the limit that a thinner shim moves it toward.
-spec fn holds_when_thinnest(stackup: Stackup, link: Link, thickness: Range) -> Bool {
+spec fn holds_when_thinnest(stackup: Stackup, link: Link, thickness: Span) -> Bool {
   if link.is_forward {
     stackup.gap.limits.low <= least_after(stackup, link.dimension, thickness)
   } else {
@@ -525,7 +538,7 @@ spec fn holds_when_thinnest(stackup: Stackup, link: Link, thickness: Range) -> B
 }
 
 // Whether the gap is sure to meet the limit that a thicker shim moves it toward.
-spec fn holds_when_thickest(stackup: Stackup, link: Link, thickness: Range) -> Bool {
+spec fn holds_when_thickest(stackup: Stackup, link: Link, thickness: Span) -> Bool {
   if link.is_forward {
     most_after(stackup, link.dimension, thickness) <= stackup.gap.limits.high
   } else {

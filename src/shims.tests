@@ -4,10 +4,17 @@ import ./names
 
 // A pocket (faces 1 to 2) has a seat on its floor (1 to 3), where an insert stands (3 to 4). The
 // insert has a shoulder (3 to 5), which is below the pocket's ledge (1 to 6).
-fn pocket(fitted: Range = Range.exactly(0)) -> Forest {
+fn pocket(fitted: [Int] = []) -> Forest {
   Forest.of([
     Dimension { id: 1, from: 1, to: 2, drawn: Range.exactly(20_000) },
-    Dimension { id: 2, from: 1, to: 3, drawn: Range.exactly(0), takes_shim: true, shim: fitted },
+    Dimension {
+      id: 2,
+      from: 1,
+      to: 3,
+      drawn: Range.exactly(0),
+      takes_shim: true,
+      shims: stock_of(fitted),
+    },
     Dimension { id: 3, from: 3, to: 4, drawn: Range.exactly(19_900) },
     Dimension { id: 4, from: 3, to: 5, drawn: Range { low: 4_990, high: 5_010 } },
     Dimension { id: 5, from: 1, to: 6, drawn: Range.exactly(5_200) },
@@ -22,11 +29,7 @@ fn shoulder(low: Int, high: Int) -> Gap {
 }
 
 fn stock_of(thicknesses: [Int]) -> List<Shim> {
-  thicknesses.map(thickness => Shim {
-    id: thickness,
-    thickness: Range.exactly(thickness),
-    on_hand: 1,
-  })
+  thicknesses.map(thickness => Shim { id: thickness, thickness: Range.exactly(thickness) })
 }
 
 // The id of the shim that's suggested for the first gap.
@@ -43,14 +46,13 @@ test "the shim that centers the gap is chosen, and a tie goes to the first" {
 }
 
 test "a shim has to be on hand, and to fit at both ends of its own tolerance" {
-  expect chosen(pocket(), [vent], [Shim { id: 1, thickness: Range.exactly(80), on_hand: 0 }])
-    is none
-  loose = Shim { id: 1, thickness: Range { low: 70, high: each(90, 91) }, on_hand: 1 }
+  expect chosen(pocket(), [vent], []) is none
+  loose = Shim { id: 1, thickness: Range { low: 70, high: each(90, 91) } }
   expect (chosen(pocket(), [vent], [loose]) is not none) == (loose.thickness.high == 90)
 }
 
 test "a gap that's within its limits gets no shim" {
-  expect chosen(pocket(Range.exactly(70)), [vent], stock_of([80])) is none
+  expect chosen(pocket([70]), [vent], stock_of([80])) is none
 }
 
 test "a shim that would push another gap out gives way to one that wouldn't" {
@@ -64,7 +66,7 @@ test "a gap that's already out may get better, but not worse" {
 }
 
 test "a fitted shim that's too thick is swapped for a thinner one" {
-  expect chosen(pocket(Range.exactly(100)), [vent], stock_of([20, 80])) == 80
+  expect chosen(pocket([100]), [vent], stock_of([20, 80])) == 80
 }
 
 test "a bypassed seat gives way to another in the chain" {
@@ -86,7 +88,7 @@ test "a bypassed seat gives way to another in the chain" {
 // tolerances, and reads the gaps off the faces' positions.
 
 // Dimension n joins face n + 1 to an earlier face.
-fn random_dimension(edit rng: random.Rng, id: Int) -> Dimension {
+fn random_dimension(edit rng: random.Rng, id: Int, kinds: [Shim]) -> Dimension {
   (earlier, is_upward, takes_shim) = (rng.below(id + 1), rng.below(2) == 0, rng.below(2) == 0)
   drawn = random_range(edit rng, 0, 3)
   against = if rng.below(2) == 0 { drawn } else { random_range(edit rng, 0, 3) }
@@ -97,10 +99,10 @@ fn random_dimension(edit rng: random.Rng, id: Int) -> Dimension {
     drawn,
     measured: if rng.below(3) == 0 { Measured { length: rng.below(6), against } } else { none },
     takes_shim,
-    shim: if takes_shim and rng.below(3) == 0 {
-      random_range(edit rng, 1, 2)
+    shims: if takes_shim and rng.below(3) == 0 {
+      List.filled_by(1 + rng.below(3), _ => kinds[rng.below(kinds.size)])
     } else {
-      Range.exactly(0)
+      []
     },
   }
 }
@@ -118,12 +120,17 @@ fn real_parts(dimension: Dimension) -> List<Int> {
   if is_kept { [latest.length] } else { [latest.length, low, high] }
 }
 
-// Every combination of those parts, with each fitted shim at its thinnest and at its thickest.
+// Their thickness when all are at their thinnest, and at their thickest.
+fn real_shims(shims: [Shim]) -> [Int; 2] {
+  [shims.sum(shim => shim.thickness.low), shims.sum(shim => shim.thickness.high)]
+}
+
+// Every combination of those parts, with each fitted stack at its thinnest and at its thickest.
 fn extreme_lengths(dimensions: [Dimension]) -> List<List<Int>> {
   var molds: List<List<Int>> = [[]]
   for each_one in dimensions {
-    shim = each_one.shim
-    ends = real_parts(each_one).flat_map(bare => [bare + shim.low, bare + shim.high])
+    ends =
+      real_parts(each_one).flat_map(bare => real_shims(each_one.shims).map(shims => bare + shims))
     molds = molds.flat_map(lengths => Set.of(ends).map(end => lengths + [end]))
   }
 
@@ -147,12 +154,12 @@ fn real_gap(dimensions: [Dimension], lengths: [Int], gap: Gap) -> Int {
 
 // The least room that the first gap has to a limit with this shim, or none if the shim isn't safe.
 fn real_margin(dimensions: [Dimension], gaps: [Gap], seat: Dimension, shim: Shim) -> Int? {
-  if not seat.takes_shim or shim.on_hand == 0 { return none }
+  if not seat.takes_shim { return none }
 
   var bare = copy dimensions, margins = List<Int>()
-  bare[seat.id].shim = Range.exactly(0)
+  bare[seat.id].shims = []
   for lengths in extreme_lengths(bare) {
-    for removed in [seat.shim.low, seat.shim.high] {
+    for removed in real_shims(seat.shims) {
       for inserted in [shim.thickness.low, shim.thickness.high] {
         var before = copy lengths, after = copy lengths
         before[seat.id] += removed
@@ -186,7 +193,7 @@ fn real_obstacle(dimensions: [Dimension], gap: Gap, stock: [Shim]) -> Obstacle {
 
   for seat in seats {
     var bare = copy dimensions
-    bare[seat.id].shim = Range.exactly(0)
+    bare[seat.id].shims = []
     real = extreme_lengths(bare).map(lengths => real_gap(dimensions, lengths, gap)).sorted()
     if real[real.size - 1] - real[0] <= gap.limits.high - gap.limits.low {
       return :nothing_in_stock_fits
@@ -199,13 +206,9 @@ fn real_obstacle(dimensions: [Dimension], gap: Gap, stock: [Shim]) -> Obstacle {
 test "ranges, suggestions and obstacles agree with every real mold" {
   var rng = random.new(1), suggested = 0, blocked = 0, obstacles = List<Obstacle>()
   for _ in 0..2_000 {
-    dimensions = List.filled_by(4, id => random_dimension(edit rng, id))
-    stock = List.filled_by(4, id => Shim {
-      id,
-      thickness: random_range(edit rng, 1, 2),
-      on_hand: rng.below(3),
-    })
-
+    kinds = List.filled_by(4, id => Shim { id, thickness: random_range(edit rng, 1, 2) })
+    dimensions = List.filled_by(4, id => random_dimension(edit rng, id, kinds))
+    stock = kinds.flat_map(kind => List.filled(rng.below(3), kind))
     gaps = List.filled_by(3, id => {
       from = rng.below(5)
       Gap { id, from, to: (from + 1 + rng.below(4)) % 5, limits: random_range(edit rng, -6, 14) }

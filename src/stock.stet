@@ -12,7 +12,7 @@ import ./access { Inspector, Shims }
 import ./microns { Length }
 import ./names { Name }
 import ./ranges { Range }
-import ./shims { Shim }
+import ./stacks { Shim, max_shims }
 
 const max_sizes = 200
 
@@ -31,12 +31,11 @@ data ShimRow is Json, Row {
   on_hand: Int,
 }
 
-// In the order that they were added.
+// An item for each shim on hand, up to as many of a kind as one stack could use.
 pub fn load(edit tx: Tx) -> List<Shim> {
-  tx.all<ShimRow>("select * from {access.shims()} order by id").map(stored => Shim {
-    id: stored.id.value,
-    thickness: Range.around(stored.thickness_um, stored.tolerance_um),
-    on_hand: stored.on_hand,
+  tx.all<ShimRow>("select * from {access.shims()} order by id").flat_map(kind => {
+    shim = Shim { id: kind.id.value, thickness: Range.around(kind.thickness_um, kind.tolerance_um) }
+    List.filled(min(kind.on_hand, max_shims), shim)
   })
 }
 

@@ -1,16 +1,12 @@
 part of shims
 
-// A chain crosses a seat once, so a new shim there changes just one term of each sum.
-proof fn only_the_seat_changes(stackup: Stackup, link: Link, thickness: Range) {
+// A chain crosses a seat once, so a new stack there changes just one term of each sum.
+proof fn only_the_seat_changes(stackup: Stackup, link: Link, thickness: Span) {
   require stackup.links.has(link)
   claim least_after(stackup, link.dimension, thickness)
-    == stackup.range.low
-      - least_travel(link)
-      + least_travel(link.with_shim(link.dimension, thickness))
+    == stackup.range.low - least_travel(link) + least_travel_with(link, thickness)
   claim most_after(stackup, link.dimension, thickness)
-    == stackup.range.high
-      - most_travel(link)
-      + most_travel(link.with_shim(link.dimension, thickness))
+    == stackup.range.high - most_travel(link) + most_travel_with(link, thickness)
 }
 
 // The real gap ends up in its new range, and moves only if its chain crosses the seat.
@@ -18,18 +14,18 @@ proof fn effect_of_a_swap(
   links: [Link],
   from: Int,
   to: Int,
-  thickness: Range,
+  thickness: Span,
   swap: Swap,
   before: Layout,
   after: Layout,
 ) {
-  require leads(links, from, to), has_no_repeats(links), thickness.has(swap.inserted)
+  require leads(links, from, to), has_no_repeats(links), thickness.has(swap.kept + swap.inserted)
   require every link in links { is_swapped(before, after, swap, link.dimension) }
 
   spec now = distance(after, from, to)
   spec moved = now - distance(before, from, to)
-  claim links.sum(link => least_travel(link.with_shim(swap.seat, thickness))) <= now
-  claim now <= links.sum(link => most_travel(link.with_shim(swap.seat, thickness)))
+  claim links.sum(link => least_travel_with(link, shims_after(link, swap.seat, thickness))) <= now
+  claim now <= links.sum(link => most_travel_with(link, shims_after(link, swap.seat, thickness)))
   claim moved == 0 or any link in links { link.dimension == swap.seat }
   claim every link in links {
     if link.dimension == swap.seat {
