@@ -14,6 +14,8 @@ pub fn Range.around(middle: Int, tolerance: Int) -> Range {
   Range { low: middle - tolerance, high: middle + tolerance }
 }
 
+pub fn Range.width(self) -> Int { @high - @low }
+
 pub fn Range.contains(self, other: Range) -> Bool { @low <= other.low and other.high <= @high }
 
 pub fn Range.overlaps(self, other: Range) -> Bool { @low <= other.high and other.low <= @high }
@@ -38,6 +40,8 @@ pub spec data Span { low: Int, high: Int }
 pub spec fn Range.span(self) -> Span { Span { low: @low, high: @high } }
 
 pub spec fn Span.exactly(length: Int) -> Span { Span { low: length, high: length } }
+
+pub spec fn Span.width(self) -> Int { @high - @low }
 
 pub spec fn Span.has(self, length: Int) -> Bool { @low <= length <= @high }
 

@@ -37,6 +37,10 @@ pub spec fn Window.holds(self, thickness: Span) -> Bool {
   @thinnest <= thickness.low and thickness.high <= @thickest
 }
 
+pub spec fn Window.room(self, thickness: Span) -> Int {
+  min(thickness.low - @thinnest, @thickest - thickness.high)
+}
+
 // Whether the seat can only move toward a bound that it's then sure to meet.
 pub spec fn Window.tolerates(self, thickness: Span, fitted: Span, kept: Span) -> Bool {
   (entering, leaving) = (thickness.without(kept), fitted.without(kept))
