@@ -3,6 +3,8 @@ import ./ranges { Range, Span }
 // Bounds on a stack's thickness. Unlike a Range, it may be empty.
 pub data Window { thinnest: Int, thickest: Int }
 
+pub fn Window.is_empty(self) -> Bool { @thinnest > @thickest }
+
 pub fn Window.admits(self, thickness: Range) -> Bool {
   claim result == @holds(thickness.span())
 
@@ -16,6 +18,11 @@ pub fn Window.margin(self, thickness: Range) -> Int {
 
 pub fn Window.intersection(self, other: Window) -> Window {
   Window { thinnest: max(@thinnest, other.thinnest), thickest: min(@thickest, other.thickest) }
+}
+
+// The window for the rest of a stack that already has this thickness in it.
+pub fn Window.less(self, kept: Range) -> Window {
+  Window { thinnest: @thinnest - kept.low, thickest: @thickest - kept.high }
 }
 
 // Lets a stack be too thin if it's sure to be no thinner than the one that's fitted, and too thick

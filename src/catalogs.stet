@@ -1,0 +1,250 @@
+// Finds the best stack for a seat. 200 kinds of shim make over a million stacks, and a mold's gaps
+// may cross seats half a million times. So the stacks are listed once, in order, and each seat
+// takes a few binary searches.
+
+part proofs/catalogs
+
+import ./ranges { Range }
+import ./stacks { Shim, in_both, is_drawn_from, is_stack_from, max_shims, thickness_of, total }
+import ./summaries {
+  Summary, order_is_ignored, ranks_first, shared_shims_break_no_tie, tie_goes_to,
+}
+import ./windows { Window }
+
+// The stacks that can be made from `stock`, apart from any that may be thicker than `thickest`.
+pub type Catalog {
+  pub readonly stock: List<Shim>,
+  pub readonly thickest: Int,
+  by_size: List<List<Summary>>,
+}
+  claim @by_size.size == 4
+  claim every size, listed in @by_size { is_shortlist(listed, size, @stock, @thickest) }
+
+pub fn Catalog.of(stock: [Shim], thickest: Int) -> Catalog {
+  claim result.stock == stock and result.thickest == thickest
+
+  var found = List.filled(max_shims + 1, Map<Int, Summary>())
+  found[0][0] = Summary.empty()
+  for at, shim in stock {
+    invariant found.size == 4
+    invariant every size in 0..4 { has_winners(found[size], size, stock[..at], thickest) }
+
+    // The larger stacks go first, so that none gets this shim twice.
+    for size in reverse 0..max_shims {
+      invariant found.size == 4
+      invariant every left in 0..=size { has_winners(found[left], left, stock[..at], thickest) }
+      invariant every done in size + 1..4 {
+        has_winners(found[done], done, stock[..at] + [shim], thickest)
+      }
+
+      add_stacks(edit found[size + 1], found[size], shim, thickest)
+    }
+
+    prove has_winners(found[0], 0, stock[..at] + [shim], thickest)
+    prove stock[..at] + [shim] == stock[..at + 1]
+  }
+
+  var by_size = List<List<Summary>>()
+  for size, winners in take found {
+    invariant by_size.size == size
+    invariant every done, listed in by_size { is_shortlist(listed, done, stock, thickest) }
+
+    by_size.push(shortlist(winners))
+  }
+
+  Catalog { stock, thickest, by_size }
+}
+
+// For each least thickness, the stack of one size that would win a tie.
+type Winners = Map<Int, Summary>
+
+// Tries `shim` on top of each of the smaller stacks.
+fn add_stacks(edit winners: Winners, smaller: Winners, shim: Shim, thickest: Int) {
+  claim every size: Int, supply: List<Shim> {
+    if has_winners(smaller, size, supply, thickest)
+        and has_winners(old winners, size + 1, supply, thickest) {
+      has_winners(winners, size + 1, supply + [shim], thickest)
+    }
+  } by {
+    one_more_shim(old winners, winners, smaller, shim, size, supply, thickest)
+  }
+
+  for _, base in smaller {
+    invariant are_built_on(winners, old winners, smaller, shim)
+    invariant every _, earlier in old winners { is_matched(winners, earlier.shims) }
+    invariant every key, tried in smaller {
+      _rest.has(key)
+        or total(tried.shims + [shim]).high > thickest
+        or is_matched(winners, tried.shims + [shim])
+    }
+
+    stack = base.with_shim(shim)
+    if stack.thickness.high <= thickest { enter(edit winners, stack) }
+  }
+}
+
+fn enter(edit winners: Winners, stack: Summary) {
+  claim is_matched(winners, stack.shims)
+  claim every other: List<Shim> {
+    if is_matched(old winners, other) { is_matched(winners, other) }
+  }
+
+  if winners.get(stack.thickness.low) is some(rival) and rival.wins_tie(stack) { return }
+  winners[stack.thickness.low] = stack
+}
+
+// A stack is never the best if another's range lies inside its own. Without those, the rest are in
+// order at both ends of their ranges, with the thickest first.
+fn shortlist(take winners: Winners) -> List<Summary> {
+  proved require every low, winner in winners { low == winner.thickness.low }
+  claim every size: Int, supply: List<Shim>, thickest: Int {
+    if has_winners(old winners, size, supply, thickest) {
+      is_shortlist(result, size, supply, thickest)
+    }
+  }
+
+  var sorted = winners.values(), listed = List<Summary>()
+  sorted.sort_by_int(stack => -stack.thickness.low)
+  for at, stack in sorted {
+    invariant is_thickest_first(listed)
+    invariant every kept in listed {
+      any passed in sorted[..at] { identical(kept, passed) }
+    }
+
+    invariant every passed in sorted[..at] {
+      any kept in listed { stands_in_for(kept.shims, passed.shims) }
+    }
+
+    if listed.last() is some(last) and last.thickness.high <= stack.thickness.high { continue }
+    listed.push(stack)
+  }
+
+  listed
+}
+
+// What a seat needs. A stack has to be in `mending`, and may only be outside `sparing` on a side
+// where it's no worse than the one that's `fitted`.
+pub data Need { fitted: [Shim], mending: Window, sparing: Window }
+
+// Of the stacks that meet the need, from the stock and the seat's own shims.
+pub fn Catalog.best(self, need: Need) -> Summary? {
+  proved require need.mending.is_empty() or need.mending.thickest <= @thickest
+  claim if result is some(found) { need.is_met_by(found.shims, @stock) }
+  claim every stack: List<Shim> {
+    if need.is_met_by(stack, @stock) { is_unbeaten(result, stack, need.mending) }
+  }
+
+  if need.mending.is_empty() { return none }
+
+  fitted = thickness_of(need.fitted)
+  choices = ways_to_keep(need.fitted)
+  var best: Summary? = none
+  for at, kept in choices {
+    invariant if best is some(found) { need.is_met_by(found.shims, @stock) }
+    invariant every tried in choices[..at] {
+      every count in 0..4 { has_tried(best, need, tried.shims, count, @stock) }
+    }
+
+    allowed = need.sparing.or_no_worse(fitted, kept.thickness).intersection(need.mending)
+    for added in 0..max_shims + 1 {
+      invariant if best is some(found) { need.is_met_by(found.shims, @stock) }
+      invariant every tried in choices[..at] {
+        every count in 0..4 { has_tried(best, need, tried.shims, count, @stock) }
+      }
+
+      invariant every count in 0..added { has_tried(best, need, kept.shims, count, @stock) }
+
+      if kept.size + added > (best?.size else max_shims) { continue }
+      best = better(best, @best_on(kept, added, allowed, need.mending), need.mending)
+    }
+  }
+
+  best
+}
+
+// Every choice of the fitted shims, from none to all.
+fn ways_to_keep(fitted: [Shim]) -> List<Summary> {
+  claim every kept in result { is_drawn_from(kept.shims, fitted) }
+  claim every stack: List<Shim> {
+    any kept in result { kept.shims == in_both(fitted, stack) }
+  }
+
+  var ways: List<Summary> = [Summary.empty()]
+  for at, shim in fitted {
+    invariant every kept in ways { is_drawn_from(kept.shims, fitted[..at]) }
+    invariant every stack: List<Shim> {
+      any kept in ways { kept.shims == in_both(fitted[..at], stack) }
+    }
+
+    ways.append(ways.map(kept => kept.with_shim(shim)))
+  }
+
+  ways
+}
+
+// The best of the stacks in `allowed` that add `count` shims from the stock to `kept`.
+fn Catalog.best_on(self, kept: Summary, count: Int, allowed: Window, mending: Window) -> Summary? {
+  proved require allowed.thickest <= @thickest
+  claim if result is some(found) {
+    allowed.holds(total(found.shims))
+      and is_drawn_from(kept.shims, found.shims)
+      and is_drawn_from(found.shims, kept.shims + @stock)
+  }
+
+  claim every added: List<Shim> {
+    if added.size == count
+        and is_drawn_from(added, @stock)
+        and allowed.holds(total(kept.shims + added)) {
+      is_unbeaten(result, kept.shims + added, mending)
+    }
+  }
+
+  kept.plus(
+    try most_central(@by_size[count], allowed.less(kept.thickness), mending.less(kept.thickness))
+  )
+}
+
+fn most_central(listed: [Summary], allowed: Window, mending: Window) -> Summary? {
+  proved require is_thickest_first(listed), every stack in listed { stack.size == listed[0].size }
+  claim if result is some(found) {
+    allowed.holds(total(found.shims)) and any stack in listed { identical(stack, found) }
+  }
+
+  claim every stack in listed {
+    if allowed.holds(total(stack.shims)) { is_unbeaten(result, stack.shims, mending) }
+  }
+
+  // The best is the last that's on the thick side, or the first that isn't.
+  middle = listed.partition_point(stack => is_on_the_thick_side(stack.thickness, allowed, mending))
+  better(if_allowed(listed, middle - 1, allowed), if_allowed(listed, middle, allowed), mending)
+}
+
+fn is_on_the_thick_side(thickness: Range, allowed: Window, mending: Window) -> Bool {
+  is_above_center = thickness.low + thickness.high > mending.thinnest + mending.thickest
+  thickness.high > allowed.thickest or (is_above_center and thickness.low >= allowed.thinnest)
+}
+
+fn if_allowed(listed: [Summary], at: Int, allowed: Window) -> Summary? {
+  stack = try listed.get(at)
+  if allowed.admits(stack.thickness) { stack } else { none }
+}
+
+fn better(one: Summary?, other: Summary?, mending: Window) -> Summary? {
+  first = one else return other
+  second = other else return one
+  if first.is_as_good(second, mending) { first } else { second }
+}
+
+// ## What the claims mean
+
+pub spec fn Need.is_met_by(self, stack: [Shim], stock: [Shim]) -> Bool {
+  is_stack_from(stack, @fitted + stock) and @suits(stack, in_both(@fitted, stack))
+}
+
+pub spec fn Need.suits(self, stack: [Shim], kept: [Shim]) -> Bool {
+  @mending.holds(total(stack)) and @sparing.tolerates(total(stack), total(@fitted), total(kept))
+}
+
+pub spec fn is_unbeaten(best: Summary?, stack: [Shim], mending: Window) -> Bool {
+  best is some(found) and ranks_first(found.shims, stack, mending)
+}
