@@ -126,6 +126,11 @@ fn shortlist(take winners: Winners) -> List<Summary> {
 // where it's no worse than the one that's `fitted`.
 pub data Need { fitted: [Shim], mending: Window, sparing: Window }
 
+// For a stack that keeps this much of the fitted one.
+pub fn Need.allowed(self, kept: Range) -> Window {
+  @sparing.or_no_worse(thickness_of(@fitted), kept).intersection(@mending)
+}
+
 // Of the stacks that meet the need, from the stock and the seat's own shims.
 pub fn Catalog.best(self, need: Need) -> Summary? {
   proved require need.mending.is_empty() or need.mending.thickest <= @thickest
@@ -136,7 +141,6 @@ pub fn Catalog.best(self, need: Need) -> Summary? {
 
   if need.mending.is_empty() { return none }
 
-  fitted = thickness_of(need.fitted)
   choices = ways_to_keep(need.fitted)
   var best: Summary? = none
   for at, kept in choices {
@@ -145,7 +149,7 @@ pub fn Catalog.best(self, need: Need) -> Summary? {
       every count in 0..4 { has_tried(best, need, tried.shims, count, @stock) }
     }
 
-    allowed = need.sparing.or_no_worse(fitted, kept.thickness).intersection(need.mending)
+    allowed = need.allowed(kept.thickness)
     for added in 0..max_shims + 1 {
       invariant if best is some(found) { need.is_met_by(found.shims, @stock) }
       invariant every tried in choices[..at] {

@@ -1,9 +1,10 @@
 // A toolroom service that follows dimensions across a mold to find the gap between two faces, and
 // chooses a shim to correct it. Any number of copies can share the database.
 //
-// The calculations use no database, and build on each other in this order: ranges, chains, forests,
-// parts, stackups and shims. drawings and reports feed them a mold's rows. database has the tables
-// and their rules, access says who may write each, and the modules in add_routes have the routes.
+// The calculations use no database, and build on each other in this order: ranges, stacks, chains,
+// forests, parts, stackups, windows, summaries, catalogs and shims. drawings and reports feed them
+// a mold's rows. database has the tables and their rules, access says who may write each, and the
+// modules in add_routes have the routes.
 
 import cores
 import keys

@@ -870,6 +870,11 @@ fn Bench.stacking_example(self) -> Pocket {
   pocket
 }
 
+// A gap's suggested stack, and the range that it would leave.
+fn suggested(reply: Reply, prefix: Str = "") -> (List<Int>, (Int, Int)) {
+  (stack_at(reply, "{prefix}suggestion"), range_at(reply, "{prefix}suggestion.range"))
+}
+
 test "a stack is fitted in any order, added to, and taken out whole" {
   with_server(() => {
     bench = Bench()
@@ -877,6 +882,8 @@ test "a stack is fitted in any order, added to, and taken out whole" {
     seat = "{bench.mold}/dimensions/{pocket.seat}"
     entered = bench.measure(pocket.height, 19_840)
     expect range_at(entered, "gaps.0.range") == (170, 170)
+    expect suggested(entered, "gaps.0.") == ([2, 3], (16, 24))
+    expect range_at(entered, "gaps.0.suggestion.thickness") == (146, 154)
 
     fitted = bench.fit_stack(pocket.vent, pocket.seat, [3, 2])
     expect stack_at(fitted, "dimension") == [2, 3] and bench.counts_on_hand() == [5, 4, 0, 5]
@@ -892,6 +899,7 @@ test "a stack is fitted in any order, added to, and taken out whole" {
 
     again = bench.measure(pocket.height, 19_820)
     expect range_at(again, "gaps.0.range") == (36, 44)
+    expect suggested(again, "gaps.0.") == ([2, 3, 4], (15, 25))
     expect bench.fit_stack(pocket.vent, pocket.seat, [2, 3, 4]).status() == 200
     expect bench.counts_on_hand() == [5, 4, 0, 4]
 
@@ -906,7 +914,7 @@ test "a stack that works is accepted, even if one shim would do" {
     bench = Bench()
     pocket = bench.stacking_example()
     entered = bench.measure(pocket.height, 19_897)
-    expect range_at(entered, "gaps.0.suggestion.range") == (11, 15)
+    expect suggested(entered, "gaps.0.") == ([3], (11, 15))
 
     fitted = bench.fit_stack(pocket.vent, pocket.seat, [4, 2, 4])
     expect range_at(fitted, "gaps.0.range") == (19, 27) and bench.counts_on_hand() == [5, 4, 1, 3]
@@ -918,12 +926,14 @@ test "a stack has at most three shims, and no more of a kind than there are" {
     bench = Bench()
     pocket = bench.stacking_example()
     _ = bench.measure(pocket.height, 19_790)
+    expect suggested(bench.gap(pocket.vent)) == ([1, 3, 4], (15, 25))
     expect conflict_of(bench.fit_stack(pocket.vent, pocket.seat, [3, 3])) == "would_not_help"
     expect conflict_of(bench.fit_stack(pocket.vent, pocket.seat, [3, 99])) == "would_not_help"
     expect bench.fit_stack(pocket.vent, pocket.seat, [2, 2, 2, 2]).status() == 400
     expect bench.counts_on_hand() == [5, 5, 1, 5]
 
     _ = bench.inspector.patch("/shims/3", `{"on_hand":2}`)
+    expect suggested(bench.gap(pocket.vent)) == ([3, 3], (16, 24))
     expect conflict_of(bench.fit_stack(pocket.vent, pocket.seat, [3, 3, 99])) == "would_not_help"
     expect bench.fit_stack(pocket.vent, pocket.seat, [3, 3]).status() == 200
   })
@@ -956,11 +966,22 @@ test "a shim that stays in its seat can't move another gap" {
     expect range_at(bench.measure(pocket.height, 19_900), "gaps.0.range") == (28, 32)
     lift = bench.add_gap("lift", pocket.floor, pocket.base, 200, 300)
     expect range_at(lift) == (78, 82) and lift.text_at("verdict") == "out"
+    expect suggested(bench.gap(pocket.vent)) == ([1, 5], (25, 29))
 
     // Another kind of the same size would replace the 80, and might be 4 thinner than it.
     twin = bench.add_shim("0.08 brass", 80, 2).int_at("id")
     expect conflict_of(bench.fit_stack(pocket.vent, pocket.seat, [twin, 5])) == "would_not_help"
     expect bench.fit_stack(pocket.vent, pocket.seat, [1, 5]).status() == 200
+  })
+}
+
+test "a tie goes to the least tolerance, and only then to the lowest id" {
+  with_server(() => {
+    bench = Bench()
+    pocket = bench.stacking_example()
+    _ = bench.add_shim("0.081", 81, 1)
+    _ = bench.add_shim("0.075", 75, 1)
+    expect suggested(bench.gap(pocket.vent)) == ([5], (16, 18))
   })
 }
 
@@ -1093,7 +1114,7 @@ fn Shift.redraw(edit self, stored: Drawn) -> Drawn {
     ..@draw(stored.from, stored.to),
     id: stored.id,
     measurements: stored.measurements,
-    shim_id: stored.shim_id,
+    shim_ids: stored.shim_ids,
   }
 
   earlier = @rng.choice(stored.measurements) else return new
@@ -1118,7 +1139,7 @@ fn Shift.work_on_dimension(edit self, job: Job) {
   stored = @room.drawn[at]
   bench = @benches[stored.from.mold]
   path = "{bench.mold}/dimensions/{stored.id}"
-  has_shim = stored.shim_id is not none
+  has_shim = not stored.shim_ids.is_empty()
   match job {
     :revise => {
       new = @redraw(stored)
@@ -1163,17 +1184,20 @@ fn Shift.work_on_dimension(edit self, job: Job) {
     }
     :take_shim_out => {
       if @is_done(bench.inspector.delete("{path}/shim"), if has_shim { "ok" } else { "404" }) {
-        @room.set_shim(at, none)
+        @room.set_stack(at, [])
         @seen.add("taken out")
       }
     }
   }
 }
 
-// Its limits are near its range, so that a shim often matters.
+// Its limits are near its range, so that a shim often matters. Some are far enough away to take a
+// stack, and some are where the gap would be with a seat emptied.
 fn Shift.specify(edit self, from: model.Face, to: model.Face) -> model.Gap {
-  (low, high) = @room.range(from, to) else (0, 0)
-  offset = @rng.between(-6, 6)
+  shimmed = @room.drawn.filter(seat => seat.from.mold == from.mold and not seat.shim_ids.is_empty())
+  emptied = if @rng.below(3) == 0 { @rng.choice(shimmed)?.id } else { none }
+  (low, high) = @room.range(from, to, emptied) else (0, 0)
+  offset = if emptied is none { @rng.between(-6, 6) * (1 + @rng.below(3)) } else { 0 }
   model.Gap { from, to, least: low + offset - @rng.below(4), most: high + offset + @rng.below(4) }
 }
 
@@ -1202,17 +1226,27 @@ fn Shift.revise_gap(edit self) {
   @room.gaps = @room.gaps.map(gap => if gap == stored { new } else { gap })
 }
 
-// Tries a shim that would mend a gap, harmless or not. If there's none, it tries any in any place.
+// Tries a stack that would mend a gap, harmless or not. If there's none, it tries any in any place.
 fn Shift.fit(edit self) {
   mendable = @room.gaps.filter(gap => not @room.remedies(gap).is_empty())
   gap = @rng.choice(mendable) else @room.gaps[@rng.below(@room.gaps.size)]
   remedy = @rng.choice(@room.remedies(gap))
   seat = remedy?.seat else @rng.choice(@room.drawn) else return
-  shim_id = remedy?.shim_id else @room.kinds[@rng.below(@room.kinds.size)].id
-  reply = @benches[gap.from.mold].fit(gap.id, seat.id, shim_id)
+  var shim_ids = remedy?.shim_ids
+    else List.filled_by(@rng.below(4), _ => @room.kinds[@rng.below(@room.kinds.size)].id)
+  @rng.shuffle(edit shim_ids)
+  bench = @benches[gap.from.mold]
+  reply = if shim_ids is [only] and @rng.below(2) == 0 {
+    bench.fit(gap.id, seat.id, only)
+  } else {
+    bench.fit_stack(gap.id, seat.id, shim_ids)
+  }
+
   if @is_done(reply, if remedy?.is_harmless == true { "ok" } else { "would_not_help" }) {
-    @room.set_shim(@room.drawn.find(seat) else panic("it was picked from these"), shim_id)
-    if seat.shim_id is not none { @seen.add("swapped") }
+    expect stack_at(reply, "dimension") == shim_ids.sorted()
+    @room.set_stack(@room.drawn.find(seat) else panic("it was picked from these"), shim_ids)
+    if not seat.shim_ids.is_empty() { @seen.add("swapped") }
+    if seat.shim_ids.any(id => shim_ids.has(id)) { @seen.add("a shim stayed") }
   }
 }
 
@@ -1244,7 +1278,8 @@ fn Shift.compare_gap(edit self, reply: Reply, at: Str, gap: model.Gap) {
 
   if @room.suggestion(gap) is some(best) {
     expect reply.int_at("{at}.suggestion.dimension_id") == best.seat.id
-    expect reply.int_at("{at}.suggestion.shim_id") == best.shim_id
+    expect stack_at(reply, "{at}.suggestion") == best.shim_ids
+    @seen.add("a stack of {best.shim_ids.size}")
     expect range_at(reply, "{at}.suggestion.range") == (best.least, best.most)
   } else {
     expect reply.json_at("{at}.suggestion") == "null"
@@ -1282,23 +1317,27 @@ fn work_a_shift(seed: u64, requests: Size) -> Set<Text> {
 
 test "the server agrees with a model through a long shift that has every kind of event" {
   set_time_limit(5m)
-  with_server(() => {
-    seen = work_a_shift(1, 400)
-    refusals = [
-      "second_chain", "seat_bypassed", "seat_in_one_part", "shim_fitted", "in_use",
-      "would_not_help",
-    ]
-    events = [
-      "an earlier measurement",
-      "blocked",
-      "held up",
-      "needs measuring",
-      "swapped",
-      "taken out",
-    ]
-    verdicts = ["within", "at_risk", "out", "no_chain"]
-    for wanted in refusals[..] + events + verdicts { expect seen.has(wanted) }
-  })
+
+  // One pair of molds seldom has them all, so the shift moves on to a second toolroom.
+  var seen = Set<Text>()
+  with_server(() => seen.add_all(work_a_shift(1, 400)))
+  with_server(() => seen.add_all(work_a_shift(3, 400)))
+
+  refusals = [
+    "second_chain", "seat_bypassed", "seat_in_one_part", "shim_fitted", "in_use", "would_not_help",
+  ]
+  events = [
+    "a shim stayed",
+    "an earlier measurement",
+    "blocked",
+    "held up",
+    "needs measuring",
+    "swapped",
+    "taken out",
+  ]
+  verdicts = ["within", "at_risk", "out", "no_chain"]
+  for wanted in refusals[..] + events + verdicts { expect seen.has(wanted) }
+  for size in 0..=3 { expect seen.has("a stack of {size}") }
 }
 
 test "the server agrees with a model through any short shift" (seed: u64) {
@@ -1552,6 +1591,39 @@ test "each stored measurement is given its own dimension's drawing, even under a
   with_upgraded_server([revised_mold, its_shim_fitted], () => {
     expect test_db.rows("select against_min_um, against_max_um from measurement order by id")
       == [["20000", "20020"], ["0", "0"], ["19980", "20000"], ["19980", "20000"]]
+  })
+}
+
+test "a shim from before the upgrade is a stack of one, and taking it out can be suggested" {
+  with_upgraded_server([revised_mold, its_shim_fitted], () => {
+    bench = Bench { ..Bench(), mold: "/molds/1" }
+    (vent, seat, height) = (1, 2, 3)
+    expect bench.stack_in(seat) == [1]
+
+    entered = bench.measure(height, 19_990)
+    expect range_at(entered, "gaps.0.range") == (-62, -58)
+    expect suggested(entered, "gaps.0.") == ([], (20, 20))
+    expect range_at(entered, "gaps.0.suggestion.thickness") == (0, 0)
+    expect stack_at(bench.fit_stack(vent, seat, []), "dimension") == []
+    expect bench.counts_on_hand() == [5]
+  })
+}
+
+test "the empty stack is judged like any other, though a seat can always be emptied" {
+  with_upgraded_server([bypassed_mold, its_shim_fitted], () => {
+    bench = Bench { ..Bench(), mold: "/molds/1" }
+    (vent, seat, height, base, step) = (1, 2, 3, 3, 5)
+    expect bench.measure(height, 19_980).text_at("gaps.0.why_no_shim") == "seat_bypassed"
+    expect conflict_of(bench.fit_stack(vent, seat, [])) == "would_not_help"
+
+    _ = bench.designer.delete("/molds/1/dimensions/4")
+    expect bench.gap(vent).text_at("why_no_shim") == "other_gap_has_no_chain"
+    expect conflict_of(bench.fit_stack(vent, seat, [])) == "would_not_help"
+
+    _ = bench.add_dimension(base, step, 19_945)
+    expect bench.gap(vent).text_at("why_no_shim") == "would_harm_other_gaps"
+    expect conflict_of(bench.fit_stack(vent, seat, [])) == "would_not_help"
+    expect bench.inspector.delete("/molds/1/dimensions/{seat}/shim").status() == 204
   })
 }
 

@@ -15,7 +15,7 @@ pub data Drawn {
   upper: Int,
   is_seat: Bool,
   measurements: List<Measurement> = [],
-  shim_id: Int? = none,
+  shim_ids: List<Int> = [],
 }
 
 pub data Gap { id: Int = 0, from: Face, to: Face, least: Int, most: Int }
@@ -65,7 +65,7 @@ fn ways_to_open(seat: Drawn, drawn: [Drawn]) -> List<Int> {
 // The code that this dimension is refused with, or "ok". It replaces any that has its id.
 pub fn Toolroom.judge(self, new: Drawn) -> Str {
   if new.is_seat and new.from.part == new.to.part { return "seat_in_one_part" }
-  if new.shim_id is not none and not new.is_seat { return "shim_fitted" }
+  if not new.shim_ids.is_empty() and not new.is_seat { return "shim_fitted" }
 
   others = @drawn.filter(other => other.from.mold == new.from.mold and other.id != new.id)
   if (Toolroom { drawn: others }).joins(new.from, new.to) { return "second_chain" }
@@ -95,9 +95,10 @@ fn Drawn.real_lengths(self) -> List<Int> {
 
 // ## Gaps
 
-fn Toolroom.thickness(self, shim_id: Int?) -> [Int; 2] {
-  kind = @kinds.first_where(kind => kind.id == shim_id) else return [0, 0]
-  [kind.thickness - kind.tolerance, kind.thickness + kind.tolerance]
+fn Toolroom.thickness(self, shim_ids: [Int]) -> [Int; 2] {
+  shims = shim_ids.flat_map(id => @kinds.filter(kind => kind.id == id))
+  (thickness, tolerance) = (shims.sum(kind => kind.thickness), shims.sum(kind => kind.tolerance))
+  [thickness - tolerance, thickness + tolerance]
 }
 
 // It leaves out any shim in the seat `emptied`.
@@ -107,7 +108,7 @@ pub fn Toolroom.range(self, from: Face, to: Face, emptied: Int? = none) -> (Int,
   var least = 0, most = 0
   for each_one in @drawn {
     effect = try @effect(each_one.id, from, to)
-    shims = @thickness(if each_one.id == emptied { none } else { each_one.shim_id })
+    shims = if each_one.id == emptied { [0, 0] } else { @thickness(each_one.shim_ids) }
     added = each_one.real_lengths().flat_map(bare => shims.map(shim => effect * (bare + shim)))
     least += try added.min()
     most += try added.max()
@@ -124,20 +125,47 @@ pub fn Toolroom.verdict(self, gap: Gap) -> Str {
 
 // ## Shims
 
-// The real gap before and after a swap, at each extreme of the parts and of both shims.
-fn Toolroom.swaps(self, gap: Gap, seat: Drawn, kind: Kind) -> List<(Int, Int)> {
-  effect = @effect(seat.id, gap.from, gap.to) else return []
-  (least, most) = @range(gap.from, gap.to, emptied: seat.id) else return []
+// Every stack that the seat could hold. Each is sorted.
+fn Toolroom.stacks(self, seat: Drawn) -> List<List<Int>> {
+  var found: List<List<Int>> = [[]]
+  for kind in @kinds {
+    available = kind.on_hand + seat.shim_ids.count(id => id == kind.id)
+    found = found.flat_map(ids => List.filled_by(available + 1, n => ids + List.filled(n, kind.id)))
+    found.retain(ids => ids.size <= 3)
+  }
+
+  found
+}
+
+// The real thickness in the seat before and after, at each extreme of the shims that stay, leave
+// and enter.
+fn Toolroom.swaps(self, seat: Drawn, shim_ids: [Int]) -> List<(Int, Int)> {
+  var leaving = copy seat.shim_ids, staying = List<Int>(), entering = List<Int>()
+  for id in shim_ids {
+    if leaving.find(id) is some(at) { staying.push(leaving.remove(at)) } else { entering.push(id) }
+  }
+
   var found = List<(Int, Int)>()
-  for bare in [least, most] {
-    for removed in @thickness(seat.shim_id) {
-      for inserted in @thickness(kind.id) {
-        found.push((bare + effect * removed, bare + effect * inserted))
-      }
+  for kept in @thickness(staying) {
+    for removed in @thickness(leaving) {
+      for inserted in @thickness(entering) { found.push((kept + removed, kept + inserted)) }
     }
   }
 
   found
+}
+
+// Whether no real gap goes out, or further out, in any of these swaps.
+fn Toolroom.is_harmless(self, seat: Drawn, swaps: [(Int, Int)]) -> Bool {
+  not @is_a_gamble(seat) and @gaps.all(gap => {
+    effect = @effect(seat.id, gap.from, gap.to) else return true
+    if effect == 0 { return true }
+    (least, most) = @range(gap.from, gap.to, emptied: seat.id) else return true
+    [least, most].all(bare => swaps.all(((before, after)) => {
+      (was, now) = (bare + effect * before, bare + effect * after)
+      min(was, gap.least) <= now <= max(was, gap.most)
+    }))
+  })
 }
 
 // Whether a shim in this seat might move a gap whose size nobody knows.
@@ -147,23 +175,23 @@ pub fn Toolroom.is_a_gamble(self, seat: Drawn) -> Bool {
     .any(sliding => unknown.any(gap => moves_apart(sliding, gap.from, gap.to)))
 }
 
-// A stocked shim that would bring a gap within its limits.
-pub data Remedy { seat: Drawn, shim_id: Int, least: Int, most: Int, is_harmless: Bool }
+// A stack that would bring a gap within its limits.
+pub data Remedy { seat: Drawn, shim_ids: List<Int>, least: Int, most: Int, is_harmless: Bool }
 
 pub fn Toolroom.remedies(self, gap: Gap) -> List<Remedy> {
   var found = List<Remedy>()
   if @verdict(gap) is "within" | "no_chain" { return found }
 
   for seat in @drawn.filter(each_one => each_one.is_seat) {
-    for kind in @kinds.filter(kind => kind.on_hand > 0) {
-      after = @swaps(gap, seat, kind).map(swap => swap.1).sorted()
-      (least, most) = (after[0], after[after.size - 1])
+    effect = @effect(seat.id, gap.from, gap.to) else continue
+    bare = @range(gap.from, gap.to, emptied: seat.id) else continue
+    for shim_ids in @stacks(seat) {
+      added = @thickness(shim_ids).map(shims => effect * shims).sorted()
+      (least, most) = (bare.0 + added[0], bare.1 + added[1])
       if least < gap.least or most > gap.most { continue }
 
-      is_harmless = not @is_a_gamble(seat)
-        and @gaps.all(other => @swaps(other, seat, kind)
-          .all(((was, now)) => { min(was, other.least) <= now <= max(was, other.most) }))
-      found.push(Remedy { seat, shim_id: kind.id, least, most, is_harmless })
+      is_harmless = @is_harmless(seat, @swaps(seat, shim_ids))
+      found.push(Remedy { seat, shim_ids, least, most, is_harmless })
     }
   }
 
@@ -179,19 +207,21 @@ pub fn Toolroom.suggestion(self, gap: Gap) -> Remedy? {
     .filter(remedy => remedy.is_harmless)
     .min_by(
       remedy => (
+        remedy.shim_ids.size,
         -min(remedy.least - gap.least, gap.most - remedy.most),
         @steps(gap.from, remedy.seat.from) + @steps(gap.from, remedy.seat.to),
-        remedy.shim_id,
+        @thickness(remedy.shim_ids)[1] - @thickness(remedy.shim_ids)[0],
+        remedy.shim_ids,
       )
     )
 }
 
-// Puts a shim in a seat, or none, and returns what was there to the stock.
-pub fn Toolroom.set_shim(edit self, at: Int, shim_id: Int?) {
+// Returns what a seat holds to the stock, and puts these shims there.
+pub fn Toolroom.set_stack(edit self, at: Int, shim_ids: [Int]) {
   for edit kind in @kinds {
-    if kind.id == @drawn[at].shim_id { kind.on_hand += 1 }
-    if kind.id == shim_id { kind.on_hand -= 1 }
+    kind.on_hand += @drawn[at].shim_ids.count(id => id == kind.id)
+    kind.on_hand -= shim_ids.count(id => id == kind.id)
   }
 
-  @drawn[at].shim_id = shim_id
+  @drawn[at].shim_ids = shim_ids.sorted()
 }

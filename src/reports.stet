@@ -4,12 +4,13 @@ import sql { Row }
 import server/db { Tx }
 import server/row_ids { Id }
 import ./access { Gaps }
+import ./catalogs { Catalog }
 import ./chains { Link }
 import ./drawings
 import ./forests { Forest }
 import ./parts { Parts, can_open }
 import ./ranges { Range }
-import ./shims { Obstacle, Suggestion, Survey, holds_up }
+import ./shims { Obstacle, Suggestion, Survey, holds_up, is_enough }
 import ./stacks { Shim }
 import ./stackups { Gap, Stackup, Verdict }
 import ./stock
@@ -43,9 +44,9 @@ pub type Report {
   forest: Forest,
   parts: Parts,
   survey: Survey,
-  stock: List<Shim>,
+  catalog: Catalog,
 }
-  // Whichever gap is asked about, a shim is judged against all of them, and against every part.
+  // Whichever gap is asked about, a stack is judged against all of them, and against every part.
   claim every row in @gaps {
     if @forest.joins(row.from_face, row.to_face) {
       any stackup in @survey.stackups { row.specifies(stackup.gap) }
@@ -65,6 +66,9 @@ pub type Report {
       }
     }
   }
+  claim every stackup in @survey.stackups {
+    stackup.gap.limits.contains(stackup.range) or is_enough(@catalog.thickest, stackup)
+  }
 
 pub fn load(edit tx: Tx, mold_id: Int) -> Report {
   gaps = tx.all<GapRow>("select * from {access.gaps(mold_id)} order by id")
@@ -77,13 +81,14 @@ fn Report.of(
   take gaps: List<GapRow>,
   take forest: Forest,
   take parts: Parts,
-  take kinds: List<Shim>,
+  on_hand: [Shim],
 ) -> Report {
-  claim result.gaps == old gaps and result.stock == old kinds
+  claim result.gaps == old gaps and result.catalog.stock == on_hand
   claim result.forest.dimensions == (old forest).dimensions and identical(result.parts, old parts)
 
   survey = Survey.of(forest, parts, gaps.map(row => row.gap()))
-  Report { gaps, forest, parts, survey, stock: kinds }
+  catalog = survey.catalog(on_hand)
+  Report { gaps, forest, parts, survey, catalog }
 }
 
 fn Report.row(self, gap_id: Int) -> read GapRow? {
@@ -107,15 +112,15 @@ pub fn Report.would_help(self, gap_id: Int, seat_id: Int, shim_ids: [Int]) -> Bo
   claim if @gaps.first_where(row => row.id.value == gap_id) is some(asked)
       and @survey.stackups.first_where(stackup => asked.specifies(stackup.gap)) is some(target)
       and target.links.first_where(link => link.dimension.id == seat_id) is some(named)
-      and stacks.look_up(shim_ids, named.dimension.shims + @stock) is some(picked) {
-    result == @survey.helps(target, named.dimension, picked, @stock)
+      and stacks.look_up(shim_ids, named.dimension.shims + @catalog.stock) is some(picked) {
+    result == @survey.helps(target, named.dimension, picked, @catalog.stock)
   }
 
   row = try @row(gap_id)
   stackup = @stackup(row.gap()) else return false
   link = stackup.links.first_where(link => link.dimension.id == seat_id) else return false
-  stack = stacks.look_up(shim_ids, link.dimension.shims + @stock) else return false
-  @survey.would_help(stackup, link, stack, @stock)
+  stack = stacks.look_up(shim_ids, link.dimension.shims + @catalog.stock) else return false
+  @survey.would_help(stackup, link, stack, @catalog.stock)
 }
 
 // The rule for a stack, by the ids that a caller sees.
@@ -124,7 +129,7 @@ spec fn Report.helps(self, target: Stackup, seat_id: Int, shim_ids: [Int]) -> Bo
     any stack: List<Shim> {
       link.dimension.id == seat_id
         and is_permutation(stack.map(shim => shim.id), shim_ids)
-        and @survey.helps(target, link.dimension, stack, @stock)
+        and @survey.helps(target, link.dimension, stack, @catalog.stock)
     }
   }
 }
@@ -173,10 +178,10 @@ fn Report.view(self, row: GapRow) -> GapView {
   // What's shown is what was worked out, so the claims of `suggest` and `obstacle` hold of it.
   claim if @survey.stackups.first_where(stackup => row.specifies(stackup.gap)) is some(stackup)
       and result.verdict is not :within {
-    if @survey.suggest(stackup, @stock) is some(best) {
+    if @survey.suggest(stackup, @catalog) is some(best) {
       result.suggestion is some(shown) and shown.describes(best) and result.why_no_shim is none
     } else {
-      result.why_no_shim == @survey.obstacle(stackup, @stock)
+      result.why_no_shim == @survey.obstacle(stackup, @catalog)
     }
   } else {
     result.suggestion is none and result.why_no_shim is none
@@ -195,32 +200,46 @@ fn Report.view(self, row: GapRow) -> GapView {
   judged = GapView { ..specified, verdict: stackup.verdict(), range: stackup.range }
   if judged.verdict is :within { return judged }
 
-  suggestion = @survey.suggest(stackup, @stock)
-    else return GapView { ..judged, why_no_shim: @survey.obstacle(stackup, @stock) }
+  suggestion = @survey.suggest(stackup, @catalog)
+    else return GapView { ..judged, why_no_shim: @survey.obstacle(stackup, @catalog) }
   GapView { ..judged, suggestion: suggestion_view(suggestion) }
 }
 
-// Whether the view names a shim that helps, if there's any.
+// Whether the view names a stack that helps, if there's any.
 spec fn Report.advises(self, view: GapView, stackup: Stackup) -> Bool {
-  if view.suggestion is some(shown) { return @helps(stackup, shown.dimension_id, [shown.shim_id]) }
+  if view.suggestion is some(shown) { return @helps(stackup, shown.dimension_id, shown.shim_ids) }
   every link in stackup.links {
-    every shim in @stock { not @survey.helps(stackup, link.dimension, [shim], @stock) }
+    every stack: List<Shim> {
+      not @survey.helps(stackup, link.dimension, stack, @catalog.stock)
+    }
   }
 }
 
-// `range` is the gap's, once that shim is in that dimension's seat.
-pub data SuggestionView is Json { dimension_id: Int, shim_id: Int, thickness: Range, range: Range }
+// `range` is the gap's, once that dimension's seat holds just that stack.
+pub data SuggestionView {
+  dimension_id: Int,
+  shim_id: Int?,
+  shim_ids: List<Int>,
+  thickness: Range,
+  range: Range,
+}
+
+pub SuggestionView is Json { writes_null = true }
 
 spec fn SuggestionView.describes(self, best: Suggestion) -> Bool {
-  (@dimension_id, @shim_id) == (best.seat.id, best.shim.id)
-    and (@thickness, @range) == (best.shim.thickness, best.range)
+  @dimension_id == best.seat.id
+    and @shim_ids.is_sorted()
+    and is_permutation(best.stack.shims.map(shim => shim.id), @shim_ids)
+    and (@thickness, @range) == (best.stack.thickness, best.range)
 }
 
 fn suggestion_view(suggestion: Suggestion) -> SuggestionView {
+  shim_ids = suggestion.stack.shim_ids()
   SuggestionView {
     dimension_id: suggestion.seat.id,
-    shim_id: suggestion.shim.id,
-    thickness: suggestion.shim.thickness,
+    shim_id: stacks.only_id(shim_ids),
+    shim_ids,
+    thickness: suggestion.stack.thickness,
     range: suggestion.range,
   }
 }

@@ -1,8 +1,9 @@
-// Chooses a stocked shim that brings a gap within its limits, and does no harm to any other gap.
+// Chooses a stack of shims that brings a gap within its limits, and does no harm to any other gap.
 
 part proofs/shims
 
 import json { Json }
+import ./catalogs { Catalog, Need }
 import ./chains {
   Dimension, Layout, Link, could_be, distance, leads, least_travel, least_travel_with, most_travel,
   most_travel_with, obeys,
@@ -12,10 +13,11 @@ import ./parts { Parts, bypassed_seats, can_open, has_whole_parts, may_move_apar
 import ./ranges { Range, Span }
 import ./stacks { Shim, in_both, is_stack_from, thickness_of, total }
 import ./stackups { Gap, Stackup }
+import ./summaries { Summary, tie_goes_to }
 import ./windows { Window }
 
-// Put `shim` in `seat`, in place of any that's there, and the gap will be in `range`.
-pub data Suggestion { seat: Dimension, shim: Shim, range: Range }
+// Have `seat` hold just `stack`, and the gap will be in `range`.
+pub data Suggestion { seat: Dimension, stack: Summary, range: Range }
 
 // Every gap of a mold that has a chain, and what each seat can take without harming one of them.
 pub type Survey {
@@ -92,24 +94,58 @@ fn Survey.can_shim(self, dimension: Dimension) -> Bool {
   dimension.takes_shim and not @bypassed.has(dimension)
 }
 
-// Of the shims that help, returns the one that leaves the gap furthest from its nearer limit. A tie
-// goes to the first seat in the chain, and then to the first shim in `stock`.
-pub fn Survey.suggest(self, target: Stackup, stock: [Shim]) -> Suggestion? {
-  claim if result is some(found) {
-    @helps(target, found.seat, [found.shim], stock)
-      and found.range.low == least_after(target, found.seat, found.shim.thickness.span())
-      and found.range.high == most_after(target, found.seat, found.shim.thickness.span())
+// It leaves out the stacks that are too thick for every gap that needs one, so it's usually small.
+pub fn Survey.catalog(self, stock: [Shim]) -> Catalog {
+  claim result.stock == stock
+  claim every stackup in @stackups {
+    stackup.gap.limits.contains(stackup.range) or is_enough(result.thickest, stackup)
   }
 
-  claim if result is some(found) {
-    every at in 0..target.links.size {
-      every n in 0..stock.size { @is_preferred(found, target, at, stock, n) }
+  var thickest = 0
+  for at, stackup in @stackups {
+    invariant every passed in @stackups[..at] {
+      passed.gap.limits.contains(passed.range) or is_enough(thickest, passed)
     }
+
+    if stackup.verdict() is not :within { thickest = max(thickest, thickest_of_use(stackup)) }
+  }
+
+  Catalog.of(stock, thickest)
+}
+
+fn thickest_of_use(stackup: Stackup) -> Int {
+  claim is_enough(result, stackup)
+
+  var thickest = 0
+  for at, link in stackup.links {
+    invariant every passed in stackup.links[..at] { is_enough_at(thickest, stackup, passed) }
+
+    if not link.dimension.takes_shim { continue }
+    window = mending_window(stackup, link)
+    if not window.is_empty() { thickest = max(thickest, window.thickest) }
+  }
+
+  thickest
+}
+
+// Of the stacks that help, returns one with the fewest shims. Ties go to the one that leaves the
+// gap furthest from its nearer limit, then to the first seat in the chain, then to the least
+// tolerance, and then to the lowest ids.
+pub fn Survey.suggest(self, target: Stackup, catalog: Catalog) -> Suggestion? {
+  proved require target.gap.limits.contains(target.range) or is_enough(catalog.thickest, target)
+  claim if result is some(found) {
+    @helps(target, found.seat, found.stack.shims, catalog.stock)
+      and found.range.low == least_after(target, found.seat, total(found.stack.shims))
+      and found.range.high == most_after(target, found.seat, total(found.stack.shims))
+  }
+
+  claim every at in 0..target.links.size {
+    every stack: List<Shim> { @is_preferred(result, target, at, stack, catalog.stock) }
   }
 
   claim if result is none {
     every link in target.links {
-      every shim in stock { not @helps(target, link.dimension, [shim], stock) }
+      every stack: List<Shim> { not @helps(target, link.dimension, stack, catalog.stock) }
     }
   }
 
@@ -117,42 +153,56 @@ pub fn Survey.suggest(self, target: Stackup, stock: [Shim]) -> Suggestion? {
 
   var best: Suggestion? = none, best_margin = 0
   for at, link in target.links {
-    invariant if best is some(found) { best_margin == room(target, found.seat, found.shim) }
+    invariant if best is some(found) {
+      @helps(target, found.seat, found.stack.shims, catalog.stock)
+        and found.range.low == least_after(target, found.seat, total(found.stack.shims))
+        and found.range.high == most_after(target, found.seat, total(found.stack.shims))
+    }
+
+    invariant if best is some(found) { best_margin == room(target, found.seat, found.stack.shims) }
     invariant if best is some(found) {
       any passed in target.links[..at] { passed.dimension == found.seat }
     }
 
     invariant every done in 0..at {
-      every n in 0..stock.size { @is_preferred(best, target, done, stock, n) }
+      every stack: List<Shim> { @is_preferred(best, target, done, stack, catalog.stock) }
     }
 
-    if not @can_shim(link.dimension) or @on_hold.has(link.dimension) { continue }
-    (helpful, mending) =
-      (@helpful_window(target, link, Range.exactly(0)), mending_window(target, link))
-    for n, shim in stock {
-      invariant if best is some(found) { best_margin == room(target, found.seat, found.shim) }
-      invariant if best is some(found) { is_listed_by(found, target.links[..at], link, stock[..n]) }
-      invariant every done in 0..at {
-        every m in 0..stock.size { @is_preferred(best, target, done, stock, m) }
-      }
-
-      invariant every m in 0..n { @is_preferred(best, target, at, stock, m) }
-
-      proof only_the_seat_changes(target, link, shim.thickness.span())
-      if not helpful.admits(shim.thickness) { continue }
-      margin = mending.margin(shim.thickness)
-      if best is not none and margin <= best_margin { continue }
-      best = Suggestion {
-        seat: link.dimension,
-        shim,
-        range: range_with(target, link, shim.thickness),
-      }
-
-      best_margin = margin
+    stack = @best_in(target, link, catalog) else continue
+    proof only_the_seat_changes(target, link, total(stack.shims))
+    range = range_with(target, link, stack.thickness)
+    margin = min(range.low - target.gap.limits.low, target.gap.limits.high - range.high)
+    if best is some(found) and (found.stack.size, -best_margin) <= (stack.size, -margin) {
+      continue
     }
+
+    best = Suggestion { seat: link.dimension, stack, range }
+    best_margin = margin
   }
 
   best
+}
+
+fn Survey.best_in(self, target: Stackup, link: Link, catalog: Catalog) -> Summary? {
+  proved require target.links.has(link), not target.gap.limits.contains(target.range)
+  proved require is_enough(catalog.thickest, target)
+  claim if result is some(found) { @helps(target, link.dimension, found.shims, catalog.stock) }
+  claim every stack: List<Shim> {
+    if @helps(target, link.dimension, stack, catalog.stock) {
+      result is some(found)
+        and outranks(
+          target,
+          link.dimension,
+          found.shims,
+          link.dimension,
+          stack,
+          tie_goes_to(found.shims, stack),
+        )
+    }
+  }
+
+  if not @can_shim(link.dimension) or @on_hold.has(link.dimension) { return none }
+  catalog.best(@need(target, link))
 }
 
 // Judges a stack that someone has picked by the same rule as a suggestion, though it needn't be the
@@ -165,7 +215,7 @@ pub fn Survey.would_help(self, target: Stackup, link: Link, stack: [Shim], stock
   if target.verdict() is :within or not @can_shim(seat) or @on_hold.has(seat) { return false }
   kept = thickness_of(stacks.staying(seat.shims, stack))
   stacks.can_make(stack, seat.shims + stock)
-    and @helpful_window(target, link, kept).admits(thickness_of(stack))
+    and @need(target, link).allowed(kept).admits(thickness_of(stack))
 }
 
 pub type Obstacle =
@@ -179,20 +229,19 @@ pub type Obstacle =
 pub Obstacle is Json
 
 // Says what's in the way, for a gap that isn't within its limits and has no suggestion.
-pub fn Survey.obstacle(self, target: Stackup, stock: [Shim]) -> Obstacle {
+pub fn Survey.obstacle(self, target: Stackup, catalog: Catalog) -> Obstacle {
+  proved require is_enough(catalog.thickest, target)
+
   spec has_seat = any link in target.links { link.dimension.takes_shim }
   spec has_usable_seat = any link in target.links { @is_usable(link.dimension) }
   spec is_narrow = any link in target.links {
     @is_usable(link.dimension) and is_narrow_enough(target, link.dimension)
   }
 
-  spec is_mendable = any link in target.links {
-    any shim in stock { @mends(target, link.dimension, shim.thickness.span()) }
-  }
+  spec is_mendable = any link in target.links { @can_mend(target, link.dimension, catalog.stock) }
 
   spec is_held_up = any link in target.links {
-    @on_hold.has(link.dimension)
-      and any shim in stock { @mends(target, link.dimension, shim.thickness.span()) }
+    @on_hold.has(link.dimension) and @can_mend(target, link.dimension, catalog.stock)
   }
 
   claim (result is :no_seat) == not has_seat
@@ -212,30 +261,37 @@ pub fn Survey.obstacle(self, target: Stackup, stock: [Shim]) -> Obstacle {
     }
 
     invariant could_fit or not could_mend  // This spares the prover a long search.
-    invariant could_mend == any passed in target.links[..at] {
-      any shim in stock { @mends(target, passed.dimension, shim.thickness.span()) }
-    }
+    invariant could_mend
+      == any passed in target.links[..at] { @can_mend(target, passed.dimension, catalog.stock) }
 
     invariant every passed in target.links[..at] {
-      if @on_hold.has(passed.dimension) {
-        every shim in stock { not @mends(target, passed.dimension, shim.thickness.span()) }
-      }
+      if @on_hold.has(passed.dimension) { not @can_mend(target, passed.dimension, catalog.stock) }
     }
 
     if not @can_shim(link.dimension) { continue }
     proof only_the_seat_changes(target, link, Span.exactly(0))
     window = mending_window(target, link)
-    if stock.any(shim => window.admits(shim.thickness)) {
-      prove is_narrow_enough(target, link.dimension)  // Or no shim could have mended it.
+    if @has_mending_stack(target, link, catalog) {
+      prove is_narrow_enough(target, link.dimension)  // Or no stack could have mended it.
       if @on_hold.has(link.dimension) { return :other_gap_has_no_chain }
       could_mend = true
     }
 
-    if window.thinnest <= window.thickest { could_fit = true }
+    if not window.is_empty() { could_fit = true }
   }
 
   if could_mend { return :would_harm_other_gaps }
   if could_fit { :nothing_in_stock_fits } else { :range_too_wide }
+}
+
+fn Survey.has_mending_stack(self, target: Stackup, link: Link, catalog: Catalog) -> Bool {
+  proved require target.links.has(link),
+    @is_usable(link.dimension),
+    is_enough(catalog.thickest, target)
+  claim result == @can_mend(target, link.dimension, catalog.stock)
+
+  mending = mending_window(target, link)
+  catalog.best(Need { fitted: link.dimension.shims, mending, sparing: mending }) is not none
 }
 
 // The gap's range with a stack of this thickness in the link's seat, in place of the one there.
@@ -280,14 +336,16 @@ fn mending_window(stackup: Stackup, link: Link) -> Window {
   }
 }
 
-// The stacks that, in this link's seat, mend the gap and harm no other. `kept` is the thickness of
-// their shims that are already there.
-fn Survey.helpful_window(self, target: Stackup, link: Link, kept: Range) -> Window {
+// What a stack in this link's seat has to meet, to mend the gap and harm no other.
+fn Survey.need(self, target: Stackup, link: Link) -> Need {
   proved require target.links.has(link)
 
   mending = mending_window(target, link)
-  mends_all = @mends_all.get(link.dimension) else return mending
-  mends_all.or_no_worse(thickness_of(link.dimension.shims), kept).intersection(mending)
+  Need {
+    fitted: link.dimension.shims,
+    mending,
+    sparing: @mends_all.get(link.dimension) else mending,
+  }
 }
 
 // ## The harm that must never happen
@@ -458,6 +516,12 @@ pub spec fn Survey.mends(self, target: Stackup, seat: Dimension, thickness: Span
     and most_after(target, seat, thickness) <= target.gap.limits.high
 }
 
+pub spec fn Survey.can_mend(self, target: Stackup, seat: Dimension, stock: [Shim]) -> Bool {
+  any stack: List<Shim> {
+    is_stack_from(stack, seat.shims + stock) and @mends(target, seat, total(stack))
+  }
+}
+
 pub spec fn Survey.is_usable(self, seat: Dimension) -> Bool {
   seat.takes_shim and not @bypassed.has(seat)
 }
@@ -470,35 +534,59 @@ pub spec fn is_narrow_enough(target: Stackup, seat: Dimension) -> Bool {
 }
 
 // How far the gap would be from its nearer limit, in the worst case.
-pub spec fn room(target: Stackup, seat: Dimension, shim: Shim) -> Int {
+pub spec fn room(target: Stackup, seat: Dimension, stack: [Shim]) -> Int {
   min(
-    least_after(target, seat, shim.thickness.span()) - target.gap.limits.low,
-    target.gap.limits.high - most_after(target, seat, shim.thickness.span()),
+    least_after(target, seat, total(stack)) - target.gap.limits.low,
+    target.gap.limits.high - most_after(target, seat, total(stack)),
   )
 }
 
-// Whether it's right to offer `best`, and not shim `n` in the seat of link `at`.
+// Whether it's right to offer `best`, and not this stack in the seat of link `at`.
 pub spec fn Survey.is_preferred(
   self,
   best: Suggestion?,
   target: Stackup,
   at: Int,
+  stack: [Shim],
   stock: [Shim],
-  n: Int,
 ) -> Bool {
   link = target.links.get(at) else return true
-  shim = stock.get(n) else return true
-  if not @helps(target, link.dimension, [shim], stock) { return true }
+  if not @helps(target, link.dimension, stack, stock) { return true }
 
   found = best else return false
-  lead = room(target, found.seat, found.shim) - room(target, link.dimension, shim)
-  lead > 0 or (lead == 0 and is_listed_by(found, target.links[..at], link, stock[..n + 1]))
+  wins_tie = (any passed in target.links[..at] { passed.dimension == found.seat })
+    or (link.dimension == found.seat and tie_goes_to(found.stack.shims, stack))
+  outranks(target, found.seat, found.stack.shims, link.dimension, stack, wins_tie)
 }
 
-// Whether it's for one of the earlier seats, or is one of these shims in this link's.
-pub spec fn is_listed_by(found: Suggestion, earlier: [Link], link: Link, shims: [Shim]) -> Bool {
-  (any passed in earlier { passed.dimension == found.seat })
-    or (link.dimension == found.seat and shims.has(found.shim))
+pub spec fn outranks(
+  target: Stackup,
+  seat: Dimension,
+  stack: [Shim],
+  other_seat: Dimension,
+  other: [Shim],
+  wins_tie: Bool,
+) -> Bool {
+  if stack.size != other.size { return stack.size < other.size }
+  lead = room(target, seat, stack) - room(target, other_seat, other)
+  lead > 0 or (lead == 0 and wins_tie)
+}
+
+// Whether nothing that's thicker could mend the gap, in any of its seats.
+pub spec fn is_enough(thickest: Int, stackup: Stackup) -> Bool {
+  every link in stackup.links { is_enough_at(thickest, stackup, link) }
+}
+
+spec fn is_enough_at(thickest: Int, stackup: Stackup, link: Link) -> Bool {
+  every piece: Int {
+    not link.dimension.takes_shim
+      or piece <= thickest
+      or not holds_both_ways(stackup, link, Span.exactly(piece))
+  }
+}
+
+spec fn holds_both_ways(stackup: Stackup, link: Link, thickness: Span) -> Bool {
+  holds_when_thinnest(stackup, link, thickness) and holds_when_thickest(stackup, link, thickness)
 }
 
 // The ends of the gap's range, added up afresh with the new stack in its seat.

@@ -32,15 +32,17 @@ fn stock_of(thicknesses: [Int]) -> List<Shim> {
   thicknesses.map(thickness => Shim { id: thickness, thickness: Range.exactly(thickness) })
 }
 
-// The id of the shim that's suggested for the first gap.
-fn chosen(forest: Forest, gaps: [Gap], stock: [Shim]) -> Int? {
+// The ids of the stack that's suggested for the first gap.
+fn chosen(forest: Forest, gaps: [Gap], stock: [Shim]) -> List<Int>? {
   survey = Survey.of(forest, Map(), gaps)
-  survey.suggest(survey.stackups[0], stock)?.shim.id
+  survey.suggest(survey.stackups[0], survey.catalog(stock))?.stack.shim_ids()
 }
 
-test "the shim that centers the gap is chosen, and a tie goes to the first" {
-  expect chosen(pocket(), [vent], stock_of([50, 70, 80, 90, 100])) == 80
-  expect chosen(pocket(), [vent], stock_of([90, 70])) == 90
+test "the shim that centers the gap is chosen, and a tie goes to the lowest id" {
+  expect chosen(pocket(), [vent], stock_of([50, 70, 80, 90, 100])) == [80]
+  expect chosen(pocket(), [vent], stock_of([90, 70])) == [70]
+  thinner = Shim { id: 91, thickness: Range.exactly(70) }
+  expect chosen(pocket(), [vent], stock_of([90]) + [thinner]) == [90]
   expect chosen(pocket(), [vent], stock_of([69, 91])) is none
   expect chosen(pocket(), [vent], []) is none
 }
@@ -56,17 +58,28 @@ test "a gap that's within its limits gets no shim" {
 }
 
 test "a shim that would push another gap out gives way to one that wouldn't" {
-  expect chosen(pocket(), [vent, shoulder(120, 300)], stock_of([70, 80])) == 70
+  expect chosen(pocket(), [vent, shoulder(120, 300)], stock_of([70, 80])) == [70]
   expect chosen(pocket(), [vent, shoulder(121, 300)], stock_of([70, 80])) is none
 }
 
 test "a gap that's already out may get better, but not worse" {
-  expect chosen(pocket(), [vent, shoulder(0, 50)], stock_of([80])) == 80
+  expect chosen(pocket(), [vent, shoulder(0, 50)], stock_of([80])) == [80]
   expect chosen(pocket(), [vent, shoulder(250, 300)], stock_of([80])) is none
 }
 
 test "a fitted shim that's too thick is swapped for a thinner one" {
-  expect chosen(pocket([100]), [vent], stock_of([20, 80])) == 80
+  expect chosen(pocket([100]), [vent], stock_of([20, 80])) == [80]
+}
+
+test "fewer shims beat a more central stack, and there are never four" {
+  expect chosen(pocket(), [vent], stock_of([40, 40, 70])) == [70]
+  expect chosen(pocket(), [vent], stock_of([20, 20, 40, 31])) == [31, 40]
+  expect chosen(pocket(), [vent], stock_of([20, 20, 40])) == [20, 20, 40]
+  expect chosen(pocket([20, 20]), [vent], stock_of([20, 20])) is none
+}
+
+test "a seat's own shims can be used with none on hand" {
+  expect chosen(pocket([30, 50, 100]), [vent], []) == [30, 50]
 }
 
 test "a bypassed seat gives way to another in the chain" {
@@ -79,8 +92,9 @@ test "a bypassed seat gives way to another in the chain" {
   var insert: Parts = Map()
   for face in [2, 4] { insert[face] = names.key("insert") }
   survey = Survey.of(forest, insert, [Gap { id: 1, from: 1, to: 3, limits: Range.exactly(80) }])
-  expect survey.suggest(survey.stackups[0], stock_of([80]))?.seat.id == 2
-  expect survey.obstacle(survey.stackups[0], stock_of([70])) == :nothing_in_stock_fits
+  expect survey.suggest(survey.stackups[0], survey.catalog(stock_of([80])))?.seat.id == 2
+  expect survey.obstacle(survey.stackups[0], survey.catalog(stock_of([70])))
+    == :nothing_in_stock_fits
 }
 
 // ## Against real molds
@@ -152,24 +166,56 @@ fn real_gap(dimensions: [Dimension], lengths: [Int], gap: Gap) -> Int {
   positions[gap.to] - positions[gap.from]
 }
 
-// The least room that the first gap has to a limit with this shim, or none if the shim isn't safe.
-fn real_margin(dimensions: [Dimension], gaps: [Gap], seat: Dimension, shim: Shim) -> Int? {
+// Every stack that the seat could hold. Each is sorted by id.
+fn possible_stacks(seat: Dimension, stock: [Shim]) -> List<List<Shim>> {
+  var found: List<List<Shim>> = [[]]
+  for shim in (seat.shims + stock).sorted_by(shim => shim.id) {
+    for stack in found.filter(stack => stack.size < 3) { found.push_unique(stack + [shim]) }
+  }
+
+  found
+}
+
+// The real thickness in the seat before and after, at each extreme of the shims that stay, leave
+// and enter.
+fn real_swaps(fitted: [Shim], stack: [Shim]) -> Set<(Int, Int)> {
+  var leaving = copy fitted
+  var staying = List<Shim>()
+  var entering = List<Shim>()
+  var swaps = Set<(Int, Int)>()
+  for shim in stack {
+    if leaving.find(shim) is some(at) {
+      staying.push(leaving.remove(at))
+    } else {
+      entering.push(shim)
+    }
+  }
+
+  for kept in real_shims(staying) {
+    for removed in real_shims(leaving) {
+      for inserted in real_shims(entering) { swaps.add((kept + removed, kept + inserted)) }
+    }
+  }
+
+  swaps
+}
+
+// The least room that the first gap has to a limit with this stack, or none if it isn't safe.
+fn real_margin(dimensions: [Dimension], gaps: [Gap], seat: Dimension, stack: [Shim]) -> Int? {
   if not seat.takes_shim { return none }
 
   var bare = copy dimensions, margins = List<Int>()
   bare[seat.id].shims = []
   for lengths in extreme_lengths(bare) {
-    for removed in real_shims(seat.shims) {
-      for inserted in [shim.thickness.low, shim.thickness.high] {
-        var before = copy lengths, after = copy lengths
-        before[seat.id] += removed
-        after[seat.id] += inserted
-        for gap in gaps {
-          (was, now) = (real_gap(dimensions, before, gap), real_gap(dimensions, after, gap))
-          if now > max(was, gap.limits.high) or now < min(was, gap.limits.low) { return none }
-          if gap == gaps[0] {
-            margins.push(min(now - gap.limits.low, gap.limits.high - now))
-          }
+    for (old_stack, new_stack) in real_swaps(seat.shims, stack) {
+      var before = copy lengths, after = copy lengths
+      before[seat.id] += old_stack
+      after[seat.id] += new_stack
+      for gap in gaps {
+        (was, now) = (real_gap(dimensions, before, gap), real_gap(dimensions, after, gap))
+        if now > max(was, gap.limits.high) or now < min(was, gap.limits.low) { return none }
+        if gap == gaps[0] {
+          margins.push(min(now - gap.limits.low, gap.limits.high - now))
         }
       }
     }
@@ -187,7 +233,10 @@ fn real_obstacle(dimensions: [Dimension], gap: Gap, stock: [Shim]) -> Obstacle {
   })
 
   if seats.is_empty() { return :no_seat }
-  if seats.any(seat => stock.any(shim => real_margin(dimensions, [gap], seat, shim) is not none)) {
+  if seats.any(
+    seat => possible_stacks(seat, stock)
+      .any(stack => real_margin(dimensions, [gap], seat, stack) is not none)
+  ) {
     return :would_harm_other_gaps
   }
 
@@ -224,16 +273,21 @@ test "ranges, suggestions and obstacles agree with every real mold" {
 
     target = survey.stackups[0]
     if target.verdict() is :within { continue }
-    margins = dimensions.flat_map(
-      seat => stock.filter_map(shim => real_margin(dimensions, gaps, seat, shim))
-    )
-    if survey.suggest(target, stock) is some(found) {
-      expect margins.max() is some(best)
-        and real_margin(dimensions, gaps, found.seat, found.shim) == best
+    ranks = dimensions.flat_map(seat => possible_stacks(seat, stock).filter_map(stack => {
+      (stack.size, -(try real_margin(dimensions, gaps, seat, stack)))
+    }))
+
+    catalog = survey.catalog(stock)
+    if survey.suggest(target, catalog) is some(found) {
+      stack = found.stack.shim_ids().map(id => kinds[id])
+      expect possible_stacks(found.seat, stock).has(stack)
+      expect ranks.min() is some(best)
+        and stack.size == best.0
+        and real_margin(dimensions, gaps, found.seat, stack) == -best.1
       suggested += 1
     } else {
-      expect margins.is_empty()
-      obstacle = survey.obstacle(target, stock)
+      expect ranks.is_empty()
+      obstacle = survey.obstacle(target, catalog)
       expect obstacle == real_obstacle(dimensions, gaps[0], stock)
       obstacles.push(obstacle)
       if chosen(forest, gaps[..1], stock) is not none { blocked += 1 }
