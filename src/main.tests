@@ -875,6 +875,12 @@ fn suggested(reply: Reply, prefix: Str = "") -> (List<Int>, (Int, Int)) {
   (stack_at(reply, "{prefix}suggestion"), range_at(reply, "{prefix}suggestion.range"))
 }
 
+// A gap's spacer, as its seat and its range.
+fn spacer_of(reply: Reply, prefix: Str = "") -> (Int, (Int, Int))? {
+  if reply.json_at("{prefix}spacer") == "null" { return none }
+  (reply.int_at("{prefix}spacer.dimension_id"), range_at(reply, "{prefix}spacer"))
+}
+
 test "a stack is fitted in any order, added to, and taken out whole" {
   with_server(() => {
     bench = Bench()
@@ -884,6 +890,7 @@ test "a stack is fitted in any order, added to, and taken out whole" {
     expect range_at(entered, "gaps.0.range") == (170, 170)
     expect suggested(entered, "gaps.0.") == ([2, 3], (16, 24))
     expect range_at(entered, "gaps.0.suggestion.thickness") == (146, 154)
+    expect spacer_of(entered, "gaps.0.") is none
 
     fitted = bench.fit_stack(pocket.vent, pocket.seat, [3, 2])
     expect stack_at(fitted, "dimension") == [2, 3] and bench.counts_on_hand() == [5, 4, 0, 5]
@@ -982,6 +989,24 @@ test "a tie goes to the least tolerance, and only then to the lowest id" {
     _ = bench.add_shim("0.081", 81, 1)
     _ = bench.add_shim("0.075", 75, 1)
     expect suggested(bench.gap(pocket.vent)) == ([5], (16, 18))
+  })
+}
+
+test "when no stack works, the spacer has every thickness that would, and harm no other gap" {
+  with_server(() => {
+    bench = Bench()
+    pocket = bench.stacking_example()
+    entered = bench.measure(pocket.height, 19_610)
+    expect range_at(entered, "gaps.0.range") == (400, 400)
+    expect entered.text_at("gaps.0.why_no_shim") == "nothing_in_stock_fits"
+    expect entered.json_at("gaps.0.spacer") == `{"dimension_id":2,"min_um":370,"max_um":390}`
+
+    lift = bench.add_gap("lift", pocket.floor, pocket.base, 0, 380)
+    expect spacer_of(lift) is none and spacer_of(bench.gap(pocket.vent)) == (2, (370, 380))
+
+    _ = bench.designer.patch("{bench.mold}/gaps/{lift.int_at("id")}", `{"max_um":369}`)
+    vent = bench.gap(pocket.vent)
+    expect spacer_of(vent) is none and vent.text_at("why_no_shim") == "nothing_in_stock_fits"
   })
 }
 
@@ -1281,7 +1306,11 @@ fn Shift.compare_gap(edit self, reply: Reply, at: Str, gap: model.Gap) {
     expect stack_at(reply, "{at}.suggestion") == best.shim_ids
     @seen.add("a stack of {best.shim_ids.size}")
     expect range_at(reply, "{at}.suggestion.range") == (best.least, best.most)
+    expect spacer_of(reply, "{at}.") is none
   } else {
+    spacer = @room.spacer(gap)
+    expect spacer_of(reply, "{at}.") == spacer
+    if spacer is not none { @seen.add("a spacer") }
     expect reply.json_at("{at}.suggestion") == "null"
     remedies = @room.remedies(gap)
     is_held_up = remedies.any(remedy => @room.is_a_gamble(remedy.seat))
@@ -1328,6 +1357,7 @@ test "the server agrees with a model through a long shift that has every kind of
   ]
   events = [
     "a shim stayed",
+    "a spacer",
     "an earlier measurement",
     "blocked",
     "held up",
@@ -1606,6 +1636,11 @@ test "a shim from before the upgrade is a stack of one, and taking it out can be
     expect range_at(entered, "gaps.0.suggestion.thickness") == (0, 0)
     expect stack_at(bench.fit_stack(vent, seat, []), "dimension") == []
     expect bench.counts_on_hand() == [5]
+
+    too_tall = bench.measure(height, 20_040)
+    expect range_at(too_tall, "gaps.0.range") == (-30, -30)
+    expect too_tall.text_at("gaps.0.why_no_shim") == "no_thickness_fits"
+    expect spacer_of(too_tall, "gaps.0.") is none
   })
 }
 
@@ -1647,6 +1682,7 @@ fn set_up_toolroom(name: Str) -> Customer {
   _ = bench.fit(pocket.vent, pocket.seat, shim)
   _ = bench.measure(pocket.height, 19_830)
   _ = bench.fit_stack(pocket.vent, pocket.seat, [shim, shim])
+  _ = bench.designer.patch("{bench.mold}/gaps/{pocket.vent}", `{"min_um":10,"max_um":31}`)
   _ = bench.inspector.get("{bench.mold}/chain?from_face={pocket.top}&to_face={pocket.rim}")
   (designer, inspector, boss) = (bench.designer, bench.inspector, hire("{name} the admin", :admin))
   Customer {

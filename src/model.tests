@@ -216,6 +216,28 @@ pub fn Toolroom.suggestion(self, gap: Gap) -> Remedy? {
     )
 }
 
+// The seat's id, and the thinnest and thickest piece. It's for a gap that has no suggestion.
+pub fn Toolroom.spacer(self, gap: Gap) -> (Int, (Int, Int))? {
+  if @verdict(gap) is "within" | "no_chain" { return none }
+
+  seats = @drawn.filter(seat => seat.is_seat and @effect(seat.id, gap.from, gap.to) != 0)
+  for seat in seats.sorted_by(seat => @steps(gap.from, seat.from) + @steps(gap.from, seat.to)) {
+    effect = try @effect(seat.id, gap.from, gap.to)
+    (least, most) = try @range(gap.from, gap.to, emptied: seat.id)
+
+    // These put the gap's least at each length that's within its limits.
+    tried = List.filled_by(gap.most - gap.least + 1, n => effect * (gap.least + n - least))
+    pieces = tried.filter(piece => {
+      swaps = @thickness(seat.shim_ids).map(removed => (removed, piece))
+      piece >= 0 and most + effect * piece <= gap.most and @is_harmless(seat, swaps)
+    })
+
+    if not pieces.is_empty() { return (seat.id, (try pieces.min(), try pieces.max())) }
+  }
+
+  none
+}
+
 // Returns what a seat holds to the stock, and puts these shims there.
 pub fn Toolroom.set_stack(edit self, at: Int, shim_ids: [Int]) {
   for edit kind in @kinds {

@@ -10,7 +10,7 @@ import ./drawings
 import ./forests { Forest }
 import ./parts { Parts, can_open }
 import ./ranges { Range }
-import ./shims { Obstacle, Suggestion, Survey, holds_up, is_enough }
+import ./shims { Obstacle, Spacer, Suggestion, Survey, holds_up, is_enough }
 import ./stacks { Shim }
 import ./stackups { Gap, Stackup, Verdict }
 import ./stock
@@ -147,6 +147,7 @@ pub data GapView {
   range: Range? = none,
   suggestion: SuggestionView? = none,
   why_no_shim: Obstacle? = none,
+  spacer: SpacerView? = none,
   chain: List<LinkView>?? = none,  // It's left out of lists.
 }
 
@@ -187,6 +188,15 @@ fn Report.view(self, row: GapRow) -> GapView {
     result.suggestion is none and result.why_no_shim is none
   }
 
+  // The same goes for `spacer`, which only a gap with a reason for having no shim shows.
+  claim if @survey.stackups.first_where(stackup => row.specifies(stackup.gap)) is some(stackup)
+      and result.why_no_shim is not none
+      and @survey.spacer(stackup) is some(spacer) {
+    result.spacer is some(shown) and shown.describes(spacer)
+  } else {
+    result.spacer is none
+  }
+
   specified = GapView {
     id: row.id,
     name: row.name,
@@ -200,8 +210,12 @@ fn Report.view(self, row: GapRow) -> GapView {
   judged = GapView { ..specified, verdict: stackup.verdict(), range: stackup.range }
   if judged.verdict is :within { return judged }
 
-  suggestion = @survey.suggest(stackup, @catalog)
-    else return GapView { ..judged, why_no_shim: @survey.obstacle(stackup, @catalog) }
+  suggestion = @survey.suggest(stackup, @catalog) else return GapView {
+    ..judged,
+    why_no_shim: @survey.obstacle(stackup, @catalog),
+    spacer: @survey.spacer(stackup).map(spacer_view),
+  }
+
   GapView { ..judged, suggestion: suggestion_view(suggestion) }
 }
 
@@ -241,6 +255,20 @@ fn suggestion_view(suggestion: Suggestion) -> SuggestionView {
     shim_ids,
     thickness: suggestion.stack.thickness,
     range: suggestion.range,
+  }
+}
+
+pub data SpacerView is Json { dimension_id: Int, min_um: Int, max_um: Int }
+
+spec fn SpacerView.describes(self, spacer: Spacer) -> Bool {
+  (@dimension_id, @min_um, @max_um) == (spacer.seat.id, spacer.thickness.low, spacer.thickness.high)
+}
+
+fn spacer_view(spacer: Spacer) -> SpacerView {
+  SpacerView {
+    dimension_id: spacer.seat.id,
+    min_um: spacer.thickness.low,
+    max_um: spacer.thickness.high,
   }
 }
 

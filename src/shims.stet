@@ -94,6 +94,10 @@ fn Survey.can_shim(self, dimension: Dimension) -> Bool {
   dimension.takes_shim and not @bypassed.has(dimension)
 }
 
+fn Survey.can_shim_now(self, dimension: Dimension) -> Bool {
+  @can_shim(dimension) and not @on_hold.has(dimension)
+}
+
 // It leaves out the stacks that are too thick for every gap that needs one, so it's usually small.
 pub fn Survey.catalog(self, stock: [Shim]) -> Catalog {
   claim result.stock == stock
@@ -201,7 +205,7 @@ fn Survey.best_in(self, target: Stackup, link: Link, catalog: Catalog) -> Summar
     }
   }
 
-  if not @can_shim(link.dimension) or @on_hold.has(link.dimension) { return none }
+  if not @can_shim_now(link.dimension) { return none }
   catalog.best(@need(target, link))
 }
 
@@ -212,16 +216,58 @@ pub fn Survey.would_help(self, target: Stackup, link: Link, stack: [Shim], stock
   claim result == @helps(target, link.dimension, stack, stock)
 
   seat = link.dimension
-  if target.verdict() is :within or not @can_shim(seat) or @on_hold.has(seat) { return false }
+  if target.verdict() is :within or not @can_shim_now(seat) { return false }
   kept = thickness_of(stacks.staying(seat.shims, stack))
   stacks.can_make(stack, seat.shims + stock)
     and @need(target, link).allowed(kept).admits(thickness_of(stack))
+}
+
+// One new piece of any of these thicknesses, in place of all that `seat` holds, would help.
+pub data Spacer { seat: Dimension, thickness: Range }
+
+// It's for the first seat in the chain where any piece would do.
+pub fn Survey.spacer(self, target: Stackup) -> Spacer? {
+  claim if result is some(found) {
+    every piece: Int {
+      found.thickness.has(piece) == @piece_works(target, found.seat, piece)
+    }
+  }
+
+  claim every at, link in target.links {
+    every piece: Int {
+      if @piece_works(target, link.dimension, piece) {
+        result is some(found)
+          and any passed in target.links[..at + 1] { passed.dimension == found.seat }
+      }
+    }
+  }
+
+  if target.verdict() is :within { return none }
+  for link in target.links {
+    thickness = @pieces_for(target, link) else continue
+    return Spacer { seat: link.dimension, thickness }
+  }
+
+  none
+}
+
+fn Survey.pieces_for(self, target: Stackup, link: Link) -> Range? {
+  proved require target.links.has(link), not target.gap.limits.contains(target.range)
+  claim every piece: Int {
+    (result is some(pieces) and pieces.has(piece)) == @piece_works(target, link.dimension, piece)
+  }
+
+  if not @can_shim_now(link.dimension) { return none }
+  window = @need(target, link).allowed(Range.exactly(0))
+  thinnest = max(window.thinnest, 0)
+  if thinnest <= window.thickest { Range { low: thinnest, high: window.thickest } } else { none }
 }
 
 pub type Obstacle =
   | no_seat
   | seat_bypassed
   | range_too_wide
+  | no_thickness_fits
   | nothing_in_stock_fits
   | other_gap_has_no_chain
   | would_harm_other_gaps
@@ -238,6 +284,7 @@ pub fn Survey.obstacle(self, target: Stackup, catalog: Catalog) -> Obstacle {
     @is_usable(link.dimension) and is_narrow_enough(target, link.dimension)
   }
 
+  spec has_thickness = any link in target.links { @could_grind(target, link.dimension) }
   spec is_mendable = any link in target.links { @can_mend(target, link.dimension, catalog.stock) }
 
   spec is_held_up = any link in target.links {
@@ -247,47 +294,44 @@ pub fn Survey.obstacle(self, target: Stackup, catalog: Catalog) -> Obstacle {
   claim (result is :no_seat) == not has_seat
   claim (result is :seat_bypassed) == (has_seat and not has_usable_seat)
   claim (result is :range_too_wide) == (has_usable_seat and not is_narrow)
-  claim (result is :nothing_in_stock_fits) == (is_narrow and not is_mendable)
+  claim (result is :no_thickness_fits) == (is_narrow and not has_thickness)
+  claim (result is :nothing_in_stock_fits) == (has_thickness and not is_mendable)
   claim (result is :other_gap_has_no_chain) == is_held_up
   claim (result is :would_harm_other_gaps) == (is_mendable and not is_held_up)
 
   if not target.links.any(link => link.dimension.takes_shim) { return :no_seat }
-  if not target.links.any(link => @can_shim(link.dimension)) { return :seat_bypassed }
+  seats = target.links.filter(link => @can_shim(link.dimension))
+  if seats.is_empty() { return :seat_bypassed }
+  if not seats.any(link => fits_limits(target, link)) { return :range_too_wide }
+  if not seats.any(link => @has_mending_piece(target, link)) { return :no_thickness_fits }
 
-  var could_fit = false, could_mend = false
-  for at, link in target.links {
-    invariant could_fit == any passed in target.links[..at] {
-      @is_usable(passed.dimension) and is_narrow_enough(target, passed.dimension)
-    }
+  mending = seats.filter(link => @has_mending_stack(target, link, catalog))
+  if mending.is_empty() { return :nothing_in_stock_fits }
+  if mending.any(link => @on_hold.has(link.dimension)) { return :other_gap_has_no_chain }
+  :would_harm_other_gaps
+}
 
-    invariant could_fit or not could_mend  // This spares the prover a long search.
-    invariant could_mend
-      == any passed in target.links[..at] { @can_mend(target, passed.dimension, catalog.stock) }
+fn fits_limits(target: Stackup, link: Link) -> Bool {
+  proved require target.links.has(link)
+  claim result == is_narrow_enough(target, link.dimension)
 
-    invariant every passed in target.links[..at] {
-      if @on_hold.has(passed.dimension) { not @can_mend(target, passed.dimension, catalog.stock) }
-    }
+  proof only_the_seat_changes(target, link, Span.exactly(0))
+  not mending_window(target, link).is_empty()
+}
 
-    if not @can_shim(link.dimension) { continue }
-    proof only_the_seat_changes(target, link, Span.exactly(0))
-    window = mending_window(target, link)
-    if @has_mending_stack(target, link, catalog) {
-      prove is_narrow_enough(target, link.dimension)  // Or no stack could have mended it.
-      if @on_hold.has(link.dimension) { return :other_gap_has_no_chain }
-      could_mend = true
-    }
+fn Survey.has_mending_piece(self, target: Stackup, link: Link) -> Bool {
+  proved require target.links.has(link), @is_usable(link.dimension)
+  claim result == @could_grind(target, link.dimension)
 
-    if not window.is_empty() { could_fit = true }
-  }
-
-  if could_mend { return :would_harm_other_gaps }
-  if could_fit { :nothing_in_stock_fits } else { :range_too_wide }
+  window = mending_window(target, link)
+  prove @mends(target, link.dimension, Span.exactly(window.thickest))
+    == (window.thinnest <= window.thickest)
+  not window.is_empty() and window.thickest >= 0
 }
 
 fn Survey.has_mending_stack(self, target: Stackup, link: Link, catalog: Catalog) -> Bool {
-  proved require target.links.has(link),
-    @is_usable(link.dimension),
-    is_enough(catalog.thickest, target)
+  proved require target.links.has(link), @is_usable(link.dimension)
+  proved require is_enough(catalog.thickest, target)
   claim result == @can_mend(target, link.dimension, catalog.stock)
 
   mending = mending_window(target, link)
@@ -401,6 +445,31 @@ pub proof fn a_suggestion_does_no_harm(
 
   effect_of_a_swap(target.links, target.gap.from, target.gap.to, total(stack), swap, before, after)
   effect_of_a_swap(other.links, other.gap.from, other.gap.to, total(stack), swap, before, after)
+}
+
+// The same goes for any piece in a spacer's range, once the seat's whole stack has come out.
+pub proof fn a_spacer_does_no_harm(
+  survey: Survey,
+  target: Stackup,
+  other: Stackup,
+  swap: Swap,
+  before: Layout,
+  after: Layout,
+) {
+  require survey.piece_works(target, swap.seat, swap.inserted)
+  require swap.kept == 0, total(swap.seat.shims).has(swap.removed)
+  require survey.stackups.has(other)
+  require every link in target.links { is_swapped(before, after, swap, link.dimension) }
+  require every link in other.links { is_swapped(before, after, swap, link.dimension) }
+
+  spec was = distance(before, other.gap.from, other.gap.to)
+  spec now = distance(after, other.gap.from, other.gap.to)
+  claim target.gap.limits.has(distance(after, target.gap.from, target.gap.to))
+  claim min(was, other.gap.limits.low) <= now <= max(was, other.gap.limits.high)
+
+  spec piece = Span.exactly(swap.inserted)
+  effect_of_a_swap(target.links, target.gap.from, target.gap.to, piece, swap, before, after)
+  effect_of_a_swap(other.links, other.gap.from, other.gap.to, piece, swap, before, after)
 }
 
 // Whether this side's faces have all moved that far along the axis, and no others have moved.
@@ -520,6 +589,16 @@ pub spec fn Survey.can_mend(self, target: Stackup, seat: Dimension, stock: [Shim
   any stack: List<Shim> {
     is_stack_from(stack, seat.shims + stock) and @mends(target, seat, total(stack))
   }
+}
+
+// Whether some exact thickness would mend the gap.
+pub spec fn Survey.could_grind(self, target: Stackup, seat: Dimension) -> Bool {
+  any piece: Int { piece >= 0 and @mends(target, seat, Span.exactly(piece)) }
+}
+
+// Whether one new piece, in place of the seat's whole stack, mends the gap and harms no other.
+pub spec fn Survey.piece_works(self, target: Stackup, seat: Dimension, piece: Int) -> Bool {
+  piece >= 0 and @works(target, seat, Span.exactly(piece), Span.exactly(0))
 }
 
 pub spec fn Survey.is_usable(self, seat: Dimension) -> Bool {

@@ -215,14 +215,27 @@ fn real_margin(dimensions: [Dimension], gaps: [Gap], seat: Dimension, stack: [Sh
         (was, now) = (real_gap(dimensions, before, gap), real_gap(dimensions, after, gap))
         if now > max(was, gap.limits.high) or now < min(was, gap.limits.low) { return none }
         if gap == gaps[0] {
+          if now < gap.limits.low or now > gap.limits.high { return none }
           margins.push(min(now - gap.limits.low, gap.limits.high - now))
         }
       }
     }
   }
 
-  least = try margins.min()
-  if least >= 0 { least } else { none }
+  margins.min()
+}
+
+// The thicknesses at which one new piece would be safe. No gap here could need more than 120.
+fn real_pieces(dimensions: [Dimension], gaps: [Gap], seat: Dimension) -> List<Int> {
+  List.filled_by(121, piece => piece).filter(piece => {
+    stack: List<Shim> = if piece == 0 {
+      []
+    } else {
+      [Shim { id: -1, thickness: Range.exactly(piece) }]
+    }
+
+    real_margin(dimensions, gaps, seat, stack) is not none
+  })
 }
 
 // Why the gap has no suggestion. A seat is on its chain if lengthening the seat moves the gap.
@@ -240,12 +253,16 @@ fn real_obstacle(dimensions: [Dimension], gap: Gap, stock: [Shim]) -> Obstacle {
     return :would_harm_other_gaps
   }
 
+  if seats.any(seat => not real_pieces(dimensions, [gap], seat).is_empty()) {
+    return :nothing_in_stock_fits
+  }
+
   for seat in seats {
     var bare = copy dimensions
     bare[seat.id].shims = []
     real = extreme_lengths(bare).map(lengths => real_gap(dimensions, lengths, gap)).sorted()
     if real[real.size - 1] - real[0] <= gap.limits.high - gap.limits.low {
-      return :nothing_in_stock_fits
+      return :no_thickness_fits
     }
   }
 
@@ -253,7 +270,7 @@ fn real_obstacle(dimensions: [Dimension], gap: Gap, stock: [Shim]) -> Obstacle {
 }
 
 test "ranges, suggestions and obstacles agree with every real mold" {
-  var rng = random.new(1), suggested = 0, blocked = 0, obstacles = List<Obstacle>()
+  var rng = random.new(1), suggested = 0, blocked = 0, ground = 0, obstacles = List<Obstacle>()
   for _ in 0..2_000 {
     kinds = List.filled_by(4, id => Shim { id, thickness: random_range(edit rng, 1, 2) })
     dimensions = List.filled_by(4, id => random_dimension(edit rng, id, kinds))
@@ -290,12 +307,20 @@ test "ranges, suggestions and obstacles agree with every real mold" {
       obstacle = survey.obstacle(target, catalog)
       expect obstacle == real_obstacle(dimensions, gaps[0], stock)
       obstacles.push(obstacle)
+      if survey.spacer(target) is some(spacer) {
+        expect real_pieces(dimensions, gaps, spacer.seat)
+          == List.filled_by(spacer.thickness.width() + 1, n => spacer.thickness.low + n)
+        ground += 1
+      } else {
+        expect dimensions.all(seat => real_pieces(dimensions, gaps, seat).is_empty())
+      }
+
       if chosen(forest, gaps[..1], stock) is not none { blocked += 1 }
     }
   }
 
   // Otherwise the molds would be too dull to show much.
-  expect suggested >= 30 and blocked >= 30
+  expect suggested >= 30 and blocked >= 30 and ground >= 30
   for kind in Obstacle.all {
     if kind is :seat_bypassed | :other_gap_has_no_chain { continue }  // These molds have neither.
     expect obstacles.count(seen => seen == kind) >= 30
