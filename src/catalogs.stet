@@ -15,10 +15,14 @@ import ./windows { Window }
 pub type Catalog {
   pub readonly stock: List<Shim>,
   pub readonly thickest: Int,
-  by_size: List<List<Summary>>,
+  by_size: List<Shortlist>,
 }
   claim @by_size.size == 4
-  claim every size, listed in @by_size { is_shortlist(listed, size, @stock, @thickest) }
+  claim every size, listed in @by_size { is_shortlist(listed.stacks, size, @stock, @thickest) }
+
+// A search reads only the thicknesses, and misses the cache less when they're packed together.
+type Shortlist { stacks: List<Summary>, thicknesses: List<Range> }
+  claim @thicknesses == @stacks.map(stack => stack.thickness)
 
 pub fn Catalog.of(stock: [Shim], thickest: Int) -> Catalog {
   claim result.stock == stock and result.thickest == thickest
@@ -44,12 +48,13 @@ pub fn Catalog.of(stock: [Shim], thickest: Int) -> Catalog {
     prove stock[..at] + [shim] == stock[..at + 1]
   }
 
-  var by_size = List<List<Summary>>()
+  var by_size = List<Shortlist>()
   for size, winners in take found {
     invariant by_size.size == size
-    invariant every done, listed in by_size { is_shortlist(listed, done, stock, thickest) }
+    invariant every done, listed in by_size { is_shortlist(listed.stacks, done, stock, thickest) }
 
-    by_size.push(shortlist(winners))
+    listed = shortlist(winners)
+    by_size.push(Shortlist { thicknesses: listed.map(stack => stack.thickness), stacks: listed })
   }
 
   Catalog { stock, thickest, by_size }
@@ -204,33 +209,38 @@ fn Catalog.best_on(self, kept: Summary, count: Int, allowed: Window, mending: Wi
   }
 
   kept.plus(
-    try most_central(@by_size[count], allowed.less(kept.thickness), mending.less(kept.thickness))
+    try @by_size[count].most_central(allowed.less(kept.thickness), mending.less(kept.thickness))
   )
 }
 
-fn most_central(listed: [Summary], allowed: Window, mending: Window) -> Summary? {
-  proved require is_thickest_first(listed), every stack in listed { stack.size == listed[0].size }
+fn Shortlist.most_central(self, allowed: Window, mending: Window) -> Summary? {
+  proved require is_thickest_first(@stacks),
+    every stack in @stacks { stack.size == @stacks[0].size }
   claim if result is some(found) {
-    allowed.holds(total(found.shims)) and any stack in listed { identical(stack, found) }
+    allowed.holds(total(found.shims)) and any stack in @stacks { identical(stack, found) }
   }
 
-  claim every stack in listed {
+  claim every stack in @stacks {
     if allowed.holds(total(stack.shims)) { is_unbeaten(result, stack.shims, mending) }
   }
 
+  if allowed.is_empty() { return none }
+
   // The best is the last that's on the thick side, or the first that isn't.
-  middle = listed.partition_point(stack => is_on_the_thick_side(stack.thickness, allowed, mending))
-  better(if_allowed(listed, middle - 1, allowed), if_allowed(listed, middle, allowed), mending)
+  middle = @thicknesses.partition_point(range => is_on_the_thick_side(range, allowed, mending))
+  better(@if_allowed(middle - 1, allowed), @if_allowed(middle, allowed), mending)
 }
 
+// Whether it's too thick, or else is above the center and not too thin. That's written without
+// branches, which a binary search would mispredict.
 fn is_on_the_thick_side(thickness: Range, allowed: Window, mending: Window) -> Bool {
-  is_above_center = thickness.low + thickness.high > mending.thinnest + mending.thickest
-  thickness.high > allowed.thickest or (is_above_center and thickness.low >= allowed.thinnest)
+  above_center = (thickness.low + thickness.high) - (mending.thinnest + mending.thickest)
+  max(thickness.high - allowed.thickest, min(above_center, thickness.low - allowed.thinnest + 1))
+    > 0
 }
 
-fn if_allowed(listed: [Summary], at: Int, allowed: Window) -> Summary? {
-  stack = try listed.get(at)
-  if allowed.admits(stack.thickness) { stack } else { none }
+fn Shortlist.if_allowed(self, at: Int, allowed: Window) -> Summary? {
+  if allowed.admits(try @thicknesses.get(at)) { @stacks[at] } else { none }
 }
 
 fn better(one: Summary?, other: Summary?, mending: Window) -> Summary? {

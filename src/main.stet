@@ -32,7 +32,8 @@ fn add_routes(edit router: http.Router<Text>) {
   stock.add_routes(edit router)
 
   // These work out all of a mold's gaps, which for the largest takes more than the usual 250 ms.
-  router.with(http.Options { cpu: 5s }, group => {
+  // With a million different stacks to choose from, it also takes more than the usual 256 MiB.
+  router.with(http.Options { cpu: 10s, memory: 512 << 20 }, group => {
     gaps.add_routes(edit group)
     measurements.add_routes(edit group)
     fitting.add_routes(edit group)
@@ -60,6 +61,9 @@ fn main() {
   // handler has checked is still true when it commits. Refusing a second chain and fitting a shim
   // both rely on that, and take no locks.
   var opened = db.open_from_settings(db.all_serializable())
+
+  // A mold's gaps are worked out between statements, and the usual 3 s is less than that may take.
+  opened.idle_transaction_timeout = 10s
   opened.migrate<database.Migrations>()
 
   // Up to four cores serve requests. They share what's created above, and the database's

@@ -305,10 +305,13 @@ pub fn Survey.obstacle(self, target: Stackup, catalog: Catalog) -> Obstacle {
   if not seats.any(link => fits_limits(target, link)) { return :range_too_wide }
   if not seats.any(link => @has_mending_piece(target, link)) { return :no_thickness_fits }
 
-  mending = seats.filter(link => @has_mending_stack(target, link, catalog))
-  if mending.is_empty() { return :nothing_in_stock_fits }
-  if mending.any(link => @on_hold.has(link.dimension)) { return :other_gap_has_no_chain }
-  :would_harm_other_gaps
+  if not seats.any(link => @has_mending_stack(target, link, catalog)) {
+    return :nothing_in_stock_fits
+  }
+
+  is_held_up =
+    seats.any(link => @on_hold.has(link.dimension) and @has_mending_stack(target, link, catalog))
+  if is_held_up { :other_gap_has_no_chain } else { :would_harm_other_gaps }
 }
 
 fn fits_limits(target: Stackup, link: Link) -> Bool {

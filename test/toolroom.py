@@ -29,10 +29,12 @@ def must(token, method, path, body=None):
     return reply
 
 
-def timed(token, method, path, body=None):
+def timed(token, method, path, body=None, limit=5):
     began = time.monotonic()
     reply = must(token, method, path, body)
-    print(f"{time.monotonic() - began:.3f} s  {method} {path}")
+    seconds = time.monotonic() - began
+    print(f"{seconds:.3f} s  {method} {path}")
+    assert seconds < limit, (method, path, seconds)
     return reply
 
 
@@ -141,6 +143,11 @@ def largest(designer, inspector):
     listed = timed(designer, "GET", f"{mold}/gaps")["items"]
     assert listed[0]["why_no_shim"] == "would_harm_other_gaps"
 
+    # Every seat is searched for three shims, and then for more than any three come to.
+    for extra, reason in [(590, "would_harm_other_gaps"), (700, "nothing_in_stock_fits")]:
+        limits = {"min_um": span + 150 + extra, "max_um": span + 150 + extra}
+        assert timed(designer, "PATCH", f"{mold}/gaps/{gaps[0]}", limits)["why_no_shim"] == reason
+
     # The seat that was measured at 8,990 may now have been remade at 9,020.
     revised = timed(designer, "PATCH", f"{mold}/dimensions/{seats[500]}", {"nominal_um": 9_020})
     assert revised["needs_measuring"]
@@ -149,7 +156,7 @@ def largest(designer, inspector):
     assert [each["range"] for each in listed] == [either] * MAX_GAPS
 
 
-def folded(designer):
+def folded(designer, _inspector):
     """The chain comes back through the parts it went out by, so each part closes a long loop."""
     mold, faces = new_mold(designer, "folded", MAX_FACES, lambda n: min(n, MAX_FACES - 1 - n))
     for a, b in zip(faces[1:], faces[2:]):
@@ -162,7 +169,7 @@ def folded(designer):
     assert timed(designer, "GET", f"{mold}/gaps")["bypassed_seats"] == []
 
 
-def main():
+def serve(*scenes):
     servers = [
         subprocess.Popen([os.environ["PROGRAM"]],
                          env={**os.environ, "PORT": str(port), "ADMIN_TOKEN": ADMIN})
@@ -172,13 +179,13 @@ def main():
         for copy in range(len(PORTS)):
             wait_until_up(copy)
         designer, inspector = hire("designer"), hire("inspector")
-        race(designer, inspector)
-        largest(designer, inspector)
-        folded(designer)
+        for scene in scenes:
+            scene(designer, inspector)
     finally:
         for server in servers:
             server.terminate()
             server.wait()
 
 
-main()
+if __name__ == "__main__":
+    serve(race, largest, folded)
