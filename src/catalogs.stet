@@ -4,7 +4,7 @@
 
 part proofs/catalogs
 
-import ./ranges { Range }
+import ./ranges { Range, Span }
 import ./stacks { Shim, in_both, is_drawn_from, is_stack_from, max_shims, thickness_of, total }
 import ./summaries {
   Summary, order_is_ignored, ranks_first, shared_shims_break_no_tie, tie_goes_to,
@@ -76,7 +76,10 @@ fn add_stacks(edit winners: Winners, smaller: Winners, shim: Shim, thickest: Int
 
   for _, base in smaller {
     invariant are_built_on(winners, old winners, smaller, shim)
-    invariant every _, earlier in old winners { is_matched(winners, earlier.shims) }
+    invariant every low, earlier in old winners {
+      low != earlier.thickness.low or is_matched(winners, earlier.shims)
+    }
+
     invariant every key, tried in smaller {
       _rest.has(key)
         or total(tried.shims + [shim]).high > thickest
@@ -109,7 +112,20 @@ fn shortlist(take winners: Winners) -> List<Summary> {
   }
 
   var sorted = winners.values(), listed = List<Summary>()
-  sorted.sort_by_int(stack => -stack.thickness.low)
+  sorted.sort_by_int(stack => stack.thickness.low)
+  sorted.reverse()
+  prove every later in 0..sorted.size {
+    every earlier in 0..later { sorted[earlier].thickness.low > sorted[later].thickness.low }
+  }
+
+  prove every stack in sorted {
+    any _, winner in winners { identical(winner, stack) }
+  }
+
+  prove every _, winner in winners {
+    any stack in sorted { identical(winner, stack) }
+  }
+
   for at, stack in sorted {
     invariant is_thickest_first(listed)
     invariant every kept in listed {
@@ -133,6 +149,11 @@ pub data Need { fitted: [Shim], mending: Window, sparing: Window }
 
 // For a stack that keeps this much of the fitted one.
 pub fn Need.allowed(self, kept: Range) -> Window {
+  claim every thickness: Span {
+    result.holds(thickness)
+      == (@mending.holds(thickness) and @sparing.tolerates(thickness, total(@fitted), kept.span()))
+  }
+
   @sparing.or_no_worse(thickness_of(@fitted), kept).intersection(@mending)
 }
 
@@ -164,8 +185,20 @@ pub fn Catalog.best(self, need: Need) -> Summary? {
       invariant every count in 0..added { has_tried(best, need, kept.shims, count, @stock) }
 
       if kept.size + added > (best?.size else max_shims) { continue }
-      best = better(best, @best_on(kept, added, allowed, need.mending), need.mending)
+      candidate = @best_on(kept, added, allowed, need.mending)
+      prove if candidate is some(found) { need.is_met_by(found.shims, @stock) } by {
+        if candidate is some(stack) { keeping_more_is_safer(need, stack.shims, kept.shims) }
+      }
+
+      prove has_tried(candidate, need, kept.shims, added, @stock)
+      best = better(best, candidate, need.mending)
     }
+  }
+
+  prove every stack: List<Shim> {
+    if need.is_met_by(stack, @stock) { is_unbeaten(best, stack, need.mending) }
+  } by {
+    every_stack_is_tried(best, need, stack, @stock)
   }
 
   best
@@ -208,9 +241,19 @@ fn Catalog.best_on(self, kept: Summary, count: Int, allowed: Window, mending: Wi
     }
   }
 
-  kept.plus(
-    try @by_size[count].most_central(allowed.less(kept.thickness), mending.less(kept.thickness))
+  rest = @by_size[count].most_central(allowed.less(kept.thickness), mending.less(kept.thickness))
+  proof best_of_a_shortlist(
+    rest,
+    @by_size[count].stacks,
+    count,
+    @stock,
+    @thickest,
+    kept,
+    allowed,
+    mending,
+    mending.less(kept.thickness),
   )
+  kept.plus(try rest)
 }
 
 fn Shortlist.most_central(self, allowed: Window, mending: Window) -> Summary? {
@@ -227,13 +270,24 @@ fn Shortlist.most_central(self, allowed: Window, mending: Window) -> Summary? {
   if allowed.is_empty() { return none }
 
   // The best is the last that's on the thick side, or the first that isn't.
-  middle = @thicknesses.partition_point(range => is_on_the_thick_side(range, allowed, mending))
+  middle = end_of_thick_side(@thicknesses, allowed, mending)
+  prove every at, stack in @stacks { is_thick(stack.thickness, allowed, mending) == (at < middle) }
   better(@if_allowed(middle - 1, allowed), @if_allowed(middle, allowed), mending)
+}
+
+fn end_of_thick_side(thicknesses: [Range], allowed: Window, mending: Window) -> Int {
+  claim 0 <= result <= thicknesses.size
+  claim result == 0 or is_thick(thicknesses[result - 1], allowed, mending)
+  claim result == thicknesses.size or not is_thick(thicknesses[result], allowed, mending)
+
+  thicknesses.size.partition_point(at => is_on_the_thick_side(thicknesses[at], allowed, mending))
 }
 
 // Whether it's too thick, or else is above the center and not too thin. That's written without
 // branches, which a binary search would mispredict.
 fn is_on_the_thick_side(thickness: Range, allowed: Window, mending: Window) -> Bool {
+  claim result == is_thick(thickness, allowed, mending)
+
   above_center = (thickness.low + thickness.high) - (mending.thinnest + mending.thickest)
   max(thickness.high - allowed.thickest, min(above_center, thickness.low - allowed.thinnest + 1))
     > 0
@@ -244,6 +298,11 @@ fn Shortlist.if_allowed(self, at: Int, allowed: Window) -> Summary? {
 }
 
 fn better(one: Summary?, other: Summary?, mending: Window) -> Summary? {
+  claim every stack: List<Shim> {
+    is_unbeaten(result, stack, mending)
+      == (is_unbeaten(one, stack, mending) or is_unbeaten(other, stack, mending))
+  }
+
   first = one else return other
   second = other else return one
   if first.is_as_good(second, mending) { first } else { second }

@@ -36,11 +36,12 @@ fn fit_shim(
   gap_id: Int,
   choice: Choice,
 ) -> Fitted {
-  claim before access.fittings_to_edit(_) { set_stack called }
+  claim before access.fittings_to_edit(_) {
+    reports.Report.would_help(_, gap_id, choice.dimension_id, choice.stack()) returned some(true)
+  }
+
   claim before set_stack(_, _, seat, stack) {
-    seat == choice.dimension_id
-      and stack == choice.stack()
-      and reports.Report.would_help(_, gap_id, seat, stack) returned some(true)
+    seat == choice.dimension_id and stack == choice.stack()
   }
 
   (seat_id, shim_ids) = (choice.dimension_id, choice.stack())

@@ -206,7 +206,13 @@ fn Survey.best_in(self, target: Stackup, link: Link, catalog: Catalog) -> Summar
   }
 
   if not @can_shim_now(link.dimension) { return none }
-  catalog.best(@need(target, link))
+  need = @need(target, link)
+  proof is_the_mending_window(need.mending, target, link, catalog.thickest)
+  prove every stack: List<Shim> {
+    @helps(target, link.dimension, stack, catalog.stock) == need.is_met_by(stack, catalog.stock)
+  }
+
+  catalog.best(need)
 }
 
 // Judges a stack that someone has picked by the same rule as a suggestion, though it needn't be the
@@ -338,6 +344,7 @@ fn Survey.has_mending_stack(self, target: Stackup, link: Link, catalog: Catalog)
   claim result == @can_mend(target, link.dimension, catalog.stock)
 
   mending = mending_window(target, link)
+  proof is_the_mending_window(mending, target, link, catalog.thickest)
   catalog.best(Need { fitted: link.dimension.shims, mending, sparing: mending }) is not none
 }
 
@@ -447,7 +454,14 @@ pub proof fn a_suggestion_does_no_harm(
   claim min(was, other.gap.limits.low) <= now <= max(was, other.gap.limits.high)
 
   effect_of_a_swap(target.links, target.gap.from, target.gap.to, total(stack), swap, before, after)
-  effect_of_a_swap(other.links, other.gap.from, other.gap.to, total(stack), swap, before, after)
+  a_spared_gap_is_unharmed(
+    other,
+    total(stack),
+    total(in_both(swap.seat.shims, stack)),
+    swap,
+    before,
+    after,
+  )
 }
 
 // The same goes for any piece in a spacer's range, once the seat's whole stack has come out.
@@ -472,7 +486,7 @@ pub proof fn a_spacer_does_no_harm(
 
   spec piece = Span.exactly(swap.inserted)
   effect_of_a_swap(target.links, target.gap.from, target.gap.to, piece, swap, before, after)
-  effect_of_a_swap(other.links, other.gap.from, other.gap.to, piece, swap, before, after)
+  a_spared_gap_is_unharmed(other, piece, Span.exactly(0), swap, before, after)
 }
 
 // Whether this side's faces have all moved that far along the axis, and no others have moved.

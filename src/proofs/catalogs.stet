@@ -42,7 +42,10 @@ proof fn one_more_shim(
   require has_winners(smaller, size, supply, thickest),
     has_winners(earlier, size + 1, supply, thickest)
   require are_built_on(winners, earlier, smaller, shim)
-  require every _, winner in earlier { is_matched(winners, winner.shims) }
+  require every low, winner in earlier {
+    low != winner.thickness.low or is_matched(winners, winner.shims)
+  }
+
   require every _, base in smaller {
     total(base.shims + [shim]).high > thickest or is_matched(winners, base.shims + [shim])
   }
@@ -104,4 +107,96 @@ spec fn has_tried(best: Summary?, need: Need, kept: [Shim], count: Int, stock: [
       is_unbeaten(best, kept + added, need.mending)
     }
   }
+}
+
+spec fn is_thick(thickness: Range, allowed: Window, mending: Window) -> Bool {
+  is_above_center = thickness.low + thickness.high > mending.thinnest + mending.thickest
+  thickness.high > allowed.thickest or (is_above_center and thickness.low >= allowed.thinnest)
+}
+
+// What beats a whole shortlist also beats the stacks that it stands in for, on top of any others.
+proof fn best_of_a_shortlist(
+  best: Summary?,
+  listed: [Summary],
+  count: Int,
+  stock: [Shim],
+  thickest: Int,
+  kept: Summary,
+  allowed: Window,
+  mending: Window,
+  left: Window,
+) {
+  require is_shortlist(listed, count, stock, thickest), allowed.thickest <= thickest
+  require left.thinnest == mending.thinnest - kept.thickness.low
+  require left.thickest == mending.thickest - kept.thickness.high
+  require every stack in listed {
+    if allowed.holds(total(kept.shims + stack.shims)) { is_unbeaten(best, stack.shims, left) }
+  }
+
+  claim every added: List<Shim> {
+    if added.size == count
+        and is_drawn_from(added, stock)
+        and allowed.holds(total(kept.shims + added)) {
+      best is some(found) and ranks_first(kept.shims + found.shims, kept.shims + added, mending)
+    }
+  } by {
+    prove is_wanted(added, count, stock, thickest)
+    prove is_unbeaten(best, added, left)
+    if best is some(found) {
+      shared_shims_change_no_rank(kept.shims, found.shims, added, mending, left)
+    }
+  }
+}
+
+proof fn shared_shims_change_no_rank(
+  kept: [Shim],
+  stack: [Shim],
+  other: [Shim],
+  mending: Window,
+  left: Window,
+) {
+  require left.thinnest == mending.thinnest - total(kept).low
+  require left.thickest == mending.thickest - total(kept).high
+  require ranks_first(stack, other, left)
+  claim ranks_first(kept + stack, kept + other, mending)
+
+  if tie_goes_to(stack, other) { shared_shims_break_no_tie(kept, stack, other) }
+}
+
+// The search may count a shim as leaving while another of its kind enters. That one really stays.
+proof fn keeping_more_is_safer(need: Need, stack: [Shim], kept: [Shim]) {
+  require is_drawn_from(kept, need.fitted), is_drawn_from(kept, stack), need.suits(stack, kept)
+  claim need.suits(stack, in_both(need.fitted, stack))
+
+  spec staying = in_both(need.fitted, stack)
+  spec more = what_is_left(staying, kept)
+  order_is_ignored(staying, kept + more)
+  prove total(more).width() >= 0
+}
+
+// Any stack is some of the fitted shims, and some from the stock.
+proof fn every_stack_is_tried(best: Summary?, need: Need, stack: [Shim], stock: [Shim]) {
+  require need.is_met_by(stack, stock)
+  require every count in 0..4 {
+    has_tried(best, need, in_both(need.fitted, stack), count, stock)
+  }
+
+  claim is_unbeaten(best, stack, need.mending)
+
+  spec kept = in_both(need.fitted, stack)
+  spec added = what_is_left(stack, kept)
+  order_is_ignored(stack, kept + added)
+  prove is_drawn_from(added, stock)
+  prove has_tried(best, need, kept, added.size, stock)
+  prove is_unbeaten(best, kept + added, need.mending)
+}
+
+spec fn what_is_left(shims: [Shim], taken: [Shim]) -> [Shim] {
+  claim every shim: Shim {
+    result.count_of(shim) == max(shims.count_of(shim) - taken.count_of(shim), 0)
+  }
+
+  last = shims.last() else return []
+  earlier = what_is_left(shims[..shims.size - 1], taken)
+  if shims.count_of(last) > taken.count_of(last) { earlier + [last] } else { earlier }
 }

@@ -38,3 +38,50 @@ proof fn effect_of_a_swap(
     effect_of_a_swap(links[..links.size - 1], from, last.start(), thickness, swap, before, after)
   }
 }
+
+proof fn a_spared_gap_is_unharmed(
+  other: Stackup,
+  thickness: Span,
+  kept: Span,
+  swap: Swap,
+  before: Layout,
+  after: Layout,
+) {
+  require spares(other, swap.seat, thickness, kept), swap.is_to(thickness, kept)
+  require every link in other.links { is_swapped(before, after, swap, link.dimension) }
+
+  spec was = distance(before, other.gap.from, other.gap.to)
+  spec now = distance(after, other.gap.from, other.gap.to)
+  claim min(was, other.gap.limits.low) <= now <= max(was, other.gap.limits.high)
+
+  effect_of_a_swap(other.links, other.gap.from, other.gap.to, thickness, swap, before, after)
+  if other.links.first_where(link => link.dimension == swap.seat) is some(crossing) {
+    prove spares_at(other, crossing, thickness, kept)
+  }
+}
+
+// A stack's margin in the mending window is the gap's, and the catalog reaches as far as the
+// window.
+proof fn is_the_mending_window(window: Window, target: Stackup, link: Link, thickest: Int) {
+  require target.links.has(link), link.dimension.takes_shim, is_enough(thickest, target)
+  require every thickness: Span {
+    (window.thinnest <= thickness.low) == holds_when_thinnest(target, link, thickness)
+      and (thickness.high <= window.thickest) == holds_when_thickest(target, link, thickness)
+  }
+
+  claim window.is_empty() or window.thickest <= thickest
+  claim every stack: List<Shim> {
+    window.room(total(stack)) == room(target, link.dimension, stack)
+  } by {
+    only_the_seat_changes(target, link, total(stack))
+  }
+
+  spec inside = Span { low: window.thinnest, high: window.thickest }
+  spec outside = Span { low: window.thinnest - 1, high: window.thickest + 1 }
+  only_the_seat_changes(target, link, inside)
+  only_the_seat_changes(target, link, outside)
+  prove holds_both_ways(target, link, inside)
+  prove not holds_when_thinnest(target, link, outside)
+    and not holds_when_thickest(target, link, outside)
+  prove window.is_empty() or holds_both_ways(target, link, Span.exactly(window.thickest))
+}
