@@ -76,9 +76,6 @@ fn add_stacks(edit winners: Winners, smaller: Winners, shim: Shim, thickest: Int
 
   for _, base in smaller {
     invariant are_built_on(winners, old winners, smaller, shim)
-    invariant every low, earlier in old winners {
-      low != earlier.thickness.low or is_matched(winners, earlier.shims)
-    }
 
     invariant every key, tried in smaller {
       _rest.has(key)
@@ -177,19 +174,13 @@ pub fn Catalog.best(self, need: Need) -> Summary? {
 
     allowed = need.allowed(kept.thickness)
     for added in 0..max_shims + 1 {
-      invariant if best is some(found) { need.is_met_by(found.shims, @stock) }
-      invariant every tried in choices[..at] {
-        every count in 0..4 { has_tried(best, need, tried.shims, count, @stock) }
-      }
-
-      invariant every count in 0..added { has_tried(best, need, kept.shims, count, @stock) }
-
       if kept.size + added > (best?.size else max_shims) { continue }
       candidate = @best_on(kept, added, allowed, need.mending)
       prove if candidate is some(found) { need.is_met_by(found.shims, @stock) } by {
         if candidate is some(stack) { keeping_more_is_safer(need, stack.shims, kept.shims) }
       }
 
+      // Nothing else that adds this many shims to `kept` is better.
       prove has_tried(candidate, need, kept.shims, added, @stock)
       best = better(best, candidate, need.mending)
     }
@@ -214,9 +205,6 @@ fn ways_to_keep(fitted: [Shim]) -> List<Summary> {
   var ways: List<Summary> = [Summary.empty()]
   for at, shim in fitted {
     invariant every kept in ways { is_drawn_from(kept.shims, fitted[..at]) }
-    invariant every stack: List<Shim> {
-      any kept in ways { kept.shims == in_both(fitted[..at], stack) }
-    }
 
     ways.append(ways.map(kept => kept.with_shim(shim)))
   }

@@ -106,11 +106,7 @@ pub fn Survey.catalog(self, stock: [Shim]) -> Catalog {
   }
 
   var thickest = 0
-  for at, stackup in @stackups {
-    invariant every passed in @stackups[..at] {
-      passed.gap.limits.contains(passed.range) or is_enough(thickest, passed)
-    }
-
+  for stackup in @stackups {
     if stackup.verdict() is not :within { thickest = max(thickest, thickest_of_use(stackup)) }
   }
 
@@ -121,9 +117,7 @@ fn thickest_of_use(stackup: Stackup) -> Int {
   claim is_enough(result, stackup)
 
   var thickest = 0
-  for at, link in stackup.links {
-    invariant every passed in stackup.links[..at] { is_enough_at(thickest, stackup, passed) }
-
+  for link in stackup.links {
     if not link.dimension.takes_shim { continue }
     window = mending_window(stackup, link)
     if not window.is_empty() { thickest = max(thickest, window.thickest) }
@@ -157,12 +151,6 @@ pub fn Survey.suggest(self, target: Stackup, catalog: Catalog) -> Suggestion? {
 
   var best: Suggestion? = none, best_margin = 0
   for at, link in target.links {
-    invariant if best is some(found) {
-      @helps(target, found.seat, found.stack.shims, catalog.stock)
-        and found.range.low == least_after(target, found.seat, total(found.stack.shims))
-        and found.range.high == most_after(target, found.seat, total(found.stack.shims))
-    }
-
     invariant if best is some(found) { best_margin == room(target, found.seat, found.stack.shims) }
     invariant if best is some(found) {
       any passed in target.links[..at] { passed.dimension == found.seat }
@@ -173,7 +161,6 @@ pub fn Survey.suggest(self, target: Stackup, catalog: Catalog) -> Suggestion? {
     }
 
     stack = @best_in(target, link, catalog) else continue
-    proof only_the_seat_changes(target, link, total(stack.shims))
     range = range_with(target, link, stack.thickness)
     margin = min(range.low - target.gap.limits.low, target.gap.limits.high - range.high)
     if best is some(found) and (found.stack.size, -best_margin) <= (stack.size, -margin) {
@@ -308,16 +295,22 @@ pub fn Survey.obstacle(self, target: Stackup, catalog: Catalog) -> Obstacle {
   if not target.links.any(link => link.dimension.takes_shim) { return :no_seat }
   seats = target.links.filter(link => @can_shim(link.dimension))
   if seats.is_empty() { return :seat_bypassed }
-  if not seats.any(link => fits_limits(target, link)) { return :range_too_wide }
-  if not seats.any(link => @has_mending_piece(target, link)) { return :no_thickness_fits }
+  if not seats.any(link => @has_mending_piece(target, link)) {
+    prove not is_mendable  // A piece could stand in for any stack that mended it.
+    return if seats.any(link => fits_limits(target, link)) {
+      :no_thickness_fits
+    } else {
+      :range_too_wide
+    }
+  }
 
   if not seats.any(link => @has_mending_stack(target, link, catalog)) {
     return :nothing_in_stock_fits
   }
 
-  is_held_up =
+  must_wait =
     seats.any(link => @on_hold.has(link.dimension) and @has_mending_stack(target, link, catalog))
-  if is_held_up { :other_gap_has_no_chain } else { :would_harm_other_gaps }
+  if must_wait { :other_gap_has_no_chain } else { :would_harm_other_gaps }
 }
 
 fn fits_limits(target: Stackup, link: Link) -> Bool {
@@ -331,6 +324,8 @@ fn fits_limits(target: Stackup, link: Link) -> Bool {
 fn Survey.has_mending_piece(self, target: Stackup, link: Link) -> Bool {
   proved require target.links.has(link), @is_usable(link.dimension)
   claim result == @could_grind(target, link.dimension)
+  claim if result { is_narrow_enough(target, link.dimension) }
+  claim result or every stack: List<Shim> { not @mends(target, link.dimension, total(stack)) }
 
   window = mending_window(target, link)
   prove @mends(target, link.dimension, Span.exactly(window.thickest))

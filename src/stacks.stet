@@ -18,9 +18,7 @@ pub fn staying(fitted: [Shim], stack: [Shim]) -> List<Shim> {
   claim result == in_both(fitted, stack)
 
   var kept = List<Shim>()
-  for at, shim in fitted {
-    invariant kept == in_both(fitted[..at], stack)
-
+  for shim in fitted {
     if copies(kept, shim) < copies(stack, shim) { kept.push(shim) }
   }
 

@@ -187,8 +187,6 @@ proof fn every_stack_is_tried(best: Summary?, need: Need, stack: [Shim], stock: 
   spec added = what_is_left(stack, kept)
   order_is_ignored(stack, kept + added)
   prove is_drawn_from(added, stock)
-  prove has_tried(best, need, kept, added.size, stock)
-  prove is_unbeaten(best, kept + added, need.mending)
 }
 
 spec fn what_is_left(shims: [Shim], taken: [Shim]) -> [Shim] {

@@ -55,9 +55,6 @@ proof fn a_spared_gap_is_unharmed(
   claim min(was, other.gap.limits.low) <= now <= max(was, other.gap.limits.high)
 
   effect_of_a_swap(other.links, other.gap.from, other.gap.to, thickness, swap, before, after)
-  if other.links.first_where(link => link.dimension == swap.seat) is some(crossing) {
-    prove spares_at(other, crossing, thickness, kept)
-  }
 }
 
 // A stack's margin in the mending window is the gap's, and the catalog reaches as far as the
@@ -80,8 +77,5 @@ proof fn is_the_mending_window(window: Window, target: Stackup, link: Link, thic
   spec outside = Span { low: window.thinnest - 1, high: window.thickest + 1 }
   only_the_seat_changes(target, link, inside)
   only_the_seat_changes(target, link, outside)
-  prove holds_both_ways(target, link, inside)
-  prove not holds_when_thinnest(target, link, outside)
-    and not holds_when_thickest(target, link, outside)
   prove window.is_empty() or holds_both_ways(target, link, Span.exactly(window.thickest))
 }

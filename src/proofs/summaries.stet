@@ -15,22 +15,14 @@ proof fn ids_of_a_join(first: [Shim], second: [Shim]) {
   claim lowest_ids(first + second)
     == inserted(inserted(inserted(lowest_ids(first), more.0), more.1), more.2)
 
-  if second.last() is some(last) {
-    ids_of_a_join(first, second[..second.size - 1])
-    prove first + second == (first + second[..second.size - 1]) + [last]
-    prove lowest_ids(first + second)
-      == inserted(lowest_ids(first + second[..second.size - 1]), last.id)
-  }
+  if second.last() is some(last) { ids_of_a_join(first, second[..second.size - 1]) }
 }
 
 proof fn any_shim_may_come_last(stack: [Shim], at: Int) {
   require 0 <= at < stack.size
   claim lowest_ids(stack) == inserted(lowest_ids(stack.without(at)), stack[at].id)
 
-  if at < stack.size - 1 {
-    any_shim_may_come_last(stack[..stack.size - 1], at)
-    prove stack.without(at) == stack[..stack.size - 1].without(at) + [stack[stack.size - 1]]
-  }
+  if at < stack.size - 1 { any_shim_may_come_last(stack[..stack.size - 1], at) }
 }
 
 pub proof fn order_is_ignored(stack: [Shim], other: [Shim]) {
@@ -38,7 +30,6 @@ pub proof fn order_is_ignored(stack: [Shim], other: [Shim]) {
   claim stack.size == other.size and total(stack) == total(other)
   claim lowest_ids(stack) == lowest_ids(other)
 
-  permutation_size(stack, other)
   if stack.last() is some(last) and other.find(last) is some(at) {
     any_shim_may_come_last(other, at)
     order_is_ignored(stack[..stack.size - 1], other.without(at))
