@@ -946,6 +946,16 @@ test "a stack has at most three shims, and no more of a kind than there are" {
   })
 }
 
+test "a stack may be three of one kind" {
+  with_server(() => {
+    bench = Bench()
+    pocket = bench.stacking_example()
+    expect suggested(bench.measure(pocket.height, 19_750), "gaps.0.") == ([1, 1, 1], (14, 26))
+    expect bench.fit_stack(pocket.vent, pocket.seat, [1, 1, 1]).status() == 200
+    expect bench.counts_on_hand() == [2, 5, 1, 5]
+  })
+}
+
 test "a fitting has either shim_id or shim_ids, and a null counts as neither" {
   with_server(() => {
     bench = Bench()
