@@ -1,7 +1,7 @@
 # Mold Tolerance Chains
 
 A toolroom service that follows dimensions across a mold's plates and inserts, works out the possible
-gap between two faces, and chooses a stocked shim to correct it. It's an HTTP API on Postgres.
+gap between two faces, and chooses stocked shims to correct it. It's an HTTP API on Postgres.
 
 ## Running it
 
@@ -14,8 +14,8 @@ http://127.0.0.1:8080 on a development database:
 
 In production, set DATABASE_URL and ADMIN_TOKEN, and HOST, PORT and HOSTS as you need them. The
 server makes its own tables, and any number of copies can share them. When you upgrade, stop the
-earlier release's copies first, since they can't enter measurements in the new tables. An earlier
-release won't start on those tables.
+earlier release's copies first, since they can't read a seat that holds several shims. An earlier
+release won't start on the new tables. A shim that's already fitted becomes a stack of one.
 
 ## An example
 
@@ -74,14 +74,26 @@ Anyone with a token may read, apart from the accounts. Below, `…` is `/molds/:
 | `…/dimensions/:id/measurements/:id` | DELETE | inspector | It withdraws a mistaken entry |
 | `/shims` | GET, POST | inspector | `name`, `thickness_um`, `tolerance_um` (±), `on_hand` |
 | `/shims/:id` | PATCH, DELETE | inspector | `on_hand` |
-| `…/gaps/:id/shim` | POST | inspector | `dimension_id`, `shim_id`. It records a shim as fitted |
-| `…/dimensions/:id/shim` | DELETE | inspector | It takes the shim out |
+| `…/gaps/:id/shim` | POST | inspector | `dimension_id`, and either `shim_ids` or `shim_id`. It records the seat's whole new stack |
+| `…/dimensions/:id/shim` | DELETE | inspector | It takes the whole stack out, without judging that |
 
 A gap is shown with its worst-case `range`, a `verdict` (`within`, `at_risk`, `out` or `no_chain`)
 and, outside lists, its `chain`. One that's at risk or out has either a `suggestion` or a
-`why_no_shim`: `no_seat`, `seat_bypassed`, `range_too_wide`, `nothing_in_stock_fits`,
-`other_gap_has_no_chain` or `would_harm_other_gaps`. **A shim waits while it might move a gap that has
-no chain,** so finish the dimensions for each `no_chain` gap, or remove it.
+`why_no_shim`: `no_seat`, `seat_bypassed`, `range_too_wide`, `no_thickness_fits` (so buying shims
+won't help), `nothing_in_stock_fits`, `other_gap_has_no_chain` or `would_harm_other_gaps`. **A shim
+waits while it might move a gap that has no chain,** so finish the dimensions for each `no_chain`
+gap, or remove it.
+
+**A seat holds a stack of up to three shims,** whose thicknesses and tolerances add. A suggestion is
+the whole stack that one seat should hold, from the shims on hand and those already in it, and has
+the fewest that work. An empty one means taking the shims out. A suggestion and a dimension each show
+`shim_ids`, sorted upward with repeats, and a `shim_id` that's null unless there's exactly one. Any
+stack that works can be fitted, with its ids in any order. Any other gets a 409, `would_not_help`.
+
+**When no stack works, `spacer` says what to grind.** It's `{dimension_id, min_um, max_um}`: every
+thickness at which one new piece, in place of that seat's whole stack, would mend the gap and harm no
+other. It's for the first seat in the chain that has any. It's null if none has, and for any gap
+without a `why_no_shim`.
 
 **A shim moves whole parts, so a seat has to be all that joins its two.** A dimension or a revision
 that would leave them joined another way too gets a 409, with the code `seat_bypassed`. So dimension
@@ -95,6 +107,11 @@ one that it was entered against. It then counts, in every gap and for every shim
 range that holds both the measurement and today's range. A new measurement settles it, even one that's
 out of tolerance, and so does a revision back to the earlier range. When a measurement is withdrawn,
 the one before it is judged in the same way.
+
+**Only a part's measurement and today's drawing count.** So a part that's remade for one revision,
+and revised again before it's measured, can be outside the range that's shown. If the second revision
+goes back to the first range, or takes in the old measurement, it isn't flagged. Measure a remade part
+before its drawing changes again.
 
 **A measurement that an earlier release stored counts as entered against the drawing as it stood at
 the upgrade,** since nothing says which it was taken against. So a revision from before the upgrade
@@ -121,18 +138,20 @@ These are proved of the calculations, for any dimensions, parts, gaps and stock:
 - A seat counts as bypassed exactly when no whole parts can slide to open it and leave every other
   dimension alone.
 - A seat waits for a gap that has no chain exactly when whole parts that open it could move that gap.
-- A suggested shim is on hand, and goes in a seat that isn't bypassed. Once the parts have slid to
-  make room, its gap is within limits in every real mold. No other gap that has a chain goes out, or
-  further out, and none that lacks one moves. A shim that's picked for fitting has to meet the same
-  rule.
-- If a gap that's at risk or out gets no suggestion, then no one stocked shim in any one seat meets
-  that rule.
-- Of the shims that meet it, the suggestion leaves the gap furthest from its nearer limit. A tie goes
-  to the first seat in the chain, and then to the first shim in the stock.
+- A suggested stack has at most three shims, and no more of a kind than are on hand or already in its
+  seat, which isn't bypassed. Once the parts have slid to make room, its gap is within limits in every
+  real mold. No other gap that has a chain goes out, or further out, and none that lacks one moves. A
+  stack that's picked for fitting is accepted exactly when it meets the same rule.
+- If a gap that's at risk or out gets no suggestion, then no stack in any one seat meets that rule.
+- Of the stacks that meet it, the suggestion has the fewest shims. Ties go to the one that leaves the
+  gap furthest from its nearer limit, then to the first seat in the chain, then to the least total
+  tolerance, and then to the lowest ids.
+- A spacer's range has exactly the thicknesses at which one new piece in its seat would mend the gap
+  and harm no other, by that same rule. No earlier seat has any, and if none is found, no seat has.
 - Each reason for having no shim is worked out exactly when it's the first that applies.
-- A gap is shown with the range and the verdict of its own chain, and with a shim just if one meets
-  the rule, judged against every gap and part that was read. The shim, its range and any reason for
-  having none are shown as they were worked out.
+- A gap is shown with the range and the verdict of its own chain, and with a stack just if one meets
+  the rule, judged against every gap and part that was read. The stack's ids, its thickness and its
+  range, or else the reason and the spacer, are shown as they were worked out.
 
 The proofs begin once the rows have been turned into dimensions, parts and shims, and end before a
 reply's JSON is written. They take the drawing's word for which part a face is on. Overflow and the
@@ -143,7 +162,7 @@ These are checked at run time. Postgres refuses a commit that breaks one, whiche
 - A new dimension closes no loop, and a stored one keeps its faces. Each reading checks for loops too.
 - A kind's shims on hand and in molds add up to the number owned, which is set when the kind is added
   or recounted. No count is negative.
-- A fitted shim is in a seat, and no measurement is entered across one.
+- A fitted shim is in a seat, no seat has more than three, and no measurement is entered across one.
 - A new measurement is stored with its dimension's drawn range as it then stands.
 - The first admin has no token but ADMIN_TOKEN.
 
@@ -151,13 +170,17 @@ These are only tested:
 
 - The way from the rows to a reply. Random work is done on the server and on a plain model: drawing,
   revising, measuring, withdrawing, recounting, fitting, swapping and taking out. After each step they
-  have to agree on any refusal, and on every range, verdict, suggestion, count and `needs_measuring`.
+  have to agree on any refusal, and on every range, verdict, suggestion, spacer, count and
+  `needs_measuring`.
 - The routes' refusal to bypass a seat. The database doesn't check that, so a new route that writes
   dimensions has to. If it didn't, such a seat would still get no new shim.
 - That other spellings of a part's or a face's name count as the same.
-- That a fitting saves the shim and the seat that were judged.
-- The rest of each reply, including its `chain`, and roles, tokens, retries and upgrading old rows.
+- That a fitting's statements save the stack and the seat that were judged, wholly or not at all.
+- The rest of each reply, including its `chain` and `shim_id`, and roles, tokens, retries and
+  upgrading old rows.
 - Requests that arrive at once, including at two copies of the server, and the stock's counts through
   crashes and lost replies. Transactions are serializable.
-- The largest mold, whose slowest request took 0.4 to 0.5 s, and that old measurements don't slow a
-  reading.
+- The largest mold, with 200 kinds in stock. Its slowest request took 0.2 s with its seats empty, and
+  1.4 s with three shims of up to 5 mm in nearly every one. With shims of up to 3.3 m, which make a
+  million different stacks, it took 3 to 3.5 s and 320 MB.
+- That old measurements don't slow a reading.
