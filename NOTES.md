@@ -2,7 +2,9 @@
 
 ## Open questions about the spec
 
-None.
+- Should a designer be able to correct a face's part when that would bypass a seat? The ticket lists
+  no such refusal, but rule 8 forbids the change, so it's refused, as is one that puts both of a seat's
+  faces on one part. The dimension that joins the two parts has to be redrawn first.
 
 ## Rules that must always hold
 
@@ -23,6 +25,9 @@ None.
 11. A measurement that's entered against today's drawing counts exactly.
 12. A stack never uses more of a kind than are on hand or already in its seat.
 13. Any piece within the `spacer` range mends my gap and harms no other.
+14. Correcting a face never changes a gap's chain or range, a measurement, a fitted stack or a count in
+    the stock.
+15. No correction gives a part two faces of one name, even when designers correct or add faces at once.
 
 ## Other rules
 
@@ -70,5 +75,9 @@ None.
   gaps and of a part's faces are unique.
 - A part is known only by its name. Names of parts and faces are compared without regard to case,
   spaces, invisible characters or forms such as full-width letters. Other names are compared exactly.
+- A correction changes one face's part or name, even if it's in use. The face keeps its id and counts
+  as being on its new part, so a gap's suggestion, reason or spacer may change.
+- Two faces that an earlier release stored under spellings of one name stay. A correction that changes
+  either has to give it a name that's free in its part.
 - A length that's entered is at most 10 m. A mold has up to 1,000 faces and 500 gaps. The stock has up
   to 200 kinds of shim, and a count that's entered is at most 1,000,000.
