@@ -5,6 +5,7 @@ import sql { Row }
 import server/db { Page, Tx }
 import server/http { Created, SignedIn }
 import server/owned
+import server/row
 import server/row_ids { Id }
 import server/verbs { Verbs }
 import ./access { Designer, Faces }
@@ -17,6 +18,7 @@ const max_faces = 1_000
 pub fn add_routes(edit router: http.Router<Text>) {
   router.query("GET /molds/:mold_id/faces", list_faces)
   router.change("POST /molds/:mold_id/faces", add_face)
+  router.change("PATCH /molds/:mold_id/faces/:id", correct_face)
   router.change("DELETE /molds/:mold_id/faces/:id", remove_face)
 }
 
@@ -51,11 +53,7 @@ fn add_face(designer: Designer, edit tx: Tx, mold_id: Int, new: NewFace) -> Crea
     fail error.conflict("A mold can have {max_faces} faces.", code: "too_many")
   }
 
-  (part, name) = (names.key(new.part), names.key(new.name))
-  if others.any(other => names.key(other.part) == part and names.key(other.name) == name) {
-    fail name_taken()
-  }
-
+  must_be_free(others, new.part, new.name)
   Created(
     tx.execute_one<Face>("""
       insert into {access.faces_to_edit(designer, mold_id)} (mold_id, part, name)
@@ -64,6 +62,36 @@ fn add_face(designer: Designer, edit tx: Tx, mold_id: Int, new: NewFace) -> Crea
       """)
       else fail name_taken()
   )
+}
+
+data Correction is Json { name: Name }
+
+fn correct_face(
+  designer: Designer,
+  edit tx: Tx,
+  mold_id: Int,
+  id: Int,
+  patch: http.Patch<Correction>,
+) -> Face {
+  stored = error.found(tx.find<Face>(access.faces(mold_id), id))
+  current = Correction { name: stored.name }
+  new = patch.applied_to(current)
+  if new == current { return stored }
+
+  // The transaction is serializable, so what's checked here still holds when it commits.
+  others = tx.all<Face>("select * from {access.faces(mold_id)} where id <> {id} order by id")
+  must_be_free(others, stored.part, new.name)
+  row.required(tx.execute_one<Face>("""
+    update {access.faces_to_edit(designer, mold_id)}
+    set name = {new.name} where id = {id} returning *
+    """))
+}
+
+fn must_be_free(others: [Face], part: Str, name: Str) {
+  (part_key, name_key) = (names.key(part), names.key(name))
+  if others.any(other => names.key(other.part) == part_key and names.key(other.name) == name_key) {
+    fail name_taken()
+  }
 }
 
 fn name_taken() -> error.Error {

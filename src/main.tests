@@ -1056,6 +1056,100 @@ test "a stack is swapped wholly or not at all, whatever fails" {
   })
 }
 
+// ## Correcting a face
+
+fn Bench.correct(self, face: Int, body: Str) -> Reply {
+  @designer.patch("{@mold}/faces/{face}", body)
+}
+
+// Each face as it's listed, such as "plate/rim".
+fn Bench.face_names(self) -> List<Text> {
+  listed = json.parse(@inspector.get("{@mold}/faces").body)
+  listed.at("items").items().map(item => "{item.at("part").text()}/{item.at("name").text()}")
+}
+
+// All that's shown of a pocket, apart from its faces.
+fn Bench.work_on(self, pocket: Pocket) -> List<Text> {
+  paths: List<Text> = [
+    "{@mold}/gaps/{pocket.vent}",
+    "{@mold}/dimensions",
+    @measurements(pocket.depth),
+    @measurements(pocket.height),
+    "/shims",
+  ]
+
+  paths.map(path => @inspector.get(path).body)
+}
+
+test "a face that's in use is renamed with no work lost, and its old name is then free" {
+  with_server(() => {
+    bench = Bench()
+    (pocket, shim) = bench.example()
+    _ = bench.fit(pocket.vent, pocket.seat, shim)
+    work = bench.work_on(pocket)
+
+    corrected = bench.correct(pocket.top, `{"name":"shut-off"}`)
+    expect corrected.status() == 200
+    expect corrected.body == `{"id":4,"part":"insert","name":"shut-off"}`
+    expect bench.inspector.get("{bench.mold}/faces").json_at("items.3") == corrected.body
+
+    vent = bench.gap(pocket.vent)
+    expect range_at(vent) == (16, 20) and vent.text_at("verdict") == "within"
+    expect bench.inspector.get("{bench.mold}/dimensions").int_at("items.2.measured_um") == 19_912
+    expect bench.stack_in(pocket.seat) == [shim] and bench.counts_on_hand() == [4]
+    expect bench.work_on(pocket) == work
+    expect bench.add_face("insert", "top").status() == 201
+  })
+}
+
+test "a face may respell its own name, but not take that of another in its part" {
+  with_server(() => {
+    bench = Bench()
+    top = bench.example().0.top
+    expect conflict_of(bench.correct(top, `{"name":"BASE"}`)) == "name_taken"
+    expect bench.face_names()[3] == "insert/top"
+    for body in [`{"name":"Top"}`, `{}`] {
+      corrected = bench.correct(top, body)
+      expect corrected.status() == 200 and corrected.text_at("name") == "Top"
+      expect bench.face_names()[3] == "insert/Top"
+    }
+
+    expect bench.correct(top, `{"name":"rim"}`).status() == 200
+  })
+}
+
+test "a correction needs good values, a designer, and a face of the mold in the path" {
+  with_server(() => {
+    (bench, other) = (Bench(), Bench("bo"))
+    top = bench.example().0.top
+    for body in [
+      `{"name":""}`,
+      `{"part":"core "}`,
+      `{"name":null}`,
+      `{"part":null}`,
+      `{"label":"x"}`,
+      `{"label":null}`,
+      `{"id":9}`,
+      `{"name":"a\u0000"}`,
+      `{"part":"core","name":""}`,
+      `null`,
+    ] {
+      expect bench.correct(top, body).status() == 400
+    }
+
+    expect bench.correct(top, json.object().put("name", "顶".repeat(101)).finish()).status() == 400
+    for person in [bench.inspector, admin()] {
+      expect person.patch("{bench.mold}/faces/{top}", `{"name":"x"}`).status() == 403
+    }
+
+    for body in [`{"name":"x"}`, `{}`] {
+      expect bench.correct(99, body).status() == 404 and other.correct(top, body).status() == 404
+    }
+
+    expect bench.face_names() == ["plate/floor", "plate/rim", "insert/base", "insert/top"]
+  })
+}
+
 // ## Against a model
 // Two small molds share a stock. Random work is done on the server and on a model, and after each
 // request the two have to agree on every gap and every count.
@@ -1612,6 +1706,23 @@ test "no shim goes in a stored seat that a part bypasses, until that part is red
   })
 }
 
+const twin_faces: Sql = """
+  insert into mold (name) values ('old');
+  insert into face (mold_id, part, name) values (1, 'plate', 'rim'), (1, 'plate', 'Rim')
+  """
+
+test "faces that were stored under two spellings of a name can be left alone or told apart" {
+  with_upgraded_server([twin_faces], () => {
+    bench = Bench { ..Bench(), mold: "/molds/1" }
+    expect bench.correct(2, `{}`).status() == 200
+    for body in [`{"name":"rim"}`, `{"name":"RIM"}`] {
+      expect conflict_of(bench.correct(2, body)) == "name_taken"
+    }
+
+    expect bench.correct(2, `{"name":"ledge"}`).status() == 200
+  })
+}
+
 // README.md's mold, whose insert was measured twice and then revised. Its seat is measured too.
 const revised_mold: Sql = """
   insert into mold (name) values ('old');
@@ -1693,6 +1804,7 @@ fn set_up_toolroom(name: Str) -> Customer {
   _ = bench.measure(pocket.height, 19_830)
   _ = bench.fit_stack(pocket.vent, pocket.seat, [shim, shim])
   _ = bench.designer.patch("{bench.mold}/gaps/{pocket.vent}", `{"min_um":10,"max_um":31}`)
+  _ = bench.correct(pocket.top, `{"name":"shut-off"}`)
   _ = bench.inspector.get("{bench.mold}/chain?from_face={pocket.top}&to_face={pocket.rim}")
   (designer, inspector, boss) = (bench.designer, bench.inspector, hire("{name} the admin", :admin))
   Customer {
