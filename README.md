@@ -64,7 +64,7 @@ Anyone with a token may read, apart from the accounts. Below, `…` is `/molds/:
 | `/molds` | GET, POST | designer | `name` |
 | `…` | DELETE | designer | |
 | `…/faces` | GET, POST | designer | `part`, `name` |
-| `…/faces/:id` | PATCH, DELETE | designer | `name` |
+| `…/faces/:id` | PATCH, DELETE | designer | `part`, `name` or both |
 | `…/dimensions` | GET, POST | designer | `from_face`, `to_face`, `nominal_um`, `lower_um`, `upper_um`, `takes_shim` |
 | `…/dimensions/:id` | PATCH, DELETE | designer | Any of those but the faces |
 | `…/gaps` | GET, POST | designer | `name`, `from_face`, `to_face`, `min_um`, `max_um` |

@@ -87,10 +87,10 @@ pub fn molds_to_edit(_: Designer) -> sql.Writable<Molds, sql.Everyone> { Molds.r
 
 pub type Faces {}
 
-// Moving a face to another part could bypass a seat.
+// Moving a face to another part could bypass a seat, so a route that does has to check for that.
 Faces is tables.Shared {
   name = "face"
-  fixed = ["mold_id", "part"]
+  fixed = ["mold_id"]
 }
 
 pub Faces is row_ids.Table {

@@ -14,6 +14,7 @@ import ./microns { Length, Offset }
 import ./molds
 import ./names
 import ./parts { bypassed_seats }
+import ./seats
 import ./stacks
 
 pub fn add_routes(edit router: http.Router<Text>) {
@@ -122,22 +123,12 @@ fn add_dimension(
 fn must_bypass_no_seat(edit tx: Tx, mold_id: Int, others: [Dimension], new: Dimension) {
   parts = drawings.load_parts(edit tx, mold_id)
   newly = bypassed_seats(others + [new], parts).difference(bypassed_seats(others, parts))
-  if newly.keys().first() is some(seat) {
-    fail error.conflict(
-      "The seat from face {seat.from} to face {seat.to} would have its two parts joined another way too. Dimension each part's faces to each other.",
-      code: "seat_bypassed",
-    )
-  }
+  if newly.keys().first() is some(seat) { fail seats.bypassed(seat) }
 }
 
 fn check_faces(edit tx: Tx, mold_id: Int, from_face: Int, to_face: Int, takes_shim: Bool) {
   (from, to) = faces.find_pair(edit tx, mold_id, from_face, to_face)
-  if takes_shim and names.key(from.part) == names.key(to.part) {
-    fail error.bad_request(
-      "A shim can only go between two different parts.",
-      code: "seat_in_one_part",
-    )
-  }
+  if takes_shim and names.key(from.part) == names.key(to.part) { fail seats.in_one_part() }
 }
 
 // A dimension's faces never change, so a revision can't close a loop.

@@ -9,8 +9,11 @@ import server/row
 import server/row_ids { Id }
 import server/verbs { Verbs }
 import ./access { Designer, Faces }
+import ./drawings
 import ./molds
-import ./names { Name }
+import ./names { Name, NameKey }
+import ./parts
+import ./seats
 
 // This also limits a mold's dimensions, since it has fewer of those than faces.
 const max_faces = 1_000
@@ -23,7 +26,7 @@ pub fn add_routes(edit router: http.Router<Text>) {
 }
 
 pub data Face is Json, Row { id: Id<Faces>, part: Text, name: Text }
-data NewFace is Json { part: Name, name: Name }
+data Naming is Json { part: Name, name: Name }
 
 // Returns the two ends of a dimension or a gap. Fails with 400 unless they're two of this mold's.
 pub fn find_pair(edit tx: Tx, mold_id: Int, from_face: Int, to_face: Int) -> (Face, Face) {
@@ -46,14 +49,14 @@ fn list_faces(
   tx.page<Face>(access.faces(mold_id), "id", paging.page())
 }
 
-fn add_face(designer: Designer, edit tx: Tx, mold_id: Int, new: NewFace) -> Created<Face> {
+fn add_face(designer: Designer, edit tx: Tx, mold_id: Int, new: Naming) -> Created<Face> {
   molds.must_exist(edit tx, mold_id)
   others = tx.all<Face>("select * from {access.faces(mold_id)} order by id")
   if others.size >= max_faces {
     fail error.conflict("A mold can have {max_faces} faces.", code: "too_many")
   }
 
-  must_be_free(others, new.part, new.name)
+  must_be_free(others, new)
   Created(
     tx.execute_one<Face>("""
       insert into {access.faces_to_edit(designer, mold_id)} (mold_id, part, name)
@@ -64,32 +67,45 @@ fn add_face(designer: Designer, edit tx: Tx, mold_id: Int, new: NewFace) -> Crea
   )
 }
 
-data Correction is Json { name: Name }
-
 fn correct_face(
   designer: Designer,
   edit tx: Tx,
   mold_id: Int,
   id: Int,
-  patch: http.Patch<Correction>,
+  patch: http.Patch<Naming>,
 ) -> Face {
   stored = error.found(tx.find<Face>(access.faces(mold_id), id))
-  current = Correction { name: stored.name }
+  current = Naming { part: stored.part, name: stored.name }
   new = patch.applied_to(current)
   if new == current { return stored }
 
   // The transaction is serializable, so what's checked here still holds when it commits.
   others = tx.all<Face>("select * from {access.faces(mold_id)} where id <> {id} order by id")
-  must_be_free(others, stored.part, new.name)
+  must_be_free(others, new)
+  part = names.key(new.part)
+  if part != names.key(stored.part) { must_spoil_no_seat(edit tx, mold_id, id, part) }
+
   row.required(tx.execute_one<Face>("""
     update {access.faces_to_edit(designer, mold_id)}
-    set name = {new.name} where id = {id} returning *
+    set part = {new.part}, name = {new.name} where id = {id} returning *
     """))
 }
 
-fn must_be_free(others: [Face], part: Str, name: Str) {
-  (part_key, name_key) = (names.key(part), names.key(name))
-  if others.any(other => names.key(other.part) == part_key and names.key(other.name) == name_key) {
+// A seat that was bypassed already, as an earlier release allowed, doesn't hold up a move.
+fn must_spoil_no_seat(edit tx: Tx, mold_id: Int, face: Int, new_part: NameKey) {
+  dimensions = drawings.load(edit tx, mold_id).dimensions
+  before = drawings.load_parts(edit tx, mold_id)
+  var after = copy before
+  after[face] = new_part
+
+  its_seats = dimensions.filter(seat => seat.takes_shim and (seat.from == face or seat.to == face))
+  if its_seats.any(seat => after[seat.from] == after[seat.to]) { fail seats.in_one_part() }
+  if parts.newly_bypassed(dimensions, before, after) is some(seat) { fail seats.bypassed(seat) }
+}
+
+fn must_be_free(others: [Face], wanted: Naming) {
+  (part, name) = (names.key(wanted.part), names.key(wanted.name))
+  if others.any(other => names.key(other.part) == part and names.key(other.name) == name) {
     fail name_taken()
   }
 }

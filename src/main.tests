@@ -1150,6 +1150,93 @@ test "a correction needs good values, a designer, and a face of the mold in the 
   })
 }
 
+test "a face counts as being on its corrected part, which can free a shim or hold it up" {
+  with_server(() => {
+    bench = Bench()
+    (pocket, shim) = bench.example()
+    step = bench.face("insret", "step")
+    rise = bench.add_gap("rise", pocket.base, step, 0, 20_000)
+    expect rise.text_at("verdict") == "no_chain"
+    expect bench.gap(pocket.vent).text_at("why_no_shim") == "other_gap_has_no_chain"
+
+    expect bench.correct(step, `{"part":"insert"}`).status() == 200
+    expect bench.gap(rise.int_at("id")).text_at("verdict") == "no_chain"
+    expect suggested(bench.gap(pocket.vent)) == ([shim], (16, 20))
+
+    expect bench.correct(step, `{"part":"slide"}`).status() == 200
+    expect bench.gap(pocket.vent).text_at("why_no_shim") == "other_gap_has_no_chain"
+    expect conflict_of(bench.fit(pocket.vent, pocket.seat, shim)) == "would_not_help"
+  })
+}
+
+test "a face needs a free name in its new part, whose other faces keep their spelling" {
+  with_server(() => {
+    bench = Bench()
+    _ = bench.example()
+    face = bench.face("pin", "top")
+    expect conflict_of(bench.correct(face, `{"part":"Insert"}`)) == "name_taken"
+    expect bench.face_names()[4] == "pin/top"
+    expect bench.correct(face, `{"part":"Insert","name":"step"}`).status() == 200
+    expect bench.face_names()[2..] == ["insert/base", "insert/top", "Insert/step"]
+    expect bench.add_face("pin", "top").status() == 201
+  })
+}
+
+test "a part that stands on a shim is renamed a face at a time, with no work lost" {
+  with_server(() => {
+    bench = Bench()
+    (pocket, shim) = bench.example()
+    _ = bench.fit(pocket.vent, pocket.seat, shim)
+    work = bench.work_on(pocket)
+    for face in [pocket.base, pocket.top] {
+      corrected = bench.correct(face, `{"part":"前模仁"}`)
+      expect corrected.status() == 200 and corrected.text_at("part") == "前模仁"
+      expect range_at(bench.gap(pocket.vent)) == (16, 20) and bench.work_on(pocket) == work
+    }
+  })
+}
+
+test "a correction can't put a part on both sides of a seat, with or without a shim in it" {
+  with_server(() => {
+    bench = Bench()
+    (pocket, shim) = bench.example()
+    if each(false, true) { _ = bench.fit(pocket.vent, pocket.seat, shim) }
+    step = bench.face("insret", "step")
+    other_way = bench.add_dimension(pocket.floor, step, 19_995).int_at("id")
+    (named, work) = (bench.face_names(), bench.work_on(pocket))
+    for (face, body) in [
+      (step, `{"part":"insert"}`),
+      (step, `{"part":"Ｉnsert","name":"ledge"}`),
+      (pocket.top, `{"part":"plate"}`),
+      (pocket.base, `{"part":"insret"}`),
+    ] {
+      expect conflict_of(bench.correct(face, body)) == "seat_bypassed"
+    }
+
+    for (face, body) in [(pocket.base, `{"part":"Plate"}`), (pocket.floor, `{"part":"insert"}`)] {
+      refused = bench.correct(face, body)
+      expect refused.status() == 400 and refused.text_at("code") == "seat_in_one_part"
+    }
+
+    expect bench.face_names() == named and bench.work_on(pocket) == work
+    _ = bench.designer.delete("{bench.mold}/dimensions/{other_way}")
+    expect bench.correct(step, `{"part":"insert"}`).status() == 200
+  })
+}
+
+test "two faces that are dimensioned to each other cross a seat by way of a new part" {
+  with_server(() => {
+    bench = Bench()
+    _ = bench.draw_pocket()
+    pair = [bench.face("plate", "step"), bench.face("plate", "ledge")]
+    _ = bench.add_dimension(pair[0], pair[1], 100)
+    expect conflict_of(bench.correct(pair[0], `{"part":"insert"}`)) == "seat_bypassed"
+    for body in [`{"part":"spare"}`, `{"part":"insert"}`] {
+      for face in pair { expect bench.correct(face, body).status() == 200 }
+    }
+  })
+}
+
 // ## Against a model
 // Two small molds share a stock. Random work is done on the server and on a model, and after each
 // request the two have to agree on every gap and every count.
@@ -1703,6 +1790,23 @@ test "no shim goes in a stored seat that a part bypasses, until that part is red
     expect bench.gap(vent).text_at("why_no_shim") == "would_harm_other_gaps"
     _ = bench.designer.patch("/molds/1/gaps/2", `{"min_um":-46}`)
     expect range_at(bench.fit(vent, seat, shim), "gaps.1.range") == (-46, -44)
+  })
+}
+
+test "a seat that was stored bypassed holds up no correction, and excuses none that spoils a seat" {
+  with_upgraded_server([bypassed_mold], () => {
+    bench = Bench { ..Bench(), mold: "/molds/1" }
+    (seat, base, top, step) = (2, 3, 4, 5)
+    (foot, tip) = (bench.face("pin", "foot"), bench.face("pni", "tip"))
+    _ = bench.add_dimension(top, foot, 0, takes_shim: true)
+    _ = bench.add_dimension(foot, tip, 100)
+    expect bench.correct(tip, `{"part":"pin"}`).status() == 200
+    expect conflict_of(bench.correct(tip, `{"part":"plate"}`)) == "seat_bypassed"
+    expect bench.correct(base, `{"part":"plate"}`).text_at("code") == "seat_in_one_part"
+    expect bench.designer.get("/molds/1/gaps").json_at("bypassed_seats") == "[{seat}]"
+
+    expect bench.correct(step, `{"part":"plate"}`).status() == 200
+    expect bench.designer.get("/molds/1/gaps").json_at("bypassed_seats") == "[]"
   })
 }
 

@@ -28,6 +28,13 @@ pub fn bypassed_seats(dimensions: [Dimension], parts: Parts) -> Set<Dimension> {
   Set.of(dimensions.filter(dimension => dimension.takes_shim and looped.has(dimension)))
 }
 
+// A seat that would become bypassed if the faces were on the parts `after`, if there's any.
+pub fn newly_bypassed(dimensions: [Dimension], before: Parts, after: Parts) -> Dimension? {
+  already = bypassed_seats(dimensions, before)
+  bypassed = bypassed_seats(dimensions, after)
+  dimensions.first_where(seat => bypassed.has(seat) and not already.has(seat))
+}
+
 // The seats where a shim might move one face of a pair and not the other, even if no chain joins
 // them. A part that nothing locates yet may turn out to be on either side of any seat.
 pub fn seats_between(dimensions: [Dimension], parts: Parts, pairs: [(Int, Int)]) -> Set<Dimension> {

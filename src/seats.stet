@@ -1,0 +1,15 @@
+// A seat has to be all that joins two different parts. A change to a dimension or to a face that
+// would break that gets one of these refusals.
+import error
+import ./chains { Dimension }
+
+pub fn in_one_part() -> error.Error {
+  error.bad_request("A shim can only go between two different parts.", code: "seat_in_one_part")
+}
+
+pub fn bypassed(seat: Dimension) -> error.Error {
+  error.conflict(
+    "The seat from face {seat.from} to face {seat.to} would have its two parts joined another way too. Dimension each part's faces to each other.",
+    code: "seat_bypassed",
+  )
+}
