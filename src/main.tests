@@ -1237,6 +1237,57 @@ test "two faces that are dimensioned to each other cross a seat by way of a new 
   })
 }
 
+test "of corrections and a new face that want one name at once, only one gets it" {
+  set_time_limit(5m)
+  with_server(() => {
+    bench = Bench()
+    (renamed, moved) = (bench.face("insert", "tpo"), bench.face("insret", "top"))
+
+    // The table's own constraint only sees a clash of the same spelling.
+    (name, part) = each(("top", "insert"), ("TOP", "Insert"))
+    replies = simulate(only: [], () => tasks.map_index(3, n => match n {
+      0 => bench.correct(renamed, json.object().put("name", name).finish())
+      1 => bench.correct(moved, json.object().put("part", part).finish())
+      else => bench.add_face("insert", "top")
+    }))
+
+    expect replies.count(reply => reply.status() < 300) == 1
+    expect replies.filter_map(conflict_of) == ["name_taken", "name_taken"]
+    expect bench.face_names().count(shown => shown.lower_ascii() == "insert/top") == 1
+  })
+}
+
+test "a face's part and name that are corrected at once are both kept" {
+  set_time_limit(5m)
+  with_server(() => {
+    bench = Bench()
+    face = bench.face("insret", "tpo")
+    bodies = [`{"part":"insert"}`, `{"name":"top"}`]
+    replies = simulate(only: [], () => tasks.map_index(2, n => bench.correct(face, bodies[n])))
+    expect replies.all(reply => reply.status() == 200) and bench.face_names() == ["insert/top"]
+  })
+}
+
+test "of a correction and another change that would together bypass a seat, one is refused" {
+  set_time_limit(5m)
+  with_server(() => {
+    bench = Bench()
+    pocket = bench.draw_pocket()
+    (step, ledge) = (bench.face("insret", "step"), bench.face("palte", "ledge"))
+    _ = bench.add_dimension(ledge, step, 5)
+    is_a_dimension = each(false, true)
+    replies = simulate(only: [], () => tasks.map_index(2, n => {
+      if n == 0 { return bench.correct(step, `{"part":"insert"}`) }
+      if is_a_dimension { return bench.add_dimension(pocket.floor, ledge, 5) }
+      bench.correct(ledge, `{"part":"plate"}`)
+    }))
+
+    expect replies.count(reply => reply.status() < 300) == 1
+    expect replies.filter_map(conflict_of) == ["seat_bypassed"]
+    expect bench.designer.get("{bench.mold}/gaps").json_at("bypassed_seats") == "[]"
+  })
+}
+
 // ## Against a model
 // Two small molds share a stock. Random work is done on the server and on a model, and after each
 // request the two have to agree on every gap and every count.

@@ -95,6 +95,23 @@ def race(designer, inspector):
         assert len(history) == 8 and each["measured_um"] == history[0]["measured_um"]
 
 
+def race_for_name(designer, _inspector):
+    """12 faces are corrected to spellings of one name, while 12 more are added under them."""
+    mold, faces = new_mold(designer, "renamed", 12)
+
+    def send(n):
+        body = {"part": "insert", "name": ["top", "Top", "TOP", "ｔop", "t op"][n % 5]}
+        method, path = ("PATCH", f"faces/{faces[n]}") if n < len(faces) else ("POST", "faces")
+        status, reply = call(designer, method, f"{mold}/{path}", body, n % 2)
+        return "ok" if status < 300 else reply.get("code")
+
+    with ThreadPoolExecutor(24) as pool:
+        outcomes = list(pool.map(send, range(24)))
+    assert outcomes.count("ok") == 1 and outcomes.count("name_taken") == 23, outcomes
+    listed = must(designer, "GET", f"{mold}/faces")["items"]
+    assert sum(each["part"] == "insert" for each in listed) == 1
+
+
 def is_too_many(token, path, body):
     status, reply = call(token, "POST", path, body)
     return status == 409 and reply["code"] == "too_many"
@@ -188,4 +205,4 @@ def serve(*scenes):
 
 
 if __name__ == "__main__":
-    serve(race, largest, folded)
+    serve(race, race_for_name, largest, folded)
