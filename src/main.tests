@@ -1312,7 +1312,7 @@ fn Shift.new(seed: u64) -> Shift {
     for n in 0..6 {
       part = n % model.part_count
       id = shift.add_face(mold, part, n).int_at("id")
-      shift.room.faces.push(model.Face { id, mold, part })
+      shift.room.faces.push(model.Face { id, mold, part, name: n })
     }
   }
 
@@ -1361,6 +1361,29 @@ fn Shift.is_done(edit self, reply: Reply, expected: Str) -> Bool {
   expect outcome == expected
   @seen.add(outcome)
   outcome == "ok"
+}
+
+// It sends a part, a name, both or neither.
+fn Shift.correct_face(edit self) {
+  stored = @room.faces[@rng.below(@room.faces.size)]
+  var new = copy stored, body = Map<Text, Text>()
+  if @rng.below(4) > 0 {
+    new.part = @rng.below(model.part_count)
+    body["part"] = @typed("part {new.part}")
+  }
+
+  if @rng.below(2) == 0 {
+    new.name = @rng.below(6)
+    body["name"] = @typed("face {new.name}")
+  }
+
+  reply = @benches[new.mold].correct(new.id, json.encode(body))
+  expected: Text = @room.judge_correction(new)
+  if new.part != stored.part { @seen.add("a move that's {expected}") }
+  if @is_done(reply, expected) {
+    for field, sent in body { expect reply.text_at(field) == sent }
+    @room = @room.corrected(new)
+  }
 }
 
 fn Shift.two_faces(edit self) -> (model.Face, model.Face) {
@@ -1564,10 +1587,10 @@ fn Shift.compare_gap(edit self, reply: Reply, at: Str, gap: model.Gap) {
   }
 }
 
-fn work_a_shift(seed: u64, requests: Size) -> Set<Text> {
+fn work_a_shift(seed: u64, requests: Size, corrects_faces: Bool = false) -> Set<Text> {
   var shift = Shift(seed)
   for _ in 0..requests {
-    match shift.rng.below(20) {
+    match shift.rng.below(if corrects_faces { 24 } else { 20 }) {
       0..=1 => shift.add_dimension()
       2..=3 => shift.work_on_dimension(:revise)
       4 => shift.work_on_dimension(:remove)
@@ -1577,7 +1600,8 @@ fn work_a_shift(seed: u64, requests: Size) -> Set<Text> {
       12 => shift.replace_gap()
       13..=14 => shift.revise_gap()
       15 => shift.recount()
-      else => shift.fit()
+      16..=19 => shift.fit()
+      else => shift.correct_face()
     }
 
     shift.compare()
@@ -1589,10 +1613,12 @@ fn work_a_shift(seed: u64, requests: Size) -> Set<Text> {
 test "the server agrees with a model through a long shift that has every kind of event" {
   set_time_limit(5m)
 
-  // One pair of molds seldom has them all, so the shift moves on to a second toolroom.
+  // One pair of molds seldom has them all, so the shift moves on to a second toolroom. In a third,
+  // faces are corrected too.
   var seen = Set<Text>()
   with_server(() => seen.add_all(work_a_shift(1, 400)))
   with_server(() => seen.add_all(work_a_shift(3, 400)))
+  with_server(() => seen.add_all(work_a_shift(2, 300, corrects_faces: true)))
 
   refusals = [
     "second_chain", "seat_bypassed", "seat_in_one_part", "shim_fitted", "in_use", "would_not_help",
@@ -1610,11 +1636,14 @@ test "the server agrees with a model through a long shift that has every kind of
   verdicts = ["within", "at_risk", "out", "no_chain"]
   for wanted in refusals[..] + events + verdicts { expect seen.has(wanted) }
   for size in 0..=3 { expect seen.has("a stack of {size}") }
+  for outcome in ["ok", "name_taken", "seat_bypassed", "seat_in_one_part"] {
+    expect seen.has("a move that's {outcome}")
+  }
 }
 
 test "the server agrees with a model through any short shift" (seed: u64) {
   set_time_limit(5m)
-  with_server(() => { _ = work_a_shift(seed, 40) })
+  with_server(() => { _ = work_a_shift(seed, 48, corrects_faces: true) })
 }
 
 // ## What the database refuses

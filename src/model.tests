@@ -1,7 +1,7 @@
 // A slow, plain toolroom for main.tests to compare the server with. It shares no code with the
 // server, and knows nothing of trees or windows. It sees what moves when a dimension is lengthened.
 
-pub data Face { id: Int, mold: Int, part: Int }
+pub data Face { id: Int, mold: Int, part: Int, name: Int }
 
 // `limits` are its dimension's when it was entered.
 pub data Measurement { id: Int, length: Int, limits: List<Int> }
@@ -75,6 +75,36 @@ pub fn Toolroom.judge(self, new: Drawn) -> Str {
   } else {
     "ok"
   }
+}
+
+// The toolroom once this face has replaced the one that has its id.
+pub fn Toolroom.corrected(self, new: Face) -> Toolroom {
+  Toolroom {
+    faces: @faces.map(face => face.or_corrected(new)),
+    drawn: @drawn.map(drawn => {
+      Drawn { ..drawn, from: drawn.from.or_corrected(new), to: drawn.to.or_corrected(new) }
+    }),
+    gaps: @gaps.map(gap => {
+      Gap { ..gap, from: gap.from.or_corrected(new), to: gap.to.or_corrected(new) }
+    }),
+    kinds: @kinds,
+  }
+}
+
+fn Face.or_corrected(self, new: Face) -> Face {
+  if @id == new.id { new } else { self }
+}
+
+// The code that this correction is refused with, or "ok".
+pub fn Toolroom.judge_correction(self, new: Face) -> Str {
+  if @faces.any(other => other.id != new.id and (Face { ..other, id: new.id }) == new) {
+    return "name_taken"
+  }
+
+  drawn = @corrected(new).drawn
+  seats = drawn.filter(each_one => each_one.is_seat)
+  if seats.any(seat => seat.from.part == seat.to.part) { return "seat_in_one_part" }
+  if seats.any(seat => ways_to_open(seat, drawn).is_empty()) { "seat_bypassed" } else { "ok" }
 }
 
 // ## Parts
