@@ -21,8 +21,12 @@ const max_faces = 1_000
 pub fn add_routes(edit router: http.Router<Text>) {
   router.query("GET /molds/:mold_id/faces", list_faces)
   router.change("POST /molds/:mold_id/faces", add_face)
-  router.change("PATCH /molds/:mold_id/faces/:id", correct_face)
   router.change("DELETE /molds/:mold_id/faces/:id", remove_face)
+
+  // Checking the largest mold's names and seats can take more than the usual 250 ms.
+  router.with(http.Options { cpu: 3s }, group => {
+    group.change("PATCH /molds/:mold_id/faces/:id", correct_face)
+  })
 }
 
 pub data Face is Json, Row { id: Id<Faces>, part: Text, name: Text }

@@ -2,25 +2,17 @@
 """Times the hardest search that the limits allow. Every gap of the largest mold crosses 999 seats,
 nearly all holding their own three shims, and few stacks from the stock are equally thick."""
 import functools
-import os
 import random
-import shutil
-import subprocess
 import sys
 
 sys.dont_write_bytecode = True
 import toolroom
-from toolroom import MAX_FACES, MAX_GAPS, MAX_SHIMS, serve
+from toolroom import MAX_FACES, MAX_GAPS, MAX_SHIMS, serve_with_psql, sql
 
 MOLD = "/molds/1"
 
 # The slowest takes about 3 s by itself, but here it shares the machine with the other tests.
 timed = functools.partial(toolroom.timed, limit=10)
-
-
-def sql(statements):
-    command = ["psql", "-Xq1", "-v", "ON_ERROR_STOP=1", "-f", "-", os.environ["DATABASE_URL"]]
-    subprocess.run(command, input=statements, text=True, check=True)
 
 
 def store_mold():
@@ -70,8 +62,4 @@ def stacked(designer, inspector):
     assert sum(each["verdict"] == "within" for each in mended) == 1
 
 
-if shutil.which("psql"):
-    serve(stacked)
-else:
-    with open(os.environ["SKIP_FILE"], "w") as reason:
-        reason.write("psql isn't on the PATH")
+serve_with_psql(stacked)

@@ -4,6 +4,7 @@ takes the largest and slowest molds that the limits allow through the routes."""
 import http.client
 import json
 import os
+import shutil
 import subprocess
 import time
 from concurrent.futures import ThreadPoolExecutor
@@ -172,6 +173,12 @@ def largest(designer, inspector):
     either = {"min_um": span + 150, "max_um": span + 180}
     assert [each["range"] for each in listed] == [either] * MAX_GAPS
 
+    # Moving the last face to the first plate would bypass every seat, but a new part changes no gap.
+    status, reply = call(designer, "PATCH", f"{mold}/faces/{faces[-1]}", {"part": "plate 0"})
+    assert (status, reply["code"]) == (409, "seat_bypassed"), reply
+    timed(designer, "PATCH", f"{mold}/faces/{faces[-1]}", {"part": "lid", "name": "top"})
+    assert must(designer, "GET", f"{mold}/gaps")["items"] == listed
+
 
 def folded(designer, _inspector):
     """The chain comes back through the parts it went out by, so each part closes a long loop."""
@@ -202,6 +209,19 @@ def serve(*scenes):
         for server in servers:
             server.terminate()
             server.wait()
+
+
+def sql(statements):
+    command = ["psql", "-Xq1", "-v", "ON_ERROR_STOP=1", "-f", "-", os.environ["DATABASE_URL"]]
+    subprocess.run(command, input=statements, text=True, check=True)
+
+
+def serve_with_psql(scene):
+    if shutil.which("psql"):
+        serve(scene)
+    else:
+        with open(os.environ["SKIP_FILE"], "w") as reason:
+            reason.write("psql isn't on the PATH")
 
 
 if __name__ == "__main__":
