@@ -78,6 +78,11 @@ fn correct_face(
   id: Int,
   patch: http.Patch<Naming>,
 ) -> Face {
+  // It writes only faces, so no work is lost.
+  claim access.dimensions_to_edit never called and access.gaps_to_edit never called
+  claim access.measurements_to_edit never called
+  claim access.fittings_to_edit never called and access.shims_to_edit never called
+
   stored = error.found(tx.find<Face>(access.faces(mold_id), id))
   current = Naming { part: stored.part, name: stored.name }
   new = patch.applied_to(current)

@@ -30,6 +30,22 @@ pub fn bypassed_seats(dimensions: [Dimension], parts: Parts) -> Set<Dimension> {
 
 // A seat that would become bypassed if the faces were on the parts `after`, if there's any.
 pub fn newly_bypassed(dimensions: [Dimension], before: Parts, after: Parts) -> Dimension? {
+  claim if result is some(seat) {
+    dimensions.has(seat)
+      and seat.takes_shim
+      and can_open(seat, dimensions, before)
+      and not can_open(seat, dimensions, after)
+  }
+
+  // Otherwise, wherever whole parts could slide to make room for a shim, they still can.
+  claim if result is none {
+    every seat in dimensions {
+      if seat.takes_shim and can_open(seat, dimensions, before) {
+        can_open(seat, dimensions, after)
+      }
+    }
+  }
+
   already = bypassed_seats(dimensions, before)
   bypassed = bypassed_seats(dimensions, after)
   dimensions.first_where(seat => bypassed.has(seat) and not already.has(seat))
