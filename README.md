@@ -100,6 +100,13 @@ that would leave them joined another way too gets a 409, with the code `seat_byp
 an insert's step from the insert's base, and not from the plate. The list of gaps has
 `bypassed_seats`, with the ids of any such seats that an earlier release stored.
 
+**A face's part or name can be corrected,** even while dimensions and gaps use it. Only that face
+changes, so rename a part one face at a time. No chain, range, measurement, stack or count changes, but
+a suggestion may. A name that another face of the part has gets a 409, `name_taken`. A move to another
+part is refused as a dimension would be: with a 400, `seat_in_one_part`, if a seat's two faces would be
+on one part, and with a 409, `seat_bypassed`, if it would bypass a seat. So to take several faces that
+are dimensioned to each other across a seat, first move them all to a new part.
+
 **A revised part may have been remade, so its dimension may need measuring.** A dimension shows its
 latest measurement as `measured_um`, and whether that meets today's drawing as `is_in_tolerance`. It
 has `needs_measuring` true if that measurement is outside today's drawn range, and the range isn't the
@@ -137,6 +144,8 @@ These are proved of the calculations, for any dimensions, parts, gaps and stock:
   that's entered against today's drawing counts exactly.
 - A seat counts as bypassed exactly when no whole parts can slide to open it and leave every other
   dimension alone.
+- When faces change parts, a seat is found to be newly bypassed exactly when there's one that whole
+  parts could open before, and now can't.
 - A seat waits for a gap that has no chain exactly when whole parts that open it could move that gap.
 - A suggested stack has at most three shims, and no more of a kind than are on hand or already in its
   seat, which isn't bypassed. Once the parts have slid to make room, its gap is within limits in every
@@ -157,6 +166,9 @@ The proofs begin once the rows have been turned into dimensions, parts and shims
 reply's JSON is written. They take the drawing's word for which part a face is on. Overflow and the
 code's own panics aren't ruled out, and would fail the request.
 
+It's also proved that correcting a face never asks to write a dimension, a gap, a measurement, a
+fitted stack or the stock.
+
 These are checked at run time. Postgres refuses a commit that breaks one, whichever route made it:
 
 - A new dimension closes no loop, and a stored one keeps its faces. Each reading checks for loops too.
@@ -169,12 +181,13 @@ These are checked at run time. Postgres refuses a commit that breaks one, whiche
 These are only tested:
 
 - The way from the rows to a reply. Random work is done on the server and on a plain model: drawing,
-  revising, measuring, withdrawing, recounting, fitting, swapping and taking out. After each step they
-  have to agree on any refusal, and on every range, verdict, suggestion, spacer, count and
-  `needs_measuring`.
+  revising, correcting faces, measuring, withdrawing, recounting, fitting, swapping and taking out.
+  After each step they have to agree on any refusal, and on every range, verdict, suggestion, spacer,
+  count and `needs_measuring`.
 - The routes' refusal to bypass a seat. The database doesn't check that, so a new route that writes
-  dimensions has to. If it didn't, such a seat would still get no new shim.
-- That other spellings of a part's or a face's name count as the same.
+  dimensions or moves faces has to. If it didn't, such a seat would still get no new shim.
+- That other spellings of a part's or a face's name count as the same, and that no correction gives a
+  part two faces of one name.
 - That a fitting's statements save the stack and the seat that were judged, wholly or not at all.
 - The rest of each reply, including its `chain` and `shim_id`, and roles, tokens, retries and
   upgrading old rows.
@@ -183,4 +196,5 @@ These are only tested:
 - The largest mold, with 200 kinds in stock. Its slowest request took 0.2 s with its seats empty, and
   1.4 s with three shims of up to 5 mm in nearly every one. With shims of up to 3.3 m, which make a
   million different stacks, it took 3 to 3.5 s and 320 MB.
+- Correcting a face in the largest mold, with the longest names. It took up to 0.4 s.
 - That old measurements don't slow a reading.
