@@ -131,43 +131,52 @@ limits and the smaller rules.
 
 ## What's proved, and what's tested
 
-These are proved of the calculations, for any dimensions, parts, gaps and stock:
+These are proved of the calculations, for any dimensions, parts, gaps and stock.
 
-- Dimensions pass the check on reading exactly when they have no loop.
-- If any chain joins two faces, the service knows that they're joined. The chain that it gives leads
-  from one to the other, crosses no dimension twice, and is the only such chain.
-- A gap's range is the exact sum of its dimensions' extremes, each in its own direction. No real
-  mold has a gap outside it, and one reaches each end. In a real mold, an unmeasured part is as drawn.
-  A measured one is as measured, or has been remade to today's drawing because that's a revision that
-  it didn't meet.
-- A dimension needs measuring exactly when its part may have been remade in that way. A measurement
-  that's entered against today's drawing counts exactly.
+Chains and ranges:
+
+- A second chain between two faces is always noticed, and a drawing that has none passes that check.
+- If a chain joins two faces, it's found. It crosses no dimension twice, and is the only such chain.
+- A gap's range is the exact sum of its dimensions' extremes, each in its own direction and with its
+  fitted shims. The real gap is never outside it, and could reach either end.
+- A dimension needs measuring exactly when its drawn range isn't the one that it was measured against,
+  and the measurement is outside it. A measurement that's entered against today's drawing counts exactly.
+
+Seats:
+
 - A seat counts as bypassed exactly when no whole parts can slide to open it and leave every other
   dimension alone.
-- When faces change parts, a seat is found to be newly bypassed exactly when there's one that whole
-  parts could open before, and now can't.
-- A seat waits for a gap that has no chain exactly when whole parts that open it could move that gap.
-- A suggested stack has at most three shims, and no more of a kind than are on hand or already in its
-  seat, which isn't bypassed. Once the parts have slid to make room, its gap is within limits in every
-  real mold. No other gap that has a chain goes out, or further out, and none that lacks one moves. A
-  stack that's picked for fitting is accepted exactly when it meets the same rule.
-- If a gap that's at risk or out gets no suggestion, then no stack in any one seat meets that rule.
-- Of the stacks that meet it, the suggestion has the fewest shims. Ties go to the one that leaves the
-  gap furthest from its nearer limit, then to the first seat in the chain, then to the least total
-  tolerance, and then to the lowest ids.
-- A spacer's range has exactly the thicknesses at which one new piece in its seat would mend the gap
-  and harm no other, by that same rule. No earlier seat has any, and if none is found, no seat has.
-- Each reason for having no shim is worked out exactly when it's the first that applies.
-- A gap is shown with the range and the verdict of its own chain, and with a stack just if one meets
-  the rule, judged against every gap and part that was read. The stack's ids, its thickness and its
-  range, or else the reason and the spacer, are shown as they were worked out.
+- The check on moving a face to another part finds a seat exactly when the move would newly bypass one.
+- A seat waits for a gap that has no chain exactly when a shim in it could move that gap.
 
-The proofs begin once the rows have been turned into dimensions, parts and shims, and end before a
-reply's JSON is written. They take the drawing's word for which part a face is on. Overflow and the
-code's own panics aren't ruled out, and would fail the request.
+Shims. A stack or a spacer *works* if its gap is at risk or out, and would be within limits in the
+worst case. Its seat can't be bypassed or waiting, and it may only move another gap toward a limit that
+the gap is then sure to meet.
+
+- One that works really brings its gap within limits, and pushes no other gap out, or further out. It
+  moves no gap that lacks a chain.
+- A suggested stack works. It has at most three shims, and no more of a kind than are on hand or
+  already in its seat. A stack that's picked for fitting is judged by the same rule.
+- If any such stack works in one of a gap's seats, the gap gets a suggestion, with the fewest shims.
+  Ties go to the one that leaves the gap furthest from its nearer limit, then to the first seat in the
+  chain, then to the least total tolerance, and then to the lowest ids.
+- A spacer's range has exactly the thicknesses that work, in the first seat that has any. If no spacer
+  is found, no seat has any.
+- The reason for having no shim is the first that applies, in the order given under "The API".
+- A gap is shown with its own range and verdict, and with the suggestion, or the reason and the spacer,
+  that was worked out for it against all of the mold's gaps and parts.
 
 It's also proved that correcting a face never asks to write a dimension, a gap, a measurement, a
 fitted stack or the stock.
+
+**The proofs take the drawing's word** for which part a face is on, and which way a seat points. So a
+mistyped part can get a shim suggested that pushes another gap out. They suppose that an unmeasured
+part is as drawn, and that a measured one is as measured or, if it needs measuring, remade to today's
+drawing. They also suppose that a fitted shim changed only its own seat. That's false of a bypassed
+seat from an earlier release, so a gap around one may show as `within` when it's out.
+
+The proofs begin once the rows have been read, and end before a reply is put together. Overflow and
+the code's own panics aren't ruled out, and would fail the request.
 
 These are checked at run time. Postgres refuses a commit that breaks one, whichever route made it:
 
@@ -180,15 +189,17 @@ These are checked at run time. Postgres refuses a commit that breaks one, whiche
 
 These are only tested:
 
-- The way from the rows to a reply. Random work is done on the server and on a plain model: drawing,
+- The way from the rows to a reply, including which measurement is the latest, how many shims are on
+  hand, and which gaps a reply lists. Random work is done on the server and on a plain model: drawing,
   revising, correcting faces, measuring, withdrawing, recounting, fitting, swapping and taking out.
   After each step they have to agree on any refusal, and on every range, verdict, suggestion, spacer,
   count and `needs_measuring`.
-- The routes' refusal to bypass a seat. The database doesn't check that, so a new route that writes
-  dimensions or moves faces has to. If it didn't, such a seat would still get no new shim.
+- The routes' refusal to bypass a seat, or to put both its faces on one part. The database doesn't check
+  that, so a new route that writes dimensions or moves faces has to. If it didn't, such a seat would
+  still get no new shim.
 - That other spellings of a part's or a face's name count as the same, and that no correction gives a
   part two faces of one name.
-- That a fitting's statements save the stack and the seat that were judged, wholly or not at all.
+- That a stack that's judged to work is then fitted, in the seat that was judged, wholly or not at all.
 - The rest of each reply, including its `chain` and `shim_id`, and roles, tokens, retries and
   upgrading old rows.
 - Requests that arrive at once, including at two copies of the server, and the stock's counts through
