@@ -1288,6 +1288,29 @@ test "of a correction and another change that would together bypass a seat, one 
   })
 }
 
+// ## Names that can't be seen
+
+test "an invisible character makes neither another part nor another face" {
+  with_server(() => {
+    bench = Bench()
+    (pocket, _) = bench.example()
+    hidden =
+      each("\u{7f}", "\u{1}", "\u{8}", "\u{1d}", "\u{9f}", "\u{2800}", "\u{fff9}", "\u{fffc}")
+    added = bench.add_face("insert{hidden}", "step")
+    expect added.status() == 201 and added.text_at("part") == "insert{hidden}"
+
+    step = added.int_at("id")
+    expect conflict_of(bench.add_dimension(pocket.floor, step, 20_005)) == "seat_bypassed"
+    expect bench.add_dimension(pocket.base, step, 20_005).status() == 201
+    shutoff = bench.add_gap("shutoff", step, pocket.rim, 0, 10)
+    expect range_at(shutoff) == (5, 5) and shutoff.text_at("verdict") == "within"
+    expect bench.gap(pocket.vent).text_at("why_no_shim") == "would_harm_other_gaps"
+
+    twin = json.object().put("name", "base{hidden}").finish()
+    expect conflict_of(bench.correct(pocket.top, twin)) == "name_taken"
+  })
+}
+
 // ## Against a model
 // Two small molds share a stock. Random work is done on the server and on a model, and after each
 // request the two have to agree on every gap and every count.
@@ -1887,6 +1910,18 @@ test "a seat that was stored bypassed holds up no correction, and excuses none t
 
     expect bench.correct(step, `{"part":"plate"}`).status() == 200
     expect bench.designer.get("/molds/1/gaps").json_at("bypassed_seats") == "[]"
+  })
+}
+
+const its_step_misspelled: Sql = "update face set part = 'insert' || chr(127) where name = 'step'"
+
+test "an invisible character in a stored name doesn't hide that a seat is bypassed" {
+  with_upgraded_server([bypassed_mold, its_step_misspelled], () => {
+    bench = Bench { ..Bench(), mold: "/molds/1" }
+    (vent, seat, shim) = (1, 2, 1)
+    expect bench.designer.get("/molds/1/gaps").json_at("bypassed_seats") == "[{seat}]"
+    expect conflict_of(bench.fit(vent, seat, shim)) == "would_not_help"
+    expect conflict_of(bench.add_face("insert", "step")) == "name_taken"
   })
 }
 
