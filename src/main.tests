@@ -1365,7 +1365,8 @@ fn Shift.typed(edit self, name: Str) -> Text {
         [" ", "", "  ", "\u{a0}", "\u{3000}"]
       } else {
         wide = Char.of(u32(Int(letter) + 0xfee0)) else panic("ASCII has full-width forms")
-        ["{letter}", "{letter}".upper_ascii(), "{wide}", "{letter}\u{200b}"]
+        hidden = ["\u{200b}", "\u{8}", "\u{7f}", "\u{2800}", "\u{fffc}"][@typist.below(5)]
+        ["{letter}", "{letter}".upper_ascii(), "{wide}", "{letter}{hidden}"]
       }
 
       forms[@typist.below(forms.size)]
