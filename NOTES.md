@@ -28,6 +28,7 @@
 14. Correcting a face never changes a gap's chain or range, a measurement, a fitted stack or a count in
     the stock.
 15. No correction gives a part two faces of one name, even when designers correct or add faces at once.
+16. Names of parts or faces that differ only in invisible characters count as the same, in every rule.
 
 ## Other rules
 
@@ -73,8 +74,7 @@
   dimension with measurements, or a kind of shim that's fitted.
 - Names have 1 to 100 characters, with no space at either end. Those of molds, of shims, of a mold's
   gaps and of a part's faces are unique.
-- A part is known only by its name. Names of parts and faces are compared without regard to case,
-  spaces, invisible characters or forms such as full-width letters. Other names are compared exactly.
+- A part is known only by its name. Names other than those of parts and faces are compared exactly.
 - A correction changes one face's part or name, even if it's in use. The face keeps its id and counts
   as being on its new part, so a gap's suggestion, reason or spacer may change.
 - Two faces that an earlier release stored under spellings of one name stay. A correction that changes

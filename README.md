@@ -100,6 +100,12 @@ that would leave them joined another way too gets a 409, with the code `seat_byp
 an insert's step from the insert's base, and not from the plate. The list of gaps has
 `bypassed_seats`, with the ids of any such seats that an earlier release stored.
 
+**Names of parts and faces are compared without regard to** case, forms such as full-width letters,
+spaces or invisible characters. The invisible ones are every control character, Unicode's default
+ignorable characters (such as the zero-width space, U+200B), U+2800, and U+FFF9 to U+FFFC. That goes for
+stored names too, and each is shown as it was sent. Letters that merely look alike still differ, as a
+Latin "o" does from a Cyrillic "о" or a zero.
+
 **A face's part or name can be corrected,** even while dimensions and gaps use it. Only that face
 changes, so rename a part one face at a time. No chain, range, measurement, stack or count changes, but
 a suggestion may. A name that another face of the part has gets a 409, `name_taken`. A move to another
@@ -198,7 +204,7 @@ These are only tested:
   that, so a new route that writes dimensions or moves faces has to. If it didn't, such a seat would
   still get no new shim.
 - That other spellings of a part's or a face's name count as the same, and that no correction gives a
-  part two faces of one name.
+  part two faces of one name. Every character is tried, to see whether it's ignored.
 - That a stack that's judged to work is then fitted, in the seat that was judged, wholly or not at all.
 - The rest of each reply, including its `chain` and `shim_id`, and roles, tokens, retries and
   upgrading old rows.

@@ -16,13 +16,20 @@ pub type NameKey = distinct Text
 pub fn key(name: Str) -> NameKey {
   var visible = ""
   for letter in unicode.nfkd(name).chars {
-    if not letter.is_space() and not unicode.is_default_ignorable(letter) {
-      visible.push_char(letter)
-    }
+    if is_visible(letter) { visible.push_char(letter) }
   }
 
   NameKey(unicode.name_key(visible))
 }
 
+fn is_visible(letter: Char) -> Bool {
+  // The blank braille cell, and the marks that stand for an annotation or an embedded object.
+  if letter is '\u{2800}' | '\u{fff9}'..='\u{fffc}' { return false }
+  not letter.is_space()
+    and not unicode.is_default_ignorable(letter)
+    and unicode.category(letter) is not :control
+}
+
 expect key("镶件 (é)") == key(each("镶件（É）", "镶件\u{3000}(e\u{301})", "\u{feff}镶件(é)"))
 expect key("镶件 A") != key(each("镶件 B", "镶件 A'", "镶针 A"))
+expect key("core") != key("c\u{43e}re")  // A Cyrillic letter only looks like the Latin one.
