@@ -1311,6 +1311,29 @@ test "an invisible character makes neither another part nor another face" {
   })
 }
 
+test "nothing can be given a name that shows as nothing" {
+  with_server(() => {
+    bench = Bench()
+    pocket = bench.draw_pocket()
+    blank = each("\u{200b}", "\u{7f}", "\u{2800}", "\u{200b} \u{200b}")
+    named = json.object().put("name", blank)
+    for (field, reply) in [
+      ("name", admin().post("/accounts", (copy named).put("role", "designer").finish())),
+      ("name", bench.designer.post("/molds", (copy named).finish())),
+      ("part", bench.add_face(blank, "tip")),
+      ("name", bench.add_face("pin", blank)),
+      ("name", bench.add_gap(blank, pocket.floor, pocket.rim, 0, 1)),
+      ("name", bench.add_shim(blank, 50)),
+      ("part", bench.correct(pocket.top, json.object().put("part", blank).finish())),
+      ("name", bench.correct(pocket.top, named.finish())),
+    ] {
+      expect reply.status() == 400 and reply.text_at("field") == field
+    }
+
+    expect bench.face_names() == ["plate/floor", "plate/rim", "insert/base", "insert/top"]
+  })
+}
+
 // ## Against a model
 // Two small molds share a stock. Random work is done on the server and on a model, and after each
 // request the two have to agree on every gap and every count.
@@ -1940,6 +1963,37 @@ test "faces that were stored under two spellings of a name can be left alone or 
     }
 
     expect bench.correct(2, `{"name":"ledge"}`).status() == 200
+  })
+}
+
+const blank_names: Sql = """
+  insert into account (name, role) values (chr(8203), 'designer');
+  insert into mold (name) values (chr(8203));
+  insert into face (mold_id, part, name) values (1, chr(8203), chr(8203)), (1, 'plate', 'rim');
+  insert into gap values (default, 1, chr(8203), 1, 2, 10, 30);
+  insert into shim values (default, chr(8203), 20, 0, 1)
+  """
+
+test "what was stored under a blank name still works, and a face is corrected a field at a time" {
+  with_upgraded_server([blank_names], () => {
+    bench = Bench { ..Bench(), mold: "/molds/1" }
+    (face, rim, gap, shim, blank) = (1, 2, 1, 1, "\u{200b}")
+    expect admin().get("/accounts").text_at("items.1.name") == blank
+    expect bench.designer.get("/molds").text_at("items.0.name") == blank
+    expect bench.face_names()[0] == "{blank}/{blank}"
+
+    seat = bench.add_dimension(face, rim, 0, takes_shim: true).int_at("id")
+    expect bench.designer.patch("/molds/1/gaps/{gap}", `{"max_um":31}`).text_at("name") == blank
+    expect bench.fit(gap, seat, shim).status() == 200
+    expect bench.inspector.patch("/shims/{shim}", `{"on_hand":2}`).text_at("name") == blank
+
+    expect bench.correct(face, `{"name":"\u200b"}`).status() == 400
+    (named, moved) = (`{"name":"tip"}`, `{"part":"pin"}`)
+    for body in each([`{}`, named, moved], [`{}`, moved, named]) {
+      expect bench.correct(face, body).status() == 200
+    }
+
+    expect bench.face_names()[0] == "pin/tip"
   })
 }
 
