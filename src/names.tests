@@ -35,3 +35,14 @@ test "wherever unseen characters go in a name, it's the same name" (name: Text, 
 
   expect key(padded) == key(accented)
 }
+
+test "a name needs one character that can be seen, and any will do" {
+  unseen = Set.of(unseen_codes())
+  for code in 0..=0x10ffff {
+    letter = Char.of(u32(code)) else continue
+    is_seen = not unseen.has(code)
+    for name in ["{letter}", "\u{200b} {letter}\u{7f}"] {
+      expect (code, Name.of(name) is not none) == (code, is_seen)
+    }
+  }
+}
