@@ -74,6 +74,8 @@
   dimension with measurements, or a kind of shim that's fitted.
 - Names have 1 to 100 characters, with no space at either end. Those of molds, of shims, of a mold's
   gaps and of a part's faces are unique.
+- A name that's sent with only spaces and invisible characters gets a 400, even if it's the one that's
+  stored. A blank one that an earlier release stored stays, and its face can be corrected a field at a time.
 - A part is known only by its name. Names other than those of parts and faces are compared exactly.
 - A correction changes one face's part or name, even if it's in use. The face keeps its id and counts
   as being on its new part, so a gap's suggestion, reason or spacer may change.

@@ -60,7 +60,7 @@ fn add_face(designer: Designer, edit tx: Tx, mold_id: Int, new: Naming) -> Creat
     fail error.conflict("A mold can have {max_faces} faces.", code: "too_many")
   }
 
-  must_be_free(others, new)
+  must_be_free(others, new.part, new.name)
   Created(
     tx.execute_one<Face>("""
       insert into {access.faces_to_edit(designer, mold_id)} (mold_id, part, name)
@@ -71,12 +71,16 @@ fn add_face(designer: Designer, edit tx: Tx, mold_id: Int, new: Naming) -> Creat
   )
 }
 
+// Only what's sent has to be a Name, since what's stored may be blank.
+data Correction { part: Name? = none, name: Name? = none }
+Correction is Json { null_is_none = false }
+
 fn correct_face(
   designer: Designer,
   edit tx: Tx,
   mold_id: Int,
   id: Int,
-  patch: http.Patch<Naming>,
+  patch: http.Patch<Correction>,
 ) -> Face {
   // It writes only faces, so no work is lost.
   claim access.dimensions_to_edit never called and access.gaps_to_edit never called
@@ -84,13 +88,13 @@ fn correct_face(
   claim access.fittings_to_edit never called and access.shims_to_edit never called
 
   stored = error.found(tx.find<Face>(access.faces(mold_id), id))
-  current = Naming { part: stored.part, name: stored.name }
-  new = patch.applied_to(current)
-  if new == current { return stored }
+  sent = patch.applied_to(Correction {})
+  new = Face { ..stored, part: sent.part else stored.part, name: sent.name else stored.name }
+  if new == stored { return stored }
 
   // The transaction is serializable, so what's checked here still holds when it commits.
   others = tx.all<Face>("select * from {access.faces(mold_id)} where id <> {id} order by id")
-  must_be_free(others, new)
+  must_be_free(others, new.part, new.name)
   part = names.key(new.part)
   if part != names.key(stored.part) { must_spoil_no_seat(edit tx, mold_id, id, part) }
 
@@ -112,8 +116,8 @@ fn must_spoil_no_seat(edit tx: Tx, mold_id: Int, face: Int, new_part: NameKey) {
   if parts.newly_bypassed(dimensions, before, after) is some(seat) { fail seats.bypassed(seat) }
 }
 
-fn must_be_free(others: [Face], wanted: Naming) {
-  (part, name) = (names.key(wanted.part), names.key(wanted.name))
+fn must_be_free(others: [Face], wanted_part: Str, wanted_name: Str) {
+  (part, name) = (names.key(wanted_part), names.key(wanted_name))
   if others.any(other => names.key(other.part) == part and names.key(other.name) == name) {
     fail name_taken()
   }
