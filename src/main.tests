@@ -1334,6 +1334,50 @@ test "nothing can be given a name that shows as nothing" {
   })
 }
 
+// ## Backward seats
+
+fn is_backward(reply: Reply) -> Bool {
+  reply.status() == 400 and reply.text_at("code") == "seat_backward"
+}
+
+test "a seat that's plainly backward can't be added, or marked later" {
+  with_server(() => {
+    bench = Bench()
+    (pocket, _) = bench.example()
+    _ = bench.designer.delete("{bench.mold}/dimensions/{pocket.seat}")
+    expect is_backward(
+      bench.add_dimension(pocket.base, pocket.floor, 0, -45, -43, takes_shim: true)
+    )
+
+    solid = bench.add_dimension(pocket.base, pocket.floor, 0, -45, -43)
+    expect solid.status() == 201
+    path = "{bench.mold}/dimensions/{solid.int_at("id")}"
+    expect is_backward(bench.designer.patch(path, `{"takes_shim":true}`))
+    expect bench.gap(pocket.vent).text_at("why_no_shim") == "no_seat"
+
+    _ = bench.designer.delete(path)
+    seat = bench.add_dimension(pocket.floor, pocket.base, 0, 43, 45, takes_shim: true).int_at("id")
+    entered = bench.measure(pocket.height, 20_026)
+    expect range_at(entered, "gaps.0.range") == (-61, -59)
+    expect entered.text_at("gaps.0.why_no_shim") == "no_thickness_fits"
+    expect bench.measure(seat, -3).status() == 201
+  })
+}
+
+test "a seat can be revised until it only just reaches 0, and no further" {
+  with_server(() => {
+    bench = Bench()
+    (pocket, shim) = bench.example()
+    expect is_backward(bench.revise(pocket.seat, 5, -9, -6))
+    expect range_at(bench.gap(pocket.vent)) == (98, 98)
+
+    expect bench.revise(pocket.seat, 5, -9, -5).status() == 200
+    vent = bench.gap(pocket.vent)
+    expect range_at(vent) == (98, 102) and suggested(vent) == ([shim], (16, 24))
+    expect is_backward(bench.designer.patch("{bench.mold}/dimensions/2", `{"nominal_um":4}`))
+  })
+}
+
 // ## Against a model
 // Two small molds share a stock. Random work is done on the server and on a model, and after each
 // request the two have to agree on every gap and every count.
@@ -2011,6 +2055,25 @@ const revised_mold: Sql = """
   """
 
 const its_shim_fitted: Sql = "insert into fitting values (2, 1); update shim set on_hand = 4"
+
+const its_seat_backward: Sql = """
+  update dimension set from_face = 3, to_face = 1, lower_um = -45, upper_um = -43 where id = 2
+  """
+
+test "a seat that was stored backward is taken as it is, until it's revised" {
+  with_upgraded_server([revised_mold, its_seat_backward], () => {
+    bench = Bench { ..Bench(), mold: "/molds/1" }
+    (vent, seat, height, shim, path) = (1, 2, 3, 1, "/molds/1/dimensions/2")
+    _ = bench.measure(seat, -44)
+    _ = bench.measure(height, 20_026)
+    expect range_at(bench.fit(vent, seat, shim), "gaps.0.range") == (18, 22)
+    expect bench.inspector.delete("{path}/shim").status() == 204
+
+    for body in [`{}`, `{"upper_um":-1}`] { expect is_backward(bench.designer.patch(path, body)) }
+    expect bench.designer.patch(path, each(`{"upper_um":0}`, `{"takes_shim":false}`)).status()
+      == 200
+  })
+}
 
 test "each stored measurement is given its own dimension's drawing, even under a shim" {
   with_upgraded_server([revised_mold, its_shim_fitted], () => {
