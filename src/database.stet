@@ -209,5 +209,13 @@ pub Migrations is db.Schema {
         alter table fitting add constraint fitting_pkey primary key (dimension_id, slot)
         """,
     ).block_rollback(),
+    // It's `not valid` so that a backward seat that's already stored stays until it's revised.
+    db.step(
+      "no_seat_is_backward",
+      """
+        alter table dimension add constraint no_seat_is_backward
+        check (not takes_shim or nominal_um + upper_um >= 0) not valid
+        """,
+    ),
   ]
 }

@@ -1712,7 +1712,8 @@ test "the server agrees with a model through a long shift that has every kind of
   with_server(() => seen.add_all(work_a_shift(2, 300, corrects_faces: true)))
 
   refusals = [
-    "second_chain", "seat_bypassed", "seat_in_one_part", "shim_fitted", "in_use", "would_not_help",
+    "second_chain", "seat_bypassed", "seat_in_one_part", "seat_backward", "shim_fitted", "in_use",
+    "would_not_help",
   ]
   events = [
     "a shim stayed",
@@ -1787,6 +1788,17 @@ test "the database refuses one side of a ring whose sides are written at once" {
     ring = Bench().plain_faces(4)
     broken = tasks.map_index(4, n => force_dimension(ring[n], ring[(n + 1) % 4]))
     expect broken.filter_map(rule => rule) == ["no_second_chain"]
+  })
+}
+
+test "the database refuses a seat that can't reach 0, whoever writes it" {
+  with_server(() => {
+    _ = Bench().draw_pocket()
+    expect broken_by("update dimension set lower_um = -nominal_um - 9, upper_um = -nominal_um")
+      is none
+    expect broken_by("update dimension set upper_um = upper_um - 1 where takes_shim") is not none
+    expect broken_by("update dimension set upper_um = upper_um - 1 where not takes_shim") is none
+    expect broken_by("update dimension set takes_shim = true") is not none
   })
 }
 

@@ -65,6 +65,7 @@ fn ways_to_open(seat: Drawn, drawn: [Drawn]) -> List<Int> {
 // The code that this dimension is refused with, or "ok". It replaces any that has its id.
 pub fn Toolroom.judge(self, new: Drawn) -> Str {
   if new.is_seat and new.from.part == new.to.part { return "seat_in_one_part" }
+  if new.is_seat and new.limits().all(length => length < 0) { return "seat_backward" }
   if not new.shim_ids.is_empty() and not new.is_seat { return "shim_fitted" }
 
   others = @drawn.filter(other => other.from.mold == new.from.mold and other.id != new.id)
