@@ -38,8 +38,7 @@
   an inspector can only measure a dimension that's on the drawing.
 - A shim goes only in a dimension that's marked as a seat, between faces of two different parts. A
   seat holds a stack of zero to three shims, and a suggestion is the whole stack for one seat.
-- A seat's direction is taken on the designer's word. One that's entered backward gets a shim that
-  moves the gap the wrong way.
+- Any revision that leaves a stored seat backward gets `seat_backward`, even one that changes nothing.
 - A seat is *bypassed* if its two parts are also joined another way, directly or through other parts.
   A drawing that bypasses a seat is refused. One that an earlier release stored stays, with its ranges
   shown and its warning in `bypassed_seats`. If it already holds a shim, a gap around it may be shown

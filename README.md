@@ -100,6 +100,14 @@ that would leave them joined another way too gets a 409, with the code `seat_byp
 an insert's step from the insert's base, and not from the plate. The list of gaps has
 `bypassed_seats`, with the ids of any such seats that an earlier release stored.
 
+**A seat can't be plainly backward.** A dimension or a revision that would leave a seat with
+`nominal_um` plus `upper_um` below 0 gets a 400, `seat_backward`. Other dimensions, and measurements, may
+be negative. That check has two limits, and in either case a backward seat can get a shim that moves
+the gap the wrong way:
+
+- A seat that an earlier release stored isn't checked until it's revised.
+- A seat that reaches 0 is taken on the designer's word, so check which way one of size 0 points.
+
 **Names of parts and faces are compared without regard to** case, forms such as full-width letters,
 spaces or invisible characters. The invisible ones are every control character, Unicode's default
 ignorable characters (such as the zero-width space, U+200B), U+2800, and U+FFF9 to U+FFFC. That goes for
@@ -190,6 +198,7 @@ These are checked at run time. Postgres refuses a commit that breaks one, whiche
 - A kind's shims on hand and in molds add up to the number owned, which is set when the kind is added
   or recounted. No count is negative.
 - A fitted shim is in a seat, no seat has more than three, and no measurement is entered across one.
+- A seat that's added or revised reaches 0.
 - A new measurement is stored with its dimension's drawn range as it then stands.
 - The first admin has no token but ADMIN_TOKEN.
 

@@ -96,6 +96,7 @@ fn add_dimension(
 ) -> Created<DimensionView> {
   molds.must_exist(edit tx, mold_id)
   check_faces(edit tx, mold_id, new.from_face, new.to_face, new.takes_shim)
+  must_not_be_backward(new.takes_shim, new.nominal_um + new.upper_um)
 
   // The transaction is serializable, so no other can join these faces before this one commits.
   forest = drawings.load(edit tx, mold_id)
@@ -131,6 +132,12 @@ fn check_faces(edit tx: Tx, mold_id: Int, from_face: Int, to_face: Int, takes_sh
   if takes_shim and names.key(from.part) == names.key(to.part) { fail seats.in_one_part() }
 }
 
+// The faces of a seat that can't reach 0 would overlap, so they've been entered the wrong way
+// round.
+fn must_not_be_backward(takes_shim: Bool, longest: Int) {
+  if takes_shim and longest < 0 { fail seats.backward() }
+}
+
 // A dimension's faces never change, so a revision can't close a loop.
 data Revision is Json { nominal_um: Length, lower_um: Offset, upper_um: Offset, takes_shim: Bool }
   where lower_um <= upper_um, "lower_um can't be more than upper_um"
@@ -149,6 +156,7 @@ fn revise_dimension(
     row.required(tx.one<Revision>("select * from {access.dimensions(mold_id)} where id = {id}"))
   )
   check_faces(edit tx, mold_id, stored.from_face, stored.to_face, new.takes_shim)
+  must_not_be_backward(new.takes_shim, new.nominal_um + new.upper_um)
   if not new.takes_shim { must_have_no_shim(stored) }
   tx.must_change("""
     update {access.dimensions_to_edit(designer, mold_id)}
