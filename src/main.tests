@@ -1375,6 +1375,9 @@ test "a seat can be revised until it only just reaches 0, and no further" {
     vent = bench.gap(pocket.vent)
     expect range_at(vent) == (98, 102) and suggested(vent) == ([shim], (16, 24))
     expect is_backward(bench.designer.patch("{bench.mold}/dimensions/2", `{"nominal_um":4}`))
+    for reply in [vent, bench.fit(pocket.vent, pocket.seat, shim)] {
+      expect reply.json_at("bypassed_seats") == "[]"
+    }
   })
 }
 
@@ -2067,6 +2070,44 @@ const revised_mold: Sql = """
   """
 
 const its_shim_fitted: Sql = "insert into fitting values (2, 1); update shim set on_hand = 4"
+
+// README.md's mold, with its shim fitted under a step that's dimensioned from the plate's floor.
+const stepped_mold: Sql = """
+  insert into mold (name) values ('old');
+  insert into face (mold_id, part, name) values (1, 'plate', 'floor'), (1, 'plate', 'rim'),
+    (1, 'insert', 'base'), (1, 'insert', 'top'), (1, 'insert' || chr(127), 'step');
+  insert into dimension values
+    (default, 1, 1, 2, 20000, 0, 20, false), (default, 1, 1, 3, 0, 0, 0, true),
+    (default, 1, 3, 4, 19915, -15, 5, false), (default, 1, 1, 5, 20005, 0, 0, false);
+  insert into measurement (dimension_id, measured_um, inspector_id)
+  values (1, 20010, 1), (3, 19912, 1);
+  insert into gap values (default, 1, 'vent', 4, 2, 10, 30), (default, 1, 'step', 5, 2, 0, 10);
+  insert into shim values (default, '0.08 steel', 80, 2, 4);
+  insert into fitting values (2, 1)
+  """
+
+test "a gap that a bypassed seat's shim may have closed comes with a warning, until it's redrawn" {
+  with_upgraded_server([stepped_mold], () => {
+    bench = Bench { ..Bench(), mold: "/molds/1" }
+    (vent, step, depth) = (1, 2, 1)
+    shown = bench.gap(step)
+    expect range_at(shown) == (5, 5) and shown.text_at("verdict") == "within"
+    for reply in [
+      bench.designer.get("/molds/1/gaps"),
+      shown,
+      bench.designer.get("/molds/1/chain?from_face=5&to_face=2"),
+      bench.measure(depth, 20_010),
+    ] {
+      expect reply.json_at("bypassed_seats") == "[2]"
+    }
+
+    _ = bench.inspector.delete("/molds/1/dimensions/2/shim")
+    emptied = bench.gap(vent)
+    expect range_at(emptied) == (98, 98) and emptied.text_at("why_no_shim") == "seat_bypassed"
+    _ = bench.designer.delete("/molds/1/dimensions/4")
+    expect bench.gap(vent).json_at("bypassed_seats") == "[]"
+  })
+}
 
 const its_seat_backward: Sql = """
   update dimension set from_face = 3, to_face = 1, lower_um = -45, upper_um = -43 where id = 2
