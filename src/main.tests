@@ -2109,6 +2109,52 @@ test "a gap that a bypassed seat's shim may have closed comes with a warning, un
   })
 }
 
+// A pin stands on a second seat, which isn't bypassed, and gap 3 wants the shim there.
+const its_pin: Sql = """
+  insert into face (mold_id, part, name) values (1, 'pin', 'foot'), (1, 'pin', 'tip');
+  insert into dimension values (default, 1, 2, 6, 0, 0, 0, true);
+  insert into gap values (default, 1, 'lift', 2, 6, 70, 90)
+  """
+
+// This finds each route of a mold by itself. One that's added later needs a body here that works.
+test "no reply shows a range without naming its mold's bypassed seats" {
+  with_upgraded_server([stepped_mold, its_pin], () => {
+    bench = Bench { ..Bench(), mold: "/molds/1" }
+    bodies = [
+      `{}`,
+      `{"part":"pin","name":"collar"}`,
+      `{"from_face":6,"to_face":7,"nominal_um":9,"lower_um":0,"upper_um":0}`,
+      `{"name":"reach","from_face":5,"to_face":6,"min_um":0,"max_um":99}`,
+      `{"measured_um":20010}`,
+      `{"dimension_id":5,"shim_id":1}`,
+    ]
+
+    routes = scenarios.served_routes()
+      .filter(((method, pattern)) => method != "DELETE" and pattern.starts_with("/molds/:mold_id/"))
+    var ranged = Set<(Text, Text)>()
+    for (method, pattern) in routes {
+      var replies = List<Reply>()
+      for path in scenarios.fill_in_path(pattern.replace(":mold_id", "1"), ["3", "1"]) {
+        for person in [bench.designer, bench.inspector] {
+          if method == "GET" {
+            replies.push(person.get("{path}?from_face=5&to_face=2"))
+          } else {
+            replies.append(bodies.map(body => person.call(method, path, body)))
+          }
+        }
+      }
+
+      expect (pattern, replies.any(reply => reply.status() < 300)) == (pattern, true)
+      for reply in replies.filter(reply => reply.body.contains(`"range"`)) {
+        expect reply.json_at("bypassed_seats") == "[2]"
+        ranged.add((method, pattern))
+      }
+    }
+
+    expect ranged.size == 7
+  })
+}
+
 const its_seat_backward: Sql = """
   update dimension set from_face = 3, to_face = 1, lower_um = -45, upper_um = -43 where id = 2
   """
