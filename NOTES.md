@@ -29,6 +29,7 @@
     the stock.
 15. No correction gives a part two faces of one name, even when designers correct or add faces at once.
 16. Names of parts or faces that differ only in invisible characters count as the same, in every rule.
+17. No reply shows me a gap's range without naming its mold's bypassed seats.
 
 ## Other rules
 

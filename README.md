@@ -97,8 +97,10 @@ without a `why_no_shim`.
 
 **A shim moves whole parts, so a seat has to be all that joins its two.** A dimension or a revision
 that would leave them joined another way too gets a 409, with the code `seat_bypassed`. So dimension
-an insert's step from the insert's base, and not from the plate. The list of gaps has
-`bypassed_seats`, with the ids of any such seats that an earlier release stored.
+an insert's step from the insert's base, and not from the plate. An earlier release may have stored
+such a seat, and **if it holds a shim, a gap around it may show as `within` when it's out.** So each reply
+that shows a range has the ids of all the mold's `bypassed_seats` at its top level. Those are the replies
+for the list of gaps, one gap, a chain, a measurement and a fitting.
 
 **A seat can't be plainly backward.** A dimension or a revision that would leave a seat with
 `nominal_um` plus `upper_um` below 0 gets a 400, `seat_backward`. Other dimensions, and measurements, may
@@ -215,6 +217,7 @@ These are only tested:
 - That other spellings of a part's or a face's name count as the same, and that no correction gives a
   part two faces of one name. Every character is tried, to see whether it's ignored.
 - That a stack that's judged to work is then fitted, in the seat that was judged, wholly or not at all.
+- That each reply that shows a range has `bypassed_seats`. The test finds a mold's routes by itself.
 - The rest of each reply, including its `chain` and `shim_id`, and roles, tokens, retries and
   upgrading old rows.
 - Requests that arrive at once, including at two copies of the server, and the stock's counts through

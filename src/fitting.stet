@@ -26,7 +26,7 @@ fn Choice.stack(self) -> List<Int> {
 }
 
 // `gaps` are those whose chains cross the seat, as they now stand.
-data Fitted is Json { dimension: DimensionView, gaps: List<GapView> }
+data Fitted is Json { dimension: DimensionView, gaps: List<GapView>, bypassed_seats: List<Int> }
 
 // The mold or the stock may have changed since the suggestion was made, so it's judged again.
 fn fit_shim(
@@ -53,9 +53,11 @@ fn fit_shim(
   }
 
   set_stack(inspector, edit tx, seat_id, shim_ids)
+  report = reports.load(edit tx, mold_id)
   Fitted {
     dimension: dimensions.view(dimensions.find(edit tx, mold_id, seat_id)),
-    gaps: reports.load(edit tx, mold_id).gaps_across(seat_id),
+    gaps: report.gaps_across(seat_id),
+    bypassed_seats: report.bypassed_seats(),
   }
 }
 

@@ -1,5 +1,6 @@
 // Designers specify the gaps that matter, and anyone may look at the chains behind them.
 import error
+import format { Flat }
 import json { Json }
 import sql { Row }
 import server/db { Tx }
@@ -13,6 +14,7 @@ import ./faces
 import ./microns { Offset }
 import ./molds
 import ./names { Name }
+import ./parts
 import ./ranges { Range }
 import ./reports { GapView, LinkView }
 
@@ -35,20 +37,24 @@ fn list_gaps(_: SignedIn<Text>, edit tx: Tx, mold_id: Int) -> GapList {
   GapList { items: report.all_gaps(), bypassed_seats: report.bypassed_seats() }
 }
 
-fn show_gap(_: SignedIn<Text>, edit tx: Tx, mold_id: Int, id: Int) -> GapView {
+data OneGap is Json { gap: Flat<GapView>, bypassed_seats: List<Int> }
+
+fn show_gap(_: SignedIn<Text>, edit tx: Tx, mold_id: Int, id: Int) -> OneGap {
   find(edit tx, mold_id, id)
 }
 
 // Fails with 404 unless the mold has this gap.
-fn find(edit tx: Tx, mold_id: Int, id: Int) -> GapView {
-  error.found(reports.load(edit tx, mold_id).gap_with_chain(id))
+fn find(edit tx: Tx, mold_id: Int, id: Int) -> OneGap {
+  report = reports.load(edit tx, mold_id)
+  gap = error.found(report.gap_with_chain(id))
+  OneGap { gap: Flat(gap), bypassed_seats: report.bypassed_seats() }
 }
 
 // A negative limit allows the faces to overlap, as in a preload.
 data NewGap is Json { name: Name, from_face: Int, to_face: Int, min_um: Offset, max_um: Offset }
   where min_um <= max_um, "min_um can't be more than max_um"
 
-fn add_gap(designer: Designer, edit tx: Tx, mold_id: Int, new: NewGap) -> Created<GapView> {
+fn add_gap(designer: Designer, edit tx: Tx, mold_id: Int, new: NewGap) -> Created<OneGap> {
   molds.must_exist(edit tx, mold_id)
   _ = faces.find_pair(edit tx, mold_id, new.from_face, new.to_face)
   if row.required(tx.one<Int>("select count(*) from {access.gaps(mold_id)}")) >= max_gaps {
@@ -75,7 +81,7 @@ fn revise_gap(
   mold_id: Int,
   id: Int,
   patch: http.Patch<Limits>,
-) -> GapView {
+) -> OneGap {
   stored = error.found(tx.one<Limits>("select * from {access.gaps(mold_id)} where id = {id}"))
   new = patch.applied_to(stored)
   tx.must_change("""
@@ -91,13 +97,19 @@ fn remove_gap(designer: Designer, edit tx: Tx, mold_id: Int, id: Int) {
 }
 
 data Ends is http.Query { from_face: Int, to_face: Int }
-data ChainView is Json { range: Range, chain: List<LinkView> }
+data ChainView is Json { range: Range, chain: List<LinkView>, bypassed_seats: List<Int> }
 
 // For any two faces, whether or not a gap is specified between them.
 fn show_chain(_: SignedIn<Text>, edit tx: Tx, mold_id: Int, ends: Ends) -> ChainView {
   molds.must_exist(edit tx, mold_id)
   _ = faces.find_pair(edit tx, mold_id, ends.from_face, ends.to_face)
-  links = drawings.load(edit tx, mold_id).chain(ends.from_face, ends.to_face)
+  forest = drawings.load(edit tx, mold_id)
+  links = forest.chain(ends.from_face, ends.to_face)
     else fail error.new(404, "No chain joins those faces.", code: "no_chain")
-  ChainView { range: chains.worst_case(links), chain: links.map(reports.link_view) }
+  bypassed = parts.bypassed_seats(forest.dimensions, drawings.load_parts(edit tx, mold_id))
+  ChainView {
+    range: chains.worst_case(links),
+    chain: links.map(reports.link_view),
+    bypassed_seats: bypassed.map(seat => seat.id),
+  }
 }

@@ -35,7 +35,12 @@ fn list_measurements(
 data NewMeasurement is Json { measured_um: Offset }
 
 // `gaps` are those whose chains cross the dimension, as they now stand.
-data Entered is Json { measurement: Measurement, dimension: DimensionView, gaps: List<GapView> }
+data Entered is Json {
+  measurement: Measurement,
+  dimension: DimensionView,
+  gaps: List<GapView>,
+  bypassed_seats: List<Int>,
+}
 
 fn add_measurement(
   inspector: Inspector,
@@ -56,10 +61,12 @@ fn add_measurement(
     returning *
     """))
 
+  report = reports.load(edit tx, mold_id)
   Created(Entered {
     measurement,
     dimension: dimensions.view(dimensions.find(edit tx, mold_id, dimension_id)),
-    gaps: reports.load(edit tx, mold_id).gaps_across(dimension_id),
+    gaps: report.gaps_across(dimension_id),
+    bypassed_seats: report.bypassed_seats(),
   })
 }
 
