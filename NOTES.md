@@ -2,9 +2,7 @@
 
 ## Open questions about the spec
 
-- Should a designer be able to correct a face's part when that would bypass a seat? The ticket lists
-  no such refusal, but rule 8 forbids the change, so it's refused, as is one that puts both of a seat's
-  faces on one part. The dimension that joins the two parts has to be redrawn first.
+None.
 
 ## Rules that must always hold
 
@@ -30,6 +28,7 @@
 15. No correction gives a part two faces of one name, even when designers correct or add faces at once.
 16. Names of parts or faces that differ only in invisible characters count as the same, in every rule.
 17. No reply shows me a gap's range without naming its mold's bypassed seats.
+18. A correction that would bypass a seat, or put both its faces on one part, is refused.
 
 ## Other rules
 

@@ -123,6 +123,10 @@ part is refused as a dimension would be: with a 400, `seat_in_one_part`, if a se
 on one part, and with a 409, `seat_bypassed`, if it would bypass a seat. So to take several faces that
 are dimensioned to each other across a seat, first move them all to a new part.
 
+**If a seat holds up a correction that's right,** make the seat take no shim, by revising it with
+`{"takes_shim": false}`, and then correct the face. No measurement is lost. Any shims have to be taken out
+of it first, and it can't be a seat again until it's all that joins its two parts.
+
 **A revised part may have been remade, so its dimension may need measuring.** A dimension shows its
 latest measurement as `measured_um`, and whether that meets today's drawing as `is_in_tolerance`. It
 has `needs_measuring` true if that measurement is outside today's drawn range, and the range isn't the

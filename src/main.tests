@@ -1224,6 +1224,24 @@ test "a correction can't put a part on both sides of a seat, with or without a s
   })
 }
 
+test "a mistyped part is corrected with no measurement lost, once the seat takes no shim" {
+  with_server(() => {
+    bench = Bench()
+    (pocket, _) = bench.example()
+    step = bench.face("insret", "step")
+    _ = bench.measure(bench.add_dimension(pocket.floor, step, 20_005).int_at("id"), 20_005)
+    expect conflict_of(bench.correct(step, `{"part":"insert"}`)) == "seat_bypassed"
+
+    seat = "{bench.mold}/dimensions/{pocket.seat}"
+    expect bench.designer.patch(seat, `{"takes_shim":false}`).status() == 200
+    expect bench.correct(step, `{"part":"insert"}`).status() == 200
+    expect bench.designer.get("{bench.mold}/dimensions").int_at("items.3.measured_um") == 20_005
+    vent = bench.gap(pocket.vent)
+    expect range_at(vent) == (98, 98) and vent.text_at("why_no_shim") == "no_seat"
+    expect conflict_of(bench.designer.patch(seat, `{"takes_shim":true}`)) == "seat_bypassed"
+  })
+}
+
 test "two faces that are dimensioned to each other cross a seat by way of a new part" {
   with_server(() => {
     bench = Bench()
