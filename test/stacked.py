@@ -1,13 +1,14 @@
 #!/usr/bin/env python3
 """Times the hardest search that the limits allow. Every gap of the largest mold crosses 999 seats,
-nearly all holding their own three shims, and few stacks from the stock are equally thick."""
+nearly all holding their own three shims, and few stacks from the stock are equally thick.
+None of that may hold up a colleague who's measuring another mold."""
 import functools
 import random
 import sys
 
 sys.dont_write_bytecode = True
 import toolroom
-from toolroom import MAX_FACES, MAX_GAPS, MAX_SHIMS, serve_with_psql, sql
+from toolroom import MAX_FACES, MAX_GAPS, MAX_SHIMS, SMALL_MOLD, colleague_measuring, serve_with_psql, sql
 
 MOLD = "/molds/1"
 
@@ -35,11 +36,9 @@ def store_mold():
     return span
 
 
-def stacked(designer, inspector):
-    span = store_mold()
-
+def search(designer, inspector, span):
     # Every shim's thickness is even, so each seat is searched in vain for a stack that's 1 more.
-    sql(f"update gap set min_um = {span + 1}, max_um = {span + 1}")
+    sql(f"update gap set min_um = {span + 1}, max_um = {span + 1} where mold_id = 1")
     gap = {"from_face": 1, "to_face": MAX_FACES, "min_um": span + 1, "max_um": span + 1}
     last = timed(designer, "POST", f"{MOLD}/gaps", {"name": "last", **gap})
     assert last["spacer"]["dimension_id"] == 1
@@ -50,7 +49,8 @@ def stacked(designer, inspector):
     assert [len(each["shim_ids"]) for each in seats] == [3] * (MAX_FACES - 2) + [0]
 
     # Now each gap wants a different even amount, and most of those would push another gap out.
-    sql("update gap set min_um = min_um + 2 * (id - 1), max_um = max_um + 2 * (id - 1)")
+    sql("update gap set min_um = min_um + 2 * (id - 1), max_um = max_um + 2 * (id - 1)"
+        " where mold_id = 1")
     path = f"{MOLD}/dimensions/{MAX_FACES - 1}/measurements"
     shorter = -1 if seats[-1]["to_face"] == MAX_FACES else 1
     entered = timed(inspector, "POST", path, {"measured_um": shorter})["gaps"]
@@ -60,6 +60,15 @@ def stacked(designer, inspector):
     choice = {"dimension_id": best["dimension_id"], "shim_ids": best["shim_ids"]}
     mended = timed(inspector, "POST", f"{MOLD}/gaps/1/shim", choice)["gaps"]
     assert sum(each["verdict"] == "within" for each in mended) == 1
+
+
+def stacked(designer, inspector):
+    span = store_mold()
+    sql(SMALL_MOLD)
+    with colleague_measuring() as waits:
+        search(designer, inspector, span)
+    print(f"{max(waits):.3f} s  the colleague's slowest measurement")
+    assert max(waits) < 2, max(waits)
 
 
 serve_with_psql(stacked)

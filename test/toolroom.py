@@ -1,11 +1,13 @@
 #!/usr/bin/env python3
 """Runs two copies of the built server on one database. It races them against each other, and then
 takes the largest and slowest molds that the limits allow through the routes."""
+import contextlib
 import http.client
 import json
 import os
 import shutil
 import subprocess
+import threading
 import time
 from concurrent.futures import ThreadPoolExecutor
 
@@ -37,6 +39,12 @@ def timed(token, method, path, body=None, limit=5):
     print(f"{seconds:.3f} s  {method} {path}")
     assert seconds < limit, (method, path, seconds)
     return reply
+
+
+def seconds_for(token, method, path, body=None):
+    began = time.monotonic()
+    must(token, method, path, body)
+    return time.monotonic() - began
 
 
 def wait_until_up(copy):
@@ -214,6 +222,38 @@ def serve(*scenes):
 def sql(statements):
     command = ["psql", "-Xq1", "-v", "ON_ERROR_STOP=1", "-f", "-", os.environ["DATABASE_URL"]]
     subprocess.run(command, input=statements, text=True, check=True)
+
+
+# README.md's mold and its measurements, with ids that are past those of the largest mold.
+SMALL_MOLD = """
+    insert into mold values (2, 'Cap 28');
+    insert into face values (2001, 2, 'plate', 'floor'), (2002, 2, 'plate', 'rim'),
+      (2003, 2, 'insert', 'base'), (2004, 2, 'insert', 'top');
+    insert into dimension values (2001, 2, 2001, 2002, 20000, 0, 20, false),
+      (2002, 2, 2001, 2003, 0, 0, 0, true), (2003, 2, 2003, 2004, 19915, -15, 5, false);
+    insert into gap values (2001, 2, 'vent', 2004, 2002, 10, 30);
+    insert into measurement values (default, 2001, 20010, 1, default, 20000, 20020),
+      (default, 2003, 19912, 1, default, 19900, 19920);
+    """
+
+
+@contextlib.contextmanager
+def colleague_measuring():
+    """Measures SMALL_MOLD five times a second, and gives a list of how long each one took."""
+    colleague, waits, is_over = hire("inspector"), [], threading.Event()
+
+    def work():
+        while not is_over.wait(0.2):
+            path = "/molds/2/dimensions/2001/measurements"
+            waits.append(seconds_for(colleague, "POST", path, {"measured_um": 20010}))
+
+    with ThreadPoolExecutor(1) as pool:
+        working = pool.submit(work)
+        try:
+            yield waits
+        finally:
+            is_over.set()
+        working.result()
 
 
 def serve_with_psql(scene):
