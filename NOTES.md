@@ -29,11 +29,14 @@ None.
 16. Names of parts or faces that differ only in invisible characters count as the same, in every rule.
 17. No reply shows me a gap's range without naming its mold's bypassed seats.
 18. A correction that would bypass a seat, or put both its faces on one part, is refused.
+19. A colleague's ordinary work on another mold doesn't make my measurement or fitting fail.
 
 ## Other rules
 
 - The service is for one toolroom. Everyone who's signed in sees every mold, and all molds share one
   stock. An admin only manages accounts.
+- Changes to one mold take turns. Work on another mold only waits for them if it changes the count of a
+  kind of shim that's being fitted.
 - A second chain is refused even if it agrees with the first. There are no reference dimensions, so
   an inspector can only measure a dimension that's on the drawing.
 - A shim goes only in a dimension that's marked as a seat, between faces of two different parts. A

@@ -14,8 +14,8 @@ http://127.0.0.1:8080 on a development database:
 
 In production, set DATABASE_URL and ADMIN_TOKEN, and HOST, PORT and HOSTS as you need them. The
 server makes its own tables, and any number of copies can share them. When you upgrade, stop the
-earlier release's copies first, since they can't read a seat that holds several shims. An earlier
-release won't start on the new tables. A shim that's already fitted becomes a stack of one.
+earlier release's copies first, since they don't lock a mold while they change it. A release from before
+stacks won't start on the new tables. A shim that's already fitted becomes a stack of one.
 
 ## An example
 
@@ -187,7 +187,9 @@ the gap is then sure to meet.
   that was worked out for it against all of the mold's gaps and parts.
 
 It's also proved that correcting a face never asks to write a dimension, a gap, a measurement, a
-fitted stack or the stock.
+fitted stack or the stock. And a change asks for a mold's lock before it reads or writes any faces,
+dimensions, gaps, measurements or stacks. That it's the right mold's lock is proved for writes of the first
+three, and otherwise only tested.
 
 **The proofs take the drawing's word** for which part a face is on, and which way a seat points. So a
 mistyped part can get a shim suggested that pushes another gap out. They suppose that an unmeasured
@@ -225,7 +227,8 @@ These are only tested:
 - The rest of each reply, including its `chain` and `shim_id`, and roles, tokens, retries and
   upgrading old rows.
 - Requests that arrive at once, including at two copies of the server, and the stock's counts through
-  crashes and lost replies. Transactions are serializable.
+  crashes and lost replies. Changes to one mold take turns, by a lock on its row.
+- That work on another mold doesn't fail or slow a measurement or a fitting, even in the largest mold.
 - The largest mold, with 200 kinds in stock. Its slowest request took 0.2 s with its seats empty, and
   1.4 s with three shims of up to 5 mm in nearly every one. With shims of up to 3.3 m, which make a
   million different stacks, it took 3 to 3.5 s and 320 MB.

@@ -6,6 +6,7 @@ import json { Json }
 import keys
 import sql { Row }
 import server/auth
+import server/db { Tx }
 import server/http { MaybeStaff, SignedIn, Staff }
 import server/row_ids { Id }
 import server/tables
@@ -84,6 +85,12 @@ pub Molds is row_ids.Table {
 pub fn molds() -> sql.Rows<Molds> { Molds.rows().read_only() }
 
 pub fn molds_to_edit(_: Designer) -> sql.Writable<Molds, sql.Everyone> { Molds.rows() }
+
+// Changes to one mold take turns. Each calls this before it reads the mold, so what it checks still
+// holds when it commits. Fails with 404 if there's no such mold.
+pub fn lock_mold(edit tx: Tx, mold_id: Int) {
+  _ = error.found(tx.one<Int>("select id from {Molds.rows()} where id = {mold_id} for update"))
+}
 
 pub type Faces {}
 

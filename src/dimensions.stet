@@ -94,11 +94,10 @@ fn add_dimension(
   mold_id: Int,
   new: NewDimension,
 ) -> Created<DimensionView> {
-  molds.must_exist(edit tx, mold_id)
+  access.lock_mold(edit tx, mold_id)
   check_faces(edit tx, mold_id, new.from_face, new.to_face, new.takes_shim)
   must_not_be_backward(new.takes_shim, new.nominal_um + new.upper_um)
 
-  // The transaction is serializable, so no other can join these faces before this one commits.
   forest = drawings.load(edit tx, mold_id)
   if forest.joins(new.from_face, new.to_face) {
     fail error.conflict(
@@ -151,6 +150,7 @@ fn revise_dimension(
   id: Int,
   patch: http.Patch<Revision>,
 ) -> DimensionView {
+  access.lock_mold(edit tx, mold_id)
   stored = find(edit tx, mold_id, id)
   new = patch.applied_to(
     row.required(tx.one<Revision>("select * from {access.dimensions(mold_id)} where id = {id}"))
@@ -175,6 +175,7 @@ fn revise_dimension(
 }
 
 fn remove_dimension(designer: Designer, edit tx: Tx, mold_id: Int, id: Int) {
+  access.lock_mold(edit tx, mold_id)
   stored = find(edit tx, mold_id, id)
   must_have_no_shim(stored)
   if stored.measured_um is not none {

@@ -54,7 +54,7 @@ fn list_faces(
 }
 
 fn add_face(designer: Designer, edit tx: Tx, mold_id: Int, new: Naming) -> Created<Face> {
-  molds.must_exist(edit tx, mold_id)
+  access.lock_mold(edit tx, mold_id)
   others = tx.all<Face>("select * from {access.faces(mold_id)} order by id")
   if others.size >= max_faces {
     fail error.conflict("A mold can have {max_faces} faces.", code: "too_many")
@@ -87,12 +87,12 @@ fn correct_face(
   claim access.measurements_to_edit never called
   claim access.fittings_to_edit never called and access.shims_to_edit never called
 
+  access.lock_mold(edit tx, mold_id)
   stored = error.found(tx.find<Face>(access.faces(mold_id), id))
   sent = patch.applied_to(Correction {})
   new = Face { ..stored, part: sent.part else stored.part, name: sent.name else stored.name }
   if new == stored { return stored }
 
-  // The transaction is serializable, so what's checked here still holds when it commits.
   others = tx.all<Face>("select * from {access.faces(mold_id)} where id <> {id} order by id")
   must_be_free(others, new.part, new.name)
   part = names.key(new.part)
@@ -128,6 +128,7 @@ fn name_taken() -> error.Error {
 }
 
 fn remove_face(designer: Designer, edit tx: Tx, mold_id: Int, id: Int) {
+  access.lock_mold(edit tx, mold_id)
   user = tx.one<Int>("""
     select id from {access.dimensions(mold_id)} where {id} in (from_face, to_face)
     union all select id from {access.gaps(mold_id)} where {id} in (from_face, to_face)

@@ -44,12 +44,10 @@ fn fit_shim(
     seat == choice.dimension_id and stack == choice.stack()
   }
 
+  access.lock_mold(edit tx, mold_id)
   (seat_id, shim_ids) = (choice.dimension_id, choice.stack())
   if not error.found(reports.load(edit tx, mold_id).would_help(gap_id, seat_id, shim_ids)) {
-    fail error.conflict(
-      "That stack isn't in stock, wouldn't mend the gap from there, or would harm another gap.",
-      code: "would_not_help",
-    )
+    fail would_not_help()
   }
 
   set_stack(inspector, edit tx, seat_id, shim_ids)
@@ -61,7 +59,15 @@ fn fit_shim(
   }
 }
 
+fn would_not_help() -> error.Error {
+  error.conflict(
+    "That stack isn't in stock, wouldn't mend the gap from there, or would harm another gap.",
+    code: "would_not_help",
+  )
+}
+
 fn take_shim_out(inspector: Inspector, edit tx: Tx, mold_id: Int, dimension_id: Int) {
+  access.lock_mold(edit tx, mold_id)
   if dimensions.find(edit tx, mold_id, dimension_id).shim_ids.is_empty() {
     fail error.not_found("No shim is fitted there.")
   }
@@ -80,9 +86,15 @@ fn set_stack(inspector: Inspector, edit tx: Tx, seat_id: Int, shim_ids: [Int]) {
   for kind in Set.of(old_ids + shim_ids).keys().sorted() {
     returned = old_ids.count(id => id == kind) - shim_ids.count(id => id == kind)
     if returned == 0 { continue }
-    tx.must_change("""
-      update {access.shims_to_edit(inspector)} set on_hand = on_hand + {returned} where id = {kind}
+
+    // The mold's lock doesn't cover the stock, so the last of a kind may have gone since it was
+    // read.
+    changed = tx.execute_and_count("""
+      update {access.shims_to_edit(inspector)} set on_hand = on_hand + {returned}
+      where id = {kind} and on_hand >= {-returned}
       """)
+
+    if changed == 0 { fail would_not_help() }
   }
 
   for at, shim_id in shim_ids {

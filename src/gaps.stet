@@ -55,7 +55,7 @@ data NewGap is Json { name: Name, from_face: Int, to_face: Int, min_um: Offset, 
   where min_um <= max_um, "min_um can't be more than max_um"
 
 fn add_gap(designer: Designer, edit tx: Tx, mold_id: Int, new: NewGap) -> Created<OneGap> {
-  molds.must_exist(edit tx, mold_id)
+  access.lock_mold(edit tx, mold_id)
   _ = faces.find_pair(edit tx, mold_id, new.from_face, new.to_face)
   if row.required(tx.one<Int>("select count(*) from {access.gaps(mold_id)}")) >= max_gaps {
     fail error.conflict("A mold can have {max_gaps} gaps.", code: "too_many")
@@ -82,6 +82,7 @@ fn revise_gap(
   id: Int,
   patch: http.Patch<Limits>,
 ) -> OneGap {
+  access.lock_mold(edit tx, mold_id)
   stored = error.found(tx.one<Limits>("select * from {access.gaps(mold_id)} where id = {id}"))
   new = patch.applied_to(stored)
   tx.must_change("""
@@ -93,6 +94,7 @@ fn revise_gap(
 }
 
 fn remove_gap(designer: Designer, edit tx: Tx, mold_id: Int, id: Int) {
+  access.lock_mold(edit tx, mold_id)
   tx.must_change("delete from {access.gaps_to_edit(designer, mold_id)} where id = {id}")
 }
 

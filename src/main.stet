@@ -42,6 +42,32 @@ fn add_routes(edit router: http.Router<Text>) {
   router.health("/healthz", () => true)
 }
 
+// A change that writes a mold's rows has locked that mold.
+claim before access.faces_to_edit(_, mold_id) inside db.wrapped {
+  access.lock_mold(_, mold_id) returned _
+}
+
+claim before access.dimensions_to_edit(_, mold_id) inside db.wrapped {
+  access.lock_mold(_, mold_id) returned _
+}
+
+claim before access.gaps_to_edit(_, mold_id) inside db.wrapped {
+  access.lock_mold(_, mold_id) returned _
+}
+
+// These rows don't name their mold, so the rule can only ask for some mold's lock.
+claim before access.measurements_to_edit(_) inside db.wrapped { access.lock_mold returned _ }
+claim before access.fittings_to_edit(_) inside db.wrapped { access.lock_mold returned _ }
+
+// Nothing that was read before the wait for that lock is relied on after it.
+claim before access.lock_mold(_, _) inside db.wrapped {
+  access.faces never called
+    and access.dimensions never called
+    and access.gaps never called
+    and access.measurements never called
+    and access.fittings never called
+}
+
 // HOSTS lists the names that the server answers to, and DATABASE_URL names the database.
 fn main() {
   system.private_file_modes()  // so that this machine's other users can't read what it saves
@@ -57,10 +83,10 @@ fn main() {
   // Check the settings first, since a migration can't be undone.
   http_config.validate(host)
 
-  // Transactions behave as if they ran one at a time, across all copies of the server. So what a
-  // handler has checked is still true when it commits. Refusing a second chain and fitting a shim
-  // both rely on that, and take no locks.
-  var opened = db.open_from_settings(db.all_serializable())
+  // A change locks its mold, across all copies of the server, so what its handler has checked is
+  // still true when it commits. Serializable transactions would do that with no locks, but Postgres
+  // sees conflicts between different molds, and a slow change then loses to quick ones every time.
+  var opened = db.open_from_settings(db.all_read_committed())
 
   // A mold's gaps are worked out between statements, and the usual 3 s is less than that may take.
   opened.idle_transaction_timeout = 10s

@@ -1467,6 +1467,63 @@ test "work on one mold takes no longer for any work on another" {
   })
 }
 
+test "of a fitting and a change to its kind of shim that are sent at once, one goes first" {
+  set_time_limit(5m)
+  with_server(() => {
+    bench = Bench()
+    pocket = bench.measured_pocket()
+    shim = bench.add_shim("0.08", 80).int_at("id")
+    is_removal = each(false, true)
+    replies = simulate(only: [], () => tasks.map_index(2, n => {
+      if n == 0 { return bench.fit(pocket.vent, pocket.seat, shim) }
+      if is_removal { return bench.inspector.delete("/shims/{shim}") }
+      bench.inspector.patch("/shims/{shim}", `{"on_hand":0}`)
+    }))
+
+    is_fitted = replies[0].status() == 200
+    if not is_fitted { expect conflict_of(replies[0]) == "would_not_help" }
+    expect bench.stack_in(pocket.seat)?.size == if is_fitted { 1 } else { 0 }
+    if not is_removal {
+      expect replies[1].status() == 200 and bench.counts_on_hand() == [0]
+    } else if is_fitted {
+      expect conflict_of(replies[1]) == "in_use"
+    } else {
+      expect replies[1].status() == 204
+    }
+  })
+}
+
+test "of three kinds of shim that want the stock's last place at once, one gets it" {
+  set_time_limit(5m)
+  with_server(() => {
+    bench = Bench()
+    expect broken_by("insert into shim select -n, n, n, 0, 1, 1 from generate_series(1, 199) n")
+      is none
+    replies = simulate(only: [], () => tasks.map_index(3, n => bench.add_shim("new {n}", 50)))
+    expect replies.count(reply => reply.status() == 201) == 1
+    expect replies.filter_map(conflict_of) == ["too_many", "too_many"]
+  })
+}
+
+test "of using something and removing it at once, one is refused as if it came second" {
+  set_time_limit(5m)
+  with_server(() => {
+    bench = Bench()
+    used = each("mold", "face", "dimension")
+    if used != "mold" { _ = bench.plain_faces(2) }
+    if used == "dimension" { _ = bench.add_dimension(1, 2, 10) }
+    statuses = simulate(only: [], () => tasks.map_index(2, n => match (used, n) {
+      ("mold", 0) => bench.add_face("pin", "tip").status()
+      ("face", 0) => bench.add_gap("vent", 1, 2, 0, 10).status()
+      (_, 0) => bench.measure(1, 10).status()
+      ("mold", _) => bench.designer.delete(bench.mold).status()
+      else => bench.designer.delete("{bench.mold}/{used}s/1").status()
+    }))
+
+    expect statuses == [201, 409] or statuses == [if used == "face" { 400 } else { 404 }, 204]
+  })
+}
+
 // ## Against a model
 // Two small molds share a stock. Random work is done on the server and on a model, and after each
 // request the two have to agree on every gap and every count.

@@ -49,6 +49,7 @@ fn add_measurement(
   dimension_id: Int,
   new: NewMeasurement,
 ) -> Created<Entered> {
+  access.lock_mold(edit tx, mold_id)
   stored = dimensions.find(edit tx, mold_id, dimension_id)
 
   // A measurement across a shim would count that shim twice.
@@ -72,6 +73,7 @@ fn add_measurement(
 
 // For an entry that was a mistake. The one before it, or else the drawing, counts again.
 fn withdraw(inspector: Inspector, edit tx: Tx, mold_id: Int, dimension_id: Int, id: Int) {
+  access.lock_mold(edit tx, mold_id)
   _ = dimensions.find(edit tx, mold_id, dimension_id)
   tx.must_change("""
     delete from {access.measurements_to_edit(inspector)}

@@ -39,6 +39,7 @@ fn add_mold(designer: Designer, edit tx: Tx, new: NewMold) -> Created<Mold> {
 }
 
 fn remove_mold(designer: Designer, edit tx: Tx, mold_id: Int) {
+  access.lock_mold(edit tx, mold_id)
   if tx.one<Int>("select id from {access.faces(mold_id)} limit 1") is not none {
     fail error.conflict("The mold still has faces.", code: "in_use")
   }

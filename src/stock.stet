@@ -49,6 +49,8 @@ data NewShim is Json { name: Name, thickness_um: Length, tolerance_um: Length, o
   where tolerance_um < thickness_um, "thickness_um has to be more than tolerance_um"
 
 fn add_shim(inspector: Inspector, edit tx: Tx, new: NewShim) -> Created<ShimRow> {
+  // Those who add a kind take turns, so that two can't both have the last place.
+  _ = tx.one<Text>("select pg_advisory_xact_lock(hashtext('kinds of shim'))::text")
   if row.required(tx.one<Int>("select count(*) from {access.shims()}")) >= max_sizes {
     fail error.conflict("The stock can have {max_sizes} kinds of shim.", code: "too_many")
   }
@@ -75,6 +77,8 @@ fn recount(inspector: Inspector, edit tx: Tx, id: Int, new: Recount) -> ShimRow 
 }
 
 fn remove_shim(inspector: Inspector, edit tx: Tx, id: Int) {
+  // This waits for a fitting that has taken one, and keeps any other from doing so.
+  _ = error.found(tx.find_for_update<ShimRow>(access.shims_to_edit(inspector), id))
   if tx.one<Int>("select shim_id from {access.fittings()} where shim_id = {id} limit 1")
       is not none {
     fail error.conflict("One of those shims is fitted in a mold.", code: "in_use")
