@@ -2,7 +2,8 @@
 
 ## Open questions about the spec
 
-None.
+- Does rule 17 cover a retry of a write from before the upgrade? For up to a day, one with the same
+  `Idempotency-Key` gets the reply that the earlier release stored, which has no `bypassed_seats`.
 
 ## Rules that must always hold
 
@@ -35,8 +36,7 @@ None.
 
 - The service is for one toolroom. Everyone who's signed in sees every mold, and all molds share one
   stock. An admin only manages accounts.
-- Changes to one mold take turns. Work on another mold only waits for them if it changes the count of a
-  kind of shim that's being fitted.
+- Changes to one mold take turns. So do those that fit, take out, recount or remove one kind of shim.
 - A second chain is refused even if it agrees with the first. There are no reference dimensions, so
   an inspector can only measure a dimension that's on the drawing.
 - A shim goes only in a dimension that's marked as a seat, between faces of two different parts. A

@@ -17,6 +17,9 @@ server makes its own tables, and any number of copies can share them. When you u
 earlier release's copies first, since they don't lock a mold while they change it. A release from before
 stacks won't start on the new tables. A shim that's already fitted becomes a stack of one.
 
+Working out the largest mold's gaps holds one of the server's cores for a few seconds, while the others
+go on serving. It uses up to four, so on a machine with one CPU, set STET_CORES=2.
+
 ## An example
 
 An insert stands in a pocket, and the vent above it should be 10 to 30 µm. The ids are those of a
@@ -187,9 +190,10 @@ the gap is then sure to meet.
   that was worked out for it against all of the mold's gaps and parts.
 
 It's also proved that correcting a face never asks to write a dimension, a gap, a measurement, a
-fitted stack or the stock. And a change asks for a mold's lock before it reads or writes any faces,
-dimensions, gaps, measurements or stacks. That it's the right mold's lock is proved for writes of the first
-three, and otherwise only tested.
+fitted stack or the stock.
+
+And a change that writes faces, dimensions, gaps, measurements or stacks has first asked for a mold's
+lock, and read none of those before it did. For the first three, it's proved to be their own mold's.
 
 **The proofs take the drawing's word** for which part a face is on, and which way a seat points. So a
 mistyped part can get a shim suggested that pushes another gap out. They suppose that an unmeasured
@@ -221,14 +225,17 @@ These are only tested:
   that, so a new route that writes dimensions or moves faces has to. If it didn't, such a seat would
   still get no new shim.
 - That other spellings of a part's or a face's name count as the same, and that no correction gives a
-  part two faces of one name. Every character is tried, to see whether it's ignored.
+  part two faces of one name.
+- Which characters are invisible, and that a name needs one that isn't. Every character is tried.
 - That a stack that's judged to work is then fitted, in the seat that was judged, wholly or not at all.
 - That each reply that shows a range has `bypassed_seats`. The test finds a mold's routes by itself.
 - The rest of each reply, including its `chain` and `shim_id`, and roles, tokens, retries and
   upgrading old rows.
 - Requests that arrive at once, including at two copies of the server, and the stock's counts through
   crashes and lost replies. Changes to one mold take turns, by a lock on its row.
-- That work on another mold doesn't fail or slow a measurement or a fitting, even in the largest mold.
+- That work on another mold doesn't fail or slow a measurement or a fitting, unless it changes the count
+  of a kind of shim that's being fitted. slow/crowded.py, which is run by hand, fits and measures the
+  largest molds beside a second inspector. That added under 0.5 s, and the second waited under 0.2 s.
 - The largest mold, with 200 kinds in stock. Its slowest request took 0.2 s with its seats empty, and
   1.4 s with three shims of up to 5 mm in nearly every one. With shims of up to 3.3 m, which make a
   million different stacks, it took 3 to 3.5 s and 320 MB.

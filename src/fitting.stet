@@ -87,8 +87,7 @@ fn set_stack(inspector: Inspector, edit tx: Tx, seat_id: Int, shim_ids: [Int]) {
     returned = old_ids.count(id => id == kind) - shim_ids.count(id => id == kind)
     if returned == 0 { continue }
 
-    // The mold's lock doesn't cover the stock, so the last of a kind may have gone since it was
-    // read.
+    // The stock isn't locked, so the last of a kind may have gone since the stack was judged.
     changed = tx.execute_and_count("""
       update {access.shims_to_edit(inspector)} set on_hand = on_hand + {returned}
       where id = {kind} and on_hand >= {-returned}

@@ -42,7 +42,7 @@ fn add_routes(edit router: http.Router<Text>) {
   router.health("/healthz", () => true)
 }
 
-// A change that writes a mold's rows has locked that mold.
+// A change that writes a mold's rows has locked that mold. `db.wrapped` is one try of a handler.
 claim before access.faces_to_edit(_, mold_id) inside db.wrapped {
   access.lock_mold(_, mold_id) returned _
 }
