@@ -17,6 +17,12 @@ server makes its own tables, and any number of copies can share them. When you u
 earlier release's copies first, since they don't lock a mold while they change it. A release from before
 stacks won't start on the new tables. A shim that's already fitted becomes a stack of one.
 
+For up to a day, a retry of a write from before the upgrade gets the reply that was stored then, which
+may have no `bypassed_seats`. Any revision that leaves a stored seat backward is refused, even one that
+changes nothing. A blank name that an earlier release stored stays, and its face can be corrected a field
+at a time. Two faces that were stored under spellings of one name stay too, and a correction that changes
+either has to give it a name that's free in its part.
+
 Working out the largest mold's gaps holds one of the server's cores for a few seconds, while the others
 go on serving. It uses up to four, so on a machine with one CPU, set STET_CORES=2.
 
@@ -99,7 +105,7 @@ other. It's for the first seat in the chain that has any. It's null if none has,
 without a `why_no_shim`.
 
 **A shim moves whole parts, so a seat has to be all that joins its two.** A dimension or a revision
-that would leave them joined another way too gets a 409, with the code `seat_bypassed`. So dimension
+that would leave them joined another way too, directly or through other parts, gets a 409, with the code `seat_bypassed`. So dimension
 an insert's step from the insert's base, and not from the plate. An earlier release may have stored
 such a seat, and **if it holds a shim, a gap around it may show as `within` when it's out.** So each reply
 that shows a range has the ids of all the mold's `bypassed_seats` at its top level. Those are the replies
