@@ -14,3 +14,8 @@ with Keys, KeyChecks =
   FakeKeys.with_keys([("DATABASE_URL", "".bytes), ("ADMIN_TOKEN", admin_token.bytes)])
 
 pub fn with_server(scene: fn()) { test_db.run(main, database.Migrations.steps, scene) }
+
+// Starts on the first release's tables, which hold `rows`.
+pub fn with_upgraded_server(rows: [Sql], scene: fn()) {
+  test_db.run(main, database.Migrations.steps[..10], inserts: rows, scene)
+}

@@ -13,6 +13,10 @@ import ./scenes/bench {
   Bench, Pocket, admin, broken_by, conflict_of, force_measurement, hire, range_at, spacer_of,
   stack_at, suggested, with_token,
 }
+import ./scenes/old_molds {
+  its_insert_revised, its_seat_bypassed, its_shim_fitted, its_step_misspelled, old_example,
+  with_old_mold,
+}
 
 with main
 
@@ -1821,11 +1825,6 @@ test "however the measurements are spread, a reading goes through only each dime
 
 // ## Upgrading
 
-// Starts on the first release's tables, which hold `rows`.
-fn with_upgraded_server(rows: [Sql], scene: fn()) {
-  test_db.run(main, database.Migrations.steps[..10], inserts: rows, scene)
-}
-
 const shimmed_mold: Sql = """
   insert into mold (name) values ('old');
   insert into face (mold_id, part, name) values (1, 'plate', 'floor'), (1, 'insert', 'base');
@@ -1835,8 +1834,7 @@ const shimmed_mold: Sql = """
   """
 
 test "a shim that was fitted before the upgrade is still counted, even after a recount" {
-  with_upgraded_server([shimmed_mold], () => {
-    bench = Bench()
+  with_old_mold([shimmed_mold], bench => {
     expect bench.counts_on_hand() == [4]
     expect bench.inspector.patch("/shims/1", `{"on_hand":2}`).status() == 200
     expect bench.inspector.delete("/molds/1/dimensions/1/shim").status() == 204
@@ -1854,21 +1852,8 @@ test "a second token that was issued to the first admin ends with the upgrade" {
   })
 }
 
-// The insert's step is dimensioned from the plate's floor, so its chain to the rim misses the seat.
-const bypassed_mold: Sql = """
-  insert into mold (name) values ('old');
-  insert into face (mold_id, part, name) values (1, 'plate', 'floor'), (1, 'plate', 'rim'),
-    (1, 'insert', 'base'), (1, 'insert', 'top'), (1, 'insert', 'step');
-  insert into dimension values
-    (default, 1, 1, 2, 20000, 0, 0, false), (default, 1, 1, 3, 0, 0, 0, true),
-    (default, 1, 3, 4, 19930, 0, 0, false), (default, 1, 1, 5, 19995, 0, 0, false);
-  insert into gap values (default, 1, 'vent', 4, 2, 10, 30), (default, 1, 'step', 5, 2, 0, 10);
-  insert into shim values (default, '0.05', 50, 1, 1)
-  """
-
 test "no shim goes in a stored seat that a part bypasses, until that part is redrawn" {
-  with_upgraded_server([bypassed_mold], () => {
-    bench = Bench { ..Bench(), mold: "/molds/1" }
+  with_old_mold([old_example, its_seat_bypassed], bench => {
     (vent, seat, shim, base, step) = (1, 2, 1, 3, 5)
     expect bench.gap(vent).json_at("suggestion") == "null"
     expect bench.gap(vent).text_at("why_no_shim") == "seat_bypassed"
@@ -1877,17 +1862,16 @@ test "no shim goes in a stored seat that a part bypasses, until that part is red
     expect bench.add_dimension(step, bench.face("pin", "tip"), 100).status() == 201
 
     expect bench.designer.delete("/molds/1/dimensions/4").status() == 204
-    expect bench.add_dimension(base, step, 19_995).status() == 201
+    expect bench.add_dimension(base, step, 20_005).status() == 201
     expect bench.designer.get("/molds/1/gaps").json_at("bypassed_seats") == "[]"
     expect bench.gap(vent).text_at("why_no_shim") == "would_harm_other_gaps"
-    _ = bench.designer.patch("/molds/1/gaps/2", `{"min_um":-46}`)
-    expect range_at(bench.fit(vent, seat, shim), "gaps.1.range") == (-46, -44)
+    _ = bench.designer.patch("/molds/1/gaps/2", `{"min_um":-77}`)
+    expect range_at(bench.fit(vent, seat, shim), "gaps.1.range") == (-77, -73)
   })
 }
 
 test "a seat that was stored bypassed holds up no correction, and excuses none that spoils a seat" {
-  with_upgraded_server([bypassed_mold], () => {
-    bench = Bench { ..Bench(), mold: "/molds/1" }
+  with_old_mold([old_example, its_seat_bypassed], bench => {
     (seat, base, top, step) = (2, 3, 4, 5)
     (foot, tip) = (bench.face("pin", "foot"), bench.face("pni", "tip"))
     _ = bench.add_dimension(top, foot, 0, takes_shim: true)
@@ -1902,11 +1886,8 @@ test "a seat that was stored bypassed holds up no correction, and excuses none t
   })
 }
 
-const its_step_misspelled: Sql = "update face set part = 'insert' || chr(127) where name = 'step'"
-
 test "an invisible character in a stored name doesn't hide that a seat is bypassed" {
-  with_upgraded_server([bypassed_mold, its_step_misspelled], () => {
-    bench = Bench { ..Bench(), mold: "/molds/1" }
+  with_old_mold([old_example, its_seat_bypassed, its_step_misspelled], bench => {
     (vent, seat, shim) = (1, 2, 1)
     expect bench.designer.get("/molds/1/gaps").json_at("bypassed_seats") == "[{seat}]"
     expect conflict_of(bench.fit(vent, seat, shim)) == "would_not_help"
@@ -1920,8 +1901,7 @@ const twin_faces: Sql = """
   """
 
 test "faces that were stored under two spellings of a name can be left alone or told apart" {
-  with_upgraded_server([twin_faces], () => {
-    bench = Bench { ..Bench(), mold: "/molds/1" }
+  with_old_mold([twin_faces], bench => {
     expect bench.correct(2, `{}`).status() == 200
     for body in [`{"name":"rim"}`, `{"name":"RIM"}`] {
       expect conflict_of(bench.correct(2, body)) == "name_taken"
@@ -1940,8 +1920,7 @@ const blank_names: Sql = """
   """
 
 test "what was stored under a blank name still works, and a face is corrected a field at a time" {
-  with_upgraded_server([blank_names], () => {
-    bench = Bench { ..Bench(), mold: "/molds/1" }
+  with_old_mold([blank_names], bench => {
     (face, rim, gap, shim, blank) = (1, 2, 1, 1, "\u{200b}")
     expect admin().get("/accounts").text_at("items.1.name") == blank
     expect bench.designer.get("/molds").text_at("items.0.name") == blank
@@ -1962,39 +1941,10 @@ test "what was stored under a blank name still works, and a face is corrected a 
   })
 }
 
-// README.md's mold, whose insert was measured twice and then revised. Its seat is measured too.
-const revised_mold: Sql = """
-  insert into mold (name) values ('old');
-  insert into face (mold_id, part, name) values (1, 'plate', 'floor'), (1, 'plate', 'rim'),
-    (1, 'insert', 'base'), (1, 'insert', 'top');
-  insert into dimension values (default, 1, 1, 2, 20000, 0, 20, false),
-    (default, 1, 1, 3, 0, 0, 0, true), (default, 1, 3, 4, 19995, -15, 5, false);
-  insert into measurement (dimension_id, measured_um, inspector_id)
-  values (1, 20010, 1), (2, 0, 1), (3, 19911, 1), (3, 19912, 1);
-  insert into gap values (default, 1, 'vent', 4, 2, 10, 30);
-  insert into shim values (default, '0.08 steel', 80, 2, 5)
-  """
-
-const its_shim_fitted: Sql = "insert into fitting values (2, 1); update shim set on_hand = 4"
-
-// README.md's mold, with its shim fitted under a step that's dimensioned from the plate's floor.
-const stepped_mold: Sql = """
-  insert into mold (name) values ('old');
-  insert into face (mold_id, part, name) values (1, 'plate', 'floor'), (1, 'plate', 'rim'),
-    (1, 'insert', 'base'), (1, 'insert', 'top'), (1, 'insert' || chr(127), 'step');
-  insert into dimension values
-    (default, 1, 1, 2, 20000, 0, 20, false), (default, 1, 1, 3, 0, 0, 0, true),
-    (default, 1, 3, 4, 19915, -15, 5, false), (default, 1, 1, 5, 20005, 0, 0, false);
-  insert into measurement (dimension_id, measured_um, inspector_id)
-  values (1, 20010, 1), (3, 19912, 1);
-  insert into gap values (default, 1, 'vent', 4, 2, 10, 30), (default, 1, 'step', 5, 2, 0, 10);
-  insert into shim values (default, '0.08 steel', 80, 2, 4);
-  insert into fitting values (2, 1)
-  """
+const shimmed_under_a_step = [old_example, its_seat_bypassed, its_step_misspelled, its_shim_fitted]
 
 test "a gap that a bypassed seat's shim may have closed comes with a warning, until it's redrawn" {
-  with_upgraded_server([stepped_mold], () => {
-    bench = Bench { ..Bench(), mold: "/molds/1" }
+  with_old_mold(shimmed_under_a_step, bench => {
     (vent, step, depth) = (1, 2, 1)
     shown = bench.gap(step)
     expect range_at(shown) == (5, 5) and shown.text_at("verdict") == "within"
@@ -2024,8 +1974,7 @@ const its_pin: Sql = """
 
 // This finds each route of a mold by itself. One that's added later needs a body here that works.
 test "no reply shows a range without naming its mold's bypassed seats" {
-  with_upgraded_server([stepped_mold, its_pin], () => {
-    bench = Bench { ..Bench(), mold: "/molds/1" }
+  with_old_mold(shimmed_under_a_step + [its_pin], bench => {
     bodies = [
       `{}`,
       `{"part":"pin","name":"collar"}`,
@@ -2066,8 +2015,7 @@ const its_seat_backward: Sql = """
   """
 
 test "a seat that was stored backward is taken as it is, until it's revised" {
-  with_upgraded_server([revised_mold, its_seat_backward], () => {
-    bench = Bench { ..Bench(), mold: "/molds/1" }
+  with_old_mold([old_example, its_insert_revised, its_seat_backward], bench => {
     (vent, seat, height, shim, path) = (1, 2, 3, 1, "/molds/1/dimensions/2")
     _ = bench.measure(seat, -44)
     _ = bench.measure(height, 20_026)
@@ -2081,15 +2029,14 @@ test "a seat that was stored backward is taken as it is, until it's revised" {
 }
 
 test "each stored measurement is given its own dimension's drawing, even under a shim" {
-  with_upgraded_server([revised_mold, its_shim_fitted], () => {
+  with_upgraded_server([old_example, its_insert_revised, its_shim_fitted], () => {
     expect test_db.rows("select against_min_um, against_max_um from measurement order by id")
       == [["20000", "20020"], ["0", "0"], ["19980", "20000"], ["19980", "20000"]]
   })
 }
 
 test "a shim from before the upgrade is a stack of one, and taking it out can be suggested" {
-  with_upgraded_server([revised_mold, its_shim_fitted], () => {
-    bench = Bench { ..Bench(), mold: "/molds/1" }
+  with_old_mold([old_example, its_insert_revised, its_shim_fitted], bench => {
     (vent, seat, height) = (1, 2, 3)
     expect bench.stack_in(seat) == [1]
 
@@ -2108,17 +2055,16 @@ test "a shim from before the upgrade is a stack of one, and taking it out can be
 }
 
 test "the empty stack is judged like any other, though a seat can always be emptied" {
-  with_upgraded_server([bypassed_mold, its_shim_fitted], () => {
-    bench = Bench { ..Bench(), mold: "/molds/1" }
+  with_old_mold([old_example, its_seat_bypassed, its_shim_fitted], bench => {
     (vent, seat, height, base, step) = (1, 2, 3, 3, 5)
-    expect bench.measure(height, 19_980).text_at("gaps.0.why_no_shim") == "seat_bypassed"
+    expect bench.measure(height, 19_990).text_at("gaps.0.why_no_shim") == "seat_bypassed"
     expect conflict_of(bench.fit_stack(vent, seat, [])) == "would_not_help"
 
     _ = bench.designer.delete("/molds/1/dimensions/4")
     expect bench.gap(vent).text_at("why_no_shim") == "other_gap_has_no_chain"
     expect conflict_of(bench.fit_stack(vent, seat, [])) == "would_not_help"
 
-    _ = bench.add_dimension(base, step, 19_945)
+    _ = bench.add_dimension(base, step, 19_925)
     expect bench.gap(vent).text_at("why_no_shim") == "would_harm_other_gaps"
     expect conflict_of(bench.fit_stack(vent, seat, [])) == "would_not_help"
     expect bench.inspector.delete("/molds/1/dimensions/{seat}/shim").status() == 204
@@ -2126,8 +2072,7 @@ test "the empty stack is judged like any other, though a seat can always be empt
 }
 
 test "a measurement from before the upgrade counts exactly until the next revision" {
-  with_upgraded_server([revised_mold], () => {
-    bench = Bench { ..Bench(), mold: "/molds/1" }
+  with_old_mold([old_example, its_insert_revised], bench => {
     (vent, height) = (1, 3)
     expect bench.to_measure().is_empty() and range_at(bench.gap(vent)) == (98, 98)
     expect bench.revise(height, 19_996, -15, 5).json_at("needs_measuring") == "true"
