@@ -1,4 +1,4 @@
-// A slow, plain toolroom for main.tests to compare the server with. It shares no code with the
+// A slow, plain toolroom for shifts.tests to compare the server with. It shares no code with the
 // server, and knows nothing of trees or windows. It sees what moves when a dimension is lengthened.
 
 pub data Face { id: Int, mold: Int, part: Int, name: Int }
