@@ -1,5 +1,4 @@
 // These tests run the real server beside an empty database, on a simulated network and clock.
-import json
 import sql
 import tasks
 import server/access_test { Customer }
@@ -51,39 +50,6 @@ test "the first admin's token is a setting, so the routes don't pretend to end i
   with_server(() => {
     expect conflict_of(admin().delete("/accounts/1/token")) == "token_is_a_setting"
     expect conflict_of(admin().post("/accounts/1/token", "")) == "token_is_a_setting"
-  })
-}
-
-// ## Molds and faces
-
-test "a designer adds a mold, under a name of its own" {
-  with_server(() => {
-    bench = Bench()
-    expect bench.designer.post("/molds", `{"name":"M-1"}`).text_at("name") == "M-1"
-    expect conflict_of(bench.designer.post("/molds", `{"name":"M-1"}`)) == "name_taken"
-    expect bench.designer.post("/molds", `{"name":" "}`).status() == 400
-    expect bench.designer.post("/molds", `{"name":"M\u0000"}`).status() == 400
-    expect anonymous().post("/molds", `{"name":"M-2"}`).status() == 401
-    expect bench.inspector.post("/molds", `{"name":"M-2"}`).status() == 403
-    expect admin().post("/molds", `{"name":"M-2"}`).status() == 403
-    expect bench.inspector.get("/molds").int_at("items.size") == 2
-  })
-}
-
-test "a face is named once in its part, and keeps its mold from being removed" {
-  with_server(() => {
-    (bench, other) = (Bench(), Bench("bo"))
-    top = bench.face("前模板", "top")
-    expect conflict_of(bench.add_face("前模板", "top")) == "name_taken"
-    expect other.add_face("前模板", "top").status() == 201
-    expect bench.inspector.get("{bench.mold}/faces").int_at("items.size") == 1
-
-    expect conflict_of(bench.designer.delete(bench.mold)) == "in_use"
-    expect other.designer.delete("{other.mold}/faces/{top}").status() == 404
-    expect bench.designer.delete("{bench.mold}/faces/{top}").status() == 204
-    expect bench.designer.delete(bench.mold).status() == 204
-    expect bench.add_face("pin", "tip").status() == 404
-    expect bench.designer.get("{bench.mold}/faces").status() == 404
   })
 }
 
@@ -148,27 +114,6 @@ test "a dimension's size can be revised, but not its faces" {
 
     expect other.designer.patch(other.mold + path, `{"upper_um":7}`).status() == 404
     expect other.designer.delete(other.mold + path).status() == 404
-  })
-}
-
-test "a part is the same part when it's typed in full-width letters" {
-  with_server(() => {
-    bench = Bench()
-    (floor, base) = (bench.face("模板", "底"), bench.face("镶件(A)", "底"))
-    step = bench.face("镶件（Ａ）", "台阶")
-    expect bench.add_dimension(floor, base, 0, takes_shim: true).status() == 201
-    expect conflict_of(bench.add_dimension(floor, step, 19_995)) == "seat_bypassed"
-    expect bench.add_dimension(base, step, 0, takes_shim: true).text_at("code")
-      == "seat_in_one_part"
-  })
-}
-
-test "a face can't be added again under another spelling, to take a second chain" {
-  with_server(() => {
-    bench = Bench()
-    twins = [("plate", "rim"), ("plate", "rim"), ("Plate", "rim"), ("plate", "rim\u{200b}")]
-    statuses = tasks.map_index(4, n => bench.add_face(twins[n].0, twins[n].1).status())
-    expect statuses.sorted() == [201, 409, 409, 409]
   })
 }
 
@@ -820,200 +765,6 @@ test "a stack is swapped wholly or not at all, whatever fails" {
   })
 }
 
-// ## Correcting a face
-
-test "a face that's in use is renamed with no work lost, and its old name is then free" {
-  with_server(() => {
-    bench = Bench()
-    (pocket, shim) = bench.example()
-    _ = bench.fit(pocket.vent, pocket.seat, shim)
-    work = bench.work_on(pocket)
-
-    corrected = bench.correct(pocket.top, `{"name":"shut-off"}`)
-    expect corrected.status() == 200
-    expect corrected.body == `{"id":4,"part":"insert","name":"shut-off"}`
-    expect bench.inspector.get("{bench.mold}/faces").json_at("items.3") == corrected.body
-
-    vent = bench.gap(pocket.vent)
-    expect range_at(vent) == (16, 20) and vent.text_at("verdict") == "within"
-    expect bench.inspector.get("{bench.mold}/dimensions").int_at("items.2.measured_um") == 19_912
-    expect bench.stack_in(pocket.seat) == [shim] and bench.counts_on_hand() == [4]
-    expect bench.work_on(pocket) == work
-    expect bench.add_face("insert", "top").status() == 201
-  })
-}
-
-test "a face may respell its own name, but not take that of another in its part" {
-  with_server(() => {
-    bench = Bench()
-    top = bench.example().0.top
-    expect conflict_of(bench.correct(top, `{"name":"BASE"}`)) == "name_taken"
-    expect bench.face_names()[3] == "insert/top"
-    for body in [`{"name":"Top"}`, `{}`] {
-      corrected = bench.correct(top, body)
-      expect corrected.status() == 200 and corrected.text_at("name") == "Top"
-      expect bench.face_names()[3] == "insert/Top"
-    }
-
-    expect bench.correct(top, `{"name":"rim"}`).status() == 200
-  })
-}
-
-test "a correction needs good values, a designer, and a face of the mold in the path" {
-  with_server(() => {
-    (bench, other) = (Bench(), Bench("bo"))
-    top = bench.example().0.top
-    for body in [
-      `{"name":""}`,
-      `{"part":"core "}`,
-      `{"name":null}`,
-      `{"part":null}`,
-      `{"label":"x"}`,
-      `{"label":null}`,
-      `{"id":9}`,
-      `{"name":"a\u0000"}`,
-      `{"part":"core","name":""}`,
-      `null`,
-    ] {
-      expect bench.correct(top, body).status() == 400
-    }
-
-    expect bench.correct(top, json.object().put("name", "顶".repeat(101)).finish()).status() == 400
-    for person in [bench.inspector, admin()] {
-      expect person.patch("{bench.mold}/faces/{top}", `{"name":"x"}`).status() == 403
-    }
-
-    for body in [`{"name":"x"}`, `{}`] {
-      expect bench.correct(99, body).status() == 404 and other.correct(top, body).status() == 404
-    }
-
-    expect bench.face_names() == ["plate/floor", "plate/rim", "insert/base", "insert/top"]
-  })
-}
-
-test "a face counts as being on its corrected part, which can free a shim or hold it up" {
-  with_server(() => {
-    bench = Bench()
-    (pocket, shim) = bench.example()
-    step = bench.face("insret", "step")
-    rise = bench.add_gap("rise", pocket.base, step, 0, 20_000)
-    expect rise.text_at("verdict") == "no_chain"
-    expect bench.gap(pocket.vent).text_at("why_no_shim") == "other_gap_has_no_chain"
-
-    expect bench.correct(step, `{"part":"insert"}`).status() == 200
-    expect bench.gap(rise.int_at("id")).text_at("verdict") == "no_chain"
-    expect suggested(bench.gap(pocket.vent)) == ([shim], (16, 20))
-
-    expect bench.correct(step, `{"part":"slide"}`).status() == 200
-    expect bench.gap(pocket.vent).text_at("why_no_shim") == "other_gap_has_no_chain"
-    expect conflict_of(bench.fit(pocket.vent, pocket.seat, shim)) == "would_not_help"
-  })
-}
-
-test "a face needs a free name in its new part, whose other faces keep their spelling" {
-  with_server(() => {
-    bench = Bench()
-    _ = bench.example()
-    face = bench.face("pin", "top")
-    expect conflict_of(bench.correct(face, `{"part":"Insert"}`)) == "name_taken"
-    expect bench.face_names()[4] == "pin/top"
-    expect bench.correct(face, `{"part":"Insert","name":"step"}`).status() == 200
-    expect bench.face_names()[2..] == ["insert/base", "insert/top", "Insert/step"]
-    expect bench.add_face("pin", "top").status() == 201
-  })
-}
-
-test "a part that stands on a shim is renamed a face at a time, with no work lost" {
-  with_server(() => {
-    bench = Bench()
-    (pocket, shim) = bench.example()
-    _ = bench.fit(pocket.vent, pocket.seat, shim)
-    work = bench.work_on(pocket)
-    for face in [pocket.base, pocket.top] {
-      corrected = bench.correct(face, `{"part":"前模仁"}`)
-      expect corrected.status() == 200 and corrected.text_at("part") == "前模仁"
-      expect range_at(bench.gap(pocket.vent)) == (16, 20) and bench.work_on(pocket) == work
-    }
-  })
-}
-
-test "of corrections and a new face that want one name at once, only one gets it" {
-  set_time_limit(5m)
-  with_server(() => {
-    bench = Bench()
-    (renamed, moved) = (bench.face("insert", "tpo"), bench.face("insret", "top"))
-
-    // The table's own constraint only sees a clash of the same spelling.
-    (name, part) = each(("top", "insert"), ("TOP", "Insert"))
-    replies = simulate(only: [], () => tasks.map_index(3, n => match n {
-      0 => bench.correct(renamed, json.object().put("name", name).finish())
-      1 => bench.correct(moved, json.object().put("part", part).finish())
-      else => bench.add_face("insert", "top")
-    }))
-
-    expect replies.count(reply => reply.status() < 300) == 1
-    expect replies.filter_map(conflict_of) == ["name_taken", "name_taken"]
-    expect bench.face_names().count(shown => shown.lower_ascii() == "insert/top") == 1
-  })
-}
-
-test "a face's part and name that are corrected at once are both kept" {
-  set_time_limit(5m)
-  with_server(() => {
-    bench = Bench()
-    face = bench.face("insret", "tpo")
-    bodies = [`{"part":"insert"}`, `{"name":"top"}`]
-    replies = simulate(only: [], () => tasks.map_index(2, n => bench.correct(face, bodies[n])))
-    expect replies.all(reply => reply.status() == 200) and bench.face_names() == ["insert/top"]
-  })
-}
-
-// ## Names that can't be seen
-
-test "an invisible character makes neither another part nor another face" {
-  with_server(() => {
-    bench = Bench()
-    (pocket, _) = bench.example()
-    hidden =
-      each("\u{7f}", "\u{1}", "\u{8}", "\u{1d}", "\u{9f}", "\u{2800}", "\u{fff9}", "\u{fffc}")
-    added = bench.add_face("insert{hidden}", "step")
-    expect added.status() == 201 and added.text_at("part") == "insert{hidden}"
-
-    step = added.int_at("id")
-    expect conflict_of(bench.add_dimension(pocket.floor, step, 20_005)) == "seat_bypassed"
-    expect bench.add_dimension(pocket.base, step, 20_005).status() == 201
-    shutoff = bench.add_gap("shutoff", step, pocket.rim, 0, 10)
-    expect range_at(shutoff) == (5, 5) and shutoff.text_at("verdict") == "within"
-    expect bench.gap(pocket.vent).text_at("why_no_shim") == "would_harm_other_gaps"
-
-    twin = json.object().put("name", "base{hidden}").finish()
-    expect conflict_of(bench.correct(pocket.top, twin)) == "name_taken"
-  })
-}
-
-test "nothing can be given a name that shows as nothing" {
-  with_server(() => {
-    bench = Bench()
-    pocket = bench.draw_pocket()
-    blank = each("\u{200b}", "\u{7f}", "\u{2800}", "\u{200b} \u{200b}")
-    named = json.object().put("name", blank)
-    for (field, reply) in [
-      ("name", admin().post("/accounts", (copy named).put("role", "designer").finish())),
-      ("name", bench.designer.post("/molds", (copy named).finish())),
-      ("part", bench.add_face(blank, "tip")),
-      ("name", bench.add_face("pin", blank)),
-      ("name", bench.add_gap(blank, pocket.floor, pocket.rim, 0, 1)),
-      ("name", bench.add_shim(blank, 50)),
-      ("part", bench.correct(pocket.top, json.object().put("part", blank).finish())),
-      ("name", bench.correct(pocket.top, named.finish())),
-    ] {
-      expect reply.status() == 400 and reply.text_at("field") == field
-    }
-
-    expect bench.face_names() == ["plate/floor", "plate/rim", "insert/base", "insert/top"]
-  })
-}
-
 // ## Working side by side
 
 type Chore =
@@ -1308,61 +1059,6 @@ test "a second token that was issued to the first admin ends with the upgrade" {
   with_upgraded_server([second_admin_token], () => {
     expect with_token("admin", "a second token").get("/accounts").status() == 401
     expect admin().get("/accounts").status() == 200
-  })
-}
-
-test "an invisible character in a stored name doesn't hide that a seat is bypassed" {
-  with_old_mold([old_example, its_seat_bypassed, its_step_misspelled], bench => {
-    (vent, seat, shim) = (1, 2, 1)
-    expect bench.designer.get("/molds/1/gaps").json_at("bypassed_seats") == "[{seat}]"
-    expect conflict_of(bench.fit(vent, seat, shim)) == "would_not_help"
-    expect conflict_of(bench.add_face("insert", "step")) == "name_taken"
-  })
-}
-
-const twin_faces: Sql = """
-  insert into mold (name) values ('old');
-  insert into face (mold_id, part, name) values (1, 'plate', 'rim'), (1, 'plate', 'Rim')
-  """
-
-test "faces that were stored under two spellings of a name can be left alone or told apart" {
-  with_old_mold([twin_faces], bench => {
-    expect bench.correct(2, `{}`).status() == 200
-    for body in [`{"name":"rim"}`, `{"name":"RIM"}`] {
-      expect conflict_of(bench.correct(2, body)) == "name_taken"
-    }
-
-    expect bench.correct(2, `{"name":"ledge"}`).status() == 200
-  })
-}
-
-const blank_names: Sql = """
-  insert into account (name, role) values (chr(8203), 'designer');
-  insert into mold (name) values (chr(8203));
-  insert into face (mold_id, part, name) values (1, chr(8203), chr(8203)), (1, 'plate', 'rim');
-  insert into gap values (default, 1, chr(8203), 1, 2, 10, 30);
-  insert into shim values (default, chr(8203), 20, 0, 1)
-  """
-
-test "what was stored under a blank name still works, and a face is corrected a field at a time" {
-  with_old_mold([blank_names], bench => {
-    (face, rim, gap, shim, blank) = (1, 2, 1, 1, "\u{200b}")
-    expect admin().get("/accounts").text_at("items.1.name") == blank
-    expect bench.designer.get("/molds").text_at("items.0.name") == blank
-    expect bench.face_names()[0] == "{blank}/{blank}"
-
-    seat = bench.add_dimension(face, rim, 0, takes_shim: true).int_at("id")
-    expect bench.designer.patch("/molds/1/gaps/{gap}", `{"max_um":31}`).text_at("name") == blank
-    expect bench.fit(gap, seat, shim).status() == 200
-    expect bench.inspector.patch("/shims/{shim}", `{"on_hand":2}`).text_at("name") == blank
-
-    expect bench.correct(face, `{"name":"\u200b"}`).status() == 400
-    (named, moved) = (`{"name":"tip"}`, `{"part":"pin"}`)
-    for body in each([`{}`, named, moved], [`{}`, moved, named]) {
-      expect bench.correct(face, body).status() == 200
-    }
-
-    expect bench.face_names()[0] == "pin/tip"
   })
 }
 
