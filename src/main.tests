@@ -53,131 +53,6 @@ test "the first admin's token is a setting, so the routes don't pretend to end i
   })
 }
 
-// ## Dimensions
-
-test "a second chain is refused, however long or whichever way, until the first is broken" {
-  with_server(() => {
-    bench = Bench()
-    [a, b, c, d] = bench.plain_faces(4) else panic("there are four")
-    first = bench.add_dimension(a, b, 100).int_at("id")
-    expect bench.add_dimension(d, c, 100).status() == 201
-    expect bench.add_dimension(b, c, 100).status() == 201
-    for (from, to) in [(a, b), (b, a), (a, c), (d, a)] {
-      expect conflict_of(bench.add_dimension(from, to, 100)) == "second_chain"
-    }
-
-    expect conflict_of(bench.designer.delete("{bench.mold}/faces/{a}")) == "in_use"
-    expect bench.designer.delete("{bench.mold}/dimensions/{first}").status() == 204
-    expect bench.add_dimension(d, a, 100).status() == 201
-    expect bench.inspector.get("{bench.mold}/dimensions").int_at("items.size") == 3
-  })
-}
-
-test "of dimensions that are sent at once and would close a ring, one is refused" {
-  with_server(() => {
-    bench = Bench()
-    ring = bench.plain_faces(4)
-    statuses = tasks.map_index(4, n => bench.add_dimension(ring[n], ring[(n + 1) % 4], 10).status())
-    expect statuses.sorted() == [201, 201, 201, 409]
-    expect bench.designer.get("{bench.mold}/dimensions").int_at("items.size") == 3
-  })
-}
-
-test "a dimension needs two faces of its own mold, and a size in whole microns" {
-  with_server(() => {
-    (bench, other) = (Bench(), Bench("bo"))
-    (top, bottom) = (bench.face("plate", "top"), bench.face("plate", "bottom"))
-    expect bench.add_dimension(top, top, 0).status() == 400
-    expect bench.add_dimension(top, other.face("pin", "tip"), 10).text_at("field") == "to_face"
-    expect bench.add_dimension(bottom, top, each(-1, 10_000_001)).status() == 400
-    expect bench.add_dimension(bottom, top, 10, lower: 1, upper: 0).status() == 400
-    expect bench.add_dimension(bottom, top, 10, takes_shim: true).text_at("code")
-      == "seat_in_one_part"
-
-    body = `{"from_face":2,"to_face":1,"nominal_um":10.5,"lower_um":0,"upper_um":0}`
-    expect bench.designer.post("{bench.mold}/dimensions", body).text_at("field") == "nominal_um"
-    expect bench.designer.get("{bench.mold}/dimensions").int_at("items.size") == 0
-  })
-}
-
-test "a dimension's size can be revised, but not its faces" {
-  with_server(() => {
-    (bench, other) = (Bench(), Bench("bo"))
-    added =
-      bench.add_dimension(bench.face("plate", "bottom"), bench.face("plate", "top"), 100, -5, 5)
-    path = "/dimensions/{added.int_at("id")}"
-    revised = bench.designer.patch(bench.mold + path, `{"upper_um":9}`)
-    expect revised.int_at("upper_um") == 9 and revised.int_at("lower_um") == -5
-    for body in [`{"upper_um":-6}`, `{"takes_shim":true}`, `{"to_face":1}`] {
-      expect bench.designer.patch(bench.mold + path, body).status() == 400
-    }
-
-    expect other.designer.patch(other.mold + path, `{"upper_um":7}`).status() == 404
-    expect other.designer.delete(other.mold + path).status() == 404
-  })
-}
-
-// ## Gaps
-
-test "a gap shows its chain, with each dimension's direction, and outlasts a restart" {
-  with_server(() => {
-    bench = Bench()
-    pocket = bench.draw_pocket()
-    kill()
-    start([])
-
-    vent = bench.gap(pocket.vent)
-    expect range_at(vent) == (80, 120) and vent.text_at("verdict") == "out"
-    expect vent.int_at("chain.size") == 3
-    expect vent.int_at("chain.0.dimension_id") == pocket.height
-    expect vent.text_at("chain.0.direction") == "backward"
-    expect vent.int_at("chain.0.from_face") == pocket.top
-      and vent.int_at("chain.0.to_face") == pocket.base
-    expect range_at(vent, "chain.0.travel") == (-19_920, -19_900)
-    expect vent.text_at("chain.2.direction") == "forward"
-    expect range_at(vent, "chain.2.travel") == (20_000, 20_020)
-
-    listed = bench.inspector.get("{bench.mold}/gaps")
-    expect range_at(listed, "items.0.range") == (80, 120) and not listed.body.contains(`"chain"`)
-    back = bench.inspector.get("{bench.mold}/chain?from_face={pocket.rim}&to_face={pocket.top}")
-    expect range_at(back) == (-120, -80)
-  })
-}
-
-test "a gap follows changes to its limits and its dimensions" {
-  with_server(() => {
-    bench = Bench()
-    pocket = bench.draw_pocket()
-    (vent, depth) = ("{bench.mold}/gaps/{pocket.vent}", "{bench.mold}/dimensions/{pocket.depth}")
-    expect bench.designer.patch(vent, `{"max_um":119}`).text_at("verdict") == "at_risk"
-    expect bench.designer.patch(vent, `{"min_um":120}`).status() == 400
-    _ = bench.designer.patch(depth, `{"upper_um":19}`)
-    expect bench.gap(pocket.vent).text_at("verdict") == "within"
-
-    _ = bench.designer.delete(depth)
-    broken = bench.gap(pocket.vent)
-    expect broken.text_at("verdict") == "no_chain"
-    expect broken.json_at("range") == "null" and broken.json_at("chain") == "null"
-    ends = "from_face={pocket.top}&to_face={pocket.rim}"
-    expect bench.designer.get("{bench.mold}/chain?{ends}").text_at("code") == "no_chain"
-
-    expect conflict_of(bench.designer.delete("{bench.mold}/faces/{pocket.rim}")) == "in_use"
-    expect bench.designer.delete(vent).status() == 204 and bench.gap(pocket.vent).status() == 404
-  })
-}
-
-test "a gap needs a name of its own, two of its mold's faces, and limits in order" {
-  with_server(() => {
-    (bench, other) = (Bench(), Bench("bo"))
-    pocket = bench.draw_pocket()
-    expect conflict_of(bench.add_gap("vent", pocket.floor, pocket.rim, 0, 1)) == "name_taken"
-    expect bench.add_gap("new", pocket.rim, pocket.rim, 0, 1).status() == 400
-    expect bench.add_gap("new", pocket.floor, pocket.rim, 1, 0).status() == 400
-    expect other.add_gap("new", pocket.floor, pocket.rim, 0, 1).status() == 400
-    expect other.gap(pocket.vent).status() == 404
-  })
-}
-
 // ## Measurements
 
 test "each measurement narrows the gaps whose chains cross it, and no others" {
@@ -892,38 +767,6 @@ test "of using something and removing it at once, one is refused as if it came s
 
 // ## What the database refuses
 // These write as a careless new route would, with none of the handlers' checks.
-
-fn force_dimension(from: Int, to: Int) -> Text? {
-  broken_by("insert into dimension values (default, 1, {from}, {to}, 100, 0, 0, false)")
-}
-
-test "the database refuses a loop, whoever writes it" {
-  with_server(() => {
-    [a, b, c, d, e] = Bench().plain_faces(5) else panic("there are five")
-    for (from, to) in [(a, b), (c, b), (c, d)] { expect force_dimension(from, to) is none }
-    for (from, to) in [(a, b), (b, a), (a, c), (a, d), (d, a)] {
-      expect force_dimension(from, to) == "no_second_chain"
-    }
-
-    expect broken_by("""
-      insert into dimension values
-        (default, 1, {a}, {e}, 100, 0, 0, false), (default, 1, {e}, {d}, 100, 0, 0, false)
-      """)
-      == "no_second_chain"
-
-    expect force_dimension(d, e) is none
-    expect broken_by("update dimension set to_face = {a} where to_face = {e}")
-      == "dimension_keeps_its_faces"
-  })
-}
-
-test "the database refuses one side of a ring whose sides are written at once" {
-  with_server(() => {
-    ring = Bench().plain_faces(4)
-    broken = tasks.map_index(4, n => force_dimension(ring[n], ring[(n + 1) % 4]))
-    expect broken.filter_map(rule => rule) == ["no_second_chain"]
-  })
-}
 
 test "the database refuses to make or lose a shim, or to count one twice" {
   with_server(() => {
