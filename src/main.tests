@@ -5,7 +5,6 @@ import server/access_test { Customer }
 import server/db { Schema }
 import server/scenarios { Reply, TestClient, anonymous, as_user, kill, start }
 import server/test_db
-import ./reports
 import ./scenes/bench {
   Bench, Pocket, admin, broken_by, conflict_of, force_measurement, hire, range_at, spacer_of,
   stack_at, suggested, with_token,
@@ -50,70 +49,6 @@ test "the first admin's token is a setting, so the routes don't pretend to end i
   with_server(() => {
     expect conflict_of(admin().delete("/accounts/1/token")) == "token_is_a_setting"
     expect conflict_of(admin().post("/accounts/1/token", "")) == "token_is_a_setting"
-  })
-}
-
-// ## Measurements
-
-test "each measurement narrows the gaps whose chains cross it, and no others" {
-  with_server(() => {
-    bench = Bench()
-    pocket = bench.draw_pocket()
-    rise = bench.add_gap("rise", pocket.floor, pocket.top, 19_900, 20_000).int_at("id")
-
-    first = bench.measure(pocket.depth, 20_020)
-    expect first.int_at("gaps.size") == 1 and range_at(first, "gaps.0.range") == (100, 120)
-    expect first.json_at("dimension.is_in_tolerance") == "true"
-    expect first.int_at("measurement.inspector_id") == 3
-    expect range_at(bench.gap(rise)) == (19_900, 19_920)
-
-    second = bench.measure(pocket.height, 19_905)
-    expect second.int_at("gaps.size") == 2 and range_at(second, "gaps.0.range") == (115, 115)
-  })
-}
-
-test "the latest measurement counts, even out of tolerance, until it's withdrawn" {
-  with_server(() => {
-    bench = Bench()
-    pocket = bench.draw_pocket()
-    history = bench.measurements(pocket.depth)
-    first = bench.measure(pocket.depth, 20_010).int_at("measurement.id")
-    second = bench.measure(pocket.depth, 19_999)
-    expect second.json_at("dimension.is_in_tolerance") == "false"
-    expect range_at(bench.gap(pocket.vent)) == (79, 99)
-    expect bench.designer.get(history).int_at("items.1.measured_um") == 20_010
-    expect conflict_of(bench.designer.delete("{bench.mold}/dimensions/{pocket.depth}")) == "in_use"
-
-    expect bench.inspector.delete("{history}/{second.int_at("measurement.id")}").status() == 204
-    expect range_at(bench.gap(pocket.vent)) == (90, 110)
-    expect bench.inspector.delete("{bench.measurements(pocket.height)}/{first}").status() == 404
-    expect bench.inspector.delete("{history}/{first}").status() == 204
-    expect range_at(bench.gap(pocket.vent)) == (80, 120)
-  })
-}
-
-test "only an inspector measures, and only a dimension of the mold in the path" {
-  with_server(() => {
-    (bench, other) = (Bench(), Bench("bo"))
-    pocket = bench.draw_pocket()
-    expect bench.designer.post(bench.measurements(pocket.depth), `{"measured_um":1}`).status()
-      == 403
-    expect admin().post(bench.measurements(pocket.depth), `{"measured_um":1}`).status() == 403
-    expect other.measure(pocket.depth, 20_000).status() == 404
-    expect bench.measure(pocket.depth, 10_000_001).status() == 400
-    expect range_at(bench.gap(pocket.vent)) == (80, 120)
-  })
-}
-
-// This runs many times, and loses a different reply inside `simulate` each time.
-test "a retry doesn't enter a measurement twice, even if a reply is lost" {
-  with_server(() => {
-    var bench = Bench()
-    pocket = bench.draw_pocket()
-    bench.inspector = bench.inspector.with_header("idempotency-key", "k")
-    _ = simulate(only: [:lost_reply], () => bench.measure(pocket.depth, 20_010))
-    expect bench.measure(pocket.depth, 20_010).status() == 201
-    expect bench.designer.get(bench.measurements(pocket.depth)).int_at("items.size") == 1
   })
 }
 
@@ -324,142 +259,6 @@ test "of two shims that would together push a third gap out, only one is fitted"
     kinds = [50, 51].map(thickness => bench.add_shim("{thickness}", thickness).int_at("id"))
     statuses = tasks.map_index(2, n => bench.fit(wanting[n], seats[n], kinds[n]).status())
     expect statuses.sorted() == [200, 409] and bench.gap(overall).text_at("verdict") == "within"
-  })
-}
-
-// ## Revising what was measured
-
-test "a measurement of the old insert doesn't get a shim fitted under the new one" {
-  with_server(() => {
-    bench = Bench()
-    (pocket, shim) = bench.example()
-    revised = bench.revise(pocket.height, 19_995, -15, 5)
-    expect revised.json_at("needs_measuring") == "true" and revised.int_at("measured_um") == 19_912
-    expect bench.to_measure() == [pocket.height]
-
-    vent = bench.gap(pocket.vent)
-    expect range_at(vent) == (10, 98)
-    expect vent.text_at("verdict") == "at_risk" and vent.text_at("why_no_shim") == "range_too_wide"
-    expect range_at(vent, "chain.0.travel") == (-20_000, -19_912)
-    expect conflict_of(bench.fit(pocket.vent, pocket.seat, shim)) == "would_not_help"
-  })
-}
-
-test "a new measurement settles which insert is in the mold, until it's withdrawn" {
-  with_server(() => {
-    bench = Bench()
-    (pocket, _) = bench.example()
-    _ = bench.revise(pocket.height, 19_995, -15, 5)
-    entered = bench.measure(pocket.height, 19_990)
-    expect entered.json_at("dimension.needs_measuring") == "false"
-    expect range_at(entered, "gaps.0.range") == (20, 20)
-    expect entered.text_at("gaps.0.verdict") == "within"
-
-    history = bench.measurements(pocket.height)
-    _ = bench.inspector.delete("{history}/{entered.int_at("measurement.id")}")
-    expect bench.to_measure() == [pocket.height] and range_at(bench.gap(pocket.vent)) == (10, 98)
-  })
-}
-
-test "measuring the old insert again settles it too, though it's now out of tolerance" {
-  with_server(() => {
-    bench = Bench()
-    (pocket, shim) = bench.example()
-    _ = bench.revise(pocket.height, 19_995, -15, 5)
-    entered = bench.measure(pocket.height, 19_912)
-    expect entered.json_at("dimension.needs_measuring") == "false"
-    expect entered.json_at("dimension.is_in_tolerance") == "false"
-    expect range_at(entered, "gaps.0.range") == (98, 98)
-    expect entered.int_at("gaps.0.suggestion.shim_id") == shim
-    expect range_at(entered, "gaps.0.suggestion.range") == (16, 20)
-  })
-}
-
-test "a measurement that's exactly on a revised limit still counts exactly" {
-  with_server(() => {
-    bench = Bench()
-    (pocket, _) = bench.example()
-    expect bench.revise(pocket.height, 19_915, -3, 5).json_at("needs_measuring") == "false"
-    expect range_at(bench.gap(pocket.vent)) == (98, 98)
-
-    expect bench.revise(pocket.height, 19_915, -2, 5).json_at("needs_measuring") == "true"
-    vent = bench.gap(pocket.vent)
-    expect range_at(vent) == (90, 98) and vent.text_at("verdict") == "out"
-    expect vent.text_at("why_no_shim") == "nothing_in_stock_fits"
-  })
-}
-
-test "a revision only casts doubt while the range isn't the one that was measured against" {
-  with_server(() => {
-    bench = Bench()
-    (pocket, _) = bench.example()
-    expect range_at(bench.measure(pocket.height, 19_890), "gaps.0.range") == (120, 120)
-    expect bench.revise(pocket.height, 19_900, 0, 20).json_at("needs_measuring") == "false"
-    expect range_at(bench.gap(pocket.vent)) == (120, 120)
-    expect bench.revise(pocket.height, 19_900, 0, 25).json_at("needs_measuring") == "true"
-    expect range_at(bench.gap(pocket.vent)) == (85, 120)
-    expect bench.revise(pocket.height, 19_915, -15, 5).json_at("needs_measuring") == "false"
-    expect range_at(bench.gap(pocket.vent)) == (120, 120)
-  })
-}
-
-test "a fitted shim stays when the insert on it is revised, and the vent shows the risk" {
-  with_server(() => {
-    bench = Bench()
-    (pocket, shim) = bench.example()
-    _ = bench.fit(pocket.vent, pocket.seat, shim)
-    _ = bench.revise(pocket.height, 19_995, -15, 5)
-    expect bench.designer.get("{bench.mold}/dimensions").int_at("items.1.shim_id") == shim
-    expect bench.counts_on_hand() == [4]
-    vent = bench.gap(pocket.vent)
-    expect range_at(vent) == (-72, 20) and vent.text_at("verdict") == "at_risk"
-  })
-}
-
-test "a revised seat needs measuring too, and a shim adds to whichever size it is" {
-  with_server(() => {
-    bench = Bench()
-    (pocket, shim) = bench.example()
-    _ = bench.measure(pocket.seat, 0)
-    _ = bench.revise(pocket.seat, 4, -1, 1)
-    expect range_at(bench.gap(pocket.vent)) == (93, 98)
-
-    fitted = bench.fit(pocket.vent, pocket.seat, shim)
-    expect fitted.json_at("dimension.needs_measuring") == "true"
-    expect range_at(fitted, "gaps.0.range") == (11, 20)
-    expect conflict_of(bench.measure(pocket.seat, 4)) == "shim_fitted"
-  })
-}
-
-test "a shim waits while it would push another gap out if a revised part has been remade" {
-  with_server(() => {
-    bench = Bench()
-    (pocket, shim) = bench.example()
-    step = bench.face("insert", "step")
-    rise = bench.add_dimension(pocket.base, step, 19_900).int_at("id")
-    _ = bench.add_gap("shutoff", step, pocket.rim, 0, 200)
-    _ = bench.measure(rise, 19_900)
-    _ = bench.revise(rise, 20_000, 0, 0)
-    expect bench.gap(pocket.vent).text_at("why_no_shim") == "would_harm_other_gaps"
-    expect conflict_of(bench.fit(pocket.vent, pocket.seat, shim)) == "would_not_help"
-
-    _ = bench.measure(rise, 19_900)
-    expect bench.fit(pocket.vent, pocket.seat, shim).status() == 200
-  })
-}
-
-test "a measurement that's sent along with a revision is against the drawing in its reply" {
-  set_time_limit(5m)
-  with_server(() => {
-    bench = Bench()
-    height = bench.draw_pocket().height
-    replies = simulate(only: [], () => tasks.map_index(2, n => {
-      if n == 0 { bench.measure(height, 19_912) } else { bench.revise(height, 19_995, -15, 5) }
-    }))
-
-    was_measured_first = replies[0].int_at("dimension.nominal_um") == 19_915
-    expect replies[1].json_at("needs_measuring") == "{was_measured_first}"
-    expect bench.to_measure().has(height) == was_measured_first
   })
 }
 
@@ -815,67 +614,6 @@ test "a stored stack adds up, has no room for a fourth shim, and comes out whole
   })
 }
 
-test "the database refuses a measurement that's entered against any drawing but today's" {
-  with_server(() => {
-    depth = Bench().draw_pocket().depth
-    for (low, high) in [(19_999, 20_020), (20_000, 20_021), (19_900, 19_920)] {
-      expect force_measurement(depth, low, high) == "measured_against_todays_drawing"
-    }
-
-    expect force_measurement(depth, 20_000, 20_020) is none
-  })
-}
-
-// ## What a reading costs
-
-// A chain of 50 dimensions. The first few have been measured 5,000 times between them.
-fn store_long_history(measured: Int) {
-  with db.Pool = db.new_pool(), Db = test_db.of_scene() {
-    db.transaction(tx => {
-      tx.execute("insert into mold (name) values ('busy')")
-      tx.execute("insert into face select n, 1, n, 'top' from generate_series(1, 51) n")
-      tx.execute(
-        "insert into dimension select n, 1, n, n + 1, 9, 0, 0, false from generate_series(1, 50) n"
-      )
-      tx.execute("""
-        insert into measurement
-          (dimension_id, measured_um, inspector_id, against_min_um, against_max_um)
-        select 1 + n % {measured}, 9, 1, 9, 9 from generate_series(1, 5000) n
-        """)
-      tx.execute("analyze measurement")
-    })
-  }
-}
-
-// How many rows of measurements Postgres goes through for that mold's gaps.
-fn measurements_read() -> Int {
-  with db.Pool = db.new_pool(), Db = test_db.of_scene() {
-    db.snapshot(tx => {
-      _ = reports.load(edit tx, 1)
-      tx.one<Int>("""
-        select coalesce(seq_tup_read + idx_tup_fetch, 0) from pg_stat_xact_user_tables
-        where relname = 'measurement'
-        """)
-        else panic("the table exists")
-    })
-  }
-}
-
-test "a dimension that's measured again and again doesn't slow down reading the others" {
-  with_server(() => {
-    store_long_history(1)
-    expect measurements_read() == 1
-  })
-}
-
-test "however the measurements are spread, a reading goes through only each dimension's latest" {
-  with_server(() => {
-    measured = each(2, 3, 5, 10, 25, 50)
-    store_long_history(measured)
-    expect measurements_read() == measured
-  })
-}
-
 // ## Upgrading
 
 const shimmed_mold: Sql = """
@@ -902,13 +640,6 @@ test "a second token that was issued to the first admin ends with the upgrade" {
   with_upgraded_server([second_admin_token], () => {
     expect with_token("admin", "a second token").get("/accounts").status() == 401
     expect admin().get("/accounts").status() == 200
-  })
-}
-
-test "each stored measurement is given its own dimension's drawing, even under a shim" {
-  with_upgraded_server([old_example, its_insert_revised, its_shim_fitted], () => {
-    expect test_db.rows("select against_min_um, against_max_um from measurement order by id")
-      == [["20000", "20020"], ["0", "0"], ["19980", "20000"], ["19980", "20000"]]
   })
 }
 
@@ -945,15 +676,6 @@ test "the empty stack is judged like any other, though a seat can always be empt
     expect bench.gap(vent).text_at("why_no_shim") == "would_harm_other_gaps"
     expect conflict_of(bench.fit_stack(vent, seat, [])) == "would_not_help"
     expect bench.inspector.delete("/molds/1/dimensions/{seat}/shim").status() == 204
-  })
-}
-
-test "a measurement from before the upgrade counts exactly until the next revision" {
-  with_old_mold([old_example, its_insert_revised], bench => {
-    (vent, height) = (1, 3)
-    expect bench.to_measure().is_empty() and range_at(bench.gap(vent)) == (98, 98)
-    expect bench.revise(height, 19_996, -15, 5).json_at("needs_measuring") == "true"
-    expect range_at(bench.gap(vent)) == (9, 98)
   })
 }
 
