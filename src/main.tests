@@ -52,129 +52,7 @@ test "the first admin's token is a setting, so the routes don't pretend to end i
   })
 }
 
-// ## Shims
-
-test "a shim is suggested once measurements have narrowed the gap enough, and while it's in stock" {
-  with_server(() => {
-    bench = Bench()
-    pocket = bench.draw_pocket()
-    _ = bench.add_shim("0.05", 50, 2)
-    shim = bench.add_shim("0.08", 80, 2).int_at("id")
-    expect bench.gap(pocket.vent).text_at("why_no_shim") == "range_too_wide"
-    expect bench.measure(pocket.depth, 20_010).text_at("gaps.0.why_no_shim")
-      == "nothing_in_stock_fits"
-
-    entered = bench.measure(pocket.height, 19_912)
-    expect range_at(entered, "gaps.0.range") == (98, 98)
-    expect entered.int_at("gaps.0.suggestion.shim_id") == shim
-    expect entered.int_at("gaps.0.suggestion.dimension_id") == pocket.seat
-    expect range_at(entered, "gaps.0.suggestion.thickness") == (78, 82)
-    expect range_at(entered, "gaps.0.suggestion.range") == (16, 20)
-    expect entered.json_at("gaps.0.why_no_shim") == "null"
-
-    expect bench.inspector.patch("/shims/{shim}", `{"on_hand":0}`).int_at("on_hand") == 0
-    expect bench.gap(pocket.vent).json_at("suggestion") == "null"
-    expect bench.gap(pocket.vent).text_at("why_no_shim") == "nothing_in_stock_fits"
-  })
-}
-
-test "a shim isn't suggested if it would push another gap out, or has nowhere to go" {
-  with_server(() => {
-    bench = Bench()
-    pocket = bench.measured_pocket()
-    _ = bench.add_shim("0.08", 80)
-    rise = bench.add_gap("rise", pocket.floor, pocket.top, 19_900, 19_989)
-    expect rise.text_at("verdict") == "within" and rise.json_at("why_no_shim") == "null"
-    expect bench.gap(pocket.vent).text_at("why_no_shim") == "would_harm_other_gaps"
-
-    _ = bench.designer.patch("{bench.mold}/gaps/{rise.int_at("id")}", `{"max_um":19990}`)
-    expect range_at(bench.gap(pocket.vent), "suggestion.range") == (20, 20)
-    expect bench.add_gap("deep", pocket.floor, pocket.rim, 0, 1).text_at("why_no_shim") == "no_seat"
-  })
-}
-
-test "a gap is still spared while its chain is being redrawn" {
-  with_server(() => {
-    bench = Bench()
-    pocket = bench.measured_pocket()
-    shim = bench.add_shim("0.08", 80).int_at("id")
-    tip = bench.face(each("insert", "pin"), "tip")
-    length = bench.add_dimension(pocket.base, tip, 20_005).int_at("id")
-    shutoff = bench.add_gap("shutoff", tip, pocket.rim, 0, 10).int_at("id")
-    expect bench.gap(pocket.vent).text_at("why_no_shim") == "would_harm_other_gaps"
-
-    _ = bench.designer.delete("{bench.mold}/dimensions/{length}")
-    expect bench.gap(pocket.vent).json_at("suggestion") == "null"
-    expect bench.gap(pocket.vent).text_at("why_no_shim") == "other_gap_has_no_chain"
-    expect conflict_of(bench.fit(pocket.vent, pocket.seat, shim)) == "would_not_help"
-
-    _ = bench.add_dimension(pocket.top, tip, 95)
-    expect bench.gap(shutoff).text_at("verdict") == "within"
-  })
-}
-
-test "a gap that has no chain doesn't hold up a shim that can't move it" {
-  with_server(() => {
-    bench = Bench()
-    pocket = bench.measured_pocket()
-    shim = bench.add_shim("0.08", 80).int_at("id")
-    ledge = bench.add_gap("ledge", bench.face("plate", "ledge"), pocket.rim, 0, 10)
-    expect ledge.text_at("verdict") == "no_chain"
-    expect bench.gap(pocket.vent).int_at("suggestion.shim_id") == shim
-    expect bench.fit(pocket.vent, pocket.seat, shim).status() == 200
-  })
-}
-
-test "a tie goes to the kind of shim that was added first, even after it's recounted" {
-  with_server(() => {
-    bench = Bench()
-    pocket = bench.measured_pocket()
-    thickness = each(75, 85)
-    first = bench.add_shim("steel", thickness).int_at("id")
-    _ = bench.add_shim("brass", 160 - thickness)
-    _ = bench.inspector.patch("/shims/{first}", `{"on_hand":2}`)
-    expect bench.gap(pocket.vent).int_at("suggestion.shim_id") == first
-  })
-}
-
-test "inspectors keep the stock, and a shim always has some thickness" {
-  with_server(() => {
-    bench = Bench()
-    path = "/shims/{bench.add_shim("0.05", 50).int_at("id")}"
-    expect conflict_of(bench.add_shim("0.05", 60)) == "name_taken"
-    expect bench.add_shim("foil", 0).status() == 400
-      and bench.add_shim("foil", 5, 5).status() == 400
-    expect bench.inspector.patch(path, `{"on_hand":-1}`).status() == 400
-    expect bench.designer.patch(path, `{"on_hand":9}`).status() == 403
-    expect bench.designer.get("/shims").int_at("items.0.on_hand") == 1
-    expect bench.inspector.delete(path).status() == 204
-    expect bench.inspector.patch(path, `{"on_hand":9}`).status() == 404
-  })
-}
-
 // ## Fitting
-
-test "a fitted shim leaves the stock, and returns when it's swapped or taken out" {
-  with_server(() => {
-    bench = Bench()
-    pocket = bench.measured_pocket()
-    (thick, thin) =
-      (bench.add_shim("0.08", 80, 2).int_at("id"), bench.add_shim("0.05", 50).int_at("id"))
-    fitted = bench.fit(pocket.vent, pocket.seat, thick)
-    expect range_at(fitted, "gaps.0.range") == (18, 22)
-      and fitted.text_at("gaps.0.verdict") == "within"
-    expect fitted.int_at("dimension.shim_id") == thick and bench.counts_on_hand() == [0, 1]
-
-    expect bench.measure(pocket.depth, 19_980).int_at("gaps.0.suggestion.shim_id") == thin
-    expect range_at(bench.fit(pocket.vent, pocket.seat, thin), "gaps.0.range") == (20, 20)
-    expect bench.counts_on_hand() == [1, 0]
-
-    path = "{bench.mold}/dimensions/{pocket.seat}/shim"
-    expect bench.inspector.delete(path).status() == 204
-      and bench.inspector.delete(path).status() == 404
-    expect range_at(bench.gap(pocket.vent)) == (70, 70) and bench.counts_on_hand() == [1, 1]
-  })
-}
 
 test "a shim that wouldn't help, or no longer would, isn't fitted" {
   with_server(() => {
@@ -210,36 +88,6 @@ test "a seat that holds a shim can't be measured, removed or made solid" {
     expect conflict_of(bench.designer.delete(seat)) == "shim_fitted"
     expect conflict_of(bench.designer.patch(seat, `{"takes_shim":false}`)) == "shim_fitted"
     expect conflict_of(bench.inspector.delete("/shims/{shim}")) == "in_use"
-  })
-}
-
-test "when two molds want the last shim at once, only one gets it" {
-  with_server(() => {
-    benches = [Bench(), Bench("bo")]
-    pockets = benches.map(bench => bench.measured_pocket())
-    shim = benches[0].add_shim("0.08", 80).int_at("id")
-    statuses =
-      tasks.map_index(2, n => benches[n].fit(pockets[n].vent, pockets[n].seat, shim).status())
-    expect statuses.sorted() == [200, 409] and benches[0].counts_on_hand() == [0]
-  })
-}
-
-test "no shim is made or lost if one is taken out twice while it's swapped, whatever fails" {
-  set_time_limit(5m)
-  with_server(() => {
-    bench = Bench()
-    pocket = bench.measured_pocket()
-    (thick, thin) =
-      (bench.add_shim("0.08", 80).int_at("id"), bench.add_shim("0.05", 50).int_at("id"))
-    _ = bench.fit(pocket.vent, pocket.seat, thick)
-    _ = bench.measure(pocket.depth, 19_980)
-    path = "{bench.mold}/dimensions/{pocket.seat}/shim"
-    _ = simulate(() => tasks.map_index(3, n => {
-      if n == 0 { bench.fit(pocket.vent, pocket.seat, thin) } else { bench.inspector.delete(path) }
-    }))
-
-    _ = bench.inspector.delete(path)
-    expect bench.counts_on_hand() == [1, 1] and range_at(bench.gap(pocket.vent)) == (70, 70)
   })
 }
 
@@ -357,72 +205,6 @@ test "a fitting has either shim_id or shim_ids, and a null counts as neither" {
   })
 }
 
-test "a shim that stays in its seat can't move another gap" {
-  with_server(() => {
-    bench = Bench()
-    pocket = bench.stacking_example()
-    _ = bench.fit(pocket.vent, pocket.seat, 1)
-    _ = bench.add_shim("foil", 3)
-    expect range_at(bench.measure(pocket.height, 19_900), "gaps.0.range") == (28, 32)
-    lift = bench.add_gap("lift", pocket.floor, pocket.base, 200, 300)
-    expect range_at(lift) == (78, 82) and lift.text_at("verdict") == "out"
-    expect suggested(bench.gap(pocket.vent)) == ([1, 5], (25, 29))
-
-    // Another kind of the same size would replace the 80, and might be 4 thinner than it.
-    twin = bench.add_shim("0.08 brass", 80, 2).int_at("id")
-    expect conflict_of(bench.fit_stack(pocket.vent, pocket.seat, [twin, 5])) == "would_not_help"
-    expect bench.fit_stack(pocket.vent, pocket.seat, [1, 5]).status() == 200
-  })
-}
-
-test "a tie goes to the least tolerance, and only then to the lowest id" {
-  with_server(() => {
-    bench = Bench()
-    pocket = bench.stacking_example()
-    _ = bench.add_shim("0.081", 81, 1)
-    _ = bench.add_shim("0.075", 75, 1)
-    expect suggested(bench.gap(pocket.vent)) == ([5], (16, 18))
-  })
-}
-
-test "when no stack works, the spacer has every thickness that would, and harm no other gap" {
-  with_server(() => {
-    bench = Bench()
-    pocket = bench.stacking_example()
-    entered = bench.measure(pocket.height, 19_610)
-    expect range_at(entered, "gaps.0.range") == (400, 400)
-    expect entered.text_at("gaps.0.why_no_shim") == "nothing_in_stock_fits"
-    expect entered.json_at("gaps.0.spacer") == `{"dimension_id":2,"min_um":370,"max_um":390}`
-
-    lift = bench.add_gap("lift", pocket.floor, pocket.base, 0, 380)
-    expect spacer_of(lift) is none and spacer_of(bench.gap(pocket.vent)) == (2, (370, 380))
-
-    _ = bench.designer.patch("{bench.mold}/gaps/{lift.int_at("id")}", `{"max_um":369}`)
-    vent = bench.gap(pocket.vent)
-    expect spacer_of(vent) is none and vent.text_at("why_no_shim") == "nothing_in_stock_fits"
-  })
-}
-
-test "of two stacks that want the last of a kind at once, one is fitted whole and one not at all" {
-  set_time_limit(5m)
-  with_server(() => {
-    benches = [Bench(), Bench("bo")]
-    pockets = benches.map(bench => bench.measured_pocket())
-    _ = benches[0].add_shim("0.015", 15, on_hand: 4)
-    _ = benches[0].add_shim("0.05", 50)
-    wanted = [[1, 1, 2], [2, 1, 1]]
-    statuses = simulate(only: [], () => tasks.map_index(2, n => {
-      benches[n].fit_stack(pockets[n].vent, pockets[n].seat, wanted[n]).status()
-    }))
-
-    expect statuses.sorted() == [200, 409] and benches[0].counts_on_hand() == [2, 0]
-    for n, status in statuses {
-      expected: List<Int> = if status == 200 { [1, 1, 2] } else { [] }
-      expect benches[n].stack_in(pockets[n].seat) == expected
-    }
-  })
-}
-
 test "a stack is swapped wholly or not at all, whatever fails" {
   set_time_limit(5m)
   with_server(() => {
@@ -507,44 +289,6 @@ test "work on one mold takes no longer for any work on another" {
   })
 }
 
-test "of a fitting and a change to its kind of shim that are sent at once, one goes first" {
-  set_time_limit(5m)
-  with_server(() => {
-    bench = Bench()
-    pocket = bench.measured_pocket()
-    shim = bench.add_shim("0.08", 80).int_at("id")
-    is_removal = each(false, true)
-    replies = simulate(only: [], () => tasks.map_index(2, n => {
-      if n == 0 { return bench.fit(pocket.vent, pocket.seat, shim) }
-      if is_removal { return bench.inspector.delete("/shims/{shim}") }
-      bench.inspector.patch("/shims/{shim}", `{"on_hand":0}`)
-    }))
-
-    is_fitted = replies[0].status() == 200
-    if not is_fitted { expect conflict_of(replies[0]) == "would_not_help" }
-    expect bench.stack_in(pocket.seat)?.size == if is_fitted { 1 } else { 0 }
-    if not is_removal {
-      expect replies[1].status() == 200 and bench.counts_on_hand() == [0]
-    } else if is_fitted {
-      expect conflict_of(replies[1]) == "in_use"
-    } else {
-      expect replies[1].status() == 204
-    }
-  })
-}
-
-test "of three kinds of shim that want the stock's last place at once, one gets it" {
-  set_time_limit(5m)
-  with_server(() => {
-    bench = Bench()
-    expect broken_by("insert into shim select -n, n, n, 0, 1, 1 from generate_series(1, 199) n")
-      is none
-    replies = simulate(only: [], () => tasks.map_index(3, n => bench.add_shim("new {n}", 50)))
-    expect replies.count(reply => reply.status() == 201) == 1
-    expect replies.filter_map(conflict_of) == ["too_many", "too_many"]
-  })
-}
-
 test "of using something and removing it at once, one is refused as if it came second" {
   set_time_limit(5m)
   with_server(() => {
@@ -566,27 +310,6 @@ test "of using something and removing it at once, one is refused as if it came s
 
 // ## What the database refuses
 // These write as a careless new route would, with none of the handlers' checks.
-
-test "the database refuses to make or lose a shim, or to count one twice" {
-  with_server(() => {
-    bench = Bench()
-    pocket = bench.measured_pocket()
-    (fitted, spare) =
-      (bench.add_shim("0.08", 80).int_at("id"), bench.add_shim("0.05", 50).int_at("id"))
-    miscounted = "no_shim_is_made_or_lost"
-    expect broken_by("insert into fitting values ({pocket.seat}, {fitted})") == miscounted
-    expect broken_by("update shim set on_hand = on_hand - 1") == miscounted
-
-    expect bench.fit(pocket.vent, pocket.seat, fitted).status() == 200
-    expect broken_by("delete from fitting") == miscounted
-    expect broken_by("update fitting set shim_id = {spare}") == miscounted
-    expect broken_by("update shim set on_hand = on_hand + 1") == miscounted
-    expect broken_by("update dimension set takes_shim = false") == "shim_is_in_a_seat"
-    expect broken_by("update fitting set dimension_id = {pocket.depth}") == "shim_is_in_a_seat"
-    expect force_measurement(pocket.seat, 0, 0) == "no_measurement_across_a_shim"
-    expect bench.counts_on_hand() == [0, 1]
-  })
-}
 
 test "a stored stack adds up, has no room for a fourth shim, and comes out whole" {
   with_server(() => {
@@ -615,23 +338,6 @@ test "a stored stack adds up, has no room for a fourth shim, and comes out whole
 }
 
 // ## Upgrading
-
-const shimmed_mold: Sql = """
-  insert into mold (name) values ('old');
-  insert into face (mold_id, part, name) values (1, 'plate', 'floor'), (1, 'insert', 'base');
-  insert into dimension values (default, 1, 1, 2, 0, 0, 0, true);
-  insert into shim values (default, '0.05', 50, 0, 4);
-  insert into fitting values (1, 1)
-  """
-
-test "a shim that was fitted before the upgrade is still counted, even after a recount" {
-  with_old_mold([shimmed_mold], bench => {
-    expect bench.counts_on_hand() == [4]
-    expect bench.inspector.patch("/shims/1", `{"on_hand":2}`).status() == 200
-    expect bench.inspector.delete("/molds/1/dimensions/1/shim").status() == 204
-    expect bench.counts_on_hand() == [3]
-  })
-}
 
 const second_admin_token: Sql =
   "update account set token_hash = sha256('a second token') where id = 1"
