@@ -213,6 +213,10 @@ pub fn conflict_of(reply: Reply) -> Text? {
   if reply.status() == 409 { reply.text_at("code") } else { none }
 }
 
+pub fn bad_request_of(reply: Reply) -> Text? {
+  if reply.status() == 400 { reply.text_at("code") } else { none }
+}
+
 pub fn range_at(reply: Reply, path: Str = "range") -> (Int, Int) {
   (reply.int_at("{path}.min_um"), reply.int_at("{path}.max_um"))
 }

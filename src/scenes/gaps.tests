@@ -63,3 +63,23 @@ test "a gap needs a name of its own, two of its mold's faces, and limits in orde
     expect other.gap(pocket.vent).status() == 404
   })
 }
+
+test "the chain between any two faces is shown once it exists, even at the limits of a length" {
+  with_server(() => {
+    bench = Bench()
+    (pocket, _) = bench.example()
+    end = bench.face("bar", "end")
+    path = "{bench.mold}/chain?from_face={end}&to_face="
+    missing = bench.designer.get("{path}{pocket.floor}")
+    expect missing.status() == 404 and missing.text_at("code") == "no_chain"
+    expect bench.designer.get("{path}{end}").status() == 400
+
+    longest = 10_000_000
+    expect bench.add_dimension(pocket.rim, end, longest, -longest - 1, 0).status() == 400
+    expect bench.add_dimension(pocket.rim, end, longest, -longest, longest).status() == 201
+    shown = bench.designer.get("{path}{pocket.floor}")
+    expect range_at(shown) == (-20_020_010, -20_010) and shown.int_at("chain.size") == 2
+    for n in 0..2 { expect shown.text_at("chain.{n}.direction") == "backward" }
+    expect shown.json_at("bypassed_seats") == "[]"
+  })
+}

@@ -1,9 +1,10 @@
 // Entering and withdrawing measurements, and what they do to a gap.
 import server/db { Db }
+import server/scenarios { Reply }
 import server/test_db
 import ../main { with_server }
 import ../reports
-import ./bench { Bench, admin, conflict_of, range_at }
+import ./bench { Bench, admin, conflict_of, range_at, spacer_of }
 
 with main
 
@@ -44,6 +45,28 @@ test "the latest measurement counts, even out of tolerance, until it's withdrawn
   })
 }
 
+// The lengths on one page of a dimension's measurements.
+fn lengths_in(page: Reply) -> List<Int> {
+  List.filled_by(page.int_at("items.size"), n => page.int_at("items.{n}.measured_um"))
+}
+
+test "a long history is listed a hundred at a time, with the latest first" {
+  with_server(() => {
+    bench = Bench()
+    (pocket, _) = bench.example()
+    for length in 19_800..19_900 { _ = bench.measure(pocket.height, length) }
+    history = bench.measurements(pocket.height)
+    first = bench.inspector.get(history)
+    expect lengths_in(first) == List.filled_by(100, n => 19_899 - n)
+    second = bench.inspector.get("{history}?after={first.text_at("next")}")
+    expect lengths_in(second) == [19_912] and not second.body.contains(`"next"`)
+
+    vent = bench.gap(pocket.vent)
+    expect range_at(vent) == (111, 111) and vent.text_at("why_no_shim") == "nothing_in_stock_fits"
+    expect spacer_of(vent) == (pocket.seat, (81, 101))
+  })
+}
+
 test "only an inspector measures, and only a dimension of the mold in the path" {
   with_server(() => {
     (bench, other) = (Bench(), Bench("bo"))
@@ -66,6 +89,24 @@ test "a retry doesn't enter a measurement twice, even if a reply is lost" {
     _ = simulate(only: [:lost_reply], () => bench.measure(pocket.depth, 20_010))
     expect bench.measure(pocket.depth, 20_010).status() == 201
     expect bench.designer.get(bench.measurements(pocket.depth)).int_at("items.size") == 1
+  })
+}
+
+test "a retry gets the reply that was stored, and its key can't be used for another length" {
+  with_server(() => {
+    bench = Bench()
+    (pocket, _) = bench.example()
+    keyed = Bench { ..bench, inspector: bench.inspector.with_header("idempotency-key", "k") }
+    first = keyed.measure(pocket.height, 19_910)
+    expect range_at(first, "gaps.0.range") == (100, 100)
+
+    _ = bench.measure(pocket.height, 19_914)
+    again = keyed.measure(pocket.height, 19_910)
+    expect again.status() == 201 and again.body == first.body
+    expect conflict_of(keyed.measure(pocket.height, 19_911)) == "key_reused"
+    expect lengths_in(bench.inspector.get(bench.measurements(pocket.height)))
+      == [19_914, 19_910, 19_912]
+    expect range_at(bench.gap(pocket.vent)) == (96, 96)
   })
 }
 

@@ -3,7 +3,7 @@ import sql
 import tasks
 import server/scenarios { Reply }
 import ../main { with_server }
-import ./bench { Bench, broken_by, conflict_of, range_at, suggested }
+import ./bench { Bench, bad_request_of, broken_by, conflict_of, range_at, suggested }
 import ./old_molds {
   its_insert_revised, its_seat_bypassed, its_shim_fitted, its_step_misspelled, old_example,
   with_old_mold,
@@ -44,6 +44,23 @@ test "a seat can't be added, or marked later, between parts that are joined anot
   })
 }
 
+test "a change that would bypass two seats is refused for the first" {
+  with_server(() => {
+    bench = Bench()
+    (pocket, _) = bench.example()
+    (foot, tip) = (bench.face("pin", "foot"), bench.face("pin", "tip"))
+    expect bench.add_dimension(pocket.top, foot, 0, takes_shim: true).status() == 201
+    drawn = bench.add_dimension(pocket.floor, tip, 100)
+    expect conflict_of(drawn) == "seat_bypassed" and drawn.contains("seat from face 1 to face 3 ")
+
+    collar = bench.face("pni", "collar")
+    expect bench.add_dimension(pocket.floor, collar, 100).status() == 201
+    corrected = bench.correct(collar, `{"part":"pin"}`)
+    expect conflict_of(corrected) == "seat_bypassed"
+    expect corrected.text_at("error") == drawn.text_at("error")
+  })
+}
+
 test "of a seat and a dimension around it that are sent at once, one is refused" {
   with_server(() => {
     bench = Bench()
@@ -75,8 +92,7 @@ test "a correction can't put a part on both sides of a seat, with or without a s
     }
 
     for (face, body) in [(pocket.base, `{"part":"Plate"}`), (pocket.floor, `{"part":"insert"}`)] {
-      refused = bench.correct(face, body)
-      expect refused.status() == 400 and refused.text_at("code") == "seat_in_one_part"
+      expect bad_request_of(bench.correct(face, body)) == "seat_in_one_part"
     }
 
     expect bench.face_names() == named and bench.work_on(pocket) == work
@@ -172,6 +188,25 @@ test "a seat that was stored bypassed holds up no correction, and excuses none t
   })
 }
 
+const its_seat_in_one_part: Sql = """
+  insert into face (mold_id, part, name) values (1, 'insert' || chr(127), 'tip');
+  insert into dimension values (default, 1, 4, 5, 0, 0, 0, true)
+  """
+
+test "a seat that was stored in one part counts as bypassed, and can only be made solid" {
+  with_old_mold([old_example, its_seat_in_one_part], bench => {
+    (vent, seat, shim, path) = (1, 2, 1, "/molds/1/dimensions/4")
+    shown = bench.gap(vent)
+    expect shown.json_at("bypassed_seats") == "[4]"
+    expect shown.int_at("suggestion.dimension_id") == seat
+      and suggested(shown) == ([shim], (16, 20))
+
+    expect bad_request_of(bench.designer.patch(path, `{"upper_um":1}`)) == "seat_in_one_part"
+    expect bench.designer.patch(path, `{"takes_shim":false}`).status() == 200
+    expect bench.gap(vent).json_at("bypassed_seats") == "[]"
+  })
+}
+
 const shimmed_under_a_step = [old_example, its_seat_bypassed, its_step_misspelled, its_shim_fitted]
 
 test "a gap that a bypassed seat's shim may have closed comes with a warning, until it's redrawn" {
@@ -243,23 +278,19 @@ test "no reply shows a range without naming its mold's bypassed seats" {
 
 // ## Backward seats
 
-fn is_backward(reply: Reply) -> Bool {
-  reply.status() == 400 and reply.text_at("code") == "seat_backward"
-}
-
 test "a seat that's plainly backward can't be added, or marked later" {
   with_server(() => {
     bench = Bench()
     (pocket, _) = bench.example()
     _ = bench.designer.delete("{bench.mold}/dimensions/{pocket.seat}")
-    expect is_backward(
+    expect bad_request_of(
       bench.add_dimension(pocket.base, pocket.floor, 0, -45, -43, takes_shim: true)
-    )
+    ) == "seat_backward"
 
     solid = bench.add_dimension(pocket.base, pocket.floor, 0, -45, -43)
     expect solid.status() == 201
     path = "{bench.mold}/dimensions/{solid.int_at("id")}"
-    expect is_backward(bench.designer.patch(path, `{"takes_shim":true}`))
+    expect bad_request_of(bench.designer.patch(path, `{"takes_shim":true}`)) == "seat_backward"
     expect bench.gap(pocket.vent).text_at("why_no_shim") == "no_seat"
 
     _ = bench.designer.delete(path)
@@ -275,13 +306,14 @@ test "a seat can be revised until it only just reaches 0, and no further" {
   with_server(() => {
     bench = Bench()
     (pocket, shim) = bench.example()
-    expect is_backward(bench.revise(pocket.seat, 5, -9, -6))
+    expect bad_request_of(bench.revise(pocket.seat, 5, -9, -6)) == "seat_backward"
     expect range_at(bench.gap(pocket.vent)) == (98, 98)
 
     expect bench.revise(pocket.seat, 5, -9, -5).status() == 200
     vent = bench.gap(pocket.vent)
     expect range_at(vent) == (98, 102) and suggested(vent) == ([shim], (16, 24))
-    expect is_backward(bench.designer.patch("{bench.mold}/dimensions/2", `{"nominal_um":4}`))
+    expect bad_request_of(bench.designer.patch("{bench.mold}/dimensions/2", `{"nominal_um":4}`))
+      == "seat_backward"
     for reply in [vent, bench.fit(pocket.vent, pocket.seat, shim)] {
       expect reply.json_at("bypassed_seats") == "[]"
     }
@@ -311,8 +343,34 @@ test "a seat that was stored backward is taken as it is, until it's revised" {
     expect range_at(bench.fit(vent, seat, shim), "gaps.0.range") == (18, 22)
     expect bench.inspector.delete("{path}/shim").status() == 204
 
-    for body in [`{}`, `{"upper_um":-1}`] { expect is_backward(bench.designer.patch(path, body)) }
+    for body in [`{}`, `{"upper_um":-1}`] {
+      expect bad_request_of(bench.designer.patch(path, body)) == "seat_backward"
+    }
+
     expect bench.designer.patch(path, each(`{"upper_um":0}`, `{"takes_shim":false}`)).status()
       == 200
+  })
+}
+
+// ## The order of refusals
+
+test "a seat with several faults gets the first refusal that applies" {
+  with_server(() => {
+    bench = Bench()
+    (pocket, shim) = bench.example()
+    (floor, base, top) = (pocket.floor, pocket.base, pocket.top)
+    unknown = bench.add_dimension(top, 99, 0, -45, -45, takes_shim: true)
+    expect unknown.status() == 400 and unknown.text_at("field") == "to_face"
+    expect bad_request_of(bench.add_dimension(top, base, 0, -45, -45, takes_shim: true))
+      == "seat_in_one_part"
+    expect bad_request_of(bench.add_dimension(base, floor, 0, -45, -45, takes_shim: true))
+      == "seat_backward"
+    expect conflict_of(bench.add_dimension(base, floor, 0, takes_shim: true)) == "second_chain"
+
+    expect bench.fit(pocket.vent, pocket.seat, shim).status() == 200
+    expect bad_request_of(bench.revise(pocket.seat, 0, -45, -45)) == "seat_backward"
+    solid = `{"nominal_um":0,"lower_um":-45,"upper_um":-45,"takes_shim":false}`
+    expect conflict_of(bench.designer.patch("{bench.mold}/dimensions/{pocket.seat}", solid))
+      == "shim_fitted"
   })
 }

@@ -58,6 +58,20 @@ test "a fitted shim leaves the stock, and returns when it's swapped or taken out
   })
 }
 
+test "a count that's entered is at most a million, but a shim that comes back may pass that" {
+  with_server(() => {
+    bench = Bench()
+    (pocket, shim) = bench.example()
+    _ = bench.fit(pocket.vent, pocket.seat, shim)
+    expect bench.inspector.patch("/shims/{shim}", `{"on_hand":1000001}`).status() == 400
+    expect bench.inspector.patch("/shims/{shim}", `{"on_hand":1000000}`).status() == 200
+    expect bench.inspector.delete("{bench.mold}/dimensions/{pocket.seat}/shim").status() == 204
+    expect bench.counts_on_hand() == [1_000_001]
+    expect bench.fit(pocket.vent, pocket.seat, shim).status() == 200
+    expect bench.counts_on_hand() == [1_000_000]
+  })
+}
+
 test "the database refuses to make or lose a shim, or to count one twice" {
   with_server(() => {
     bench = Bench()

@@ -50,6 +50,22 @@ test "a tie goes to the least tolerance, and only then to the lowest id" {
   })
 }
 
+test "a tie between seats goes to the first in the gap's own direction" {
+  with_server(() => {
+    bench = Bench()
+    (pocket, shim) = bench.example()
+    foot = bench.face("pin", "foot")
+    pin_seat = bench.add_dimension(pocket.top, foot, 0, takes_shim: true).int_at("id")
+    up = bench.add_gap("up", pocket.floor, foot, 19_982, 20_002)
+    expect range_at(up) == (19_912, 19_912) and suggested(up) == ([shim], (19_990, 19_994))
+    expect up.int_at("suggestion.dimension_id") == pocket.seat
+
+    down = bench.add_gap("down", foot, pocket.floor, -20_002, -19_982)
+    expect range_at(down) == (-19_912, -19_912) and suggested(down) == ([shim], (-19_994, -19_990))
+    expect down.int_at("suggestion.dimension_id") == pin_seat
+  })
+}
+
 test "when no stack works, the spacer has every thickness that would, and harm no other gap" {
   with_server(() => {
     bench = Bench()
