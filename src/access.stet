@@ -94,7 +94,7 @@ pub fn lock_mold(edit tx: Tx, mold_id: Int) {
 
 pub type Faces {}
 
-// Moving a face to another part could bypass a seat, so a route that does has to check for that.
+// Moving a face to another part could bypass a seat, so a route that does has to ask seats.stet.
 Faces is tables.Shared {
   name = "face"
   fixed = ["mold_id"]

@@ -7,13 +7,10 @@ import server/http { Created, SignedIn }
 import server/row
 import server/verbs { Verbs }
 import ./access { Designer }
-import ./chains { Dimension }
 import ./drawings { DimensionRow }
 import ./faces
 import ./microns { Length, Offset }
 import ./molds
-import ./names
-import ./parts { bypassed_seats }
 import ./seats
 import ./stacks
 
@@ -95,8 +92,10 @@ fn add_dimension(
   new: NewDimension,
 ) -> Created<DimensionView> {
   access.lock_mold(edit tx, mold_id)
-  check_faces(edit tx, mold_id, new.from_face, new.to_face, new.takes_shim)
-  must_not_be_backward(new.takes_shim, new.nominal_um + new.upper_um)
+  (from, to) = faces.find_pair(edit tx, mold_id, new.from_face, new.to_face)
+  if new.takes_shim {
+    seats.must_be_valid(from.part, to.part, new.nominal_um + new.upper_um)
+  }
 
   forest = drawings.load(edit tx, mold_id)
   if forest.joins(new.from_face, new.to_face) {
@@ -115,26 +114,8 @@ fn add_dimension(
     """))
 
   added = find(edit tx, mold_id, id)
-  must_bypass_no_seat(edit tx, mold_id, forest.dimensions, added.dimension())
+  seats.must_allow_dimension(edit tx, mold_id, forest.dimensions, added.dimension())
   Created(view(added))
-}
-
-// A seat that was bypassed already, as an earlier release allowed, doesn't hold up other work.
-fn must_bypass_no_seat(edit tx: Tx, mold_id: Int, others: [Dimension], new: Dimension) {
-  parts = drawings.load_parts(edit tx, mold_id)
-  newly = bypassed_seats(others + [new], parts).difference(bypassed_seats(others, parts))
-  if newly.keys().first() is some(seat) { fail seats.bypassed(seat) }
-}
-
-fn check_faces(edit tx: Tx, mold_id: Int, from_face: Int, to_face: Int, takes_shim: Bool) {
-  (from, to) = faces.find_pair(edit tx, mold_id, from_face, to_face)
-  if takes_shim and names.key(from.part) == names.key(to.part) { fail seats.in_one_part() }
-}
-
-// The faces of a seat that can't reach 0 would overlap, so they've been entered the wrong way
-// round.
-fn must_not_be_backward(takes_shim: Bool, longest: Int) {
-  if takes_shim and longest < 0 { fail seats.backward() }
 }
 
 // A dimension's faces never change, so a revision can't close a loop.
@@ -155,9 +136,13 @@ fn revise_dimension(
   new = patch.applied_to(
     row.required(tx.one<Revision>("select * from {access.dimensions(mold_id)} where id = {id}"))
   )
-  check_faces(edit tx, mold_id, stored.from_face, stored.to_face, new.takes_shim)
-  must_not_be_backward(new.takes_shim, new.nominal_um + new.upper_um)
-  if not new.takes_shim { must_have_no_shim(stored) }
+  if new.takes_shim {
+    (from, to) = faces.find_pair(edit tx, mold_id, stored.from_face, stored.to_face)
+    seats.must_be_valid(from.part, to.part, new.nominal_um + new.upper_um)
+  } else {
+    must_have_no_shim(stored)
+  }
+
   tx.must_change("""
     update {access.dimensions_to_edit(designer, mold_id)}
     set nominal_um = {new.nominal_um}, lower_um = {new.lower_um}, upper_um = {new.upper_um},
@@ -168,7 +153,7 @@ fn revise_dimension(
   revised = find(edit tx, mold_id, id)
   if revised.takes_shim and not stored.takes_shim {
     others = drawings.load(edit tx, mold_id).dimensions.filter(other => other.id != id)
-    must_bypass_no_seat(edit tx, mold_id, others, revised.dimension())
+    seats.must_allow_dimension(edit tx, mold_id, others, revised.dimension())
   }
 
   view(revised)

@@ -9,10 +9,8 @@ import server/row
 import server/row_ids { Id }
 import server/verbs { Verbs }
 import ./access { Designer, Faces }
-import ./drawings
 import ./molds
-import ./names { Name, NameKey }
-import ./parts
+import ./names { Name }
 import ./seats
 
 // This also limits a mold's dimensions, since it has fewer of those than faces.
@@ -96,24 +94,12 @@ fn correct_face(
   others = tx.all<Face>("select * from {access.faces(mold_id)} where id <> {id} order by id")
   must_be_free(others, new.part, new.name)
   part = names.key(new.part)
-  if part != names.key(stored.part) { must_spoil_no_seat(edit tx, mold_id, id, part) }
+  if part != names.key(stored.part) { seats.must_allow_move(edit tx, mold_id, id, part) }
 
   row.required(tx.execute_one<Face>("""
     update {access.faces_to_edit(designer, mold_id)}
     set part = {new.part}, name = {new.name} where id = {id} returning *
     """))
-}
-
-// A seat that was bypassed already, as an earlier release allowed, doesn't hold up a move.
-fn must_spoil_no_seat(edit tx: Tx, mold_id: Int, face: Int, new_part: NameKey) {
-  dimensions = drawings.load(edit tx, mold_id).dimensions
-  before = drawings.load_parts(edit tx, mold_id)
-  var after = copy before
-  after[face] = new_part
-
-  its_seats = dimensions.filter(seat => seat.takes_shim and (seat.from == face or seat.to == face))
-  if its_seats.any(seat => after[seat.from] == after[seat.to]) { fail seats.in_one_part() }
-  if parts.newly_bypassed(dimensions, before, after) is some(seat) { fail seats.bypassed(seat) }
 }
 
 fn must_be_free(others: [Face], wanted_part: Str, wanted_name: Str) {

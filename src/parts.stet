@@ -28,27 +28,29 @@ pub fn bypassed_seats(dimensions: [Dimension], parts: Parts) -> Set<Dimension> {
   Set.of(dimensions.filter(dimension => dimension.takes_shim and looped.has(dimension)))
 }
 
-// A seat that would become bypassed if the faces were on the parts `after`, if there's any.
-pub fn newly_bypassed(dimensions: [Dimension], before: Parts, after: Parts) -> Dimension? {
+// A mold's dimensions, and the parts that their faces are on.
+pub data Assembly { dimensions: [Dimension], parts: read Parts }
+
+// The first seat that a change to the dimensions or the parts would bypass, if there's any.
+pub fn newly_bypassed(before: Assembly, after: Assembly) -> Dimension? {
   claim if result is some(seat) {
-    dimensions.has(seat)
+    after.dimensions.has(seat)
       and seat.takes_shim
-      and can_open(seat, dimensions, before)
-      and not can_open(seat, dimensions, after)
+      and not before.is_stuck(seat)
+      and after.is_stuck(seat)
   }
 
-  // Otherwise, wherever whole parts could slide to make room for a shim, they still can.
+  // Otherwise whole parts can slide to make room for a shim in each new seat, and wherever they
+  // could before.
   claim if result is none {
-    every seat in dimensions {
-      if seat.takes_shim and can_open(seat, dimensions, before) {
-        can_open(seat, dimensions, after)
-      }
+    every seat in after.dimensions {
+      if seat.takes_shim and not before.is_stuck(seat) { not after.is_stuck(seat) }
     }
   }
 
-  already = bypassed_seats(dimensions, before)
-  bypassed = bypassed_seats(dimensions, after)
-  dimensions.first_where(seat => bypassed.has(seat) and not already.has(seat))
+  already = bypassed_seats(before.dimensions, before.parts)
+  bypassed = bypassed_seats(after.dimensions, after.parts)
+  after.dimensions.first_where(seat => bypassed.has(seat) and not already.has(seat))
 }
 
 // The seats where a shim might move one face of a pair and not the other, even if no chain joins
@@ -118,6 +120,11 @@ pub spec fn can_open(seat: Dimension, dimensions: [Dimension], parts: Parts) -> 
   any side: Side {
     has_whole_parts(side, parts) and side.hangs_by(seat, dimensions)
   }
+}
+
+// Whether it has this seat, and no whole parts can slide to open it.
+spec fn Assembly.is_stuck(self, seat: Dimension) -> Bool {
+  @dimensions.has(seat) and not can_open(seat, @dimensions, @parts)
 }
 
 // Whether some such parts have one of the two faces, and not the other.
