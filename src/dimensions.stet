@@ -11,6 +11,7 @@ import ./drawings { DimensionRow }
 import ./faces
 import ./microns { Length, Offset }
 import ./molds
+import ./reports { GapView, Warned }
 import ./seats
 import ./stacks
 
@@ -38,7 +39,7 @@ pub data DimensionView {
 
 pub DimensionView is Json { writes_null = true }
 
-pub fn view(stored: DimensionRow) -> DimensionView {
+fn view(stored: DimensionRow) -> DimensionView {
   dimension = stored.dimension()
   DimensionView {
     id: stored.id,
@@ -59,6 +60,16 @@ pub fn view(stored: DimensionRow) -> DimensionView {
 // Fails with 404 unless the mold has this dimension.
 pub fn find(edit tx: Tx, mold_id: Int, id: Int) -> DimensionRow {
   error.found(tx.find<DimensionRow>(drawings.dimension_rows(mold_id), id))
+}
+
+// `gaps` are those whose chains cross the dimension.
+pub data DimensionAndGaps is Json { dimension: DimensionView, gaps: List<GapView> }
+
+// What an inspector is shown after working on a dimension.
+pub fn view_with_gaps(edit tx: Tx, mold_id: Int, id: Int) -> Warned<DimensionAndGaps> {
+  report = reports.load(edit tx, mold_id)
+  dimension = view(find(edit tx, mold_id, id))
+  report.warned(DimensionAndGaps { dimension, gaps: report.gaps_across(id) })
 }
 
 pub fn must_have_no_shim(stored: DimensionRow) {

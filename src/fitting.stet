@@ -5,8 +5,8 @@ import server/db { Tx }
 import server/http
 import server/verbs { Verbs }
 import ./access { Inspector }
-import ./dimensions { DimensionView }
-import ./reports { GapView }
+import ./dimensions { DimensionAndGaps }
+import ./reports { Warned }
 import ./stacks { max_shims }
 
 pub fn add_routes(edit router: http.Router<Text>) {
@@ -25,9 +25,6 @@ fn Choice.stack(self) -> List<Int> {
   @shim_ids else panic("a choice has one or the other")
 }
 
-// `gaps` are those whose chains cross the seat, as they now stand.
-data Fitted is Json { dimension: DimensionView, gaps: List<GapView>, bypassed_seats: List<Int> }
-
 // The mold or the stock may have changed since the suggestion was made, so it's judged again.
 fn fit_shim(
   inspector: Inspector,
@@ -35,7 +32,7 @@ fn fit_shim(
   mold_id: Int,
   gap_id: Int,
   choice: Choice,
-) -> Fitted {
+) -> Warned<DimensionAndGaps> {
   claim before access.fittings_to_edit(_) {
     reports.Report.would_help(_, gap_id, choice.dimension_id, choice.stack()) returned some(true)
   }
@@ -51,12 +48,7 @@ fn fit_shim(
   }
 
   set_stack(inspector, edit tx, seat_id, shim_ids)
-  report = reports.load(edit tx, mold_id)
-  Fitted {
-    dimension: dimensions.view(dimensions.find(edit tx, mold_id, seat_id)),
-    gaps: report.gaps_across(seat_id),
-    bypassed_seats: report.bypassed_seats(),
-  }
+  dimensions.view_with_gaps(edit tx, mold_id, seat_id)
 }
 
 fn would_not_help() -> error.Error {

@@ -1,6 +1,5 @@
 // Designers specify the gaps that matter, and anyone may look at the chains behind them.
 import error
-import format { Flat }
 import json { Json }
 import sql { Row }
 import server/db { Tx }
@@ -16,7 +15,7 @@ import ./molds
 import ./names { Name }
 import ./parts
 import ./ranges { Range }
-import ./reports { GapView, LinkView }
+import ./reports { GapView, LinkView, Warned }
 
 const max_gaps = 500
 
@@ -29,32 +28,23 @@ pub fn add_routes(edit router: http.Router<Text>) {
   router.query("GET /molds/:mold_id/chain", show_chain)
 }
 
-data GapList is Json { items: List<GapView>, bypassed_seats: List<Int> }
+data GapList is Json { items: List<GapView> }
 
-fn list_gaps(_: SignedIn<Text>, edit tx: Tx, mold_id: Int) -> GapList {
+fn list_gaps(_: SignedIn<Text>, edit tx: Tx, mold_id: Int) -> Warned<GapList> {
   molds.must_exist(edit tx, mold_id)
   report = reports.load(edit tx, mold_id)
-  GapList { items: report.all_gaps(), bypassed_seats: report.bypassed_seats() }
+  report.warned(GapList { items: report.all_gaps() })
 }
 
-data OneGap is Json { gap: Flat<GapView>, bypassed_seats: List<Int> }
-
-fn show_gap(_: SignedIn<Text>, edit tx: Tx, mold_id: Int, id: Int) -> OneGap {
-  find(edit tx, mold_id, id)
-}
-
-// Fails with 404 unless the mold has this gap.
-fn find(edit tx: Tx, mold_id: Int, id: Int) -> OneGap {
-  report = reports.load(edit tx, mold_id)
-  gap = error.found(report.gap_with_chain(id))
-  OneGap { gap: Flat(gap), bypassed_seats: report.bypassed_seats() }
+fn show_gap(_: SignedIn<Text>, edit tx: Tx, mold_id: Int, id: Int) -> Warned<GapView> {
+  error.found(reports.load(edit tx, mold_id).gap_with_chain(id))
 }
 
 // A negative limit allows the faces to overlap, as in a preload.
 data NewGap is Json { name: Name, from_face: Int, to_face: Int, min_um: Offset, max_um: Offset }
   where min_um <= max_um, "min_um can't be more than max_um"
 
-fn add_gap(designer: Designer, edit tx: Tx, mold_id: Int, new: NewGap) -> Created<OneGap> {
+fn add_gap(designer: Designer, edit tx: Tx, mold_id: Int, new: NewGap) -> Created<Warned<GapView>> {
   access.lock_mold(edit tx, mold_id)
   _ = faces.find_pair(edit tx, mold_id, new.from_face, new.to_face)
   if row.required(tx.one<Int>("select count(*) from {access.gaps(mold_id)}")) >= max_gaps {
@@ -69,7 +59,7 @@ fn add_gap(designer: Designer, edit tx: Tx, mold_id: Int, new: NewGap) -> Create
     """)
     else fail error.conflict("The mold already has a gap of that name.", code: "name_taken")
 
-  Created(find(edit tx, mold_id, id))
+  Created(error.found(reports.load(edit tx, mold_id).gap_with_chain(id)))
 }
 
 data Limits is Json, Row { min_um: Offset, max_um: Offset }
@@ -81,7 +71,7 @@ fn revise_gap(
   mold_id: Int,
   id: Int,
   patch: http.Patch<Limits>,
-) -> OneGap {
+) -> Warned<GapView> {
   access.lock_mold(edit tx, mold_id)
   stored = error.found(tx.one<Limits>("select * from {access.gaps(mold_id)} where id = {id}"))
   new = patch.applied_to(stored)
@@ -90,7 +80,7 @@ fn revise_gap(
     set min_um = {new.min_um}, max_um = {new.max_um} where id = {id}
     """)
 
-  find(edit tx, mold_id, id)
+  error.found(reports.load(edit tx, mold_id).gap_with_chain(id))
 }
 
 fn remove_gap(designer: Designer, edit tx: Tx, mold_id: Int, id: Int) {
@@ -99,19 +89,19 @@ fn remove_gap(designer: Designer, edit tx: Tx, mold_id: Int, id: Int) {
 }
 
 data Ends is http.Query { from_face: Int, to_face: Int }
-data ChainView is Json { range: Range, chain: List<LinkView>, bypassed_seats: List<Int> }
+data ChainView is Json { range: Range, chain: List<LinkView> }
 
 // For any two faces, whether or not a gap is specified between them.
-fn show_chain(_: SignedIn<Text>, edit tx: Tx, mold_id: Int, ends: Ends) -> ChainView {
+fn show_chain(_: SignedIn<Text>, edit tx: Tx, mold_id: Int, ends: Ends) -> Warned<ChainView> {
   molds.must_exist(edit tx, mold_id)
   _ = faces.find_pair(edit tx, mold_id, ends.from_face, ends.to_face)
   forest = drawings.load(edit tx, mold_id)
   links = forest.chain(ends.from_face, ends.to_face)
     else fail error.new(404, "No chain joins those faces.", code: "no_chain")
+
+  // A report has these too, but loading one goes over every gap and the stock, which can take
+  // seconds.
   bypassed = parts.bypassed_seats(forest.dimensions, drawings.load_parts(edit tx, mold_id))
-  ChainView {
-    range: chains.worst_case(links),
-    chain: links.map(reports.link_view),
-    bypassed_seats: bypassed.map(seat => seat.id),
-  }
+  shown = ChainView { range: chains.worst_case(links), chain: links.map(reports.link_view) }
+  reports.warned(shown, bypassed)
 }

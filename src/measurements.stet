@@ -1,4 +1,5 @@
 // Inspectors say what a dimension really measures. Each entry is kept, and the latest one counts.
+import format { Flat }
 import json { Json }
 import sql { Row }
 import server/db { Page, Tx }
@@ -7,9 +8,9 @@ import server/owned
 import server/row
 import server/verbs { Verbs }
 import ./access { Inspector }
-import ./dimensions { DimensionView }
+import ./dimensions { DimensionAndGaps }
 import ./microns { Offset }
-import ./reports { GapView }
+import ./reports { Warned }
 
 pub fn add_routes(edit router: http.Router<Text>) {
   router.query("GET /molds/:mold_id/dimensions/:dimension_id/measurements", list_measurements)
@@ -34,13 +35,7 @@ fn list_measurements(
 // It may be negative, as when a face that was drawn flush turns out to be below the other.
 data NewMeasurement is Json { measured_um: Offset }
 
-// `gaps` are those whose chains cross the dimension, as they now stand.
-data Entered is Json {
-  measurement: Measurement,
-  dimension: DimensionView,
-  gaps: List<GapView>,
-  bypassed_seats: List<Int>,
-}
+data Entered is Json { measurement: Measurement, outcome: Flat<Warned<DimensionAndGaps>> }
 
 fn add_measurement(
   inspector: Inspector,
@@ -62,13 +57,8 @@ fn add_measurement(
     returning *
     """))
 
-  report = reports.load(edit tx, mold_id)
-  Created(Entered {
-    measurement,
-    dimension: dimensions.view(dimensions.find(edit tx, mold_id, dimension_id)),
-    gaps: report.gaps_across(dimension_id),
-    bypassed_seats: report.bypassed_seats(),
-  })
+  outcome = dimensions.view_with_gaps(edit tx, mold_id, dimension_id)
+  Created(Entered { measurement, outcome: Flat(outcome) })
 }
 
 // For an entry that was a mistake. The one before it, or else the drawing, counts again.

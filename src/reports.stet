@@ -1,11 +1,12 @@
 // What callers are told about a mold's gaps. Nothing here is stored, so none of it can be stale.
+import format { Flat }
 import json { Json }
 import sql { Row }
 import server/db { Tx }
 import server/row_ids { Id }
 import ./access { Gaps }
 import ./catalogs { Catalog }
-import ./chains { Link }
+import ./chains { Dimension, Link }
 import ./drawings
 import ./forests { Forest }
 import ./parts { Parts, can_open }
@@ -134,7 +135,17 @@ spec fn Report.helps(self, target: Stackup, seat_id: Int, shim_ids: [Int]) -> Bo
   }
 }
 
-pub fn Report.bypassed_seats(self) -> List<Int> { @survey.bypassed.map(seat => seat.id) }
+// Each reply that shows a range is one of these, since a shim in a bypassed seat can make a gap
+// look as if it's within its limits when it's out.
+pub data Warned<T> { shown: Flat<T>, bypassed_seats: List<Int> }
+
+pub Warned<T: Json> is Json
+
+pub fn warned<T>(take shown: T, bypassed: Set<Dimension>) -> Warned<T> {
+  Warned { shown: Flat(shown), bypassed_seats: bypassed.map(seat => seat.id) }
+}
+
+pub fn Report.warned<T>(self, take shown: T) -> Warned<T> { warned(shown, @survey.bypassed) }
 
 pub data GapView {
   id: Id<Gaps>,
@@ -162,9 +173,10 @@ pub fn Report.gaps_across(self, dimension_id: Int) -> List<GapView> {
   })
 }
 
-pub fn Report.gap_with_chain(self, gap_id: Int) -> GapView? {
+// Returns none if the mold has no such gap.
+pub fn Report.gap_with_chain(self, gap_id: Int) -> Warned<GapView>? {
   row = try @row(gap_id)
-  GapView { ..@view(row), chain: some(@stackup(row.gap())?.links.map(link_view)) }
+  @warned(GapView { ..@view(row), chain: some(@stackup(row.gap())?.links.map(link_view)) })
 }
 
 fn Report.view(self, row: GapRow) -> GapView {
