@@ -10,8 +10,8 @@ import ./reports { Warned }
 import ./stacks { max_shims }
 
 pub fn add_routes(edit router: http.Router<Text>) {
-  router.change("POST /molds/:mold_id/gaps/:gap_id/shim", fit_shim)
-  router.change("DELETE /molds/:mold_id/dimensions/:dimension_id/shim", take_shim_out)
+  router.change("POST /molds/:mold_id/gaps/:gap_id/shim", fit_stack)
+  router.change("DELETE /molds/:mold_id/dimensions/:dimension_id/shim", take_stack_out)
 }
 
 type ShimIds = List<Int> where it.size <= max_shims, "can't have more than three shims"
@@ -26,7 +26,7 @@ fn Choice.stack(self) -> List<Int> {
 }
 
 // The mold or the stock may have changed since the suggestion was made, so it's judged again.
-fn fit_shim(
+fn fit_stack(
   inspector: Inspector,
   edit tx: Tx,
   mold_id: Int,
@@ -58,7 +58,7 @@ fn would_not_help() -> error.Error {
   )
 }
 
-fn take_shim_out(inspector: Inspector, edit tx: Tx, mold_id: Int, dimension_id: Int) {
+fn take_stack_out(inspector: Inspector, edit tx: Tx, mold_id: Int, dimension_id: Int) {
   access.lock_mold(edit tx, mold_id)
   if dimensions.find(edit tx, mold_id, dimension_id).shim_ids.is_empty() {
     fail error.not_found("No shim is fitted there.")

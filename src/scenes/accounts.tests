@@ -61,7 +61,7 @@ test "a second token that was issued to the first admin ends with the upgrade" {
 fn set_up_toolroom(name: Str) -> Customer {
   bench = Bench(name)
   pocket = bench.measured_pocket()
-  shim = bench.add_shim("{name}'s shim", 80, on_hand: 9).int_at("id")
+  shim = bench.add_kind("{name}'s shim", 80, on_hand: 9).int_at("id")
   _ = bench.fit(pocket.vent, pocket.seat, shim)
   _ = bench.measure(pocket.height, 19_830)
   _ = bench.fit_stack(pocket.vent, pocket.seat, [shim, shim])

@@ -106,7 +106,7 @@ pub fn Bench.to_measure(self) -> List<Int> {
   needing.map(item => item.at("id").int())
 }
 
-pub fn Bench.add_shim(
+pub fn Bench.add_kind(
   self,
   name: Str,
   thickness: Int,
@@ -182,15 +182,15 @@ pub fn Bench.measured_pocket(self, height: Int = 19_910) -> Pocket {
 
 // With README.md's own measurements, and its one kind of shim. The vent is exactly 98.
 pub fn Bench.example(self) -> (Pocket, Int) {
-  (@measured_pocket(19_912), @add_shim("0.08 steel", 80, 2, on_hand: 5).int_at("id"))
+  (@measured_pocket(19_912), @add_kind("0.08 steel", 80, 2, on_hand: 5).int_at("id"))
 }
 
 // README.md's mold, with kinds 1 to 4 in stock.
 pub fn Bench.stacking_example(self) -> Pocket {
   (pocket, _) = @example()
-  _ = @add_shim("0.05", 50, 2, on_hand: 5)
-  _ = @add_shim("0.10", 100, 2, on_hand: 1)
-  _ = @add_shim("0.02", 20, 1, on_hand: 5)
+  _ = @add_kind("0.05", 50, 2, on_hand: 5)
+  _ = @add_kind("0.10", 100, 2, on_hand: 1)
+  _ = @add_kind("0.02", 20, 1, on_hand: 5)
   pocket
 }
 

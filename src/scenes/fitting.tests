@@ -13,7 +13,7 @@ test "a shim that wouldn't help, or no longer would, isn't fitted" {
     (bench, other) = (Bench(), Bench("bo"))
     pocket = bench.measured_pocket()
     (right, wrong) =
-      (bench.add_shim("0.08", 80).int_at("id"), bench.add_shim("0.05", 50).int_at("id"))
+      (bench.add_kind("0.08", 80).int_at("id"), bench.add_kind("0.05", 50).int_at("id"))
     expect other.fit(pocket.vent, pocket.seat, right).status() == 404
     for (seat, shim) in [
       (pocket.seat, wrong),
@@ -44,7 +44,7 @@ test "of two shims that would together push a third gap out, only one is fitted"
     overall = bench.add_gap("overall", a, c, 0, 100).int_at("id")
 
     // They're of different kinds, so that the two requests write no row in common.
-    kinds = [50, 51].map(thickness => bench.add_shim("{thickness}", thickness).int_at("id"))
+    kinds = [50, 51].map(thickness => bench.add_kind("{thickness}", thickness).int_at("id"))
     statuses = tasks.map_index(2, n => bench.fit(wanting[n], seats[n], kinds[n]).status())
     expect statuses.sorted() == [200, 409] and bench.gap(overall).text_at("verdict") == "within"
   })
@@ -54,7 +54,7 @@ test "a seat that holds a shim can't be measured, removed or made solid" {
   with_server(() => {
     bench = Bench()
     pocket = bench.measured_pocket()
-    shim = bench.add_shim("0.08", 80).int_at("id")
+    shim = bench.add_kind("0.08", 80).int_at("id")
     _ = bench.fit(pocket.vent, pocket.seat, shim)
     seat = "{bench.mold}/dimensions/{pocket.seat}"
     expect conflict_of(bench.measure(pocket.seat, 80)) == "shim_fitted"
@@ -179,8 +179,8 @@ test "a stored stack adds up, has no room for a fourth shim, and comes out whole
   with_server(() => {
     bench = Bench()
     pocket = bench.measured_pocket()
-    _ = bench.add_shim("0.05", 50, 2, on_hand: 5)
-    _ = bench.add_shim("0.02", 20, 1, on_hand: 5)
+    _ = bench.add_kind("0.05", 50, 2, on_hand: 5)
+    _ = bench.add_kind("0.02", 20, 1, on_hand: 5)
     expect broken_by("""
       with taken as (update shim set on_hand = on_hand - id)
       insert into fitting values (2, 2, 1), (2, 1, 2), (2, 2, 3)

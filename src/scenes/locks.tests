@@ -44,7 +44,7 @@ data Station { bench: Bench, pocket: Pocket, shim: Int, tip: Int, measurement: I
 fn Station.new(name: Str) -> Station {
   bench = Bench(name)
   pocket = bench.measured_pocket()
-  shim = bench.add_shim("{name}'s shim", 80, on_hand: 2).int_at("id")
+  shim = bench.add_kind("{name}'s shim", 80, on_hand: 2).int_at("id")
   foot = bench.face("pin", "foot")
   pin_seat = bench.add_dimension(pocket.rim, foot, 0, takes_shim: true).int_at("id")
   _ = bench.fit(bench.add_gap("lift", pocket.rim, foot, 70, 90).int_at("id"), pin_seat, shim)

@@ -140,7 +140,7 @@ test "nothing can be given a name that shows as nothing" {
       ("part", bench.add_face(blank, "tip")),
       ("name", bench.add_face("pin", blank)),
       ("name", bench.add_gap(blank, pocket.floor, pocket.rim, 0, 1)),
-      ("name", bench.add_shim(blank, 50)),
+      ("name", bench.add_kind(blank, 50)),
       ("part", bench.correct(pocket.top, json.object().put("part", blank).finish())),
       ("name", bench.correct(pocket.top, named.finish())),
     ] {

@@ -36,7 +36,7 @@ fn Shift.new(seed: u64) -> Shift {
   expect conflict_of(shift.add_face(0, 0, 0)) == "name_taken"
 
   for (thickness, tolerance) in [(4, 1), (2, 0), (6, 0), (8, 1)] {
-    id = shift.benches[0].add_shim("{thickness}", thickness, tolerance, 2).int_at("id")
+    id = shift.benches[0].add_kind("{thickness}", thickness, tolerance, 2).int_at("id")
     shift.room.kinds.push(model.Kind { id, thickness, tolerance, on_hand: 2 })
   }
 
@@ -139,7 +139,7 @@ fn Shift.add_dimension(edit self) {
   if @is_done(reply, @room.judge(new)) { @room.drawn.push(Drawn { ..new, id: reply.int_at("id") }) }
 }
 
-type Job = revise | remove | measure | withdraw | take_shim_out
+type Job = revise | remove | measure | withdraw | take_stack_out
 
 fn Shift.work_on_dimension(edit self, job: Job) {
   if @room.drawn.is_empty() { return }
@@ -190,7 +190,7 @@ fn Shift.work_on_dimension(edit self, job: Job) {
         @seen.add("an earlier measurement")
       }
     }
-    :take_shim_out => {
+    :take_stack_out => {
       if @is_done(bench.inspector.delete("{path}/shim"), if has_shim { "ok" } else { "404" }) {
         @room.set_stack(at, [])
         @seen.add("taken out")
@@ -314,7 +314,7 @@ fn work_a_shift(seed: u64, requests: Size, corrects_faces: Bool = false) -> Set<
       4 => shift.work_on_dimension(:remove)
       5..=7 => shift.work_on_dimension(:measure)
       8..=10 => shift.work_on_dimension(:withdraw)
-      11 => shift.work_on_dimension(:take_shim_out)
+      11 => shift.work_on_dimension(:take_stack_out)
       12 => shift.replace_gap()
       13..=14 => shift.revise_gap()
       15 => shift.recount()

@@ -10,10 +10,10 @@ with main
 test "inspectors keep the stock, and a shim always has some thickness" {
   with_server(() => {
     bench = Bench()
-    path = "/shims/{bench.add_shim("0.05", 50).int_at("id")}"
-    expect conflict_of(bench.add_shim("0.05", 60)) == "name_taken"
-    expect bench.add_shim("foil", 0).status() == 400
-      and bench.add_shim("foil", 5, 5).status() == 400
+    path = "/shims/{bench.add_kind("0.05", 50).int_at("id")}"
+    expect conflict_of(bench.add_kind("0.05", 60)) == "name_taken"
+    expect bench.add_kind("foil", 0).status() == 400
+      and bench.add_kind("foil", 5, 5).status() == 400
     expect bench.inspector.patch(path, `{"on_hand":-1}`).status() == 400
     expect bench.designer.patch(path, `{"on_hand":9}`).status() == 403
     expect bench.designer.get("/shims").int_at("items.0.on_hand") == 1
@@ -28,7 +28,7 @@ test "of three kinds of shim that want the stock's last place at once, one gets 
     bench = Bench()
     expect broken_by("insert into shim select -n, n, n, 0, 1, 1 from generate_series(1, 199) n")
       is none
-    replies = simulate(only: [], () => tasks.map_index(3, n => bench.add_shim("new {n}", 50)))
+    replies = simulate(only: [], () => tasks.map_index(3, n => bench.add_kind("new {n}", 50)))
     expect replies.count(reply => reply.status() == 201) == 1
     expect replies.filter_map(conflict_of) == ["too_many", "too_many"]
   })
@@ -41,7 +41,7 @@ test "a fitted shim leaves the stock, and returns when it's swapped or taken out
     bench = Bench()
     pocket = bench.measured_pocket()
     (thick, thin) =
-      (bench.add_shim("0.08", 80, 2).int_at("id"), bench.add_shim("0.05", 50).int_at("id"))
+      (bench.add_kind("0.08", 80, 2).int_at("id"), bench.add_kind("0.05", 50).int_at("id"))
     fitted = bench.fit(pocket.vent, pocket.seat, thick)
     expect range_at(fitted, "gaps.0.range") == (18, 22)
       and fitted.text_at("gaps.0.verdict") == "within"
@@ -77,7 +77,7 @@ test "the database refuses to make or lose a shim, or to count one twice" {
     bench = Bench()
     pocket = bench.measured_pocket()
     (fitted, spare) =
-      (bench.add_shim("0.08", 80).int_at("id"), bench.add_shim("0.05", 50).int_at("id"))
+      (bench.add_kind("0.08", 80).int_at("id"), bench.add_kind("0.05", 50).int_at("id"))
     miscounted = "no_shim_is_made_or_lost"
     expect broken_by("insert into fitting values ({pocket.seat}, {fitted})") == miscounted
     expect broken_by("update shim set on_hand = on_hand - 1") == miscounted
@@ -116,7 +116,7 @@ test "when two molds want the last shim at once, only one gets it" {
   with_server(() => {
     benches = [Bench(), Bench("bo")]
     pockets = benches.map(bench => bench.measured_pocket())
-    shim = benches[0].add_shim("0.08", 80).int_at("id")
+    shim = benches[0].add_kind("0.08", 80).int_at("id")
     statuses =
       tasks.map_index(2, n => benches[n].fit(pockets[n].vent, pockets[n].seat, shim).status())
     expect statuses.sorted() == [200, 409] and benches[0].counts_on_hand() == [0]
@@ -128,8 +128,8 @@ test "of two stacks that want the last of a kind at once, one is fitted whole an
   with_server(() => {
     benches = [Bench(), Bench("bo")]
     pockets = benches.map(bench => bench.measured_pocket())
-    _ = benches[0].add_shim("0.015", 15, on_hand: 4)
-    _ = benches[0].add_shim("0.05", 50)
+    _ = benches[0].add_kind("0.015", 15, on_hand: 4)
+    _ = benches[0].add_kind("0.05", 50)
     wanted = [[1, 1, 2], [2, 1, 1]]
     statuses = simulate(only: [], () => tasks.map_index(2, n => {
       benches[n].fit_stack(pockets[n].vent, pockets[n].seat, wanted[n]).status()
@@ -149,7 +149,7 @@ test "no shim is made or lost if one is taken out twice while it's swapped, what
     bench = Bench()
     pocket = bench.measured_pocket()
     (thick, thin) =
-      (bench.add_shim("0.08", 80).int_at("id"), bench.add_shim("0.05", 50).int_at("id"))
+      (bench.add_kind("0.08", 80).int_at("id"), bench.add_kind("0.05", 50).int_at("id"))
     _ = bench.fit(pocket.vent, pocket.seat, thick)
     _ = bench.measure(pocket.depth, 19_980)
     path = "{bench.mold}/dimensions/{pocket.seat}/shim"
@@ -167,7 +167,7 @@ test "of a fitting and a change to its kind of shim that are sent at once, one g
   with_server(() => {
     bench = Bench()
     pocket = bench.measured_pocket()
-    shim = bench.add_shim("0.08", 80).int_at("id")
+    shim = bench.add_kind("0.08", 80).int_at("id")
     is_removal = each(false, true)
     replies = simulate(only: [], () => tasks.map_index(2, n => {
       if n == 0 { return bench.fit(pocket.vent, pocket.seat, shim) }

@@ -8,8 +8,8 @@ test "a shim is suggested once measurements have narrowed the gap enough, and wh
   with_server(() => {
     bench = Bench()
     pocket = bench.draw_pocket()
-    _ = bench.add_shim("0.05", 50, 2)
-    shim = bench.add_shim("0.08", 80, 2).int_at("id")
+    _ = bench.add_kind("0.05", 50, 2)
+    shim = bench.add_kind("0.08", 80, 2).int_at("id")
     expect bench.gap(pocket.vent).text_at("why_no_shim") == "range_too_wide"
     expect bench.measure(pocket.depth, 20_010).text_at("gaps.0.why_no_shim")
       == "nothing_in_stock_fits"
@@ -33,8 +33,8 @@ test "a tie goes to the kind of shim that was added first, even after it's recou
     bench = Bench()
     pocket = bench.measured_pocket()
     thickness = each(75, 85)
-    first = bench.add_shim("steel", thickness).int_at("id")
-    _ = bench.add_shim("brass", 160 - thickness)
+    first = bench.add_kind("steel", thickness).int_at("id")
+    _ = bench.add_kind("brass", 160 - thickness)
     _ = bench.inspector.patch("/shims/{first}", `{"on_hand":2}`)
     expect bench.gap(pocket.vent).int_at("suggestion.shim_id") == first
   })
@@ -44,8 +44,8 @@ test "a tie goes to the least tolerance, and only then to the lowest id" {
   with_server(() => {
     bench = Bench()
     pocket = bench.stacking_example()
-    _ = bench.add_shim("0.081", 81, 1)
-    _ = bench.add_shim("0.075", 75, 1)
+    _ = bench.add_kind("0.081", 81, 1)
+    _ = bench.add_kind("0.075", 75, 1)
     expect suggested(bench.gap(pocket.vent)) == ([5], (16, 18))
   })
 }
@@ -90,7 +90,7 @@ test "a shim isn't suggested if it would push another gap out, or has nowhere to
   with_server(() => {
     bench = Bench()
     pocket = bench.measured_pocket()
-    _ = bench.add_shim("0.08", 80)
+    _ = bench.add_kind("0.08", 80)
     rise = bench.add_gap("rise", pocket.floor, pocket.top, 19_900, 19_989)
     expect rise.text_at("verdict") == "within" and rise.json_at("why_no_shim") == "null"
     expect bench.gap(pocket.vent).text_at("why_no_shim") == "would_harm_other_gaps"
@@ -105,7 +105,7 @@ test "a gap is still spared while its chain is being redrawn" {
   with_server(() => {
     bench = Bench()
     pocket = bench.measured_pocket()
-    shim = bench.add_shim("0.08", 80).int_at("id")
+    shim = bench.add_kind("0.08", 80).int_at("id")
     tip = bench.face(each("insert", "pin"), "tip")
     length = bench.add_dimension(pocket.base, tip, 20_005).int_at("id")
     shutoff = bench.add_gap("shutoff", tip, pocket.rim, 0, 10).int_at("id")
@@ -125,7 +125,7 @@ test "a gap that has no chain doesn't hold up a shim that can't move it" {
   with_server(() => {
     bench = Bench()
     pocket = bench.measured_pocket()
-    shim = bench.add_shim("0.08", 80).int_at("id")
+    shim = bench.add_kind("0.08", 80).int_at("id")
     ledge = bench.add_gap("ledge", bench.face("plate", "ledge"), pocket.rim, 0, 10)
     expect ledge.text_at("verdict") == "no_chain"
     expect bench.gap(pocket.vent).int_at("suggestion.shim_id") == shim
@@ -138,14 +138,14 @@ test "a shim that stays in its seat can't move another gap" {
     bench = Bench()
     pocket = bench.stacking_example()
     _ = bench.fit(pocket.vent, pocket.seat, 1)
-    _ = bench.add_shim("foil", 3)
+    _ = bench.add_kind("foil", 3)
     expect range_at(bench.measure(pocket.height, 19_900), "gaps.0.range") == (28, 32)
     lift = bench.add_gap("lift", pocket.floor, pocket.base, 200, 300)
     expect range_at(lift) == (78, 82) and lift.text_at("verdict") == "out"
     expect suggested(bench.gap(pocket.vent)) == ([1, 5], (25, 29))
 
     // Another kind of the same size would replace the 80, and might be 4 thinner than it.
-    twin = bench.add_shim("0.08 brass", 80, 2).int_at("id")
+    twin = bench.add_kind("0.08 brass", 80, 2).int_at("id")
     expect conflict_of(bench.fit_stack(pocket.vent, pocket.seat, [twin, 5])) == "would_not_help"
     expect bench.fit_stack(pocket.vent, pocket.seat, [1, 5]).status() == 200
   })
