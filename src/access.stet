@@ -7,8 +7,8 @@ import keys
 import sql { Row }
 import server/auth
 import server/db { Tx }
-import server/http { MaybeStaff, SignedIn, Staff }
-import server/row_ids { Id }
+import server/http { SignedIn, Staff }
+import server/row_ids
 import server/tables
 import server/verbs
 

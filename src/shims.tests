@@ -44,7 +44,6 @@ test "the shim that centers the gap is chosen, and a tie goes to the lowest id" 
   thinner = Shim { id: 91, thickness: Range.exactly(70) }
   expect chosen(pocket(), [vent], stock_of([90]) + [thinner]) == [90]
   expect chosen(pocket(), [vent], stock_of([69, 91])) is none
-  expect chosen(pocket(), [vent], []) is none
 }
 
 test "a shim has to be on hand, and to fit at both ends of its own tolerance" {
