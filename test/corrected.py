@@ -4,7 +4,7 @@ chain, so each closes a loop. Every name is as long as it can be."""
 import sys
 
 sys.dont_write_bytecode = True
-from toolroom import MAX_FACES, serve_with_psql, sql, timed
+from harness import MAX_FACES, serve_with_psql, sql, timed
 
 # Each of these ligatures is 18 characters when names are compared.
 LONG = "\ufdfa" * 96

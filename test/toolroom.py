@@ -1,66 +1,11 @@
 #!/usr/bin/env python3
 """Runs two copies of the built server on one database. It races them against each other, and then
 takes the largest and slowest molds that the limits allow through the routes."""
-import contextlib
-import http.client
-import json
-import os
-import shutil
-import subprocess
-import threading
-import time
+import sys
 from concurrent.futures import ThreadPoolExecutor
 
-ADMIN = "an-admin-token-for-this-script"
-PORTS = [int(os.environ["PORT"]), int(os.environ["PORT"]) + 1]
-MAX_FACES, MAX_GAPS, MAX_SHIMS = 1000, 500, 200
-
-
-def call(token, method, path, body=None, copy=0):
-    connection = http.client.HTTPConnection("127.0.0.1", PORTS[copy], timeout=60)
-    headers = {"authorization": f"Bearer {token}", "content-type": "application/json"}
-    connection.request(method, path, None if body is None else json.dumps(body), headers)
-    reply = connection.getresponse()
-    text = reply.read()
-    connection.close()
-    return reply.status, json.loads(text) if text.startswith(b"{") else None
-
-
-def must(token, method, path, body=None):
-    status, reply = call(token, method, path, body)
-    assert 200 <= status < 300, (method, path, status, reply)
-    return reply
-
-
-def timed(token, method, path, body=None, limit=5):
-    began = time.monotonic()
-    reply = must(token, method, path, body)
-    seconds = time.monotonic() - began
-    print(f"{seconds:.3f} s  {method} {path}")
-    assert seconds < limit, (method, path, seconds)
-    return reply
-
-
-def seconds_for(token, method, path, body=None):
-    began = time.monotonic()
-    must(token, method, path, body)
-    return time.monotonic() - began
-
-
-def wait_until_up(copy):
-    for _ in range(600):
-        try:
-            if call(ADMIN, "GET", "/healthz", copy=copy)[0] == 200:
-                return
-        except OSError:
-            pass
-        time.sleep(0.1)
-    raise SystemExit("the server didn't start")
-
-
-def hire(role):
-    account = must(ADMIN, "POST", "/accounts", {"name": role, "role": role})
-    return must(ADMIN, "POST", f"/accounts/{account['id']}/token")["token"]
+sys.dont_write_bytecode = True
+from harness import MAX_FACES, MAX_GAPS, MAX_KINDS, call, must, serve, timed
 
 
 def new_mold(designer, name, face_count, part_of=lambda n: n):
@@ -72,6 +17,11 @@ def new_mold(designer, name, face_count, part_of=lambda n: n):
 def seat(from_face, to_face, nominal):
     return {"from_face": from_face, "to_face": to_face, "takes_shim": True,
             "nominal_um": nominal, "lower_um": 0, "upper_um": 0}
+
+
+def is_too_many(token, path, body):
+    status, reply = call(token, "POST", path, body)
+    return status == 409 and reply["code"] == "too_many"
 
 
 def race(designer, inspector):
@@ -121,11 +71,6 @@ def race_for_name(designer, _inspector):
     assert sum(each["part"] == "insert" for each in listed) == 1
 
 
-def is_too_many(token, path, body):
-    status, reply = call(token, "POST", path, body)
-    return status == 409 and reply["code"] == "too_many"
-
-
 def largest(designer, inspector):
     """Every gap crosses every dimension, each is a seat, and every shim would mend every gap."""
     mold, faces = new_mold(designer, "largest", MAX_FACES)
@@ -141,7 +86,7 @@ def largest(designer, inspector):
 
     shim = {"tolerance_um": 0, "on_hand": 1}
     shims = {n: must(inspector, "POST", "/shims", {"name": f"{n}", "thickness_um": n, **shim})["id"]
-             for n in range(1, MAX_SHIMS + 1)}
+             for n in range(1, MAX_KINDS + 1)}
     assert is_too_many(inspector, "/shims", {"name": "one more", "thickness_um": 1, **shim})
 
     last = timed(designer, "POST", f"{mold}/gaps", {"name": "last", **gap})
@@ -201,68 +146,4 @@ def folded(designer, _inspector):
     assert timed(designer, "GET", f"{mold}/gaps")["bypassed_seats"] == []
 
 
-def serve(*scenes):
-    servers = [
-        subprocess.Popen([os.environ["PROGRAM"]],
-                         env={**os.environ, "PORT": str(port), "ADMIN_TOKEN": ADMIN})
-        for port in PORTS
-    ]
-    try:
-        for copy in range(len(PORTS)):
-            wait_until_up(copy)
-        designer, inspector = hire("designer"), hire("inspector")
-        for scene in scenes:
-            scene(designer, inspector)
-    finally:
-        for server in servers:
-            server.terminate()
-            server.wait()
-
-
-def sql(statements):
-    command = ["psql", "-Xq1", "-v", "ON_ERROR_STOP=1", "-f", "-", os.environ["DATABASE_URL"]]
-    subprocess.run(command, input=statements, text=True, check=True)
-
-
-# README.md's mold and its measurements, with ids that are past those of the largest mold.
-SMALL_MOLD = """
-    insert into mold values (2, 'Cap 28');
-    insert into face values (2001, 2, 'plate', 'floor'), (2002, 2, 'plate', 'rim'),
-      (2003, 2, 'insert', 'base'), (2004, 2, 'insert', 'top');
-    insert into dimension values (2001, 2, 2001, 2002, 20000, 0, 20, false),
-      (2002, 2, 2001, 2003, 0, 0, 0, true), (2003, 2, 2003, 2004, 19915, -15, 5, false);
-    insert into gap values (2001, 2, 'vent', 2004, 2002, 10, 30);
-    insert into measurement values (default, 2001, 20010, 1, default, 20000, 20020),
-      (default, 2003, 19912, 1, default, 19900, 19920);
-    """
-
-
-@contextlib.contextmanager
-def colleague_measuring():
-    """Measures SMALL_MOLD five times a second, and gives a list of how long each one took."""
-    colleague, waits, is_over = hire("inspector"), [], threading.Event()
-
-    def work():
-        while not is_over.wait(0.2):
-            path = "/molds/2/dimensions/2001/measurements"
-            waits.append(seconds_for(colleague, "POST", path, {"measured_um": 20010}))
-
-    with ThreadPoolExecutor(1) as pool:
-        working = pool.submit(work)
-        try:
-            yield waits
-        finally:
-            is_over.set()
-        working.result()
-
-
-def serve_with_psql(scene):
-    if shutil.which("psql"):
-        serve(scene)
-    else:
-        with open(os.environ["SKIP_FILE"], "w") as reason:
-            reason.write("psql isn't on the PATH")
-
-
-if __name__ == "__main__":
-    serve(race, race_for_name, largest, folded)
+serve(race, race_for_name, largest, folded)
