@@ -2,9 +2,11 @@
 // chooses a shim to correct it. Any number of copies can share the database.
 //
 // The calculations use no database, and build on each other in this order: ranges, stacks, chains,
-// forests, parts, stackups, windows, summaries, catalogs and shims. drawings and reports feed them
-// a mold's rows. database has the tables and their rules, access says who may write each, and the
-// modules in add_routes have the routes.
+// forests, parts, stackups, windows, summaries, catalogs and shims, whose parts are in shims/.
+// drawings and reports feed them a mold's rows, and reports shapes the replies that show a range.
+// database has the tables and their rules, access says who may write each, and seats refuses a
+// change that would spoil a seat. The modules in add_routes have the routes, and names and microns
+// have the types that they read. scenes/ has the tests that run the whole server, by subject.
 
 import cores
 import keys

@@ -1,4 +1,4 @@
-// A mold is one stack of plates, inserts and pins, along one axis.
+// A mold is a set of plates, inserts and pins, dimensioned along one axis.
 import error
 import json { Json }
 import sql { Row }
